@@ -60,6 +60,7 @@ pub fn Land.is_shaded(self, spot: Spot) -> Bool {
 pub fn Land.minutes_to_cross(self, spot: Spot) -> Int? {
   claim (result is none) == (@at(spot) is :fence | :stream | :tree | :home)
   claim if result is some(minutes) { 1 <= minutes <= 3 }
+  claim never panics
 
   in_sun = try @at(spot).minutes
   if in_sun > 1 and @is_shaded(spot) { in_sun - 1 } else { in_sun }
