@@ -1,0 +1,86 @@
+// A coffee circle: who's in it, when it meets, and whose turn it is to host.
+import ./grid { Spot }
+import ./household { Hour, Household }
+
+// One pot pours no more cups than this.
+pub const max_size = 5
+
+pub type Day = Int where it >= 1
+
+// `hosted_on` is the last day on which they hosted this circle, and is 0 until they have.
+pub data Member { household: Household, spot: Spot, hosted_on: Int = 0 } where hosted_on >= 0
+
+// The members are in the order of their turns, beginning with today's host. A household that drinks
+// alone is a circle of one.
+pub type Circle { pub readonly members: List<Member> } where 1 <= members.size <= max_size
+  // All the members share a free hour.
+  claim any hour in Hour.all {
+    every member in @members { member.household.free.has(hour) }
+  }
+  // Today's host is the latest to have hosted.
+  claim @members[0].hosted_on > 0
+  claim every i in 1..@members.size { @members[i].hosted_on < @members[0].hosted_on }
+  // The guests wait in line. Those who have never hosted are first, and then those who hosted
+  // longest ago.
+  claim every j in 1..@members.size {
+    every i in 1..j {
+      @members[i].hosted_on == 0 or @members[i].hosted_on < @members[j].hosted_on
+    }
+  }
+
+pub fn Circle.of_one(household: Household, spot: Spot, today: Day) -> Circle {
+  claim result.members == [Member { household, spot, hosted_on: today }]
+
+  Circle { members: [Member { household, spot, hosted_on: today }] }
+}
+
+pub fn Circle.host(self) -> read Member { @members[0] }
+pub fn Circle.guests(self) -> [Member] { @members[1..] }
+pub fn Circle.is_alone(self) -> Bool { @members.size == 1 }
+pub fn Circle.is_full(self) -> Bool { @members.size == max_size }
+pub fn Circle.has(self, spot: Spot) -> Bool { @members.any(member => member.spot == spot) }
+
+pub fn Circle.is_free(self, hour: Hour) -> Bool {
+  @members.all(member => member.household.free.has(hour))
+}
+
+// A circle meets at the first hour of the day at which all its members are free.
+pub fn Circle.hour(self) -> Hour {
+  claim every member in @members { member.household.free.has(result) }
+  claim never panics
+
+  Hour.all.first_where(hour => @is_free(hour)) else panic("the members share an hour")
+}
+
+// Whether the household is free at an hour when all the members are.
+pub fn Circle.has_time_for(self, household: Household) -> Bool {
+  Hour.all.any(hour => household.free.has(hour) and @is_free(hour))
+}
+
+// A newcomer's turn comes before that of anyone who has already had one.
+pub fn Circle.welcome(edit self, household: Household, spot: Spot) {
+  proved require not @is_full() and @has_time_for(household)
+  spec newcomer = Member { household, spot }
+  claim @members.size == old @members.size + 1 and @host() == old @host()
+  claim @members.has(newcomer) and every member in old @members { @members.has(member) }
+  claim every member in @members { member == newcomer or (old @members).has(member) }
+
+  var place = 1
+  while place < @members.size and @members[place].hosted_on == 0 { place += 1 }
+  @members.insert(place, Member { household, spot })
+}
+
+// Yesterday's host goes to the back of the line, and whoever was at its front hosts today.
+pub fn Circle.pass_the_pot(edit self, today: Day) {
+  proved require today > @host().hosted_on
+  spec line = (old @members)[1..] + [(old @members)[0]]
+  claim @members == [Member { ..line[0], hosted_on: today }] + line[1..]
+
+  // Nobody hosts a second time until each of the others has hosted since their first.
+  claim if line[0].hosted_on > 0 {
+    every guest in @guests() { guest.hosted_on > line[0].hosted_on }
+  }
+
+  @members.push(@members.remove(0))
+  @members[0].hosted_on = today
+}

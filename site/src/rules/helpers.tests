@@ -1,0 +1,3 @@
+import ./household { Hour, Household }
+
+pub fn free_at(name: Str, hours: [Hour]) -> Household { Household { name, about: "", free: hours } }
