@@ -40,6 +40,8 @@ pub fn Circle.is_alone(self) -> Bool { @members.size == 1 }
 pub fn Circle.is_full(self) -> Bool { @members.size == max_size }
 pub fn Circle.has(self, spot: Spot) -> Bool { @members.any(member => member.spot == spot) }
 
+pub spec fn Circle.seats(self, spot: Spot) -> Int { @members.count(member => member.spot == spot) }
+
 pub fn Circle.is_free(self, hour: Hour) -> Bool {
   @members.all(member => member.household.free.has(hour))
 }
@@ -64,6 +66,9 @@ pub fn Circle.welcome(edit self, household: Household, spot: Spot) {
   claim @members.size == old @members.size + 1 and @host() == old @host()
   claim @members.has(newcomer) and every member in old @members { @members.has(member) }
   claim every member in @members { member == newcomer or (old @members).has(member) }
+  claim every other: Spot {
+    @seats(other) == old @seats(other) + if other == spot { 1 } else { 0 }
+  }
 
   var place = 1
   while place < @members.size and @members[place].hosted_on == 0 { place += 1 }
@@ -71,14 +76,19 @@ pub fn Circle.welcome(edit self, household: Household, spot: Spot) {
 }
 
 // Yesterday's host goes to the back of the line, and whoever was at its front hosts today.
+pub spec fn Circle.follows(self, yesterday: Circle, today: Day) -> Bool {
+  line = yesterday.members[1..] + [yesterday.members[0]]
+  @members == [Member { ..line[0], hosted_on: today }] + line[1..]
+}
+
 pub fn Circle.pass_the_pot(edit self, today: Day) {
   proved require today > @host().hosted_on
-  spec line = (old @members)[1..] + [(old @members)[0]]
-  claim @members == [Member { ..line[0], hosted_on: today }] + line[1..]
+  claim @follows(old self, today)
+  claim every spot: Spot { @seats(spot) == old @seats(spot) }
 
-  // Nobody hosts a second time until each of the others has hosted since their first.
-  claim if line[0].hosted_on > 0 {
-    every guest in @guests() { guest.hosted_on > line[0].hosted_on }
+  // Nobody hosts again until each of the others has hosted since their last turn.
+  claim if old @guests().first() is some(next) and next.hosted_on > 0 {
+    every guest in @guests() { guest.hosted_on > next.hosted_on }
   }
 
   @members.push(@members.remove(0))

@@ -11,7 +11,7 @@ pub type Limit = Int where 0 <= it <= 3 * grid.spot_count
 
 // `route` has the squares that are crossed on the way, without those at the two ends. So it's empty
 // for people who live next door to each other.
-pub data Walk { route: List<Spot>, minutes: Int }
+pub data Walk { route: List<Spot>, minutes: Int } where route.size <= minutes
 
 // Whether someone can really go this way, a step at a time over open ground.
 pub spec fn leads(land: Land, from: Spot, route: [Spot], to: Spot) -> Bool {
@@ -30,6 +30,7 @@ pub spec fn duration(land: Land, route: [Spot]) -> Int {
 
 // The quickest walk to each spot, or none for a spot that takes longer than `limit` to reach.
 pub fn quickest_from(land: Land, from: Spot, limit: Limit) -> List<Walk?> {
+  claim never panics
   claim result.size == grid.spot_count
 
   // Each walk can be walked, and takes as long as it says.

@@ -1,0 +1,97 @@
+// The land and the circles on it. Every change to either one goes through this file.
+import ./circle { Circle, Day, Member }
+import ./grid { Spot }
+import ./household { Household }
+import ./land { Land, Square }
+import ./seating { choose, is_best_choice, is_close_knit, seats, suits }
+
+// A change is refused if it would leave two members of a circle too far apart.
+pub data WouldSplit { a: Member, b: Member }
+
+pub type Neighborhood {
+  pub readonly land: Land,
+  pub readonly circles: List<Circle>,
+  pub readonly day: Day,
+}
+  // Every pair in a circle is within an easy walk.
+  claim every circle in @circles { is_close_knit(circle, @land) }
+  // Every home is in exactly one circle, and every member has a home.
+  claim every spot in 0..grid.spot_count {
+    seats(@circles, spot) == if @land.at(spot) == :home { 1 } else { 0 }
+  }
+  // Every circle has a host for today.
+  claim every circle in @circles { circle.host().hosted_on == @day }
+
+pub fn Neighborhood.new(land: Land) -> Neighborhood {
+  require every spot in 0..grid.spot_count { land.at(spot) != :home }
+
+  Neighborhood { land, circles: [], day: 1 }
+}
+
+pub fn Neighborhood.circle_of(self, spot: Spot) -> read Circle? {
+  @circles.first_where(circle => circle.has(spot))
+}
+
+pub fn Neighborhood.members(self) -> List<Member> { @circles.flat_map(circle => circle.members) }
+
+pub fn Neighborhood.member_at(self, spot: Spot) -> Member? {
+  @members().first_where(member => member.spot == spot)
+}
+
+pub fn Neighborhood.drinking_alone(self) -> List<Member> {
+  @circles.filter(circle => circle.is_alone()).map(circle => circle.host())
+}
+
+// The land as it would be after a change, unless that would split a circle.
+fn Neighborhood.land_with(self, spot: Spot, square: Square) -> Land {
+  land = @land.with_square(spot, square)
+  if seating.parted_pair(@circles, land) is some((a, b)) { fail WouldSplit { a, b } }
+  land
+}
+
+// Builds a home for a newcomer, who joins the smallest circle that suits them.
+pub fn Neighborhood.welcome(edit self, household: Household, spot: Spot) {
+  require @land.at(spot) != :home
+  spec before = old @circles
+  spec land = (old @land).with_square(spot, :home)
+  claim succeeds == every circle in before { is_close_knit(circle, land) }
+  claim if fails { identical(self, old self) } else { @land == land and @day == old @day }
+  claim if succeeds and before.any(circle => suits(circle, land, household, spot)) {
+    any chosen in 0..before.size {
+      is_best_choice(before, chosen, land, household, spot)
+        and has_joined(before, @circles, chosen, Member { household, spot })
+    }
+  }
+
+  claim if succeeds and not before.any(circle => suits(circle, land, household, spot)) {
+    @circles == before + [Circle.of_one(household, spot, @day)]
+  }
+
+  @land = @land_with(spot, :home)
+  if choose(@circles, @land, household, spot) is some(chosen) {
+    @circles[chosen].welcome(household, spot)
+  } else {
+    @circles.push(Circle.of_one(household, spot, @day))
+  }
+}
+
+// The chosen circle has gained the newcomer and lost nobody, and the others are as they were.
+spec fn has_joined(before: [Circle], after: [Circle], chosen: Size, newcomer: Member) -> Bool {
+  after.size == before.size and every i, circle in before {
+    if i == chosen {
+      after[i].members.size == circle.members.size + 1
+        and after[i].members.has(newcomer)
+        and every member in circle.members { after[i].members.has(member) }
+    } else {
+      after[i] == circle
+    }
+  }
+}
+
+pub fn Neighborhood.next_day(edit self) {
+  claim @day == old @day + 1 and @land == old @land and @circles.size == old @circles.size
+  claim every i, before in old @circles { @circles[i].follows(before, @day) }
+
+  @day += 1
+  for edit circle in @circles { circle.pass_the_pot(@day) }
+}

@@ -1,0 +1,53 @@
+import ./helpers { at, free_at }
+import ./household { Hour }
+
+// Each circle's names, in the order of their turns.
+fn lineup(place: Neighborhood) -> List<Text> {
+  place.circles.map(circle => circle.members.map(member => member.household.name).join(""))
+}
+
+fn settled(drawing: Str, arrivals: [(Str, Str, Hour)]) -> Neighborhood {
+  var place = Neighborhood(Land.drawn(drawing))
+  for (name, spot, hour) in arrivals { place.welcome(free_at(name, [hour]), at(spot)) }
+  place
+}
+
+test "neighbors with no hour in common each drink alone" {
+  place = settled("", [("A", "A1", :noon), ("B", "B1", :evening)])
+  expect place.drinking_alone().map(member => member.household.name) == ["A", "B"]
+}
+
+test "a newcomer has to be near every member, and not just one" {
+  place = settled("", [("A", "A1", :noon), ("B", "D1", :noon), ("C", "G1", :noon)])
+  expect lineup(place) == ["AB", "C"]
+}
+
+test "a newcomer joins the smallest circle that suits them, even if another is nearer" {
+  var place = settled("", [("A", "A1", :noon), ("B", "B1", :noon), ("C", "E2", :evening)])
+  place.welcome(free_at("N", [:noon, :evening]), at("A2"))
+  expect lineup(place) == ["AB", "CN"]
+}
+
+test "between circles of the same size, the older one wins" {
+  var place = settled("", [("A", "A1", :evening), ("B", "C1", :noon)])
+  place.welcome(free_at("N", [:noon, :evening]), at("C2"))
+  expect lineup(place) == ["AN", "B"]
+}
+
+test "a sixth neighbor starts a circle of their own" {
+  var place = Neighborhood(Land.drawn("\n::::::"))
+  for spot in 0..6 { place.welcome(free_at("{spot}", [:noon]), spot) }
+  expect lineup(place) == ["01234", "5"]
+}
+
+test "a home that would stand in the way of a circle is refused" {
+  var place = settled("...\n###", [("A", "A1", :noon), ("B", "C1", :noon)])
+  expect place.welcome(free_at("N", [:noon]), at("B1")) fails WouldSplit { .. }
+  expect lineup(place) == ["AB"] and place.land.at(at("B1")) == :grass
+}
+
+test "each day the pot moves on in every circle" {
+  var place = settled("", [("A", "A1", :noon), ("B", "B1", :noon), ("C", "N9", :noon)])
+  place.next_day()
+  expect place.day == 2 and lineup(place) == ["BA", "C"]
+}

@@ -1,0 +1,77 @@
+// Which circle a household joins.
+import ./circle { Circle, Member }
+import ./grid { Spot }
+import ./household { Household }
+import ./land { Land }
+import ./walks { are_near }
+
+// A circle suits a household if it has room, there's an hour that's free for all of them, and every
+// member is an easy walk away.
+pub fn suits(circle: Circle, land: Land, household: Household, spot: Spot) -> Bool {
+  not circle.is_full()
+    and not circle.has(spot)
+    and circle.has_time_for(household)
+    and circle.members.all(member => are_near(land, member.spot, spot))
+}
+
+// Whether the circle at `chosen` suits the household, and no smaller one does. Between two of the
+// same size, the earlier in the list wins.
+pub spec fn is_best_choice(
+  circles: [Circle],
+  chosen: Int,
+  land: Land,
+  household: Household,
+  spot: Spot,
+) -> Bool {
+  0 <= chosen < circles.size
+    and suits(circles[chosen], land, household, spot)
+    and every i, other in circles {
+      if suits(other, land, household, spot) {
+        circles[chosen].members.size < other.members.size
+          or (circles[chosen].members.size == other.members.size and chosen <= i)
+      }
+    }
+}
+
+pub fn choose(circles: [Circle], land: Land, household: Household, spot: Spot) -> Size? {
+  claim if result is some(chosen) {
+    is_best_choice(circles, chosen, land, household, spot)
+  } else {
+    every circle in circles { not suits(circle, land, household, spot) }
+  }
+
+  var chosen: Size? = none
+  for i, circle in circles {
+    if chosen is some(best) and circles[best].members.size <= circle.members.size { continue }
+    if suits(circle, land, household, spot) { chosen = i }
+  }
+
+  chosen
+}
+
+// Whether every pair in the circle is within an easy walk.
+pub spec fn is_close_knit(circle: Circle, land: Land) -> Bool {
+  every a in circle.members {
+    every b in circle.members { a.spot >= b.spot or are_near(land, a.spot, b.spot) }
+  }
+}
+
+// Two members of one circle who aren't within an easy walk on this land, if there are any.
+pub fn parted_pair(circles: [Circle], land: Land) -> (Member, Member)? {
+  claim (result is none) == every circle in circles { is_close_knit(circle, land) }
+
+  for circle in circles {
+    for a in circle.members {
+      for b in circle.members {
+        if a.spot < b.spot and not are_near(land, a.spot, b.spot) { return (a, b) }
+      }
+    }
+  }
+
+  none
+}
+
+// How many places in these circles belong to the home at `spot`.
+pub spec fn seats(circles: [Circle], spot: Spot) -> Int {
+  circles.sum(circle => circle.seats(spot))
+}
