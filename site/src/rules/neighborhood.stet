@@ -88,6 +88,57 @@ spec fn has_joined(before: [Circle], after: [Circle], chosen: Size, newcomer: Me
   }
 }
 
+// Changes a square that has no home on it. That may bring people closer, so whoever drinks alone
+// then looks for a circle again.
+pub fn Neighborhood.rebuild(edit self, spot: Spot, square: Square) {
+  require @land.at(spot) != :home and square != :home
+  spec land = (old @land).with_square(spot, square)
+  claim succeeds == every circle in old @circles { is_close_knit(circle, land) }
+  claim if fails { identical(self, old self) } else { @land == land and @day == old @day }
+  claim keeps_company(old @circles, @circles)
+
+  @land = @land_with(spot, square)
+  for index in reverse 0..@circles.size {
+    invariant index <= @circles.size and keeps_company(old @circles, @circles)
+
+    @look_again(index)
+  }
+}
+
+// If the circle at `index` is just one household, that moves to the smallest circle that suits it.
+fn Neighborhood.look_again(edit self, index: Size) {
+  require index < @circles.size
+  claim @land == old @land and @day == old @day and @circles.size >= index
+  claim keeps_company(old @circles, @circles)
+
+  if not @circles[index].is_alone() { return }
+  Member { household, spot, .. } = copy @circles[index].host()
+  chosen = choose(@circles, @land, household, spot) else return
+  @circles[chosen].welcome(household, spot)
+  @circles.remove(index)
+}
+
+// Any two households that shared a circle before still do.
+spec fn keeps_company(before: [Circle], after: [Circle]) -> Bool {
+  every circle in before {
+    circle.is_alone() or any kept in after {
+      not kept.is_alone() and every member in circle.members { kept.members.has(member) }
+    }
+  }
+}
+
+// Takes down the home of someone who drinks alone, and leaves `square` where it stood.
+pub fn Neighborhood.move_out(edit self, spot: Spot, square: Square) {
+  require square != :home
+  claim keeps_company(old @circles, @circles)
+
+  index =
+    @circles.find_where(circle => circle.is_alone() and circle.host().spot == spot) else return
+  @land = @land_with(spot, square)
+  @circles.remove(index)
+  @rebuild(spot, square)
+}
+
 pub fn Neighborhood.next_day(edit self) {
   claim @day == old @day + 1 and @land == old @land and @circles.size == old @circles.size
   claim every i, before in old @circles { @circles[i].follows(before, @day) }

@@ -51,3 +51,65 @@ test "each day the pot moves on in every circle" {
   place.next_day()
   expect place.day == 2 and lineup(place) == ["BA", "C"]
 }
+
+const fenced = ".#.\n.#.\n.#."
+
+test "a new gate brings together two who drank alone" {
+  var place = settled(fenced, [("A", "A1", :noon), ("B", "C1", :noon)])
+  expect lineup(place) == ["A", "B"]
+  place.rebuild(at("B1"), :gate)
+  expect lineup(place) == ["AB"]
+}
+
+test "a gate can't be closed on a circle, until there's another way through" {
+  var place = settled("./.\n.#.\n.#.", [("A", "A1", :noon), ("B", "C1", :noon)])
+  expect place.rebuild(at("B1"), :fence) fails WouldSplit { .. }
+  place.rebuild(at("B2"), :gate)
+  place.rebuild(at("B1"), :fence)
+  expect lineup(place) == ["AB"]
+}
+
+test "two who are alone choose each other over a larger circle" {
+  var place = settled("..#.\n::#:\n::#:\n..#.", [
+    ("A", "A1", :noon), ("B", "B1", :noon), ("D", "A4", :evening),
+  ])
+  place.welcome(free_at("C", [:noon, :evening]), at("D1"))
+  expect lineup(place) == ["AB", "D", "C"]
+  place.rebuild(at("C2"), :gate)
+  expect lineup(place) == ["AB", "DC"]
+}
+
+test "moving out clears the way for those who stay" {
+  var place = settled("...\n###", [("A", "A1", :noon), ("N", "B1", :evening), ("B", "C1", :noon)])
+  expect lineup(place) == ["A", "N", "B"]
+  place.move_out(at("B1"), :plot)
+  expect lineup(place) == ["AB"] and place.land.at(at("B1")) == :plot
+}
+
+// The steps are kept to one corner of the map, so that people often get in each other's way.
+type Coordinate = Int where 0 <= it < 7
+type Step = arrive(Hour, Hour) | build(Square) | leave | sleep
+
+test "nobody is left alone while a circle would suit them" (
+  steps: List<(Coordinate, Coordinate, Step)>,
+) {
+  var place = Neighborhood(Land.drawn(""))
+  for (x, y, step) in steps {
+    spot = y * grid.columns + x
+    is_home = place.land.at(spot) == :home
+    {
+      match step {
+        :arrive(one, other) if not is_home => place.welcome(free_at("", [one, other]), spot)
+        :build(square) if not is_home and square != :home => place.rebuild(spot, square)
+        :leave => place.move_out(spot, :grass)
+        else => place.next_day()
+      }
+    } catch _ {
+      continue
+    }
+
+    for alone in place.drinking_alone() {
+      expect not place.circles.any(circle => suits(circle, place.land, alone.household, alone.spot))
+    }
+  }
+}
