@@ -34,6 +34,8 @@ pub fn Land.drawn(drawing: Str) -> Land {
 
 pub fn Land.at(self, spot: Spot) -> Square { @squares[spot] }
 
+pub fn Land.count(self, square: Square) -> Int { @squares.count(other => other == square) }
+
 // The square that's so far across and down from a spot, or none if that's off the map.
 pub fn Land.beside(self, spot: Spot, across: Int, down: Int) -> Square? {
   @at(try grid.offset(spot, across, down))

@@ -1,0 +1,176 @@
+// The maps that there are to play. In a drawing, the capital letters are the homes of the
+// residents, in order, and the other symbols are those in land.stet.
+import ./cast { Person }
+
+pub type Chapter = first_pot | fences | common | jacarandas | smallest | whole_sefer | your_own
+
+// A supply that's none never runs out.
+pub data Plan {
+  title: Text,
+  story: Text,
+  drawing: Text,
+  residents: List<Person>,
+  newcomers: List<Person>,
+  gates: Size? = 0,
+  yards: Size? = 0,
+  trees: Size? = 0,
+  builds_on_grass: Bool = false,
+}
+
+pub fn Chapter.plan(self) -> Plan {
+  match self {
+    :first_pot => first_pot
+    :fences => fences
+    :common => common
+    :jacarandas => jacarandas
+    :smallest => smallest
+    :whole_sefer => whole_sefer
+    :your_own => your_own
+  }
+}
+
+pub fn Chapter.number(self) -> Int { Int(self) + 1 }
+pub fn Chapter.next(self) -> Chapter? { Chapter.all.get(Int(self) + 1) }
+
+const first_pot = Plan {
+  title: "The first pot",
+  story: "Three households are moving in. Give each one a plot that's an easy walk from someone "
+    + "who is free at the same hour.",
+  drawing: """
+    *............*
+    .######..*.D..
+    .#A::B#......o
+    .#::::#...=...
+    .#C::*#.o.=..*
+    .##/###...=...
+    ==============
+    ...o.*...E....
+    *..........o.*
+    """,
+  residents: [:almaz, :mulu, :yonas, :tigist, :kebede],
+  newcomers: [:selam, :chaltu, :genet],
+}
+
+const fences = Plan {
+  title: "Over the fence",
+  story: "They can smell each other's beans roasting, but there's a tin fence in the way. "
+    + "Two gates will do, if you hang them well.",
+  drawing: """
+    *.....*......*
+    .############.
+    .#A::#::B#o:#.
+    .#:::#:::#::#.
+    .#*:C#D:*#:E#.
+    .######/#####.
+    ==============
+    ..F..o...G::H.
+    *.....*..:::.*
+    """,
+  residents: [:bekele, :hirut, :dawit, :samuel, :almaz, :zehara, :tolosa, :meron],
+  newcomers: [:mulu, :lensa],
+  gates: 2,
+}
+
+const common = Plan {
+  title: "Common ground",
+  story: "Rough grass is slow going, and a swept yard is quick. You have only three yards, so "
+    + "put them where everybody's walks cross.",
+  drawing: """
+    *.........#F:G
+    ..........#:::
+    .o...C..o.##/#
+    ....A.......=.
+    .........B..=.
+    ..*..E..D...=*
+    ............=.
+    =============o
+    *...H:I....*..
+    """,
+  residents: [:tigist, :dawit, :kebede, :samuel, :bekele, :almaz, :hagos, :tolosa, :meron],
+  newcomers: [:jemal],
+  yards: 3,
+}
+
+const jacarandas = Plan {
+  title: "Under the jacarandas",
+  story: "Bekele and Hirut are old friends, but the lane between them is long and hot. "
+    + "A tree shades the eight squares around it.",
+  drawing: """
+    #E:F#.~.....*.
+    #:::#.~...B...
+    ##/##.~...=...
+    ......~...=...
+    ..A===+====...
+    .....o~...=...
+    ......~~..=D..
+    .o.C...~..=...
+    *......~..=..*
+    """,
+  residents: [:bekele, :hirut, :kebede, :tigist, :almaz, :tolosa],
+  newcomers: [:chaltu, :dawit],
+  trees: 3,
+}
+
+const smallest = Plan {
+  title: "Who comes first",
+  story: "A newcomer joins the smallest circle that suits them, and five is a full circle. "
+    + "So think about who should move in first.",
+  drawing: """
+    *.....=......*
+    #####.=.######
+    #A:o#.=.#D::E#
+    #:::/===/::::#
+    #B:o#.=.#F:G:#
+    #:::#.=.#:::H#
+    #C:o#.=.#I::*#
+    #####.=.##/###
+    *....o=.....o.
+    """,
+  residents: [:tigist, :bekele, :kebede, :almaz, :tolosa, :meron, :yonas, :mulu, :aster],
+  newcomers: [:lensa, :selam, :dawit, :nuru],
+}
+
+const whole_sefer = Plan {
+  title: "The whole sefer",
+  story: "A sefer is a neighborhood, and in this one everybody is drinking alone. "
+    + "You'll need all that you've learned.",
+  drawing: """
+    A:o#..*.~..o.F
+    :::#.B..~.....
+    ####....~.####
+    o..=====+=#G:o
+    ...=....~.#::#
+    C..=..o.~.####
+    ...=....~...H.
+    .*.=====+==...
+    D..o.E..~..o.*
+    """,
+  residents: [:tigist, :hirut, :kebede, :almaz, :dawit, :samuel, :jemal, :tolosa],
+  newcomers: [:selam, :lensa, :mulu, :hana, :genet, :zehara],
+  gates: 2,
+  yards: 4,
+  trees: 2,
+}
+
+const your_own = Plan {
+  title: "A sefer of your own",
+  story: "Open land, and everyone you've met. Build homes on any grass, and use as many gates, "
+    + "yards and trees as you like.",
+  drawing: """
+    *..........~.*
+    .#####.....~..
+    .#...#..*..~..
+    .#...#.....~..
+    .##/##.....~..
+    ===========+==
+    .......=..~~..
+    .......=..~...
+    *......=..~..*
+    """,
+  residents: [],
+  newcomers: Person.all,
+  gates: none,
+  yards: none,
+  trees: none,
+  builds_on_grass: true,
+}

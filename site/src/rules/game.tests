@@ -1,0 +1,95 @@
+import ./cast { Person }
+import ./helpers { at }
+
+fn settle(person: Person, spot: Str) -> Move { :settle(person.household(), at(spot)) }
+fn build(piece: Piece, spot: Str) -> Move { :build(piece, at(spot)) }
+
+fn played(chapter: Chapter, moves: [Move]) -> Game {
+  var game = Game(chapter)
+  for move in moves { game = game.after(move) }
+  game
+}
+
+fn alone(game: Game) -> List<Text> {
+  game.place.drinking_alone().map(member => member.household.name)
+}
+
+fn solution(chapter: Chapter) -> List<Move> {
+  match chapter {
+    :first_pot => [settle(:selam, "N3"), settle(:chaltu, "L9"), settle(:genet, "D8")]
+    :fences => [build(:gate, "F3"), build(:gate, "D6"), settle(:lensa, "F8"), settle(:mulu, "K3")]
+    :common => [build(:yard, "F4"), build(:yard, "G4"), build(:yard, "H4"), settle(:jemal, "I3")]
+    :jacarandas => [
+      build(:tree, "E4"), build(:tree, "H4"), build(:tree, "J4"), settle(:chaltu, "B8"),
+      settle(:dawit, "F6"),
+    ]
+    :smallest => [
+      settle(:dawit, "D3"), settle(:selam, "D5"), settle(:lensa, "D7"), settle(:nuru, "M9"),
+    ]
+    :whole_sefer => [
+      settle(:lensa, "L1"), build(:gate, "D2"), settle(:selam, "C1"), build(:gate, "K4"),
+      build(:tree, "J5"), settle(:mulu, "L9"), build(:yard, "L8"), settle(:hana, "A4"),
+      build(:yard, "F3"), settle(:zehara, "G6"), build(:tree, "A5"), settle(:genet, "D9"),
+    ]
+    // The cast is listed by hours, so those who are next to each other in it have one in common.
+    :your_own => List.filled_by(Person.all.size, i => settle(Person.all[i], open_plots[i]))
+  }
+}
+
+const open_plots =
+  "C3 D3 E3 G2 G3 G4 H1 I1 J1 I4 J4 K4 A7 A8 C7 C8 E7 E8 G8 G9 I7 I8 M7 M8 M2 N2 N3 N4".split(' ')
+    .list()
+
+test "every chapter can be won, and isn't won before the last move" {
+  chapter = each(Chapter.all)
+  moves = solution(chapter)
+  expect not played(chapter, moves[..moves.size - 1]).is_won()
+  expect played(chapter, moves).is_won()
+}
+
+test "every drawing fills the map" {
+  expect each(Chapter.all).plan().drawing.lines().map(line => line.size) == List.filled(9, 14)
+}
+
+test "housing everyone doesn't win while someone drinks alone" {
+  game = played(:smallest, [
+    settle(:lensa, "D7"), settle(:selam, "D5"), settle(:dawit, "D3"), settle(:nuru, "M9"),
+  ])
+  expect game.waiting().is_empty() and alone(game) == ["Kebede"] and not game.is_won()
+}
+
+test "each thing is built only on its own ground" {
+  expect Game(:whole_sefer).after(build(:gate, "E2")) fails :wrong_ground(:gate)
+  expect Game(:whole_sefer).after(build(:yard, "C1")) fails :wrong_ground(:yard)
+  expect Game(:whole_sefer).after(build(:tree, "A1")) fails :wrong_ground(:tree)
+  expect Game(:whole_sefer).after(settle(:selam, "E2")) fails :no_plot
+  expect Game(:your_own).after(settle(:selam, "A6")) fails :no_plot
+}
+
+test "a newcomer moves in only once" {
+  expect played(:first_pot, [settle(:selam, "N3"), settle(:selam, "L9")]) fails :not_waiting
+}
+
+test "supplies run out, and what's taken back can be used again" {
+  game = played(:fences, [build(:gate, "C2"), build(:gate, "D2")])
+  expect game.after(build(:gate, "E2")) fails :none_left(:gate)
+  undone = game.after(:take_back(at("C2")))
+  expect undone.left(:gate) == 1 and undone.place.land.at(at("C2")) == :fence
+}
+
+test "what was there at the start can't be taken back" {
+  expect Game(:fences).after(:take_back(at(each("H6", "A1", "C3", "D3", "B1")))) fails :not_yours
+}
+
+test "a newcomer can be taken back only while they drink alone" {
+  game = played(:first_pot, [settle(:selam, "N3"), settle(:genet, "L9")])
+  expect game.after(:take_back(at("N3"))) fails :has_company(_)
+  undone = game.after(:take_back(at("L9")))
+  expect undone.waiting().map(household => household.name) == ["Chaltu", "Genet"]
+  expect undone.is_plot(at("L9"))
+}
+
+test "a tree that a circle depends on can't be taken back" {
+  game = played(:jacarandas, solution(:jacarandas))
+  expect game.after(:take_back(at("H4"))) fails :would_split(_, _)
+}
