@@ -4,7 +4,8 @@ with test_tabs
 
 test "each chapter has its own land" {
   tab = open_tab("/")
-  expect tab.count(css(".map .plot")) == 4
+  things = [".plot", ".house", ".tree", ".gate", ".fence"]
+  expect things.map(thing => tab.count(css(".map {thing}"))) == [4, 5, 8, 1, 17]
   tab.click("2")
-  expect tab.count(css(".map .plot")) == 2
+  expect things.map(thing => tab.count(css(".map {thing}"))) == [2, 8, 8, 1, 35]
 }

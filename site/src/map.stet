@@ -2,6 +2,7 @@
 import ./art/ground { Ground }
 import ./art/layout
 import ./art/skyline { Skyline }
+import ./art/standing { Standing }
 import ./rules/neighborhood { Neighborhood }
 
 pub view Map(place: Neighborhood) {
@@ -13,5 +14,6 @@ pub view Map(place: Neighborhood) {
   >
     <Ground land={place.land}/>
     <Skyline/>
+    <Standing place={place}/>
   </svg>
 }

@@ -1,6 +1,6 @@
 /* The frame of the page: its masthead, and where the map and the panels go. */
 
-body { background: var(--paper) }
+html, body { background: var(--paper) }
 
 .masthead {
   display: flex;

@@ -6,7 +6,7 @@ import ./layout { centered_on, every_spot, side, variety }
 const directions = [(0, -1), (-1, 0), (1, 0), (0, 1)]
 
 pub view Ground(land: Land) {
-  live stream = network(land, [:stream, :bridge], [:stream, :bridge])
+  live stream = network(land, [:stream, :bridge], [:stream, :bridge], bend: 8)
   live lanes = network(land, [:lane, :bridge], [:lane, :bridge, :gate])
 
   <Cobbles/>
@@ -17,11 +17,8 @@ pub view Ground(land: Land) {
   <g class="network">
     <path d={@stream} stroke="#86a05a" stroke-width="54"/>
     <path d={@stream} stroke="#69b3c4" stroke-width="40"/>
-    <path d={@stream} class="ripples"/>
   </g>
-  for spot in every_spot if land.at(spot) is :yard | :home | :gate {
-    <Earth land={land} spot={spot}/>
-  }
+  <path class="earth" d={earth(land)}/>
   <g class="network">
     <path d={@lanes} stroke="#9a9382" stroke-width="46"/>
     <path d={@lanes} stroke="url(#cobbles)" stroke-width="41"/>
@@ -29,6 +26,7 @@ pub view Ground(land: Land) {
   for spot in every_spot {
     <g transform={centered_on(spot)}>
       match land.at(spot) {
+        :stream => <path class="ripples" d="M-11-12q3 3 6 0t6 0M0 14q3 3 6 0t6 0"/>
         :bridge => <Bridge/>
         :plot => <Plot/>
         :yard => <YardLife kind={variety(spot, 7)}/>
@@ -45,14 +43,15 @@ pub view Ground(land: Land) {
 
 // A line through the middle of the squares of these kinds, which runs to those that they join. It
 // goes off the edge of the map if it was heading that way.
-fn network(land: Land, kinds: [Square], joins: [Square]) -> Text {
+fn network(land: Land, kinds: [Square], joins: [Square], bend: Int = 0) -> Text {
   var path = ""
   for spot in every_spot {
     if not kinds.has(land.at(spot)) { continue }
     for (across, down) in directions {
       next = land.beside(spot, across, down) else land.beside(spot, -across, -down) else continue
       if joins.has(next) {
-        path += "M{layout.x(spot)} {layout.y(spot)}l{across * side / 2} {down * side / 2}"
+        path += "M{layout.x(spot)} {layout.y(spot)}"
+        path += "q{across * 16 + down * bend} {down * 16 + across * bend} {across * 32} {down * 32}"
       }
     }
   }
@@ -88,18 +87,31 @@ view Grass(spot: Spot, is_bare: Bool) {
   </g>
 }
 
-// Swept earth runs together with the earth beside it, and up to the foot of a fence.
-view Earth(land: Land, spot: Spot) {
-  fn reaches(across: Int, down: Int) -> Bool {
-    land.beside(spot, across, down) is some(:yard | :home | :gate | :fence)
+// The outline of all the swept earth. Each patch has round corners, except where it runs into
+// another patch or up to the foot of a fence.
+fn earth(land: Land) -> Text {
+  var path = ""
+  for spot in every_spot {
+    if land.at(spot) is not :yard | :home | :gate { continue }
+    (x, y) = (layout.x(spot), layout.y(spot))
+    path += "M{x - 16} {y - 32}h32q16 0 16 16v32q0 16-16 16h-32q-16 0-16-16v-32q0-16 16-16Z"
+    for down in -1..=1 {
+      for across in -1..=1 {
+        if runs_on(land, spot, across, down) {
+          path += "M{x + across * 32 - 32} {y + down * 32 - 32}h64v64h-64Z"
+        }
+      }
+    }
   }
 
-  <g class="earth" transform={centered_on(spot)}>
-    <rect x="-32" y="-32" width={side} height={side} rx="16"/>
-    for i, (across, down) in directions if reaches(across, down) key i {
-      <rect x={across * 32 - 32} y={down * 32 - 32} width={side} height={side}/>
-    }
-  </g>
+  path
+}
+
+fn runs_on(land: Land, spot: Spot, across: Int, down: Int) -> Bool {
+  (across, down) != (0, 0)
+    and [(across, 0), (0, down), (across, down)].all(
+      ((x, y)) => land.beside(spot, x, y) is some(:yard | :home | :gate | :fence)
+    )
 }
 
 pub view Shade(spot: Spot) {
