@@ -5,7 +5,8 @@ import ./layout { centered_on, every_spot, side, variety }
 
 const directions = [(0, -1), (-1, 0), (1, 0), (0, 1)]
 
-pub view Ground(land: Land) {
+// `children` is drawn on the grass, but under the lanes and yards.
+pub view Ground(land: Land, children: view()) {
   live stream = network(land, [:stream, :bridge], [:stream, :bridge], bend: 8)
   live lanes = network(land, [:lane, :bridge], [:lane, :bridge, :gate])
 
@@ -18,6 +19,7 @@ pub view Ground(land: Land) {
     <path d={@stream} stroke="#86a05a" stroke-width="54"/>
     <path d={@stream} stroke="#69b3c4" stroke-width="40"/>
   </g>
+  children()
   <path class="earth" d={earth(land)}/>
   <g class="network">
     <path d={@lanes} stroke="#9a9382" stroke-width="46"/>
@@ -95,6 +97,7 @@ fn earth(land: Land) -> Text {
     if land.at(spot) is not :yard | :home | :gate { continue }
     (x, y) = (layout.x(spot), layout.y(spot))
     path += "M{x - 16} {y - 32}h32q16 0 16 16v32q0 16-16 16h-32q-16 0-16-16v-32q0-16 16-16Z"
+    if land.at(spot) == :gate { continue }
     for down in -1..=1 {
       for across in -1..=1 {
         if runs_on(land, spot, across, down) {

@@ -16,7 +16,7 @@ pub view House(name: Str) {
   live roof = roofs[variety(@seed, roofs.size)]
   live door = doors[variety(@seed, doors.size)]
 
-  <g class="house">
+  <g class="house" transform="translate(0 -4)">
     <rect class="cast-shadow" x="-24" y="8" width="54" height="9" rx="4"/>
     <rect x="-23" y="-13" width="46" height="26" fill={walls[variety(@seed, walls.size)]}/>
     <path class="cast-shadow" d="M-23 8h46v5h-46ZM-23-13h46v6h-46Z"/>

@@ -1,0 +1,19 @@
+import test_tabs { BrowserTab, css }
+
+// The transform of something that's drawn on the square with this name, such as "C4".
+pub fn on_square(name: Str) -> Text {
+  "translate({(Int(name[0]) - 65) * 64 + 32} {(Int(name[1]) - 49) * 64 + 32})"
+}
+
+// The squares on which the map draws something of this class, row by row.
+pub fn squares_with(tab: BrowserTab, class: Str) -> List<Text> {
+  var found = List<Text>()
+  for row in 1..=9 {
+    for column in "ABCDEFGHIJKLMN".chars {
+      name = "{column}{row}"
+      if tab.count(css(".map .{class}[transform='{on_square(name)}']")) > 0 { found.push(name) }
+    }
+  }
+
+  found
+}

@@ -1,0 +1,34 @@
+import test_tabs { css, open_tab }
+import ./helpers { on_square, squares_with }
+
+with test_tabs
+
+test "each chapter has its own land" {
+  tab = open_tab("/")
+  things = [".plot", ".house", ".tree", ".gate", ".fence"]
+  expect things.map(thing => tab.count(css(".map {thing}"))) == [4, 5, 8, 1, 17]
+  tab.click("2")
+  expect things.map(thing => tab.count(css(".map {thing}"))) == [2, 8, 8, 1, 35]
+}
+
+test "smoke marks the host, and a single cup marks whoever drinks alone" {
+  tab = open_tab("/")
+  expect squares_with(tab, "hosting") == ["C3"] and tab.count(css(".map .smoke")) == 1
+  expect squares_with(tab, "alone") == ["L2", "J8"] and tab.count(css(".map .lone-cup")) == 2
+}
+
+test "a name tag has the household's name and free hours" {
+  tab = open_tab("/")
+  tag = ".map [transform='{on_square("F3")}'] .name-tag"
+  expect tab.texts(css("{tag} text")) == ["Mulu"]
+  hours = ["morning", "noon", "afternoon", "evening"]
+  expect hours.map(hour => tab.count(css("{tag} .free[data-hour={hour}]"))) == [0, 0, 1, 1]
+}
+
+test "a trail leads from each guest's door to the host's" {
+  tab = open_tab("/")
+  trails = ".map .trails[data-hour=afternoon] .trail"
+  expect tab.count(css(".map .trail")) == 2
+  expect tab.count(css("{trails}[d^='M352 166'][d*='Q288 160'][d$='L160 166']")) == 1
+  expect tab.count(css("{trails}[d^='M160 294'][d*='Q160 224'][d$='L160 166']")) == 1
+}
