@@ -2,16 +2,31 @@
 @import "./styles/page.css";
 @import "./styles/map.css";
 @import "./styles/marks.css";
+@import "./styles/panels.css";
 
 @palette { color: #9c4423; gray: warm }
 
 :root {
   --font-heading: "Iowan Old Style", "Palatino Linotype", Palatino, Georgia, serif;
   --radius: 10px;
-  --paper: light-dark(#f8f0e1, #1f1712);
-  --sheet: light-dark(#fffbf2, #2c211a);
-  --rule: light-dark(#e5d6bb, #493a2e);
   --coffee: #3d2417;
+  --paper: #f8f0e1;
+  --sheet: #fffbf2;
+  --well: #f1e8d6;
+  --rule: #e5d6bb;
+  --faint: #c2ab85;
+  --brew: #5a3119;
+}
+
+@media (prefers-color-scheme: dark) {
+  :root {
+    --paper: #1f1712;
+    --sheet: #2c211a;
+    --well: #3a2d23;
+    --rule: #493a2e;
+    --faint: #7d6850;
+    --brew: #d9a066;
+  }
 }
 
 /* Each hour has its color, on the map and everywhere else. */

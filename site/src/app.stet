@@ -1,6 +1,8 @@
 // Close Enough for Coffee: a neighborhood of coffee circles, to be grown until nobody drinks alone.
 import widgets/tabs
+import widgets/tooltips
 import ./map { Map }
+import ./panels { Circles, DrinkingAlone, Story }
 import ./play
 import ./rules/chapters { Chapter }
 
@@ -13,8 +15,14 @@ view Page() {
     <main>
       <tabs.Panel id="chapters" class="chapter">
         <div class="board"><Map place={play.game.place}/></div>
+        <aside class="panels">
+          <Story/>
+          <DrinkingAlone/>
+          <Circles/>
+        </aside>
       </tabs.Panel>
     </main>
+    <tooltips.Tooltips/>
   </div>
 }
 

@@ -7,7 +7,10 @@ part walks_proof
 // A walk of up to this many minutes is an easy one.
 pub const easy_minutes = 10
 
-pub type Limit = Int where 0 <= it <= 3 * grid.spot_count
+// This is time enough to cross every square on the map.
+pub const longest_minutes = 3 * grid.spot_count
+
+pub type Limit = Int where 0 <= it <= longest_minutes
 
 // `route` has the squares that are crossed on the way, without those at the two ends. So it's empty
 // for people who live next door to each other.

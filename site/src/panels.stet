@@ -1,0 +1,63 @@
+// The panels beside the map: the story so far, who's alone, and the circles.
+import ./people { HourIcon, Resident }
+import ./play
+import ./rules/circle { Circle }
+import ./words
+
+pub view Story() {
+  live plan = play.game.chapter.plan()
+  live housed = play.game.place.members().size
+  live everyone = @housed + play.game.waiting().size
+  live in_company = @housed - play.game.place.drinking_alone().size
+
+  <section class="story">
+    <p class="eyebrow">"Chapter {play.game.chapter.number()}"</p>
+    <h2>{@plan.title}</h2>
+    <p>{@plan.story}</p>
+    <div class="cups" aria-hidden="true">
+      for cup in 0..@everyone { <span class.poured={cup < @in_company}></span> }
+    </div>
+    <p class="tally">"{@in_company} of {@everyone} households have company"</p>
+  </section>
+}
+
+pub view DrinkingAlone() {
+  live alone = play.game.place.drinking_alone()
+
+  if not @alone.is_empty() {
+    <section class="lonely">
+      <h3>"Drinking alone"</h3>
+      <ul>
+        for member in @alone key member.spot {
+          <li class="resident">
+            <Resident household={member.household} note={words.why_alone(play.game.place, member)}/>
+          </li>
+        }
+      </ul>
+    </section>
+  }
+}
+
+pub view Circles() {
+  live circles = play.game.place.circles
+    .filter(circle => not circle.is_alone())
+    .sorted_by(circle => Int(circle.hour()))
+
+  <section class="circles">
+    <h3>"Coffee circles"</h3>
+    if @circles.is_empty() {
+      <p class="muted">"There are none yet. It only takes two."</p>
+    }
+    <ul>
+      for i, circle in @circles key i { <CircleCard circle={circle}/> }
+    </ul>
+  </section>
+}
+
+view CircleCard(circle: Circle) {
+  <li class="circle" data-hour={circle.hour().name}>
+    <span class="when"><HourIcon hour={circle.hour()}/>{circle.hour().label}</span>
+    <strong>"{circle.host().household.name} hosts today"</strong>
+    <small>"Then {words.names(circle.guests())}"</small>
+  </li>
+}

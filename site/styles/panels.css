@@ -1,0 +1,78 @@
+/* The panels beside the map. */
+
+.panels { display: grid; gap: 1.1rem; align-content: start }
+.panels ul { display: grid; gap: .4rem; margin: 0; padding: 0; list-style: none }
+.panels p { margin: 0 }
+
+.panels h3, .eyebrow {
+  margin: 0 0 .4rem;
+  font: 700 .72rem/1.2 var(--font-sans);
+  letter-spacing: .08em;
+  text-transform: uppercase;
+  color: var(--muted-foreground);
+}
+
+.story h2 { margin: .1rem 0 .3rem; font-size: 1.7rem; line-height: 1.15 }
+.story .eyebrow { color: var(--primary-text) }
+.story .tally { font-size: .85rem; font-weight: 600 }
+
+/* There's a cup for each household, and it's poured once they have company. */
+.cups { display: flex; flex-wrap: wrap; gap: .25rem; margin: .7rem 0 .3rem }
+
+.cups span {
+  width: 1.3rem;
+  height: 1.05rem;
+  border: 2px solid var(--faint);
+  border-radius: 2px 2px 10px 10px;
+  background: linear-gradient(#0000 50%, var(--brew) 0) 0 0 / 100% 200%;
+  transition: background-position .6s;
+}
+
+.cups .poured { background-position: 0 90% }
+
+.resident, .circle {
+  display: grid;
+  align-items: center;
+  gap: 0 .6rem;
+  border: 1px solid var(--rule);
+  border-radius: var(--radius);
+  background: var(--sheet);
+  line-height: 1.3;
+  text-align: start;
+}
+
+.resident { grid-template-columns: 2.4rem 1fr auto; width: 100%; padding: .35rem .55rem }
+.resident .portrait { grid-row: span 2; width: 2.4rem; height: 2.4rem }
+.resident small { grid-column: 2 / -1 }
+.panels small { font-size: .8rem; font-weight: 400; color: var(--muted-foreground) }
+
+.hours { display: flex; gap: 2px }
+.hours svg { width: .85rem; height: .85rem }
+
+.hours span {
+  display: grid;
+  place-items: center;
+  width: 1.5rem;
+  height: 1.2rem;
+  border-radius: 4px;
+  color: var(--faint);
+  background: var(--well);
+}
+
+.hours .free { color: var(--on-hour); background: var(--hour) }
+
+.circle { grid-template-columns: 4.4rem 1fr; overflow: hidden }
+.circle strong { align-self: end; padding-top: .35rem }
+.circle small { align-self: start; padding-bottom: .35rem }
+
+.circle .when {
+  display: grid;
+  grid-row: span 2;
+  place-content: center;
+  justify-items: center;
+  height: 100%;
+  font-size: .72rem;
+  font-weight: 700;
+  color: var(--on-hour);
+  background: var(--hour);
+}
