@@ -1,5 +1,6 @@
 @import "stet/look";
 @import "./styles/page.css";
+@import "./styles/board.css";
 @import "./styles/map.css";
 @import "./styles/marks.css";
 @import "./styles/panels.css";

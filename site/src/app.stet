@@ -1,8 +1,10 @@
 // Close Enough for Coffee: a neighborhood of coffee circles, to be grown until nobody drinks alone.
 import widgets/tabs
 import widgets/tooltips
+import ./caption { Caption }
+import ./toolbar { Toolbar }
 import ./map { Map }
-import ./panels { Circles, DrinkingAlone, Story }
+import ./panels { Circles, DrinkingAlone, Newcomers, Story }
 import ./play
 import ./rules/chapters { Chapter }
 
@@ -14,9 +16,14 @@ view Page() {
     </header>
     <main>
       <tabs.Panel id="chapters" class="chapter">
-        <div class="board"><Map place={play.game.place}/></div>
+        <div class="board">
+          <Toolbar/>
+          <div class="frame"><Map place={play.game.place}/></div>
+          <div class="under-map"><Caption/></div>
+        </div>
         <aside class="panels">
           <Story/>
+          <Newcomers/>
           <DrinkingAlone/>
           <Circles/>
         </aside>

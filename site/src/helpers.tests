@@ -17,3 +17,18 @@ pub fn squares_with(tab: BrowserTab, class: Str) -> List<Text> {
 
   found
 }
+
+pub fn square(name: Str) -> Text { css(".squares [aria-label^='{name},']") }
+
+// Picks a tool, and uses it on each of the squares.
+pub fn use(tab: BrowserTab, tool: Str, squares: [Str]) {
+  tab.click(tool)
+  for name in squares { tab.click(square(name)) }
+}
+
+pub fn settle(tab: BrowserTab, newcomer: Str, name: Str) {
+  use(tab, "Find a home for {newcomer}", [name])
+}
+
+pub fn caption(tab: BrowserTab) -> Text { tab.texts(css(".caption"))[0] }
+pub fn tally(tab: BrowserTab) -> Text { tab.texts(css(".tally"))[0] }

@@ -6,6 +6,7 @@ import ./art/marks { LoneCup, NameTag, Smoke }
 import ./art/skyline { Skyline }
 import ./art/standing { Standing }
 import ./rules/neighborhood { Neighborhood }
+import ./squares { Squares }
 
 pub view Map(place: Neighborhood) {
   <svg
@@ -21,6 +22,7 @@ pub view Map(place: Neighborhood) {
     <Skyline/>
     <Standing place={place}/>
     <Marks place={place}/>
+    <Squares/>
   </svg>
 }
 

@@ -1,4 +1,4 @@
-// The panels beside the map: the story so far, who's alone, and the circles.
+// The panels beside the map: the story so far, who's moving in, who's alone, and the circles.
 import ./people { HourIcon, Resident }
 import ./play
 import ./rules/circle { Circle }
@@ -7,7 +7,7 @@ import ./words
 pub view Story() {
   live plan = play.game.chapter.plan()
   live housed = play.game.place.members().size
-  live everyone = @housed + play.game.waiting().size
+  live everyone = @housed + play.waiting.size
   live in_company = @housed - play.game.place.drinking_alone().size
 
   <section class="story">
@@ -19,6 +19,29 @@ pub view Story() {
     </div>
     <p class="tally">"{@in_company} of {@everyone} households have company"</p>
   </section>
+}
+
+pub view Newcomers() {
+  if not play.waiting.is_empty() {
+    <section class="newcomers">
+      <h3>"Looking for a home"</h3>
+      <ul>
+        for household in play.waiting key household.name {
+          <li>
+            <button
+              class="plain resident"
+              aria-label="Find a home for {household.name}"
+              aria-description="Free {words.free_hours(household)}"
+              aria-pressed={play.tool == :home and play.newcomer == household}
+              on.click={play.choose_newcomer(household)}
+            >
+              <Resident household={household} note={household.about}/>
+            </button>
+          </li>
+        }
+      </ul>
+    </section>
+  }
 }
 
 pub view DrinkingAlone() {

@@ -76,3 +76,6 @@
   color: var(--on-hour);
   background: var(--hour);
 }
+
+/* The last chapter has a long line of newcomers. */
+.newcomers ul { max-height: 21.5rem; overflow-y: auto }

@@ -12,6 +12,15 @@ pub table Piece | square: Square | goes_on: Square {
   tree          | :tree          | :grass
 }
 
+// How many of a piece a chapter begins with, or none if there's no limit.
+pub fn Piece.supply(self, chapter: Chapter) -> Size? {
+  match self {
+    :gate => chapter.plan().gates
+    :yard => chapter.plan().yards
+    :tree => chapter.plan().trees
+  }
+}
+
 pub type Move = settle(Household, Spot) | build(Piece, Spot) | take_back(Spot)
 
 pub type Refusal =
@@ -51,13 +60,7 @@ pub fn Game.waiting(self) -> List<Household> {
 
 // How many of a piece are still to place, or none if there's no limit.
 pub fn Game.left(self, piece: Piece) -> Int? {
-  plan = @chapter.plan()
-  supply = try match piece {
-    :gate => plan.gates
-    :yard => plan.yards
-    :tree => plan.trees
-  }
-
+  supply = try piece.supply(@chapter)
   supply + first_land(@chapter).count(piece.square) - @place.land.count(piece.square)
 }
 

@@ -3,16 +3,16 @@ import ./grid { Spot }
 
 // `minutes` is the time to cross in the sun, and is none where nobody can pass.
 pub table Square | symbol: Char | label: Str     | minutes: Int? {
-  grass          | '.'          | "rough grass"  | 3
-  plot           | 'o'          | "empty plot"   | 3
-  lane           | '='          | "cobbled lane" | 2
-  bridge         | '+'          | "footbridge"   | 2
-  gate           | '/'          | "gate"         | 2
-  yard           | ':'          | "shared yard"  | 1
-  fence          | '#'          | "fence"        | none
-  stream         | '~'          | "stream"       | none
-  tree           | '*'          | "shade tree"   | none
-  home           | '^'          | "home"         | none
+  grass          | '.'          | "Rough grass"  | 3
+  plot           | 'o'          | "Empty plot"   | 3
+  lane           | '='          | "Cobbled lane" | 2
+  bridge         | '+'          | "Footbridge"   | 2
+  gate           | '/'          | "Gate"         | 2
+  yard           | ':'          | "Shared yard"  | 1
+  fence          | '#'          | "Fence"        | none
+  stream         | '~'          | "Stream"       | none
+  tree           | '*'          | "Shade tree"   | none
+  home           | '^'          | "Home"         | none
 }
 
 pub data Land { squares: List<Square> } where squares.size == grid.spot_count

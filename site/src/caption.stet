@@ -1,0 +1,22 @@
+// The line under the map, which says what has just happened or what to do next.
+import ./play { Tool }
+
+pub view Caption() {
+  <p class="caption" role="status" class.refusal={play.news?.is_refusal == true}>
+    {play.news?.text else instruction(play.tool, play.newcomer?.name)}
+  </p>
+}
+
+fn instruction(tool: Tool, newcomer: Text?) -> Text {
+  match tool {
+    :home => if newcomer is some(name) {
+      "Choose where {name} will live."
+    } else {
+      "Everyone has a home."
+    }
+    :build(:gate) => "Choose a piece of fence. A gate takes 2 minutes to pass."
+    :build(:yard) => "Choose some rough grass. It takes 3 minutes to cross, and a yard takes 1."
+    :build(:tree) => "Choose some rough grass. Shade takes a minute off each square around a tree."
+    :take_back => "Choose something that you built, to use it somewhere else."
+  }
+}

@@ -1,0 +1,79 @@
+// What the page says about a square, and about a move before and after it's made.
+import ./rules/circle { Member }
+import ./rules/game { Game, Move, Piece, Refusal }
+import ./rules/grid { Spot }
+import ./rules/neighborhood { Neighborhood }
+import ./rules/obstacles { obstacle }
+import ./words { names, why_alone }
+
+// A preview says what would happen, and the news says what will.
+pub type Tense = would | will
+
+pub fn describe_square(place: Neighborhood, spot: Spot) -> Text {
+  if place.member_at(spot) is some(member) { return describe_home(place, member) }
+  label = place.land.at(spot).label
+  minutes = place.land.minutes_to_cross(spot) else return "{label}: nobody can walk through."
+  shade = if place.land.is_shaded(spot) { ", in the shade" } else { "" }
+  "{label}{shade}: {minutes.with_noun("minute", "minutes")} to cross."
+}
+
+fn describe_home(place: Neighborhood, member: Member) -> Text {
+  introduction = "{member.household.name}: {member.household.about}."
+  circle = place.circle_of(member.spot) else panic("every member is in a circle")
+  if circle.is_alone() { return "{introduction} {why_alone(place, member)}" }
+  others = circle.members.filter(other => other.spot != member.spot)
+  "{introduction} Has coffee with {names(others)} {circle.hour().phrase}."
+}
+
+pub fn describe_move(before: Neighborhood, after: Neighborhood, move: Move, tense: Tense) -> Text {
+  joinings = new_company(before, after, tense)
+  if not joinings.is_empty() { return joinings.join(" ") }
+  match move {
+    :settle(household, spot) => {
+      reason = why_alone(after, Member { household, spot })
+      "{household.name} {tense.name} drink alone here. {reason}"
+    }
+    :build(piece, _) => shorter_walk(before, after, tense)
+      else "This {piece.name} {tense.name} not bring anyone together yet."
+    :take_back(spot) => if before.member_at(spot) is some(member) {
+      "{member.household.name} {tense.name} wait for another home."
+    } else {
+      "You {tense.name} have this {before.land.at(spot).name} to use again."
+    }
+  }
+}
+
+// A sentence for each circle that has gained members.
+fn new_company(before: Neighborhood, after: Neighborhood, tense: Tense) -> List<Text> {
+  after.circles.filter_map(circle => {
+    earlier = try before.circle_of(circle.host().spot)
+    joining = circle.members.filter(member => not earlier.has(member.spot))
+    if joining.is_empty() { return none }
+    "{names(joining)} {tense.name} join {names(earlier.members)} for coffee {circle.hour().phrase}."
+  })
+}
+
+// The first walk that's still too long, but has become shorter.
+fn shorter_walk(before: Neighborhood, after: Neighborhood, tense: Tense) -> Text? {
+  for alone in after.drinking_alone() {
+    :too_far(other, minutes) = obstacle(after, alone) else continue
+    if obstacle(before, alone) is :too_far(_, earlier) and earlier <= minutes { continue }
+    return "{names([alone, other])} {tense.name} be {minutes} minutes apart, which is still too far."
+  }
+
+  none
+}
+
+pub fn describe_refusal(game: Game, refusal: Refusal) -> Text {
+  match refusal {
+    :not_waiting => "Everyone has a home."
+    :no_plot if game.chapter.plan().builds_on_grass => "A home needs a square of rough grass."
+    :no_plot => "A home needs an empty plot. Look for the pegs and string."
+    :wrong_ground(:gate) => "A gate goes in a fence."
+    :wrong_ground(piece) => "A {piece.name} goes on rough grass."
+    :none_left(piece) => "You have no {piece.name}s left. Take one back to use it here."
+    :not_yours => "You can take back only what you've built."
+    :has_company(member) => "{member.household.name} has a circle now, and wants to stay."
+    :would_split(a, b) => "That would leave {names([a, b])} too far apart, and split their circle."
+  }
+}
