@@ -6,6 +6,7 @@ import ./toolbar { Toolbar }
 import ./map { Map }
 import ./panels { Circles, DrinkingAlone, Newcomers, Story }
 import ./play
+import ./pointing
 import ./rules/chapters { Chapter }
 
 view Page() {
@@ -33,13 +34,18 @@ view Page() {
   </div>
 }
 
+fn open_chapter(chapter: Chapter) {
+  play.open(chapter)
+  pointing.clear()
+}
+
 view ChapterTabs() {
   <tabs.Tabs
     id="chapters"
     aria-label="Chapters"
     items={Chapter.all}
     selected={play.game.chapter}
-    on.select={play.open(value)}
+    on.select={open_chapter(value)}
   >
     view label(chapter) { "{chapter.number()}" }
   </tabs.Tabs>

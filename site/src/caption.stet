@@ -1,9 +1,13 @@
-// The line under the map, which says what has just happened or what to do next.
+// The line under the map, which says what a click would do, what has just happened, or what to do
+// next.
 import ./play { Tool }
+import ./pointing
 
 pub view Caption() {
-  <p class="caption" role="status" class.refusal={play.news?.is_refusal == true}>
-    {play.news?.text else instruction(play.tool, play.newcomer?.name)}
+  live is_refusal = pointing.preview?.is_refusal else play.news?.is_refusal else false
+
+  <p class="caption" role="status" class.refusal={@is_refusal}>
+    {pointing.preview?.text else play.news?.text else instruction(play.tool, play.newcomer?.name)}
   </p>
 }
 

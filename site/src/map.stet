@@ -1,12 +1,16 @@
 // The picture of the neighborhood, in layers from the ground up.
 import ./art/footpaths { Trails, WornGrass }
-import ./art/ground { Ground }
+import ./art/ground { Ground, Shade }
 import ./art/layout { centered_on }
 import ./art/marks { LoneCup, NameTag, Smoke }
+import ./art/reach { NearHomes, Reach }
 import ./art/skyline { Skyline }
 import ./art/standing { Standing }
+import ./play
+import ./pointing
 import ./rules/neighborhood { Neighborhood }
 import ./squares { Squares }
+import ./toolbar { Sample }
 
 pub view Map(place: Neighborhood) {
   <svg
@@ -20,10 +24,26 @@ pub view Map(place: Neighborhood) {
       <Trails land={place.land} circle={circle}/>
     }
     <Skyline/>
+    if pointing.featured is some(home) {
+      <Reach land={pointing.previewed_place.land} from={home}/>
+    }
     <Standing place={place}/>
+    <Ghost/>
     <Marks place={place}/>
+    if pointing.featured is some(home) {
+      <NearHomes land={pointing.previewed_place.land} from={home}/>
+    }
     <Squares/>
   </svg>
+}
+
+// A faint picture of what a click would build.
+view Ghost() {
+  spot = pointing.pointed else return
+
+  if pointing.preview?.after is none { return }
+  if play.tool == :build(:tree) { <g class="shade"><Shade spot={spot}/></g> }
+  <g class="to-be-built" transform={centered_on(spot)}><Sample tool={play.tool}/></g>
 }
 
 view Marks(place: Neighborhood) {

@@ -1,6 +1,7 @@
 // The panels beside the map: the story so far, who's moving in, who's alone, and the circles.
 import ./people { HourIcon, Resident }
 import ./play
+import ./pointing
 import ./rules/circle { Circle }
 import ./words
 
@@ -52,8 +53,17 @@ pub view DrinkingAlone() {
       <h3>"Drinking alone"</h3>
       <ul>
         for member in @alone key member.spot {
-          <li class="resident">
-            <Resident household={member.household} note={words.why_alone(play.game.place, member)}/>
+          <li>
+            <button
+              class="plain resident"
+              aria-pressed={pointing.pinned == member.spot}
+              on.click={pointing.toggle_pin(member.spot)}
+            >
+              <Resident
+                household={member.household}
+                note={words.why_alone(play.game.place, member)}
+              />
+            </button>
           </li>
         }
       </ul>

@@ -54,6 +54,12 @@ pub fn use_tool(spot: Spot) {
   @game = after
 }
 
+pub fn tell_about(spot: Spot) {
+  @news = News { text: reports.describe_square(@game.place, spot) }
+}
+
+pub fn clear_news() { @news = none }
+
 fn refuse(refusal: Refusal) {
   @news = News { text: reports.describe_refusal(@game, refusal), is_refusal: true }
 }

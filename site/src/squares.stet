@@ -1,6 +1,8 @@
 // The invisible buttons that lie over the map, one to each square.
 import ./art/layout { every_spot, side }
-import ./play
+import ./play { Tool }
+import ./rules/game { Game }
+import ./pointing
 import ./rules/grid { Spot }
 import ./rules/neighborhood { Neighborhood }
 
@@ -8,7 +10,7 @@ pub view Squares() {
   // Tab stops at only one square, and the arrow keys go on from there.
   var tab_stop: Spot = 0
 
-  <g class="squares">
+  <g class="squares" on.pointerleave={pointing.point_at(none)}>
     for spot in every_spot {
       <rect
         id="square-{spot}"
@@ -20,8 +22,11 @@ pub view Squares() {
         height={side}
         rx="8"
         tabindex={if spot == @tab_stop { 0 } else { -1 }}
+        class.open={is_open(play.game, play.tool, play.newcomer is not none, spot)}
         on.focus={@tab_stop = spot}
-        on.click={play.use_tool(spot)}
+        on.blur={if pointing.pointed == spot { pointing.point_at(none) }}
+        on.pointerenter={if not event.touch { pointing.point_at(spot) }}
+        on.click={pointing.press(spot)}
         on.keydown={press(event, spot)}
       />
     }
@@ -35,7 +40,7 @@ fn press(event: KeyEvent, spot: Spot) {
     "ArrowLeft" => step(spot, -1, 0)
     "ArrowRight" => step(spot, 1, 0)
     "ArrowDown" => step(spot, 0, 1)
-    "Enter" | " " => if not event.repeat { play.use_tool(spot) }
+    "Enter" | " " => if not event.repeat { pointing.press(spot) }
     else => return
   }
 
@@ -44,7 +49,14 @@ fn press(event: KeyEvent, spot: Spot) {
 }
 
 fn step(from: Spot, across: Int, down: Int) {
-  if grid.offset(from, across, down) is some(to) { Window.focus("square-{to}") }
+  to = grid.offset(from, across, down) else return
+  Window.focus("square-{to}")
+  pointing.point_at(to)
+}
+
+// The plots beckon while there's someone to house.
+fn is_open(game: Game, tool: Tool, has_newcomer: Bool, spot: Spot) -> Bool {
+  tool == :home and has_newcomer and game.place.land.at(spot) == :plot
 }
 
 fn contents(place: Neighborhood, spot: Spot) -> Text {

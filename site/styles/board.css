@@ -42,6 +42,18 @@
 }
 
 .squares rect { fill: transparent; cursor: pointer; outline: none }
+.squares .open { stroke: #fff; stroke-width: 3; stroke-opacity: .8 }
+
+@media (hover: hover) {
+  .squares rect:hover { stroke: #fff; stroke-width: 3 }
+}
+
+@media (prefers-reduced-motion: no-preference) {
+  .squares .open { animation: beckon 2s ease-in-out infinite }
+}
+
+@keyframes beckon { 50% { stroke-opacity: .1 } }
+
 .squares rect:focus-visible { stroke: var(--coffee); stroke-width: 4 }
 
 .under-map { display: flex; align-items: center; gap: 1rem }

@@ -30,3 +30,12 @@
 }
 
 @keyframes bob { 50% { translate: 0 -3px } }
+
+/* What's shown while the player points at something. */
+
+.reach rect { fill: #fffbe9; opacity: .55 }
+.reach text { font-size: 17px; font-weight: 700; text-anchor: middle; fill: var(--coffee) }
+.featured rect { fill: none; stroke: var(--coffee); stroke-width: 3 }
+.near rect { fill: var(--coffee); stroke: #fffaf0; stroke-width: 1.5 }
+.near text { font-size: 11.5px; font-weight: 700; text-anchor: middle; fill: #fffaf0 }
+.to-be-built { opacity: .8 }

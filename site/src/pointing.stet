@@ -1,0 +1,57 @@
+// The square that the player is pointing at, and what the tool would do there.
+import ./play
+import ./reports
+import ./rules/game { Game, Move }
+import ./rules/grid { Spot }
+import ./rules/neighborhood { Neighborhood }
+
+// `after` is the neighborhood as it would be, if the move is allowed.
+pub data Preview { text: Text, after: Neighborhood? = none, is_refusal: Bool = false }
+
+pub var pointed: Spot? = none
+
+// A home that's been clicked goes on showing its walks while the player builds for it.
+pub var pinned: Spot? = none
+
+pub live preview =
+  @pointed.map(spot => preview_of(play.game, play.move_for(play.tool, play.newcomer, spot), spot))
+
+pub live previewed_place = @preview?.after else play.game.place
+
+// The home whose easy walks are drawn. It may be one that's only being previewed.
+pub live featured = [@pointed, @pinned]
+  .filter_map(spot => spot)
+  .first_where(spot => @previewed_place.land.at(spot) == :home)
+
+pub fn point_at(spot: Spot?) { @pointed = spot }
+pub fn clear() { (@pointed, @pinned) = (none, none) }
+
+pub fn toggle_pin(spot: Spot) {
+  @pinned = if @pinned == spot { none } else { spot }
+  if @pinned is none { play.clear_news() } else { play.tell_about(spot) }
+}
+
+// The preview is put away, so that the caption can say what came of the press.
+pub fn press(spot: Spot) {
+  @pointed = none
+  if play.game.place.land.at(spot) == :home and play.tool != :take_back {
+    toggle_pin(spot)
+  } else {
+    play.use_tool(spot)
+  }
+}
+
+fn preview_of(game: Game, move: Move?, spot: Spot) -> Preview {
+  plain = Preview { text: reports.describe_square(game.place, spot) }
+  attempt = move else return plain
+  after = game.after(attempt) catch refusal {
+    // Merely passing over the wrong kind of square is no mistake.
+    if refusal is :no_plot | :wrong_ground(_) | :not_yours { return plain }
+    return Preview { text: reports.describe_refusal(game, refusal), is_refusal: true }
+  }
+
+  Preview {
+    text: reports.describe_move(game.place, after.place, attempt, :would),
+    after: after.place,
+  }
+}

@@ -1,0 +1,79 @@
+import test_tabs { BrowserTab, css, open_tab }
+import ./helpers { caption, on_square, square, squares_with, tally, use }
+
+with test_tabs
+
+fn mark_on(tab: BrowserTab, class: Str, name: Str) -> List<Text> {
+  tab.texts(css(".map .{class}[transform='{on_square(name)}'] text"))
+}
+
+test "pointing at a plot shows what would happen, and changes nothing" {
+  tab = open_tab("/")
+  tab.hover(square("N3"))
+  expect caption(tab) == "Selam would join Tigist for coffee in the morning."
+  expect squares_with(tab, "to-be-built") == ["N3"] and mark_on(tab, "near", "L2") == ["4 min"]
+  tab.hover(css("h1"))
+  expect caption(tab) == "Choose where Selam will live."
+  expect squares_with(tab, "to-be-built") == [] and tally(tab) == "3 of 8 households have company"
+}
+
+test "pointing at any other square says how long it takes to cross" {
+  tab = open_tab("/")
+  for (name, text) in [
+    ("H2", "Rough grass: 3 minutes to cross."),
+    ("F7", "Cobbled lane, in the shade: 1 minute to cross."),
+    ("B2", "Fence: nobody can walk through."),
+    ("F3", "Mulu: Weaves cotton in Shiro Meda. Has coffee with Almaz and Yonas in the afternoon."),
+  ] {
+    tab.hover(square(name))
+    expect caption(tab) == text
+  }
+}
+
+test "a home's reach is the squares that take ten minutes or less" {
+  tab = open_tab("/")
+  tab.click("2")
+  tab.hover(square("C3"))
+  expect squares_with(tab, "within") == ["D3", "E3", "C4", "D4", "E4", "D5"]
+  expect mark_on(tab, "within", "E4") == ["3"] and squares_with(tab, "near") == ["E5"]
+  tab.click("4")
+  tab.hover(square("C5"))
+  expect mark_on(tab, "within", "H5") == ["10"] and mark_on(tab, "within", "I5") == []
+}
+
+test "a clicked home keeps its reach, which grows with each preview" {
+  tab = open_tab("/")
+  tab.click("2")
+  use(tab, "Gate", ["C3"])
+  tab.hover(square("F3"))
+  expect caption(tab) == "Hirut would join Bekele for coffee at noon."
+  expect squares_with(tab, "featured") == ["C3"] and mark_on(tab, "near", "I3") == ["6 min"]
+  tab.click(square("C3"))
+  expect squares_with(tab, "featured") == []
+}
+
+test "a home is found from its card, and let go in another chapter" {
+  tab = open_tab("/")
+  tab.click("2")
+  tab.click(css(".lonely li:first-child button"))
+  expect squares_with(tab, "featured") == ["C3"]
+  tab.click("1")
+  expect squares_with(tab, "featured") == []
+}
+
+test "a move that would split a circle is flagged before it's made" {
+  tab = open_tab("/")
+  tab.click("2")
+  use(tab, "Gate", ["F3"])
+  tab.click("Take back")
+  tab.hover(square("F3"))
+  expect tab.texts(css(".caption.refusal"))
+    == ["That would leave Bekele and Hirut too far apart, and split their circle."]
+}
+
+test "the arrow keys preview too" {
+  tab = open_tab("/")
+  tab.focus(square("N2"))
+  tab.press("down")
+  expect caption(tab) == "Selam would join Tigist for coffee in the morning."
+}
