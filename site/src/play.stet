@@ -1,14 +1,28 @@
 // The game that's being played, and the tool that's in the player's hand.
+import storage
+import extra/undo
 import ./reports
 import ./rules/chapters { Chapter }
 import ./rules/game { Game, Move, Piece, Refusal }
 import ./rules/grid { Spot }
 import ./rules/household { Household }
+import ./rules/progress { Progress }
 
 pub type Tool = home | build(Piece) | take_back
 pub data News { text: Text, is_refusal: Bool = false }
 
-pub var game = Game(:first_pot)
+live saved = storage.slot("coffee", Progress {}, on.outside_change: forget_history())
+
+// Each tab can have its own chapter open.
+var chapter = @saved.value.last_opened
+var history = undo.History<Game>.new(max_steps: 200)
+
+pub live game = @saved.value.game(@chapter)
+pub live won_chapters = @saved.value.won
+pub live can_undo = @history.can_undo()
+pub live can_redo = @history.can_redo()
+pub live can_start_over = @game != Game(@chapter)
+
 pub var news: News? = none
 
 var chosen_tool = Tool.home
@@ -27,7 +41,10 @@ pub live tools: List<Tool> = [Tool.home]
 pub live tool = if @tools.has(@chosen_tool) { @chosen_tool } else { Tool.home }
 
 pub fn open(chapter: Chapter) {
-  @game = Game(chapter)
+  if chapter == @chapter { return }
+  @chapter = chapter
+  @saved.change(it => it.last_opened = chapter)
+  @history.clear()
   (@chosen_tool, @chosen_newcomer, @news) = (:home, none, none)
 }
 
@@ -51,8 +68,36 @@ pub fn use_tool(spot: Spot) {
   move = move_for(@tool, @newcomer, spot) else return refuse(:not_waiting)
   after = @game.after(move) catch refusal { return refuse(refusal) }
   @news = News { text: reports.describe_move(@game.place, after.place, move, :will) }
-  @game = after
+  step_to(after)
 }
+
+pub fn start_over() {
+  step_to(Game(@chapter))
+  (@chosen_tool, @chosen_newcomer) = (:home, none)
+  @news = News { text: "The chapter starts over. Undo will bring back what you had." }
+}
+
+pub fn undo_move() {
+  var earlier = copy @game
+  if @history.undo(edit earlier) { keep(earlier) }
+  @news = none
+}
+
+pub fn redo_move() {
+  var later = copy @game
+  if @history.redo(edit later) { keep(later) }
+  @news = none
+}
+
+fn step_to(next: Game) {
+  @history.record(@game)
+  keep(next)
+}
+
+fn keep(next: Game) { @saved.change(it => it.keep(next)) }
+
+// Undo would otherwise erase what another tab has done.
+fn forget_history() { @history.clear() }
 
 pub fn tell_about(spot: Spot) {
   @news = News { text: reports.describe_square(@game.place, spot) }

@@ -93,3 +93,55 @@ test "the arrow keys move over the map, stop at its edge, and Enter builds" {
   tab.press("enter")
   expect tab.attribute(square("N3"), "aria-label") == "N3, Selam's home"
 }
+
+test "Undo and Redo step through the moves, and skip a refused one" {
+  tab = open_tab("/")
+  expect tab.is_disabled("Undo") and tab.is_disabled("Redo") and tab.is_disabled("Start over")
+  use(tab, "Home", ["N3", "A1", "L9"])
+  expect tally(tab) == "7 of 8 households have company"
+  tab.click("Undo")
+  tab.click("Undo")
+  expect tally(tab) == "3 of 8 households have company" and tab.is_disabled("Undo")
+  tab.click("Redo")
+  expect tally(tab) == "5 of 8 households have company"
+}
+
+test "starting over can be undone" {
+  tab = open_tab("/")
+  use(tab, "Home", ["N3", "L9"])
+  tab.click("Start over")
+  expect tally(tab) == "3 of 8 households have company"
+  tab.click("Undo")
+  expect tally(tab) == "7 of 8 households have company"
+}
+
+test "each chapter is kept through a reload, and Undo stays in its own" {
+  tab = open_tab("/")
+  use(tab, "Home", ["N3"])
+  tab.click("2")
+  expect tab.is_disabled("Undo")
+  use(tab, "Gate", ["F3"])
+  tab.reload()
+  expect tally(tab) == "4 of 10 households have company"
+  tab.click("1")
+  expect tally(tab) == "5 of 8 households have company"
+}
+
+test "two tabs build on each other's work, and neither can undo the other's" {
+  (one, other) = (open_tab("/"), open_tab("/"))
+  use(one, "Home", ["N3"])
+  use(other, "Home", ["L9"])
+  expect tally(one) == "7 of 8 households have company" and one.is_disabled("Undo")
+  other.click("2")
+  use(other, "Gate", ["F3"])
+  expect tally(one) == "7 of 8 households have company"
+}
+
+test "the game goes on if it can't be read, or can't be saved" {
+  tab = open_tab("/")
+  tab.store(:local, "coffee", "not a game")
+  tab.reload()
+  tab.set_storage_full(true)
+  use(tab, "Home", ["N3", "L9"])
+  expect tally(tab) == "7 of 8 households have company"
+}

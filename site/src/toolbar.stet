@@ -21,7 +21,20 @@ pub view Toolbar() {
     <div class="tools" role="group" aria-label="Tools">
       for tool in play.tools key label(tool) { <ToolButton tool={tool}/> }
     </div>
+    <IconButton label="Undo" disabled={not play.can_undo} on.click={play.undo_move()}>
+      <Icon name={icons.undo_2}/>
+    </IconButton>
+    <IconButton label="Redo" disabled={not play.can_redo} on.click={play.redo_move()}>
+      <Icon name={icons.redo_2}/>
+    </IconButton>
+    <IconButton label="Start over" disabled={not play.can_start_over} on.click={play.start_over()}>
+      <Icon name={icons.rotate_ccw}/>
+    </IconButton>
   </div>
+}
+
+pub view IconButton(label: Str, children: view(), ...button) {
+  <button class="ghost icon" aria-label={label} data-tip={label} ...>children()</button>
 }
 
 view ToolButton(tool: Tool) {

@@ -1,4 +1,5 @@
 // A coffee circle: who's in it, when it meets, and whose turn it is to host.
+import json { Json }
 import ./grid { Spot }
 import ./household { Hour, Household }
 
@@ -27,6 +28,8 @@ pub type Circle { pub readonly members: List<Member> } where 1 <= members.size <
       @members[i].hosted_on == 0 or @members[i].hosted_on < @members[j].hosted_on
     }
   }
+
+pub Circle is Json
 
 pub fn Circle.of_one(household: Household, spot: Spot, today: Day) -> Circle {
   claim result.members == [Member { household, spot, hosted_on: today }]

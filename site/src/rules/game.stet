@@ -1,4 +1,5 @@
 // One chapter in play: what the player may do, and what they have left to do it with.
+import json { Json }
 import ./chapters { Chapter }
 import ./circle { Member }
 import ./grid { Spot }
@@ -33,6 +34,7 @@ pub type Refusal =
   | would_split(Member, Member)
 
 pub type Game { pub readonly chapter: Chapter, pub readonly place: Neighborhood }
+pub Game is Json
 
 pub fn Game.new(chapter: Chapter) -> Game {
   plan = chapter.plan()

@@ -1,4 +1,5 @@
 // The land and the circles on it. Every change to either one goes through this file.
+import json { Json }
 import ./circle { Circle, Day, Member }
 import ./grid { Spot }
 import ./household { Household }
@@ -21,6 +22,8 @@ pub type Neighborhood {
   }
   // Every circle has a host for today.
   claim every circle in @circles { circle.host().hosted_on == @day }
+
+pub Neighborhood is Json
 
 pub fn Neighborhood.new(land: Land) -> Neighborhood {
   require every spot in 0..grid.spot_count { land.at(spot) != :home }
