@@ -3,6 +3,7 @@
 @import "./styles/board.css";
 @import "./styles/map.css";
 @import "./styles/marks.css";
+@import "./styles/days.css";
 @import "./styles/panels.css";
 
 @palette { color: #9c4423; gray: warm }

@@ -2,12 +2,14 @@
 import widgets/tabs
 import widgets/tooltips
 import ./caption { Caption }
-import ./toolbar { Toolbar }
+import ./clock
+import ./days { DayControls }
 import ./map { Map }
 import ./panels { Circles, DrinkingAlone, Newcomers, Story }
 import ./play
 import ./pointing
 import ./rules/chapters { Chapter }
+import ./toolbar { Toolbar }
 
 view Page() {
   <div class="page">
@@ -20,7 +22,7 @@ view Page() {
         <div class="board">
           <Toolbar/>
           <div class="frame"><Map place={play.game.place}/></div>
-          <div class="under-map"><Caption/></div>
+          <div class="under-map"><Caption/><DayControls/></div>
         </div>
         <aside class="panels">
           <Story/>
@@ -37,6 +39,7 @@ view Page() {
 fn open_chapter(chapter: Chapter) {
   play.open(chapter)
   pointing.clear()
+  clock.stop()
 }
 
 view ChapterTabs() {

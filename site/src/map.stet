@@ -6,6 +6,8 @@ import ./art/marks { LoneCup, NameTag, Smoke }
 import ./art/reach { NearHomes, Reach }
 import ./art/skyline { Skyline }
 import ./art/standing { Standing }
+import ./clock
+import ./days { Daylight, Gatherings }
 import ./play
 import ./pointing
 import ./rules/neighborhood { Neighborhood }
@@ -15,6 +17,7 @@ import ./toolbar { Sample }
 pub view Map(place: Neighborhood) {
   <svg
     class="map"
+    data-light={if clock.is_running { clock.hour.name } else { "plain" }}
     viewBox="0 {-layout.sky_height} {layout.width} {layout.height + layout.sky_height}"
     role="group"
     aria-label="The neighborhood"
@@ -28,8 +31,10 @@ pub view Map(place: Neighborhood) {
       <Reach land={pointing.previewed_place.land} from={home}/>
     }
     <Standing place={place}/>
+    <Daylight/>
     <Ghost/>
     <Marks place={place}/>
+    <Gatherings/>
     if pointing.featured is some(home) {
       <NearHomes land={pointing.previewed_place.land} from={home}/>
     }

@@ -77,6 +77,14 @@ pub fn start_over() {
   @news = News { text: "The chapter starts over. Undo will bring back what you had." }
 }
 
+// A day isn't a step to undo, or watching for a while would bury the player's moves.
+pub fn next_day() {
+  var tomorrow = copy @game
+  tomorrow.next_day()
+  keep(tomorrow)
+  @news = News { text: reports.describe_day(tomorrow.place) }
+}
+
 pub fn undo_move() {
   var earlier = copy @game
   if @history.undo(edit earlier) { keep(earlier) }

@@ -64,6 +64,16 @@ fn shorter_walk(before: Neighborhood, after: Neighborhood, tense: Tense) -> Text
   none
 }
 
+pub fn describe_day(place: Neighborhood) -> Text {
+  hosts = place.circles.filter(circle => not circle.is_alone()).map(circle => copy circle.host())
+  if hosts.is_empty() { return "It's day {place.day}, and nobody has a guest." }
+  if hosts.size > 5 {
+    return "It's day {place.day}, and smoke rises from {hosts.size} homes."
+  }
+
+  "It's day {place.day}, and the turn to host has come to {names(hosts)}."
+}
+
 pub fn describe_refusal(game: Game, refusal: Refusal) -> Text {
   match refusal {
     :not_waiting => "Everyone has a home."

@@ -27,6 +27,7 @@
 .gate .door { fill: #3b8fd0; stroke: #1f5c92; stroke-width: 1.5; stroke-linejoin: round }
 .gate .arch { fill: none; stroke: #1f5c92; stroke-width: 2.5 }
 .dapple { stroke-width: 4.5; stroke-linecap: round }
+.windows { fill: #48413f; stroke: #fffaf0; stroke-width: 1.5 }
 .ridges { stroke: #2a160c; stroke-width: 1.2; opacity: .25 }
 .eaves { stroke: #2a160c; stroke-width: 2; stroke-linecap: round; opacity: .4 }
 

@@ -21,7 +21,7 @@ pub view House(name: Str) {
     <rect x="-23" y="-13" width="46" height="26" fill={walls[variety(@seed, walls.size)]}/>
     <path class="cast-shadow" d="M-23 8h46v5h-46ZM-23-13h46v6h-46Z"/>
     <rect x="-5" y="-5" width="11" height="18" rx="1" fill={@door}/>
-    <path d="M-18-4h8v8h-8ZM11-4h8v8h-8Z" fill="#48413f" stroke="#fffaf0" stroke-width="1.5"/>
+    <path class="windows" d="M-18-4h8v8h-8ZM11-4h8v8h-8Z"/>
     if variety(@seed, 4) == 0 {
       <path d="M18-30l3-8" stroke="#6d6a66" stroke-width="1.5"/>
       <ellipse cx="21" cy="-38" rx="6" ry="4" transform="rotate(35 21 -38)" fill="#f4f1ea"/>

@@ -57,6 +57,8 @@ pub fn Circle.hour(self) -> Hour {
   Hour.all.first_where(hour => @is_free(hour)) else panic("the members share an hour")
 }
 
+pub fn Circle.meets_at(self, hour: Hour) -> Bool { not @is_alone() and @hour() == hour }
+
 // Whether the household is free at an hour when all the members are.
 pub fn Circle.has_time_for(self, household: Household) -> Bool {
   Hour.all.any(hour => household.free.has(hour) and @is_free(hour))

@@ -1,0 +1,43 @@
+// The passing of the day, while the player watches. Only the turn of the day changes the game.
+import ./play
+import ./rules/household { Hour }
+
+const hour_ms = 6000.0
+
+// An hour in which no circle meets goes by faster.
+const quiet_hour_ms = 1500.0
+
+pub var is_running = false
+pub var hour = Hour.morning
+
+// How much of the hour has gone, from 0 to 1.
+pub var elapsed = 0.0
+
+live is_quiet = not play.game.place.circles.any(circle => circle.meets_at(@hour))
+
+pub fn start() { (@is_running, @hour, @elapsed) = (true, :morning, 0.0) }
+pub fn stop() { @is_running = false }
+
+pub fn next_day() {
+  play.next_day()
+  (@hour, @elapsed) = (:morning, 0.0)
+}
+
+task tick {
+  run while @is_running
+
+  var last_frame = await Window.next_frame()
+  loop {
+    now = await Window.next_frame()
+
+    // A hidden tab gets no frames, and shouldn't catch up when it's shown again.
+    @elapsed += min(now - last_frame, 250.0) / if @is_quiet { quiet_hour_ms } else { hour_ms }
+    last_frame = now
+    if @elapsed >= 1.0 { next_hour() }
+  }
+}
+
+fn next_hour() {
+  next = Hour.all.get(Int(@hour) + 1) else return next_day()
+  (@hour, @elapsed) = (next, 0.0)
+}

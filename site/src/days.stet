@@ -1,0 +1,37 @@
+// The calendar's controls, and what the map shows while the day is being watched.
+import icons { Icon }
+import ./art/gathering { Gathering }
+import ./art/layout
+import ./clock
+import ./play
+
+pub view DayControls() {
+  <div class="days" role="group" aria-label="Days">
+    <p class="today">
+      <strong>"Day {play.game.place.day}"</strong>
+      if clock.is_running { <small>{clock.hour.label}</small> }
+    </p>
+    <button on.click={if clock.is_running { clock.stop() } else { clock.start() }}>
+      <Icon name={if clock.is_running { icons.square } else { icons.play }}/>
+      if clock.is_running { "Stop" } else { "Watch" }
+    </button>
+    <button on.click={clock.next_day()}><Icon name={icons.skip_forward}/>"Next day"</button>
+  </div>
+}
+
+// The style sheet tints this by the hour.
+pub view Daylight() {
+  <rect
+    class="daylight"
+    y={-layout.sky_height}
+    width={layout.width}
+    height={layout.height + layout.sky_height}
+  />
+}
+
+pub view Gatherings() {
+  if not clock.is_running { return }
+  for circle in play.game.place.circles if circle.meets_at(clock.hour) key circle.host().spot {
+    <Gathering land={play.game.place.land} circle={circle} elapsed={clock.elapsed}/>
+  }
+}

@@ -1,0 +1,68 @@
+import test_tabs { BrowserTab, css, open_tab, wait }
+import ./helpers { caption, settle, squares_with }
+
+with test_tabs
+
+fn today(tab: BrowserTab) -> Text { tab.texts(css(".today > *")).join(", ") }
+
+fn watched_tab() -> BrowserTab {
+  tab = open_tab("/")
+  tab.set_frame_rate(10)
+  tab.click("Watch")
+  tab
+}
+
+test "the smoke goes round the circle, and a newcomer's turn comes before any second one" {
+  tab = open_tab("/")
+  tab.click("Next day")
+  expect caption(tab) == "It's day 2, and the turn to host has come to Mulu."
+  expect squares_with(tab, "hosting") == ["F3"]
+  settle(tab, "Genet", "D8")
+  expect tab.texts(css(".circle small")) == ["Then Yonas, Genet and Almaz"]
+  for home in ["C5", "D8", "C3", "F3"] {
+    tab.click("Next day")
+    expect squares_with(tab, "hosting") == [home]
+  }
+
+  tab.reload()
+  expect today(tab) == "Day 6" and tab.texts(css(".circle strong")) == ["Mulu hosts today"]
+}
+
+test "guests walk over at their hour and no other, and then the day turns" {
+  tab = watched_tab()
+  wait(1s)
+  expect today(tab) == "Day 1, Morning" and tab.count(css(".guest")) == 0
+  wait(3s)
+  expect today(tab) == "Day 1, Afternoon" and tab.count(css(".guest.walking")) == 2
+  wait(2s)
+  expect squares_with(tab, "gathering") == ["C3"]
+  expect tab.count(css(".guest[transform='translate(136.0 178.0)']:not(.walking)")) == 1
+  wait(4s)
+  expect today(tab) == "Day 1, Evening" and tab.count(css(".guest")) == 0
+  wait(1500ms)
+  expect today(tab) == "Day 2, Morning" and squares_with(tab, "hosting") == ["F3"]
+}
+
+test "the days stop with Stop, or on leaving the chapter" {
+  tab = watched_tab()
+  wait(4s)
+  tab.click(each("Stop", "2"))
+  wait(30s)
+  expect today(tab) == "Day 1" and tab.count(css(".guest")) == 0
+}
+
+test "someone can join, and be undone, in the middle of a gathering" {
+  tab = watched_tab()
+  wait(4s)
+  settle(tab, "Genet", "D8")
+  expect tab.count(css(".guest")) == 3
+  tab.click("Undo")
+  expect tab.count(css(".guest")) == 2
+}
+
+test "a day passes even if there are no circles" {
+  tab = open_tab("/")
+  tab.click("7")
+  tab.click("Next day")
+  expect caption(tab) == "It's day 2, and nobody has a guest."
+}
