@@ -1,9 +1,11 @@
 // Close Enough for Coffee: a neighborhood of coffee circles, to be grown until nobody drinks alone.
+import icons { Icon }
 import widgets/tabs
 import widgets/tooltips
 import ./caption { Caption }
 import ./clock
 import ./days { DayControls }
+import ./ending { Ending }
 import ./map { Map }
 import ./panels { Circles, DrinkingAlone, Newcomers, Story }
 import ./play
@@ -21,7 +23,10 @@ view Page() {
       <tabs.Panel id="chapters" class="chapter">
         <div class="board">
           <Toolbar/>
-          <div class="frame"><Map place={play.game.place}/></div>
+          <div class="scene">
+            <div class="frame"><Map place={play.game.place}/></div>
+            <Ending on.continue_to={continue_to(value)}/>
+          </div>
           <div class="under-map"><Caption/><DayControls/></div>
         </div>
         <aside class="panels">
@@ -42,6 +47,12 @@ fn open_chapter(chapter: Chapter) {
   clock.stop()
 }
 
+// The button that was pressed is about to go, so the focus moves to the new chapter's title.
+fn continue_to(chapter: Chapter) {
+  open_chapter(chapter)
+  Window.focus("chapter-title")
+}
+
 view ChapterTabs() {
   <tabs.Tabs
     id="chapters"
@@ -50,6 +61,11 @@ view ChapterTabs() {
     selected={play.game.chapter}
     on.select={open_chapter(value)}
   >
-    view label(chapter) { "{chapter.number()}" }
+    view label(chapter) {
+      <span class="chapter-number" data-tip={chapter.plan().title}>"{chapter.number()}"</span>
+      if play.won_chapters.has(chapter) {
+        <span class="won" role="img" aria-label="finished"><Icon name={icons.check}/></span>
+      }
+    }
   </tabs.Tabs>
 }

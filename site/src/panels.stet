@@ -13,12 +13,15 @@ pub view Story() {
 
   <section class="story">
     <p class="eyebrow">"Chapter {play.game.chapter.number()}"</p>
-    <h2>{@plan.title}</h2>
+    <h2 id="chapter-title" tabindex="-1">{@plan.title}</h2>
     <p>{@plan.story}</p>
     <div class="cups" aria-hidden="true">
       for cup in 0..@everyone { <span class.poured={cup < @in_company}></span> }
     </div>
     <p class="tally">"{@in_company} of {@everyone} households have company"</p>
+    if @plan.hint is some(hint) and not play.game.is_won() {
+      <details class="hint" key={play.game.chapter}><summary>"A hint"</summary>{hint}</details>
+    }
   </section>
 }
 

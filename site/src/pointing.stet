@@ -1,4 +1,5 @@
 // The square that the player is pointing at, and what the tool would do there.
+import ./ending
 import ./play
 import ./reports
 import ./rules/game { Game, Move }
@@ -34,10 +35,14 @@ pub fn toggle_pin(spot: Spot) {
 // The preview is put away, so that the caption can say what came of the press.
 pub fn press(spot: Spot) {
   @pointed = none
-  if play.game.place.land.at(spot) == :home and play.tool != :take_back {
-    toggle_pin(spot)
-  } else {
-    play.use_tool(spot)
+  if play.game.place.land.at(spot) == :home and play.tool != :take_back { return toggle_pin(spot) }
+
+  was_won = play.game.is_won()
+  play.use_tool(spot)
+  if @pinned == spot { @pinned = none }
+  if play.game.is_won() and not was_won {
+    @pinned = none
+    ending.celebrate()
   }
 }
 

@@ -43,6 +43,19 @@ html, body { background: var(--paper) }
 
 .masthead [role=tab]:hover { background: #fbf1dc22 }
 .masthead [role=tab][aria-selected=true] { color: var(--coffee); background: #fbf1dc }
+.chapter-number { display: grid; place-items: center; width: 100%; height: 100% }
+
+.masthead .won {
+  position: absolute;
+  inset: auto -.25rem -.2rem auto;
+  display: grid;
+  padding: .12rem;
+  border-radius: 50%;
+  color: var(--coffee);
+  background: #f0ab00;
+}
+
+.masthead .won svg { width: .7rem; height: .7rem; stroke-width: 4 }
 .masthead :focus-visible { outline-color: #e9a800 }
 
 .chapter {

@@ -12,7 +12,7 @@
   color: var(--muted-foreground);
 }
 
-.story h2 { margin: .1rem 0 .3rem; font-size: 1.7rem; line-height: 1.15 }
+.story h2 { margin: .1rem 0 .3rem; font: 700 1.8rem/1.15 var(--font-heading); outline: none }
 .story .eyebrow { color: var(--primary-text) }
 .story .tally { font-size: .85rem; font-weight: 600 }
 
@@ -79,3 +79,6 @@
 
 /* The last chapter has a long line of newcomers. */
 .newcomers ul { max-height: 21.5rem; overflow-y: auto }
+
+.hint { margin-top: .3rem; padding: 0; border: 0; font-size: .88rem }
+.hint summary { width: fit-content; gap: .4rem; padding: .15rem 0; color: var(--primary-text) }

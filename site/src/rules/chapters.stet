@@ -8,6 +8,7 @@ pub type Chapter = first_pot | fences | common | jacarandas | smallest | whole_s
 pub data Plan {
   title: Text,
   story: Text,
+  hint: Text? = none,
   drawing: Text,
   residents: List<Person>,
   newcomers: List<Person>,
@@ -36,6 +37,7 @@ const first_pot = Plan {
   title: "The first pot",
   story: "Three households are moving in. Give each one a plot that's an easy walk from someone "
     + "who is free at the same hour.",
+  hint: "Look at the colors under each name. Selam and Tigist are both free in the morning.",
   drawing: """
     *............*
     .######..*.D..
@@ -55,6 +57,7 @@ const fences = Plan {
   title: "Over the fence",
   story: "They can smell each other's beans roasting, but there's a tin fence in the way. "
     + "Two gates will do, if you hang them well.",
+  hint: "Bekele and Hirut need one gate, and Dawit and Zehara need the other.",
   drawing: """
     *.....*......*
     .############.
@@ -75,6 +78,7 @@ const common = Plan {
   title: "Common ground",
   story: "Rough grass is slow going, and a swept yard is quick. You have only three yards, so "
     + "put them where everybody's walks cross.",
+  hint: "All three walks can go along the row that Tigist lives in.",
   drawing: """
     *.........#F:G
     ..........#:::
@@ -95,6 +99,7 @@ const jacarandas = Plan {
   title: "Under the jacarandas",
   story: "Bekele and Hirut are old friends, but the lane between them is long and hot. "
     + "A tree shades the eight squares around it.",
+  hint: "Every square of the lane between them needs shade. One tree can cover the whole corner.",
   drawing: """
     #E:F#.~.....*.
     #:::#.~...B...
@@ -115,6 +120,7 @@ const smallest = Plan {
   title: "Who comes first",
   story: "A newcomer joins the smallest circle that suits them, and five is a full circle. "
     + "So think about who should move in first.",
+  hint: "Whoever has the fewest free hours has the fewest choices. House Dawit first.",
   drawing: """
     *.....=......*
     #####.=.######
@@ -134,6 +140,7 @@ const whole_sefer = Plan {
   title: "The whole sefer",
   story: "A sefer is a neighborhood, and in this one everybody is drinking alone. "
     + "You'll need all that you've learned.",
+  hint: "Hirut and Jemal can share a circle, with a gate and some help. The newcomers suit the rest.",
   drawing: """
     A:o#..*.~..o.F
     :::#.B..~.....

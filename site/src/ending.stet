@@ -1,0 +1,30 @@
+// The end of a chapter.
+import icons { Icon }
+import ./clock
+import ./play
+import ./rules/chapters { Chapter }
+
+// The day begins to play by itself at the winning move, unless motion is unwelcome.
+pub fn celebrate() {
+  if not clock.is_running and not Window.matches_media("(prefers-reduced-motion: reduce)") {
+    clock.start()
+  }
+}
+
+pub view Ending(on.continue_to: Chapter) {
+  <div class="ending" role="status">
+    if play.game.is_won() {
+      <div class="ribbon">
+        <p>
+          <strong>"Nobody drinks alone"</strong>
+          <small>"“Nu, buna tetu!” Come, drink coffee!"</small>
+        </p>
+        if play.game.chapter.next() is some(next) {
+          <button class="primary" on.click={on.continue_to(next)}>
+            "Next chapter" <Icon name={icons.arrow_right}/>
+          </button>
+        }
+      </div>
+    }
+  </div>
+}
