@@ -5,6 +5,7 @@
 @import "./styles/marks.css";
 @import "./styles/days.css";
 @import "./styles/panels.css";
+@import "./styles/guide.css";
 
 @palette { color: #9c4423; gray: warm }
 

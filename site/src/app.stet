@@ -6,6 +6,8 @@ import ./caption { Caption }
 import ./clock
 import ./days { DayControls }
 import ./ending { Ending }
+import ./help { Help }
+import ./keys
 import ./map { Map }
 import ./panels { Circles, DrinkingAlone, Newcomers, Story }
 import ./play
@@ -14,10 +16,11 @@ import ./rules/chapters { Chapter }
 import ./toolbar { Toolbar }
 
 view Page() {
-  <div class="page">
+  <div class="page" on.keydown={keys.press(event)}>
     <header class="masthead">
       <h1>"Close Enough for Coffee"</h1>
       <ChapterTabs/>
+      <Help/>
     </header>
     <main>
       <tabs.Panel id="chapters" class="chapter">

@@ -18,6 +18,10 @@ live is_quiet = not play.game.place.circles.any(circle => circle.meets_at(@hour)
 pub fn start() { (@is_running, @hour, @elapsed) = (true, :morning, 0.0) }
 pub fn stop() { @is_running = false }
 
+pub fn toggle() {
+  if @is_running { stop() } else { start() }
+}
+
 pub fn next_day() {
   play.next_day()
   (@hour, @elapsed) = (:morning, 0.0)

@@ -11,7 +11,7 @@ pub view DayControls() {
       <strong>"Day {play.game.place.day}"</strong>
       if clock.is_running { <small>{clock.hour.label}</small> }
     </p>
-    <button on.click={if clock.is_running { clock.stop() } else { clock.start() }}>
+    <button on.click={clock.toggle()}>
       <Icon name={if clock.is_running { icons.square } else { icons.play }}/>
       if clock.is_running { "Stop" } else { "Watch" }
     </button>

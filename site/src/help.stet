@@ -1,0 +1,72 @@
+// How to play.
+import icons { Icon }
+import widgets/dialog
+import widgets/shortcuts
+import ./keys
+import ./people { HourIcon }
+import ./rules/circle
+import ./rules/household { Hour }
+import ./rules/land { Square }
+import ./rules/walks
+
+pub view Help() {
+  var is_open = false
+
+  <button class="ghost help" aria-label="How to play" on.click={@is_open = true}>
+    <Icon name={icons.circle_question_mark}/><span>"How to play"</span>
+  </button>
+  if @is_open {
+    <dialog.Dialog class="guide" aria-labelledby="guide-title" on.close={@is_open = false}>
+      <h2 id="guide-title" tabindex="-1" autofocus>"Leave nobody drinking alone"</h2>
+      <p>
+        "In Ethiopia, roasting coffee and calling the neighbors over is a cherished custom. "
+        "In this invented corner of Addis Ababa, you build, and the households form their own circles."
+      </p>
+      <Rules/>
+      <Walking/>
+      <h3>"Keys"</h3>
+      <p>"On the map, the arrow keys move and Enter builds."</p>
+      <shortcuts.Sheet commands={keys.commands}/>
+      <footer>
+        <button class="primary" on.click={@is_open = false}>"Back to the coffee"</button>
+      </footer>
+    </dialog.Dialog>
+  }
+}
+
+view Rules() {
+  <h3>"Circles"</h3>
+  <ul>
+    <li>
+      "Every two members live within a walk of {walks.easy_minutes} minutes, and all share a free hour."
+    </li>
+    <li>
+      "A newcomer joins the smallest circle that suits them, or the older if two are tied. "
+      "Someone alone counts as the smallest of all, and {circle.max_size} is full."
+    </li>
+    <li>
+      "Whoever is alone looks again each time you build. Nothing you build may split a circle."
+    </li>
+    <li>"Everyone hosts once before anyone hosts twice. Smoke marks today's host."</li>
+  </ul>
+  <p>"The four marks under a name are the hours at which that household is free."</p>
+  <p class="key">
+    for hour in Hour.all {
+      <span data-hour={hour.name}><HourIcon hour={hour}/>{hour.label}</span>
+    }
+  </p>
+}
+
+view Walking() {
+  <h3>"Minutes to cross a square"</h3>
+  <dl class="crossings">
+    for square in [Square.grass, Square.lane, Square.gate, Square.yard] {
+      minutes = square.minutes else continue
+      <div data-square={square.name}><dt>{square.label}</dt><dd>"{minutes}"</dd></div>
+    }
+  </dl>
+  <p>
+    "Shade takes a minute off, down to 1. Nobody walks diagonally, or through a home or a tree. "
+    "Click a home to see how far its people can get."
+  </p>
+}

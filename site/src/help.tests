@@ -1,0 +1,34 @@
+import test_tabs { css, open_tab }
+import ./helpers { square, tally }
+
+with test_tabs
+
+test "the guide gives the crossing times, and keeps the keys from the game" {
+  tab = open_tab("/")
+  tab.click("How to play")
+  expect tab.texts(css(".crossings dt")) == ["Rough grass", "Cobbled lane", "Gate", "Shared yard"]
+  expect tab.texts(css(".crossings dd")) == ["3", "2", "2", "1"]
+  tab.press("n")
+  tab.click("Back to the coffee")
+  expect tab.count(css(".guide")) == 0 and tab.is_visible("Day 1")
+}
+
+test "each shortcut does what the guide says" {
+  tab = open_tab("/")
+  tab.click("6")
+  for (key, tool) in [
+    ("g", "Gate"), ("y", "Yard"), ("t", "Tree"), ("b", "Take back"), ("h", "Home"),
+  ] {
+    tab.press(key)
+    expect tab.texts(css(".tool[aria-pressed=true] .tool-name")) == [tool]
+  }
+
+  tab.click(square("C1"))
+  tab.press("ctrl+z")
+  expect tally(tab) == "0 of 14 households have company"
+  tab.press("ctrl+shift+z")
+  expect tally(tab) == "2 of 14 households have company"
+  tab.press("n")
+  tab.press("w")
+  expect tab.is_visible("Day 2") and tab.is_visible("Stop")
+}

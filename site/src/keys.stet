@@ -1,0 +1,38 @@
+// The keyboard's shortcuts.
+import widgets/shortcuts { Command }
+import ./clock
+import ./play { Tool }
+import ./toolbar
+
+pub type Action = choose(Tool) | undo | redo | watch | next_day
+
+pub live commands: List<Command<Action>> = play.tools.map(tool => tool_command(tool)) + [
+  Command { id: Action.undo, label: "Undo", keys: "mod+z" },
+  Command { id: Action.redo, label: "Redo", keys: "mod+shift+z" },
+  Command { id: Action.watch, label: "Watch the day, or stop", keys: "w" },
+  Command { id: Action.next_day, label: "Next day", keys: "n" },
+]
+
+var listener = shortcuts.Listener()
+
+fn tool_command(tool: Tool) -> Command<Action> {
+  Command { id: :choose(tool), label: toolbar.label(tool), keys: key_for(tool) }
+}
+
+table key_for(tool: Tool) -> shortcuts.Keys {
+  :home         => "h"
+  :build(:gate) => "g"
+  :build(:yard) => "y"
+  :build(:tree) => "t"
+  :take_back    => "b"
+}
+
+pub fn press(event: KeyEvent) {
+  match @listener.press(event, @commands) else return {
+    :choose(tool) => play.choose_tool(tool)
+    :undo => play.undo_move()
+    :redo => play.redo_move()
+    :watch => clock.toggle()
+    :next_day => clock.next_day()
+  }
+}
