@@ -6,6 +6,7 @@
 @import "./styles/days.css";
 @import "./styles/panels.css";
 @import "./styles/guide.css";
+@import "./styles/narrow.css";
 
 @palette { color: #9c4423; gray: warm }
 

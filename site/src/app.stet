@@ -8,7 +8,7 @@ import ./days { DayControls }
 import ./ending { Ending }
 import ./help { Help }
 import ./keys
-import ./map { Map }
+import ./map { ZoomableMap }
 import ./panels { Circles, DrinkingAlone, Newcomers, Story }
 import ./play
 import ./pointing
@@ -27,7 +27,7 @@ view Page() {
         <div class="board">
           <Toolbar/>
           <div class="scene">
-            <div class="frame"><Map place={play.game.place}/></div>
+            <ZoomableMap key={play.game.chapter}/>
             <Ending on.continue_to={continue_to(value)}/>
           </div>
           <div class="under-map"><Caption/><DayControls/></div>

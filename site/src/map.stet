@@ -1,4 +1,5 @@
 // The picture of the neighborhood, in layers from the ground up.
+import extra/zoomable { Zoomable }
 import ./art/footpaths { Trails, WornGrass }
 import ./art/ground { Ground, Shade }
 import ./art/layout { centered_on }
@@ -14,7 +15,23 @@ import ./rules/neighborhood { Neighborhood }
 import ./squares { Squares }
 import ./toolbar { Sample }
 
-pub view Map(place: Neighborhood) {
+pub view ZoomableMap() {
+  var zoom = zoomable.Zoom.new()
+
+  // While the whole map shows, a mouse has nothing to drag. Keeping its presses from the frame
+  // means that two quick clicks on a square don't zoom in.
+  fn keep_from_frame(press: PointerEvent) {
+    if not press.touch and @zoom.scale == 1.0 { press.stop_propagation() }
+  }
+
+  <div class="frame">
+    <Zoomable label="Map" most={3.0} zoom={edit @zoom}>
+      <div on.pointerdown={keep_from_frame(event)}><Map place={play.game.place}/></div>
+    </Zoomable>
+  </div>
+}
+
+view Map(place: Neighborhood) {
   <svg
     class="map"
     data-light={if clock.is_running { clock.hour.name } else { "plain" }}

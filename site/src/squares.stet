@@ -1,8 +1,8 @@
 // The invisible buttons that lie over the map, one to each square.
 import ./art/layout { every_spot, side }
 import ./play { Tool }
-import ./rules/game { Game }
 import ./pointing
+import ./rules/game { Game }
 import ./rules/grid { Spot }
 import ./rules/neighborhood { Neighborhood }
 

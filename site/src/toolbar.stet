@@ -50,6 +50,7 @@ view ToolButton(tool: Tool) {
     aria-label={label(tool)}
     aria-description={@left.map(count => "{count} left")}
     aria-pressed={play.tool == tool}
+    data-tip={label(tool)}
     on.click={play.choose_tool(tool)}
   >
     if tool == :take_back {

@@ -1,12 +1,23 @@
 /* The map's frame, the tools above it and the caption below it. */
 
-.board { position: sticky; top: .85rem; display: grid; gap: .6rem; grid-template-columns: minmax(0, 1fr) }
+.board {
+  container: board / inline-size;
+  position: sticky;
+  top: .85rem;
+  display: grid;
+  grid-template-columns: minmax(0, 1fr);
+  gap: .6rem;
+}
 
 .frame {
   overflow: hidden;
   border-radius: 14px;
   box-shadow: 0 0 0 1px #3d241733, 0 6px 18px #3d24172e;
 }
+
+/* The zoom buttons go in the sky, so that they cover no square. */
+.frame :has(> [aria-label="Zoom in"]) { inset: .15rem .35rem auto auto; gap: .15rem }
+.frame button { width: 1.5rem; min-width: 0; height: 1.5rem; min-height: 0; padding: 0 }
 
 .toolbar, .tools { display: flex; align-items: center; gap: .4rem }
 .tools { margin-right: auto }

@@ -17,10 +17,10 @@
 .story .tally { font-size: .85rem; font-weight: 600 }
 
 /* There's a cup for each household, and it's poured once they have company. */
-.cups { display: flex; flex-wrap: wrap; gap: .25rem; margin: .7rem 0 .3rem }
+.cups { display: flex; flex-wrap: wrap; gap: .2rem; margin: .7rem 0 .3rem }
 
 .cups span {
-  width: 1.3rem;
+  width: 1.25rem;
   height: 1.05rem;
   border: 2px solid var(--faint);
   border-radius: 2px 2px 10px 10px;

@@ -1,0 +1,45 @@
+import test_tabs { css, open_blank_tab, open_tab }
+import ./helpers { caption, square, tally }
+
+with test_tabs
+
+test "the page fits a phone, where one tap builds" {
+  tab = open_blank_tab()
+  tab.add_touch_screen()
+  tab.resize(360, 740)
+  tab.visit("/")
+  tab.tap(square("N3"))
+  expect caption(tab) == "Selam will join Tigist for coffee in the morning."
+  for chapter in ["1", "6", "7"] {
+    tab.click(chapter)
+    expect not tab.overflows_horizontally(css("html"))
+  }
+}
+
+test "dragging the zoomed map builds nothing, and a click on it still does" {
+  tab = open_tab("/")
+  tab.click("7")
+  tab.click("Zoom in")
+  tab.drag(square("G4"), square("H5"))
+  expect tab.texts(css(".tool .count")) == ["28"]
+  tab.click(square("H4"))
+  expect tab.attribute(square("H4"), "aria-label") == "H4, Tigist's home"
+}
+
+test "the zoom buttons keep off the squares, and a double click doesn't zoom" {
+  tab = open_tab("/")
+  tab.resize(each(360, 1280), 740)
+  (button, before) = (tab.bounding_box("Zoom in"), tab.bounding_box(square("N1")))
+  expect button.y + button.height <= before.y
+  tab.double_click(square("N3"))
+  expect tally(tab) == "5 of 8 households have company"
+  expect tab.bounding_box(square("N1")).width == before.width
+}
+
+test "nothing that someone might press at random breaks the page" {
+  set_time_limit(120s)
+  tab = open_tab("/")
+  tab.set_frame_rate(4)
+  tab.click(each("1", "6", "7"))
+  tab.run_random_steps(40)
+}
