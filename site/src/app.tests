@@ -26,6 +26,12 @@ test "dragging the zoomed map builds nothing, and a click on it still does" {
   expect tab.attribute(square("H4"), "aria-label") == "H4, Tigist's home"
 }
 
+test "the map fills its frame" {
+  tab = open_tab("/")
+  tab.resize(each(360, 1280), 740)
+  expect (tab.bounding_box(css(".map")).width - tab.bounding_box(css(".frame")).width).abs() < 1.0
+}
+
 test "the zoom buttons keep off the squares, and a double click doesn't zoom" {
   tab = open_tab("/")
   tab.resize(each(360, 1280), 740)

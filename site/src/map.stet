@@ -2,6 +2,7 @@
 import extra/zoomable { Zoomable }
 import ./art/footpaths { Trails, WornGrass }
 import ./art/ground { Ground, Shade }
+import ./art/houses { Lamplight }
 import ./art/layout { centered_on }
 import ./art/marks { LoneCup, NameTag, Smoke }
 import ./art/reach { NearHomes, Reach }
@@ -26,18 +27,19 @@ pub view ZoomableMap() {
 
   <div class="frame">
     <Zoomable label="Map" most={3.0} zoom={edit @zoom}>
-      <div on.pointerdown={keep_from_frame(event)}><Map place={play.game.place}/></div>
+      <Map place={play.game.place} on.pointerdown={keep_from_frame(event)}/>
     </Zoomable>
   </div>
 }
 
-view Map(place: Neighborhood) {
+view Map(place: Neighborhood, ...svg) {
   <svg
     class="map"
     data-light={if clock.is_running { clock.hour.name } else { "plain" }}
     viewBox="0 {-layout.sky_height} {layout.width} {layout.height + layout.sky_height}"
     role="group"
     aria-label="The neighborhood"
+    ...
   >
     <Ground land={place.land}><WornGrass land={place.land} circles={place.circles}/></Ground>
     for i, circle in place.circles key i {
@@ -78,6 +80,6 @@ view Marks(place: Neighborhood) {
     </g>
   }
   for member in place.members() key member.spot {
-    <g transform={centered_on(member.spot)}><NameTag household={member.household}/></g>
+    <g transform={centered_on(member.spot)}><Lamplight/><NameTag household={member.household}/></g>
   }
 }

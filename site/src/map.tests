@@ -25,10 +25,10 @@ test "a name tag has the household's name and free hours" {
   expect hours.map(hour => tab.count(css("{tag} .free[data-hour={hour}]"))) == [0, 0, 1, 1]
 }
 
-test "a trail leads from each guest's door to the host's" {
+test "a trail joins the host's door to each guest's" {
   tab = open_tab("/")
   trails = ".map .trails[data-hour=afternoon] .trail"
   expect tab.count(css(".map .trail")) == 2
-  expect tab.count(css("{trails}[d^='M352 166'][d*='Q288 160'][d$='L160 166']")) == 1
-  expect tab.count(css("{trails}[d^='M160 294'][d*='Q160 224'][d$='L160 166']")) == 1
+  expect tab.count(css("{trails}[d^='M160 166'][d*='Q288 160'][d$='L352 166']")) == 1
+  expect tab.count(css("{trails}[d^='M160 166'][d*='Q160 224'][d$='L160 294']")) == 1
 }

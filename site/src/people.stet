@@ -8,7 +8,7 @@ pub view HourIcon(hour: Hour) {
   match hour {
     :morning => <Icon name={icons.sunrise}/>
     :noon => <Icon name={icons.sun}/>
-    :afternoon => <Icon name={icons.sunset}/>
+    :afternoon => <Icon name={icons.cloud_sun}/>
     :evening => <Icon name={icons.moon}/>
   }
 }

@@ -72,7 +72,7 @@ pub view Sample(tool: Tool) {
       <rect class="earth" x="-30" y="-32" width="60" height="60" rx="14"/>
       <YardLife kind={0}/>
     }
-    :build(:tree) => <Tree seed={0}/>
+    :build(:tree) => <Tree species={:jacaranda}/>
     :take_back => {}
   }
 }

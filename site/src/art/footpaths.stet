@@ -46,11 +46,12 @@ pub view WornGrass(land: Land, circles: [Circle]) {
 // The way from each guest's door to today's host. Each hour keeps to its own side of the path, so
 // that circles which share a lane don't hide each other.
 pub view Trails(land: Land, circle: Circle) {
-  live aside = Int(circle.hour()) * 8 - 12
+  live aside = Int(circle.hour()) * 6 - 9
 
   <g class="trails" data-hour={circle.hour().name} transform="translate({@aside} {@aside / 2})">
     for guest in circle.guests() key guest.spot {
-      path = curve(waypoints(land, guest.spot, circle.host().spot))
+      // It's drawn from the host's end, so that the dots line up where two guests share the way.
+      path = curve(waypoints(land, circle.host().spot, guest.spot))
       <path class="casing" d={path}/>
       <path class="trail" d={path}/>
     }

@@ -94,7 +94,7 @@ view Grass(spot: Spot, is_bare: Bool) {
 fn earth(land: Land) -> Text {
   var path = ""
   for spot in every_spot {
-    if land.at(spot) is not :yard | :home | :gate { continue }
+    if not is_swept(land, spot) { continue }
     (x, y) = (layout.x(spot), layout.y(spot))
     path += "M{x - 16} {y - 32}h32q16 0 16 16v32q0 16-16 16h-32q-16 0-16-16v-32q0-16 16-16Z"
     if land.at(spot) == :gate { continue }
@@ -110,11 +110,20 @@ fn earth(land: Land) -> Text {
   path
 }
 
+// A tree that stands in a yard has earth around its foot.
+fn is_swept(land: Land, spot: Spot) -> Bool {
+  if land.at(spot) != :tree { return land.at(spot) is :yard | :home | :gate }
+  grid.adjacent(spot).all(next => land.at(next) is :yard | :home | :fence)
+}
+
 fn runs_on(land: Land, spot: Spot, across: Int, down: Int) -> Bool {
-  (across, down) != (0, 0)
-    and [(across, 0), (0, down), (across, down)].all(
-      ((x, y)) => land.beside(spot, x, y) is some(:yard | :home | :gate | :fence)
-    )
+  if (across, down) == (0, 0) { return false }
+  for (x, y) in [(across, 0), (0, down), (across, down)] {
+    next = grid.offset(spot, x, y) else return false
+    if not is_swept(land, next) and land.at(next) != :fence { return false }
+  }
+
+  true
 }
 
 pub view Shade(spot: Spot) {

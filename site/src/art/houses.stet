@@ -9,7 +9,17 @@ const walls: [Literal] = [
 const roofs: [Literal] = ["#b5573a", "#8fa0a8", "#4f84b0", "#c47a45", "#a8453c"]
 const doors: [Literal] = ["#2d6ea8", "#2c7d58", "#7b3f26"]
 
-pub fn seed_of(name: Str) -> Int { name.bytes.sum(byte => Int(byte)) }
+const windows = "M-18-4h8v8h-8ZM11-4h8v8h-8Z"
+
+pub fn seed_of(name: Str) -> Int { name.bytes.sum(byte => Int(byte)) + name.size * 51 }
+
+// The glow of a house's windows, which is drawn over the dusk and shows only in the evening.
+pub view Lamplight() {
+  <g class="lamplight" transform="translate(0 -4)">
+    <path class="glow" d="M-14 0h0M15 0h0"/>
+    <path d={windows}/>
+  </g>
+}
 
 pub view House(name: Str) {
   live seed = seed_of(name)
@@ -21,7 +31,7 @@ pub view House(name: Str) {
     <rect x="-23" y="-13" width="46" height="26" fill={walls[variety(@seed, walls.size)]}/>
     <path class="cast-shadow" d="M-23 8h46v5h-46ZM-23-13h46v6h-46Z"/>
     <rect x="-5" y="-5" width="11" height="18" rx="1" fill={@door}/>
-    <path class="windows" d="M-18-4h8v8h-8ZM11-4h8v8h-8Z"/>
+    <path class="windows" d={windows}/>
     if variety(@seed, 4) == 0 {
       <path d="M18-30l3-8" stroke="#6d6a66" stroke-width="1.5"/>
       <ellipse cx="21" cy="-38" rx="6" ry="4" transform="rotate(35 21 -38)" fill="#f4f1ea"/>

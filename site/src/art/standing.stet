@@ -5,7 +5,7 @@ import ../rules/neighborhood { Neighborhood }
 import ./fences { Fence, Gate, joins }
 import ./houses { House }
 import ./layout { centered_on, every_spot }
-import ./trees { Tree }
+import ./trees { Tree, species_at }
 
 pub view Standing(place: Neighborhood) {
   for spot in every_spot if place.land.at(spot) is :fence | :gate | :tree | :home {
@@ -17,7 +17,7 @@ view Structure(place: Neighborhood, spot: Spot) {
   match place.land.at(spot) {
     :fence => <Fence joins={joins(place.land, spot)} seed={spot}/>
     :gate => <Gate joins={joins(place.land, spot)}/>
-    :tree => <Tree seed={spot}/>
+    :tree => <Tree species={species_at(spot)} seed={spot}/>
     else => if place.member_at(spot) is some(member) { <House name={member.household.name}/> }
   }
 }
