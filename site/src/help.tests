@@ -23,7 +23,7 @@ test "each shortcut does what the guide says" {
     expect tab.texts(css(".tool[aria-pressed=true] .tool-name")) == [tool]
   }
 
-  tab.click(square("C1"))
+  tab.click(square("G6"))
   tab.press("ctrl+z")
   expect tally(tab) == "0 of 14 households have company"
   tab.press("ctrl+shift+z")

@@ -142,8 +142,8 @@ const whole_sefer = Plan {
     + "You'll need all that you've learned.",
   hint: "Hirut and Jemal can share a circle, with a gate and some help. The newcomers suit the rest.",
   drawing: """
-    A:o#..*.~..o.F
-    :::#.B..~.....
+    A::#o.*.~....F
+    :::#.B..~o....
     ####....~.####
     o..=====+=#G:o
     ...=....~.#::#

@@ -27,9 +27,10 @@ fn solution(chapter: Chapter) -> List<Move> {
       settle(:dawit, "D3"), settle(:selam, "D5"), settle(:lensa, "D7"), settle(:nuru, "M9"),
     ]
     :whole_sefer => [
-      settle(:lensa, "L1"), build(:gate, "D2"), settle(:selam, "C1"), build(:gate, "K4"),
-      build(:tree, "J5"), settle(:mulu, "L9"), build(:yard, "L8"), settle(:hana, "A4"),
-      build(:yard, "F3"), settle(:zehara, "G6"), build(:tree, "A5"), settle(:genet, "D9"),
+      settle(:lensa, "A4"), build(:gate, "D2"), build(:yard, "K2"), build(:yard, "G3"),
+      build(:yard, "B6"), settle(:hana, "J2"), settle(:genet, "L9"), settle(:selam, "E1"),
+      settle(:mulu, "D9"), build(:tree, "K1"), settle(:zehara, "G6"), build(:gate, "K4"),
+      build(:tree, "H3"),
     ]
     // The cast is listed by hours, so those who are next to each other in it have one in common.
     :your_own => List.filled_by(Person.all.size, i => settle(Person.all[i], open_plots[i]))
@@ -60,7 +61,7 @@ test "housing everyone doesn't win while someone drinks alone" {
 
 test "each thing is built only on its own ground" {
   expect Game(:whole_sefer).after(build(:gate, "E2")) fails :wrong_ground(:gate)
-  expect Game(:whole_sefer).after(build(:yard, "C1")) fails :wrong_ground(:yard)
+  expect Game(:whole_sefer).after(build(:yard, "E1")) fails :wrong_ground(:yard)
   expect Game(:whole_sefer).after(build(:tree, "A1")) fails :wrong_ground(:tree)
   expect Game(:whole_sefer).after(settle(:selam, "E2")) fails :no_plot
   expect Game(:your_own).after(settle(:selam, "A6")) fails :no_plot
