@@ -28,8 +28,9 @@ test "housing everyone in the wrong order isn't a win" {
   tab.click("5")
   use(tab, "Home", ["D7", "D5", "D3", "M9"])
   expect tally(tab) == "12 of 13 households have company"
-  expect not tab.is_visible("Nobody drinks alone")
+  expect not tab.is_visible("Nobody drinks alone") and tab.count(css(".stuck")) == 1
   tab.click("Start over")
+  expect tab.count(css(".stuck")) == 0
   for (name, plot) in [("Dawit", "D3"), ("Selam", "D5"), ("Lensa", "D7"), ("Nuru", "M9")] {
     settle(tab, name, plot)
   }

@@ -54,6 +54,11 @@ pub view DrinkingAlone() {
   if not @alone.is_empty() {
     <section class="lonely">
       <h3>"Drinking alone"</h3>
+      if play.game.is_stuck() {
+        <p class="stuck">
+          "There's nothing left to build. Undo a move, or start over, and try another way."
+        </p>
+      }
       <ul>
         for member in @alone key member.spot {
           <li>

@@ -28,7 +28,7 @@ test "everyone who's alone is told what's in the way" {
   expect tab.texts(css(".lonely strong"))
     == ["Bekele", "Hirut", "Dawit", "Samuel", "Almaz", "Zehara"]
   expect tab.texts(css(".lonely small"))[0] == "Hirut has time, but there's no way through."
-  expect tab.texts(css(".lonely small"))[3] == "No circle with room is free in the evening."
+  expect tab.texts(css(".lonely small"))[3] == "Needs a neighbor who can meet in the evening."
   tab.click("3")
   expect tab.texts(css(".lonely small"))[0] == "Dawit has time, but is 15 minutes away."
   tab.click("5")

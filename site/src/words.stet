@@ -18,7 +18,7 @@ pub fn free_hours(household: Household, conjunction: Str = "and") -> Text {
 
 pub fn why_alone(place: Neighborhood, alone: Member) -> Text {
   match obstacle(place, alone) {
-    :no_shared_hour => "No circle with room is free {free_hours(alone.household, "or")}."
+    :no_shared_hour => "Needs a neighbor who can meet {free_hours(alone.household, "or")}."
     :full(host) => "{host.household.name}'s circle would suit, but it's full."
     :too_far(other, minutes) => "{other.household.name} has time, but is {minutes} minutes away."
     :cut_off(other) => "{other.household.name} has time, but there's no way through."

@@ -82,3 +82,4 @@
 
 .hint { margin-top: .3rem; padding: 0; border: 0; font-size: .88rem }
 .hint summary { width: fit-content; gap: .4rem; padding: .15rem 0; color: var(--primary-text) }
+.panels .stuck { margin-bottom: .5rem; font-weight: 600; color: var(--primary-text) }

@@ -68,6 +68,11 @@ pub fn Game.left(self, piece: Piece) -> Int? {
 
 pub fn Game.is_won(self) -> Bool { @waiting().is_empty() and @place.drinking_alone().is_empty() }
 
+// Someone is still alone, and there's nothing left to build.
+pub fn Game.is_stuck(self) -> Bool {
+  @waiting().is_empty() and not @is_won() and Piece.all.all(piece => @left(piece) == 0)
+}
+
 pub fn Game.is_plot(self, spot: Spot) -> Bool {
   square = @place.land.at(spot)
   square == :plot or (square == :grass and @chapter.plan().builds_on_grass)

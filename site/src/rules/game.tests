@@ -1,5 +1,6 @@
 import ./cast { Person }
 import ./helpers { at }
+import ./obstacles { obstacle }
 
 fn settle(person: Person, spot: Str) -> Move { :settle(person.household(), at(spot)) }
 fn build(piece: Piece, spot: Str) -> Move { :build(piece, at(spot)) }
@@ -93,4 +94,43 @@ test "a newcomer can be taken back only while they drink alone" {
 test "a tree that a circle depends on can't be taken back" {
   game = played(:jacarandas, solution(:jacarandas))
   expect game.after(:take_back(at("H4"))) fails :would_split(_, _)
+}
+
+test "the game isn't stuck while there's a piece left" {
+  game = played(:fences, [settle(:lensa, "F8"), settle(:mulu, "K3"), build(:gate, "C2")])
+  expect not game.is_stuck() and game.after(build(:gate, "D2")).is_stuck()
+}
+
+type Attempt = house | add(Piece) | remove
+
+// Few squares suit any one move, so each attempt goes on along the map until it's allowed.
+fn attempted(game: Game, attempt: Attempt, from: Spot) -> Game {
+  for spot in from..grid.spot_count {
+    move: Move = match attempt {
+      :house => :settle(game.waiting().first() else break, spot)
+      :add(piece) => :build(piece, spot)
+      :remove => :take_back(spot)
+    }
+
+    return game.after(move) catch _ { continue }
+  }
+
+  game
+}
+
+test "in any game, nothing is overspent and the reasons given are true" (
+  attempts: List<(Attempt, Spot)>,
+) {
+  var game = Game(:whole_sefer)
+  for (attempt, spot) in attempts[..min(attempts.size, 16)] {
+    game = attempted(game, attempt, spot)
+  }
+
+  expect Piece.all.all(piece => game.left(piece) is some(0..=4))
+  expect game.waiting().size + game.place.members().size == 14
+  for member in game.place.drinking_alone() {
+    if obstacle(game.place, member) is :too_far(other, minutes) {
+      expect minutes > 10 and other.household.free.any(hour => member.household.free.has(hour))
+    }
+  }
 }

@@ -9,7 +9,3 @@ pub table Hour | label: Str  | phrase: Str {
 
 // A household goes by the name of whoever answers the door.
 pub data Household { name: Text, about: Text, free: List<Hour> } where not free.is_empty()
-
-pub fn Household.shares_an_hour(self, other: Household) -> Bool {
-  @free.any(hour => other.free.has(hour))
-}
