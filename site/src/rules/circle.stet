@@ -43,7 +43,7 @@ pub fn Circle.is_alone(self) -> Bool { @members.size == 1 }
 pub fn Circle.is_full(self) -> Bool { @members.size == max_size }
 pub fn Circle.has(self, spot: Spot) -> Bool { @members.any(member => member.spot == spot) }
 
-pub spec fn Circle.seats(self, spot: Spot) -> Int { @members.count(member => member.spot == spot) }
+pub fn Circle.seats(self, spot: Spot) -> Int { @members.count(member => member.spot == spot) }
 
 pub fn Circle.is_free(self, hour: Hour) -> Bool {
   @members.all(member => member.household.free.has(hour))

@@ -1,5 +1,4 @@
 // The land and the circles on it. Every change to either one goes through this file.
-import json { Json }
 import ./circle { Circle, Day, Member }
 import ./grid { Spot }
 import ./household { Household }
@@ -23,7 +22,23 @@ pub type Neighborhood {
   // Every circle has a host for today.
   claim every circle in @circles { circle.host().hosted_on == @day }
 
-pub Neighborhood is Json
+pub data Saved { land: Land, circles: List<Circle>, day: Day }
+
+// A saved neighborhood is loaded only if it keeps the rules.
+pub Neighborhood is StandIn {
+  fn stand_in(self) -> Saved { Saved { land: @land, circles: @circles, day: @day } }
+
+  fn from_stand_in(take saved: Saved) -> Neighborhood? {
+    Saved { land, circles, day } = take saved
+    if seating.parted_pair(circles, land) is not none { return none }
+    if circles.any(circle => circle.host().hosted_on != day) { return none }
+    for spot in 0..grid.spot_count {
+      if seats(circles, spot) != if land.at(spot) == :home { 1 } else { 0 } { return none }
+    }
+
+    Neighborhood { land, circles, day }
+  }
+}
 
 pub fn Neighborhood.new(land: Land) -> Neighborhood {
   require every spot in 0..grid.spot_count { land.at(spot) != :home }

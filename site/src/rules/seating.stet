@@ -8,6 +8,17 @@ import ./walks { are_near }
 // A circle suits a household if it has room, there's an hour that's free for all of them, and every
 // member is an easy walk away.
 pub fn suits(circle: Circle, land: Land, household: Household, spot: Spot) -> Bool {
+  spec has_room = circle.members.size < 5
+  spec is_near_all = every member in circle.members {
+    member.spot != spot and walks.easy_walk(land, member.spot, spot) is not none
+  }
+
+  spec shares_an_hour = any hour in household.free {
+    every member in circle.members { member.household.free.has(hour) }
+  }
+
+  claim result == (has_room and is_near_all and shares_an_hour)
+
   not circle.is_full()
     and not circle.has(spot)
     and circle.has_time_for(household)
@@ -72,6 +83,4 @@ pub fn parted_pair(circles: [Circle], land: Land) -> (Member, Member)? {
 }
 
 // How many places in these circles belong to the home at `spot`.
-pub spec fn seats(circles: [Circle], spot: Spot) -> Int {
-  circles.sum(circle => circle.seats(spot))
-}
+pub fn seats(circles: [Circle], spot: Spot) -> Int { circles.sum(circle => circle.seats(spot)) }
