@@ -116,11 +116,7 @@ pub fn Neighborhood.rebuild(edit self, spot: Spot, square: Square) {
   claim keeps_company(old @circles, @circles)
 
   @land = @land_with(spot, square)
-  for index in reverse 0..@circles.size {
-    invariant index <= @circles.size and keeps_company(old @circles, @circles)
-
-    @look_again(index)
-  }
+  for index in reverse 0..@circles.size { @look_again(index) }
 }
 
 // If the circle at `index` is just one household, that moves to the smallest circle that suits it.

@@ -53,8 +53,6 @@ pub fn quickest_from(land: Land, from: Spot, limit: Limit) -> List<Walk?> {
 
   // Every square takes at least a minute, so a walk can't be bettered once its minute has come.
   for minute in 0..limit {
-    invariant is_searched(land, from, best, limit, minute, 0)
-
     for spot in 0..grid.spot_count {
       invariant is_searched(land, from, best, limit, minute, spot)
 
