@@ -77,8 +77,8 @@
   background: var(--hour);
 }
 
-/* The last chapter has a long line of newcomers. */
-.newcomers ul { max-height: 21.5rem; overflow-y: auto }
+/* The last chapter has a long line of newcomers. Half a card shows that it scrolls. */
+.newcomers ul { max-height: 23.4rem; overflow-y: auto }
 
 .hint { margin-top: .3rem; padding: 0; border: 0; font-size: .88rem }
 .hint summary { width: fit-content; gap: .4rem; padding: .15rem 0; color: var(--primary-text) }

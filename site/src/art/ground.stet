@@ -110,10 +110,10 @@ fn earth(land: Land) -> Text {
   path
 }
 
-// A tree that stands in a yard has earth around its foot.
+// A tree or a plot that lies in a yard has earth around it.
 fn is_swept(land: Land, spot: Spot) -> Bool {
-  if land.at(spot) != :tree { return land.at(spot) is :yard | :home | :gate }
-  grid.adjacent(spot).all(next => land.at(next) is :yard | :home | :fence)
+  if land.at(spot) is not :tree | :plot { return land.at(spot) is :yard | :home | :gate }
+  grid.adjacent(spot).all(next => land.at(next) is :yard | :home | :fence | :gate)
 }
 
 fn runs_on(land: Land, spot: Spot, across: Int, down: Int) -> Bool {

@@ -35,8 +35,8 @@ pub fn Chapter.next(self) -> Chapter? { Chapter.all.get(Int(self) + 1) }
 
 const first_pot = Plan {
   title: "The first pot",
-  story: "Three households are moving in. Give each one a plot that's an easy walk from someone "
-    + "who is free at the same hour.",
+  story: "Leave nobody drinking alone. Click a plot to give each newcomer a home, within a "
+    + "ten-minute walk of someone who's free at the same hour.",
   hint: "Look at the colors under each name. Selam and Tigist are both free in the morning.",
   drawing: """
     *............*
@@ -119,7 +119,7 @@ const jacarandas = Plan {
 const smallest = Plan {
   title: "Who comes first",
   story: "A newcomer joins the smallest circle that suits them, and five is a full circle. "
-    + "So think about who should move in first.",
+    + "Order matters, so pick from the list who moves in first.",
   hint: "Whoever has the fewest free hours has the fewest choices. House Dawit first.",
   drawing: """
     *.....=......*
@@ -161,8 +161,8 @@ const whole_sefer = Plan {
 
 const your_own = Plan {
   title: "A sefer of your own",
-  story: "Open land, and everyone you've met. Build homes on any grass, and use as many gates, "
-    + "yards and trees as you like.",
+  story: "Open land, old friends and a few new faces. Build homes on any grass, and use as many "
+    + "gates, yards and trees as you like.",
   drawing: """
     *..........~.*
     .#####.....~..
