@@ -37,7 +37,9 @@ test "guests walk over at their hour and no other, and then the day turns" {
   wait(2s)
   expect squares_with(tab, "gathering") == ["C3"]
   expect tab.count(css(".guest[transform='translate(136.0 178.0)']:not(.walking)")) == 1
-  wait(4s)
+  wait(2s)
+  expect today(tab) == "Day 1, Afternoon" and tab.count(css(".guest.walking")) == 2
+  wait(2s)
   expect today(tab) == "Day 1, Evening" and tab.count(css(".guest")) == 0
   wait(1500ms)
   expect today(tab) == "Day 2, Morning" and squares_with(tab, "hosting") == ["F3"]

@@ -1,5 +1,5 @@
 import test_tabs { css, open_tab }
-import ./helpers { on_square, squares_with }
+import ./helpers { on_square, settle, squares_with }
 
 with test_tabs
 
@@ -31,4 +31,13 @@ test "a trail joins the host's door to each guest's" {
   expect tab.count(css(".map .trail")) == 2
   expect tab.count(css("{trails}[d^='M160 166'][d*='Q288 160'][d$='L352 166']")) == 1
   expect tab.count(css("{trails}[d^='M160 166'][d*='Q160 224'][d$='L160 294']")) == 1
+}
+
+test "a trail turns the same corner whichever end is hosting" {
+  tab = open_tab("/")
+  settle(tab, "Selam", "N3")
+  trail = css(".trails[data-hour=morning] .trail")
+  expect tab.attribute(trail, "d") == "M736 102L768 99Q800 96 832 96L832 96Q864 96 864 131L864 166"
+  tab.click("Next day")
+  expect tab.attribute(trail, "d") == "M864 166L864 131Q864 96 832 96L832 96Q800 96 768 99L736 102"
 }

@@ -1,4 +1,5 @@
 import test_tabs { css, open_tab }
+import ./helpers { use }
 
 with test_tabs
 
@@ -35,4 +36,10 @@ test "everyone who's alone is told what's in the way" {
   expect tab.texts(css(".lonely small"))[3] == "Almaz's circle would suit, but it's full."
   expect tab.attribute(css(".lonely li:last-child .hours"), "aria-label")
     == "Free in the morning and in the afternoon"
+}
+
+test "the circles are listed in the order in which they meet" {
+  tab = open_tab("/")
+  use(tab, "Home", ["N3", "L9"])
+  expect tab.texts(css(".circle .when")) == ["Morning", "Afternoon", "Evening"]
 }
