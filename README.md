@@ -53,8 +53,8 @@ changes, `stet prove` shows that:
   has at most five. Every home is in exactly one circle. A saved game that breaks any of this isn't
   loaded.
 - A walk that's found can really be walked, a step at a time over open ground, and takes as long as
-  it says. No easy walk is missed, and none is quicker than the one that's found. The search starts
-  from whichever home comes first on the map, and the walk back is the same one reversed.
+  it says. No easy walk is missed, and none is quicker than the one that's found. Between two homes,
+  that's the walk from whichever comes first on the map.
 - A newcomer joins the smallest circle that has room, shares an hour with them and is wholly within
   range, and is alone only if there's none. That circle loses nobody, and the others don't change.
 - Building is refused for splitting a circle exactly when it would put two members out of range, and
