@@ -60,10 +60,10 @@
 }
 
 @media (prefers-reduced-motion: no-preference) {
-  .squares .open { animation: beckon 2s ease-in-out infinite }
+  .squares .open:not(:hover, :focus-visible) { animation: beckon 2s ease-in-out infinite }
 }
 
-@keyframes beckon { 50% { stroke-opacity: .1 } }
+@keyframes beckon { 50% { opacity: .15 } }
 
 .squares rect:focus-visible { stroke: var(--coffee); stroke-width: 4 }
 
