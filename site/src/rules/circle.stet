@@ -52,6 +52,12 @@ pub fn Circle.is_free(self, hour: Hour) -> Bool {
 // A circle meets at the first hour of the day at which all its members are free.
 pub fn Circle.hour(self) -> Hour {
   claim every member in @members { member.household.free.has(result) }
+  claim every hour: Hour {
+    if Int(hour) < Int(result) {
+      any member in @members { not member.household.free.has(hour) }
+    }
+  }
+
   claim never panics
 
   Hour.all.first_where(hour => @is_free(hour)) else panic("the members share an hour")
@@ -64,10 +70,20 @@ pub fn Circle.has_time_for(self, household: Household) -> Bool {
   Hour.all.any(hour => household.free.has(hour) and @is_free(hour))
 }
 
+// The newcomer stands behind those who haven't yet hosted, and ahead of those who have. The others
+// keep their order.
+pub spec fn Circle.has_added(self, before: Circle, newcomer: Member) -> Bool {
+  any place in 1..=before.members.size {
+    @members == before.members[..place] + [newcomer] + before.members[place..]
+      and every i in 1..before.members.size { (before.members[i].hosted_on == 0) == (i < place) }
+  }
+}
+
 // A newcomer's turn comes before that of anyone who has already had one.
 pub fn Circle.welcome(edit self, household: Household, spot: Spot) {
   proved require not @is_full() and @has_time_for(household)
   spec newcomer = Member { household, spot }
+  claim @has_added(old self, newcomer)
   claim @members.size == old @members.size + 1 and @host() == old @host()
   claim @members.has(newcomer) and every member in old @members { @members.has(member) }
   claim every member in @members { member == newcomer or (old @members).has(member) }

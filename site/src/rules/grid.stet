@@ -20,6 +20,11 @@ pub spec fn are_adjacent(a: Spot, b: Spot) -> Bool {
   (column(a) - column(b)).abs() + (row(a) - row(b)).abs() == 1
 }
 
+// Whether two squares share a side or a corner, or are the same one.
+pub spec fn touch(a: Spot, b: Spot) -> Bool {
+  (column(a) - column(b)).abs() <= 1 and (row(a) - row(b)).abs() <= 1
+}
+
 pub fn adjacent(spot: Spot) -> List<Spot> {
   claim every other in 0..spot_count { result.has(other) == are_adjacent(spot, other) }
 

@@ -42,6 +42,10 @@ pub fn Land.beside(self, spot: Spot, across: Int, down: Int) -> Square? {
 }
 
 pub fn Land.with_square(self, spot: Spot, square: Square) -> Land {
+  claim every other: Spot {
+    result.at(other) == if other == spot { square } else { @at(other) }
+  }
+
   var squares = @squares
   squares[spot] = square
   Land { squares }
@@ -49,6 +53,8 @@ pub fn Land.with_square(self, spot: Spot, square: Square) -> Land {
 
 // A tree shades the eight squares around it.
 pub fn Land.is_shaded(self, spot: Spot) -> Bool {
+  claim result == any tree in 0..grid.spot_count { @at(tree) == :tree and grid.touch(spot, tree) }
+
   for down in -1..=1 {
     for across in -1..=1 {
       if @beside(spot, across, down) == Square.tree { return true }
@@ -60,7 +66,13 @@ pub fn Land.is_shaded(self, spot: Spot) -> Bool {
 
 // Shade takes a minute off, but no square takes less than one.
 pub fn Land.minutes_to_cross(self, spot: Spot) -> Int? {
-  claim (result is none) == (@at(spot) is :fence | :stream | :tree | :home)
+  claim match @at(spot) {
+    :grass | :plot => result == if @is_shaded(spot) { 2 } else { 3 }
+    :lane | :bridge | :gate => result == if @is_shaded(spot) { 1 } else { 2 }
+    :yard => result == 1
+    :fence | :stream | :tree | :home => result is none
+  }
+
   claim if result is some(minutes) { 1 <= minutes <= 3 }
   claim never panics
 

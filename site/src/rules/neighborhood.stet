@@ -97,7 +97,8 @@ pub fn Neighborhood.welcome(edit self, household: Household, spot: Spot) {
 spec fn has_joined(before: [Circle], after: [Circle], chosen: Size, newcomer: Member) -> Bool {
   after.size == before.size and every i, circle in before {
     if i == chosen {
-      after[i].members.size == circle.members.size + 1
+      after[i].has_added(circle, newcomer)
+        and after[i].members.size == circle.members.size + 1
         and after[i].members.has(newcomer)
         and every member in circle.members { after[i].members.has(member) }
     } else {
