@@ -77,3 +77,16 @@ test "the arrow keys preview too" {
   tab.press("down")
   expect caption(tab) == "Selam would join Tigist for coffee in the morning."
 }
+
+test "a walk takes as long from either home, on the map and in the reason for being alone" {
+  tab = open_tab("/")
+  tab.click("4")
+  use(tab, "Tree", ["E4"])
+  expect tab.texts(css(".lonely small"))[..2]
+    == ["Hirut has time, but is 17 minutes away.", "Bekele has time, but is 17 minutes away."]
+  use(tab, "Tree", ["H4", "J4"])
+  for (from, to) in [("C5", "K2"), ("K2", "C5")] {
+    tab.hover(square(from))
+    expect mark_on(tab, "near", to) == ["10 min"]
+  }
+}

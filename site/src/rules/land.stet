@@ -54,6 +54,7 @@ pub fn Land.with_square(self, spot: Spot, square: Square) -> Land {
 // A tree shades the eight squares around it.
 pub fn Land.is_shaded(self, spot: Spot) -> Bool {
   claim result == any tree in 0..grid.spot_count { @at(tree) == :tree and grid.touch(spot, tree) }
+  claim never panics
 
   for down in -1..=1 {
     for across in -1..=1 {

@@ -25,7 +25,7 @@ pub spec fn leads(land: Land, from: Spot, route: [Spot], to: Spot) -> Bool {
 }
 
 pub spec fn duration(land: Land, route: [Spot]) -> Int {
-  claim result >= 0
+  claim 0 <= result <= 3 * route.size
 
   last = route.last() else return 0
   duration(land, route[..route.size - 1]) + (land.minutes_to_cross(last) else 0)
@@ -105,14 +105,54 @@ pub spec fn is_sound(land: Land, from: Spot, walk: Walk?, to: Spot, limit: Int) 
 // The easy walk between two homes, if there is one. It always starts from the earlier spot, so that
 // neighbors go by the same path in both directions.
 pub fn easy_walk(land: Land, a: Spot, b: Spot) -> Walk? {
-  spec from = min(a, b)
-  spec to = max(a, b)
-  claim is_sound(land, from, result, to, 10)
-  claim every route: List<Spot> {
-    if leads(land, from, route, to) and duration(land, route) <= 10 { result is not none }
-  }
+  claim is_sound(land, min(a, b), result, max(a, b), 10)
 
+  // Neither of them has an easy walk that's missed, or a quicker one than this.
+  claim is_quickest(land, a, result, b, 10) and is_quickest(land, b, result, a, 10)
+
+  proof same_both_ways(land, a, b, easy_minutes)
   quickest_from(land, min(a, b), easy_minutes)[max(a, b)]
 }
 
-pub fn are_near(land: Land, a: Spot, b: Spot) -> Bool { easy_walk(land, a, b) is not none }
+pub fn are_near(land: Land, a: Spot, b: Spot) -> Bool {
+  claim result == has_route(land, a, b, 10)
+  claim result == has_route(land, b, a, 10)
+
+  easy_walk(land, a, b) is not none
+}
+
+// Whether there's any way to get there in this many minutes.
+pub spec fn has_route(land: Land, from: Spot, to: Spot, limit: Int) -> Bool {
+  any route: List<Spot> {
+    leads(land, from, route, to) and duration(land, route) <= limit
+  }
+}
+
+// No route within the limit is quicker than this walk, and if there's no walk, there's no route.
+pub spec fn is_quickest(land: Land, from: Spot, walk: Walk?, to: Spot, limit: Int) -> Bool {
+  every route: List<Spot> {
+    if leads(land, from, route, to) and duration(land, route) <= limit {
+      walk is some(found) and found.minutes <= duration(land, route)
+    }
+  }
+}
+
+// The search gives the same time from either end, so the map's minutes are those that the circles
+// go by.
+pub proof fn same_both_ways(land: Land, a: Spot, b: Spot, limit: Limit) {
+  claim quickest_from(land, a, limit)[b]?.minutes == quickest_from(land, b, limit)[a]?.minutes
+
+  if quickest_from(land, a, limit)[b] is some(walk) { turns_round(land, a, walk.route, b) }
+  if quickest_from(land, b, limit)[a] is some(walk) { turns_round(land, b, walk.route, a) }
+}
+
+// If a search with the longest limit finds no walk, there's no way through at all.
+pub proof fn longest_is_enough(land: Land, from: Spot, route: [Spot], to: Spot) {
+  require leads(land, from, route, to)
+  claim quickest_from(land, from, longest_minutes)[to] is not none
+
+  direct = without_loops(route)
+  still_leads(land, from, route, to)
+  pigeonhole_in_range(direct, spot => spot, 0, grid.spot_count)
+  prove duration(land, direct) <= longest_minutes
+}

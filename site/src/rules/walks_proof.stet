@@ -1,4 +1,4 @@
-// Why the search in walks.stet misses nothing.
+// Why the search in walks.stet misses nothing, and why a walk is the same in both directions.
 part of walks
 
 // The best walk to `spot` has been carried on to every square beside it.
@@ -58,5 +58,63 @@ proof fn misses_nothing(
 
   if route.last() is some(last) {
     misses_nothing(land, from, best, limit, route[..route.size - 1], last)
+  }
+}
+
+// A route can be walked backward, in the same time.
+proof fn turns_round(land: Land, from: Spot, route: [Spot], to: Spot) {
+  require leads(land, from, route, to)
+  claim leads(land, to, route.reversed(), from)
+  claim duration(land, route.reversed()) == duration(land, route)
+
+  if route.last() is some(last) {
+    rest = route[..route.size - 1]
+    turns_round(land, from, rest, last)
+    starts_earlier(land, to, last, rest.reversed(), from)
+    prove route.reversed() == [last] + rest.reversed()
+  }
+}
+
+// A route can be given one more square at its start.
+proof fn starts_earlier(land: Land, from: Spot, first: Spot, route: [Spot], to: Spot) {
+  require are_adjacent(from, first) and land.minutes_to_cross(first) is not none
+  require leads(land, first, route, to)
+  claim leads(land, from, [first] + route, to)
+  claim duration(land, [first] + route)
+    == (land.minutes_to_cross(first) else 0) + duration(land, route)
+
+  if route.last() is some(last) {
+    starts_earlier(land, from, first, route[..route.size - 1], last)
+    prove ([first] + route)[..route.size] == [first] + route[..route.size - 1]
+  }
+}
+
+// The same route, cut short wherever it comes back to a square that it has crossed.
+spec fn without_loops(route: [Spot]) -> [Spot] {
+  claim result.all_distinct(spot => spot) and result.size <= route.size
+
+  last = route.last() else return []
+  rest = without_loops(route[..route.size - 1])
+  rest[..(rest.find(last) else rest.size)] + [last]
+}
+
+proof fn still_leads(land: Land, from: Spot, route: [Spot], to: Spot) {
+  require leads(land, from, route, to)
+  claim leads(land, from, without_loops(route), to)
+
+  if route.last() is some(last) {
+    still_leads(land, from, route[..route.size - 1], last)
+    rest = without_loops(route[..route.size - 1])
+    if rest.find(last) is some(visit) { stops_early(land, from, rest, last, visit) }
+  }
+}
+
+// A route leads to each of the squares that it crosses.
+proof fn stops_early(land: Land, from: Spot, route: [Spot], to: Spot, stop: Int) {
+  require leads(land, from, route, to) and 0 <= stop < route.size
+  claim leads(land, from, route[..stop], route[stop])
+
+  if stop < route.size - 1 {
+    stops_early(land, from, route[..route.size - 1], route[route.size - 1], stop)
   }
 }
