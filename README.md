@@ -37,7 +37,10 @@ Where the brief is silent, the page decides as follows.
 - **A circle** has at most five households, and meets at the first hour that they share. Someone
   alone counts as a circle of one, so a newcomer joins them first. In a tie, the older circle wins.
 - **Nothing may split a circle.** A home, a tree or a removal that would put two members out of range
-  is refused. After any other change to the land, those who are alone look again.
+  is refused.
+- **Those who are alone look again** after any other change to the land. They go one at a time, and
+  the latest to have arrived goes first. Each chooses as a newcomer would. Circles that already have
+  company never merge.
 - **A newcomer hosts** before anyone in their circle has another turn, after those who haven't yet
   had their first.
 - **Take back** removes only what you built, and a home only while it has no company.

@@ -45,7 +45,8 @@ view Rules() {
       "Someone alone counts as the smallest of all, and {circle.max_size} is full."
     </li>
     <li>
-      "Whoever is alone looks again each time you build. Nothing you build may split a circle."
+      "Whoever is alone looks again each time you build, and the latest to arrive looks first. "
+      "Nothing you build may split a circle."
     </li>
     <li>"Everyone hosts once before anyone hosts twice. Smoke marks today's host."</li>
   </ul>

@@ -60,6 +60,16 @@ test "housing everyone doesn't win while someone drinks alone" {
   expect game.waiting().is_empty() and alone(game) == ["Kebede"] and not game.is_won()
 }
 
+test "Samuel arrived after Selam, so he's the one who joins Kedir" {
+  before = played(:your_own, [
+    build(:gate, "C2"), settle(:dawit, "H4"), settle(:emebet, "D4"), settle(:kedir, "G2"),
+    build(:gate, "F5"), settle(:tigist, "E4"), build(:gate, "F4"), build(:gate, "E2"),
+    settle(:rahel, "H5"), settle(:selam, "C1"), settle(:samuel, "D3"),
+  ])
+  expect alone(before) == ["Kedir", "Selam", "Samuel"]
+  expect alone(before.after(build(:gate, "F2"))) == ["Selam"]
+}
+
 test "each thing is built only on its own ground" {
   expect Game(:whole_sefer).after(build(:gate, "E2")) fails :wrong_ground(:gate)
   expect Game(:whole_sefer).after(build(:yard, "E1")) fails :wrong_ground(:yard)

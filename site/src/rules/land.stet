@@ -46,7 +46,7 @@ pub fn Land.with_square(self, spot: Spot, square: Square) -> Land {
     result.at(other) == if other == spot { square } else { @at(other) }
   }
 
-  var squares = @squares
+  var squares = copy @squares
   squares[spot] = square
   Land { squares }
 }

@@ -3,7 +3,11 @@ import ./circle { Circle, Day, Member }
 import ./grid { Spot }
 import ./household { Household }
 import ./land { Land, Square }
+import ./regrouping {
+  drinks_alone, has_same_households, have_looked, keeps_company, lives_at, merges_none, regroup,
+}
 import ./seating { choose, is_best_choice, is_close_knit, seats, suits }
+import ./walks
 
 // A change is refused if it would leave two members of a circle too far apart.
 pub data WouldSplit { a: Member, b: Member }
@@ -114,44 +118,50 @@ pub fn Neighborhood.rebuild(edit self, spot: Spot, square: Square) {
   spec land = (old @land).with_square(spot, square)
   claim succeeds == every circle in old @circles { is_close_knit(circle, land) }
   claim if fails { identical(self, old self) } else { @land == land and @day == old @day }
-  claim keeps_company(old @circles, @circles)
+  claim if succeeds { have_looked(old @circles, @circles, land, 0) }
+  claim keeps_company(old @circles, @circles) and merges_none(old @circles, @circles)
+  claim has_same_households(old @circles, @circles)
 
   @land = @land_with(spot, square)
-  for index in reverse 0..@circles.size { @look_again(index) }
+  regroup(edit @circles, @land)
 }
 
-// If the circle at `index` is just one household, that moves to the smallest circle that suits it.
-fn Neighborhood.look_again(edit self, index: Size) {
-  require index < @circles.size
-  claim @land == old @land and @day == old @day and @circles.size >= index
-  claim keeps_company(old @circles, @circles)
-
-  if not @circles[index].is_alone() { return }
-  Member { household, spot, .. } = copy @circles[index].host()
-  chosen = choose(@circles, @land, household, spot) else return
-  @circles[chosen].welcome(household, spot)
-  @circles.remove(index)
-}
-
-// Any two households that shared a circle before still do.
-spec fn keeps_company(before: [Circle], after: [Circle]) -> Bool {
-  every circle in before {
-    circle.is_alone() or any kept in after {
-      not kept.is_alone() and every member in circle.members { kept.members.has(member) }
-    }
-  }
-}
-
-// Takes down the home of someone who drinks alone, and leaves `square` where it stood.
+// Takes down the home of someone who drinks alone, and leaves `square` where it stood. Those who
+// are still alone then look again.
 pub fn Neighborhood.move_out(edit self, spot: Spot, square: Square) {
   require square != :home
-  claim keeps_company(old @circles, @circles)
+  spec before = old @circles
+  spec land = (old @land).with_square(spot, square)
+  claim if not drinks_alone(before, spot) {
+    identical(self, old self)
+  } else {
+    @land == land and @day == old @day and any index in 0..before.size {
+      before[index].is_alone()
+        and before[index].host().spot == spot
+        and have_looked(before.without(index), @circles, land, 0)
+    }
+  }
+
+  claim keeps_company(before, @circles) and merges_none(before, @circles)
+
+  // That household has gone, and everyone else lives where they did.
+  claim if drinks_alone(before, spot) {
+    every household: Household {
+      every home: Spot {
+        lives_at(@circles, household, home) == (home != spot and lives_at(before, household, home))
+      }
+    }
+  }
 
   index =
     @circles.find_where(circle => circle.is_alone() and circle.host().spot == spot) else return
-  @land = @land_with(spot, square)
+
+  // Nobody could walk through the home, so no walk gets longer and no circle can split.
+  proof walks.home_is_no_shortcut(@land, land, spot)
+  proof seating.has_one_seat(@circles, index, 0)
+  @land = @land.with_square(spot, square)
   @circles.remove(index)
-  @rebuild(spot, square)
+  regroup(edit @circles, @land)
 }
 
 pub fn Neighborhood.next_day(edit self) {

@@ -79,6 +79,33 @@ test "two who are alone choose each other over a larger circle" {
   expect lineup(place) == ["AB", "DC"]
 }
 
+test "when one gate suits two who are alone, the later to arrive looks first" {
+  var place = Neighborhood(Land.drawn(".#:.\n##:."))
+  place.welcome(free_at("A", [:noon, :evening]), at("A1"))
+  place.welcome(free_at("B", [:noon]), at("D1"))
+  place.welcome(free_at("C", [:evening]), at("D2"))
+  place.rebuild(at("B1"), :gate)
+  expect lineup(place) == ["AC", "B"]
+}
+
+test "two circles stay apart, even when a gate would let them be one" {
+  var place = settled("::#::\n::#::\n#####", [
+    ("A", "A1", :noon), ("B", "A2", :noon), ("C", "E1", :noon), ("D", "E2", :noon),
+  ])
+  place.rebuild(at("C1"), :gate)
+  place.rebuild(at("C2"), :gate)
+  expect [at("A1"), at("A2")].all(
+    a => [at("E1"), at("E2")].all(b => walks.are_near(place.land, a, b))
+  )
+  expect lineup(place) == ["AB", "CD"]
+}
+
+test "nobody who has company is moved out" {
+  var place = settled("", [("A", "A1", :noon), ("B", "B1", :noon)])
+  place.move_out(at(each("A1", "B1", "C1")), :plot)
+  expect lineup(place) == ["AB"] and place.land.count(:plot) == 0
+}
+
 test "moving out clears the way for those who stay" {
   var place = settled("...\n###", [("A", "A1", :noon), ("N", "B1", :evening), ("B", "C1", :noon)])
   expect lineup(place) == ["A", "N", "B"]

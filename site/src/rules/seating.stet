@@ -84,3 +84,22 @@ pub fn parted_pair(circles: [Circle], land: Land) -> (Member, Member)? {
 
 // How many places in these circles belong to the home at `spot`.
 pub fn seats(circles: [Circle], spot: Spot) -> Int { circles.sum(circle => circle.seats(spot)) }
+
+// If a home has only one place in all the circles, no other member lives there.
+pub proof fn has_one_seat(circles: [Circle], index: Int, place: Int) {
+  require 0 <= index < circles.size and 0 <= place < circles[index].members.size
+
+  spec spot = circles[index].members[place].spot
+
+  require seats(circles, spot) <= 1
+
+  claim seats(circles, spot) == 1
+  claim every i, circle in circles {
+    every j, member in circle.members { member.spot != spot or (i == index and j == place) }
+  }
+
+  sum_without(circles, index, circle => circle.seats(spot))
+  prove seats(circles.without(index), spot) >= 0
+  prove circles[index].seats(spot) == 1
+  prove every circle in circles.without(index) { circle.seats(spot) == 0 }
+}

@@ -156,3 +156,29 @@ pub proof fn longest_is_enough(land: Land, from: Spot, route: [Spot], to: Spot) 
   pigeonhole_in_range(direct, spot => spot, 0, grid.spot_count)
   prove duration(land, direct) <= longest_minutes
 }
+
+// Whoever is near with a home on this square is also near with anything else on it.
+pub proof fn home_is_no_shortcut(built: Land, cleared: Land, spot: Spot) {
+  require built.at(spot) == :home
+  require every other: Spot { other == spot or built.at(other) == cleared.at(other) }
+  claim every a: Spot {
+    every b: Spot {
+      if are_near(built, a, b) { are_near(cleared, a, b) }
+    }
+  }
+
+  prove every square: Spot {
+    if built.is_shaded(square) { cleared.is_shaded(square) }
+  }
+
+  prove is_no_slower(built, cleared)
+  prove every a: Spot {
+    every b: Spot {
+      if are_near(built, a, b) { are_near(cleared, a, b) }
+    }
+  } by {
+    if easy_walk(built, a, b) is some(walk) {
+      stays_open(built, cleared, min(a, b), walk.route, max(a, b))
+    }
+  }
+}

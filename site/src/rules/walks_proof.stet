@@ -118,3 +118,20 @@ proof fn stops_early(land: Land, from: Spot, route: [Spot], to: Spot, stop: Int)
     stops_early(land, from, route[..route.size - 1], route[route.size - 1], stop)
   }
 }
+
+spec fn is_no_slower(before: Land, after: Land) -> Bool {
+  every spot: Spot {
+    if before.minutes_to_cross(spot) is some(was) {
+      after.minutes_to_cross(spot) is some(now) and now <= was
+    }
+  }
+}
+
+proof fn stays_open(before: Land, after: Land, from: Spot, route: [Spot], to: Spot) {
+  require is_no_slower(before, after) and leads(before, from, route, to)
+  claim leads(after, from, route, to) and duration(after, route) <= duration(before, route)
+
+  if route.last() is some(last) {
+    stays_open(before, after, from, route[..route.size - 1], last)
+  }
+}

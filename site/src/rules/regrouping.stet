@@ -1,0 +1,148 @@
+// After a change to the land, those who drink alone look for a circle again.
+import ./circle { Circle, Member }
+import ./grid { Spot }
+import ./household { Household }
+import ./land { Land }
+import ./seating { choose, is_best_choice, is_close_knit, seats, suits }
+
+part regrouping_proof
+
+// They look one at a time, and the latest to have arrived goes first. The circles are listed oldest
+// first, so that's from the end of the list.
+pub fn regroup(edit circles: List<Circle>, land: Land) {
+  proved require every circle in circles { is_close_knit(circle, land) }
+  spec before = old circles
+  claim have_looked(before, circles, land, 0)
+  claim every circle in circles { not is_overlooked(circle, circles, land) }
+  claim every circle in circles { is_close_knit(circle, land) }
+  claim is_regrouped(before, circles)
+
+  for index in reverse 0..circles.size {
+    invariant index <= circles.size and have_looked(before, circles, land, index)
+    invariant every i in index..circles.size { not is_overlooked(circles[i], circles, land) }
+    invariant every circle in circles { is_close_knit(circle, land) }
+    invariant is_regrouped(before, circles)
+
+    spec earlier = circles
+    look_again(edit circles, land, index)
+    proof regroups_twice(before, earlier, circles)
+    proof stay_unsuited(earlier, circles, land)
+  }
+}
+
+// If the circle at `index` is just one household, that moves to the smallest circle that suits it.
+fn look_again(edit circles: List<Circle>, land: Land, index: Size) {
+  require index < circles.size
+  proved require every circle in circles { is_close_knit(circle, land) }
+  spec before = old circles
+  claim has_looked(before, circles, land, index) and circles.size >= index
+  claim every circle in circles { is_close_knit(circle, land) }
+  claim is_regrouped(before, circles)
+
+  // Anyone who's alone from here on has already looked, or has just found nothing.
+  claim every i in index..circles.size {
+    not is_overlooked(circles[i], before, land) or before[index + 1..].has(circles[i])
+  }
+
+  if not circles[index].is_alone() { return }
+  Member { household, spot, .. } = copy circles[index].host()
+  chosen = choose(circles, land, household, spot) else return
+  circles[chosen].welcome(household, spot)
+  spec joined = circles[chosen]
+  circles.remove(index)
+  proof joining_regroups(before, circles, index, chosen, joined)
+}
+
+// Each circle from `first` on has had its turn to look, beginning with the last.
+pub spec fn have_looked(before: [Circle], after: [Circle], land: Land, first: Int) -> Bool {
+  require first >= 0
+  decreases before.size - first
+
+  if first >= before.size { return after == before }
+  any earlier: List<Circle> {
+    have_looked(before, earlier, land, first + 1) and has_looked(earlier, after, land, first)
+  }
+}
+
+// One turn. Someone who's alone joins the smallest circle that suits them, and nothing else
+// changes.
+pub spec fn has_looked(before: [Circle], after: [Circle], land: Land, index: Int) -> Bool {
+  circle = before.get(index) else return false
+  if not is_overlooked(circle, before, land) { return after == before }
+  (household, spot) = (circle.host().household, circle.host().spot)
+  any chosen in 0..before.size {
+    is_best_choice(before, chosen, land, household, spot) and any joined: Circle {
+      joined.has_added(before[chosen], Member { household, spot })
+        and after == before.with_item_at(chosen, joined).without(index)
+    }
+  }
+}
+
+// Whether this is someone who drinks alone, though one of the circles would suit them.
+pub spec fn is_overlooked(circle: Circle, circles: [Circle], land: Land) -> Bool {
+  circle.is_alone() and any other in circles {
+    suits(other, land, circle.host().household, circle.host().spot)
+  }
+}
+
+// What regrouping must never harm, in whatever order it's done.
+pub spec fn is_regrouped(before: [Circle], after: [Circle]) -> Bool {
+  keeps_company(before, after)
+    and merges_none(before, after)
+    and has_same_households(before, after)
+    and only_grows(before, after)
+    and every spot: Spot { seats(after, spot) == seats(before, spot) }
+}
+
+// No circle is new, and each has kept its host and its members.
+pub spec fn only_grows(before: [Circle], after: [Circle]) -> Bool {
+  every circle in after {
+    any earlier in before { has_grown(earlier, circle) }
+  }
+}
+
+pub spec fn has_grown(before: Circle, after: Circle) -> Bool {
+  after.host() == before.host()
+    and after.members.size >= before.members.size
+    and every member in before.members { after.members.has(member) }
+}
+
+pub spec fn has_same_households(before: [Circle], after: [Circle]) -> Bool {
+  every household: Household {
+    every spot: Spot {
+      lives_at(after, household, spot) == lives_at(before, household, spot)
+    }
+  }
+}
+
+// Any two households that shared a circle before still do.
+pub spec fn keeps_company(before: [Circle], after: [Circle]) -> Bool {
+  every circle in before {
+    circle.is_alone() or any kept in after {
+      not kept.is_alone() and every member in circle.members { kept.members.has(member) }
+    }
+  }
+}
+
+// A circle gains only those who were alone, so two circles that had company never become one.
+pub spec fn merges_none(before: [Circle], after: [Circle]) -> Bool {
+  every circle in after {
+    any earlier in before { gains_only_the_lonely(before, earlier, circle) }
+  }
+}
+
+pub spec fn gains_only_the_lonely(before: [Circle], earlier: Circle, circle: Circle) -> Bool {
+  every member in circle.members {
+    earlier.members.has(member) or drinks_alone(before, member.spot)
+  }
+}
+
+pub spec fn drinks_alone(circles: [Circle], spot: Spot) -> Bool {
+  any circle in circles { circle.is_alone() and circle.host().spot == spot }
+}
+
+pub spec fn lives_at(circles: [Circle], household: Household, spot: Spot) -> Bool {
+  any circle in circles {
+    any member in circle.members { member.household == household and member.spot == spot }
+  }
+}
