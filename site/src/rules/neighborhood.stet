@@ -4,7 +4,8 @@ import ./grid { Spot }
 import ./household { Household }
 import ./land { Land, Square }
 import ./regrouping {
-  drinks_alone, has_same_households, have_looked, keeps_company, lives_at, merges_none, regroup,
+  drinks_alone, has_same_households, have_looked, is_overlooked, keeps_company, lives_at,
+  merges_none, regroup,
 }
 import ./seating { choose, is_best_choice, is_close_knit, seats, suits }
 import ./walks
@@ -25,6 +26,8 @@ pub type Neighborhood {
   }
   // Every circle has a host for today.
   claim every circle in @circles { circle.host().hosted_on == @day }
+  // Nobody drinks alone while a circle would suit them.
+  claim every circle in @circles { not is_overlooked(circle, @circles, @land) }
 
 pub data Saved { land: Land, circles: List<Circle>, day: Day }
 
@@ -33,6 +36,11 @@ pub Neighborhood is StandIn {
   fn stand_in(self) -> Saved { Saved { land: @land, circles: @circles, day: @day } }
 
   fn from_stand_in(take saved: Saved) -> Neighborhood? {
+    // Whatever the game itself has saved is read back.
+    claim every place: Neighborhood {
+      if place.stand_in() == old saved { result == place }
+    }
+
     Saved { land, circles, day } = take saved
     if seating.parted_pair(circles, land) is not none { return none }
     if circles.any(circle => circle.host().hosted_on != day) { return none }
@@ -40,6 +48,7 @@ pub Neighborhood is StandIn {
       if seats(circles, spot) != if land.at(spot) == :home { 1 } else { 0 } { return none }
     }
 
+    if regrouping.is_anyone_overlooked(circles, land) { return none }
     Neighborhood { land, circles, day }
   }
 }
@@ -85,15 +94,30 @@ pub fn Neighborhood.welcome(edit self, household: Household, spot: Spot) {
     }
   }
 
+  claim if succeeds {
+    every other: Household {
+      every home: Spot {
+        lives_at(@circles, other, home)
+          == (lives_at(before, other, home) or (other == household and home == spot))
+      }
+    }
+  }
+
   claim if succeeds and not before.any(circle => suits(circle, land, household, spot)) {
     @circles == before + [Circle.of_one(household, spot, @day)]
   }
 
+  proof walks.home_is_no_shortcut(land, @land, spot)
+  proof regrouping.stay_unsuited_on(@circles, @land, land)
   @land = @land_with(spot, :home)
   if choose(@circles, @land, household, spot) is some(chosen) {
     @circles[chosen].welcome(household, spot)
+    prove regrouping.has_grown(before[chosen], @circles[chosen])
+    prove every circle in before { regrouping.has_grown(circle, circle) }
+    proof regrouping.stay_unsuited(before, @circles, land)
   } else {
     @circles.push(Circle.of_one(household, spot, @day))
+    proof regrouping.suit_each_other(before, @circles[before.size], land)
   }
 }
 
@@ -161,13 +185,27 @@ pub fn Neighborhood.move_out(edit self, spot: Spot, square: Square) {
   proof seating.has_one_seat(@circles, index, 0)
   @land = @land.with_square(spot, square)
   @circles.remove(index)
+  prove every home: Spot {
+    seats(@circles, home) == seats(before, home) - before[index].seats(home)
+  }
+
+  prove every home: Spot {
+    before[index].seats(home) == if home == spot { 1 } else { 0 }
+  }
+
+  prove every home: Spot {
+    seats(@circles, home) == if land.at(home) == :home { 1 } else { 0 }
+  }
+
   regroup(edit @circles, @land)
 }
 
 pub fn Neighborhood.next_day(edit self) {
   claim @day == old @day + 1 and @land == old @land and @circles.size == old @circles.size
   claim every i, before in old @circles { @circles[i].follows(before, @day) }
+  claim has_same_households(old @circles, @circles)
 
   @day += 1
   for edit circle in @circles { circle.pass_the_pot(@day) }
+  proof regrouping.a_day_changes_nobody(old @circles, @circles, @land, @day)
 }

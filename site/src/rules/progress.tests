@@ -12,6 +12,26 @@ test "a game reads back as it was saved" {
   expect progress.game(:common) == Game(:common) and progress.won == []
 }
 
+// This was saved by the first version of the page, which checked less as it loaded.
+const first_release: Str = embed "golden/first_release.json"
+
+test "a save from the first release still loads, with nothing lost" {
+  progress = json.decode<Progress>(first_release)
+  expect json.encode(progress) == first_release.trim()
+  expect progress.game(:first_pot).is_won() and progress.game(:whole_sefer).place.day == 2
+}
+
+test "a save isn't read if someone's alone though a circle suits them" {
+  var progress = Progress {}
+  progress.keep(Game(:fences))
+  text = json.encode(progress)
+
+  // This opens a gate at F3, between Bekele and Hirut, and leaves them in circles of their own.
+  opened = text.replace(`"home","yard","yard","fence","yard"`, `"home","yard","yard","gate","yard"`)
+  expect opened != text and json.try_decode<Progress>(text) == progress
+  expect json.try_decode<Progress>(opened) is none
+}
+
 test "a save that breaks a rule isn't read" {
   (from, to) = each(
     (`"gate"`, `"fence"`),

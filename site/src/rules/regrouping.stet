@@ -1,9 +1,10 @@
 // After a change to the land, those who drink alone look for a circle again.
-import ./circle { Circle, Member }
+import ./circle { Circle, Day, Member }
 import ./grid { Spot }
 import ./household { Household }
 import ./land { Land }
 import ./seating { choose, is_best_choice, is_close_knit, seats, suits }
+import ./walks { are_near }
 
 part regrouping_proof
 
@@ -51,6 +52,18 @@ fn look_again(edit circles: List<Circle>, land: Land, index: Size) {
   spec joined = circles[chosen]
   circles.remove(index)
   proof joining_regroups(before, circles, index, chosen, joined)
+}
+
+pub fn is_anyone_overlooked(circles: [Circle], land: Land) -> Bool {
+  claim result == any circle in circles { is_overlooked(circle, circles, land) }
+
+  for circle in circles {
+    if not circle.is_alone() { continue }
+    Member { household, spot, .. } = circle.host()
+    if choose(circles, land, household, spot) is not none { return true }
+  }
+
+  false
 }
 
 // Each circle from `first` on has had its turn to look, beginning with the last.

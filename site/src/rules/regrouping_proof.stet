@@ -57,7 +57,7 @@ proof fn regroups_twice(first: [Circle], second: [Circle], third: [Circle]) {
 }
 
 // A circle that didn't suit someone won't suit them once it has grown.
-proof fn stay_unsuited(before: [Circle], after: [Circle], land: Land) {
+pub proof fn stay_unsuited(before: [Circle], after: [Circle], land: Land) {
   require only_grows(before, after)
   claim every circle in after {
     if is_overlooked(circle, after, land) { is_overlooked(circle, before, land) }
@@ -74,3 +74,80 @@ proof fn stay_unsuited(before: [Circle], after: [Circle], land: Land) {
     }
   }
 }
+
+// Nor will it on land that brings nobody nearer.
+pub proof fn stay_unsuited_on(circles: [Circle], before: Land, after: Land) {
+  require every a: Spot {
+    every b: Spot {
+      if are_near(after, a, b) { are_near(before, a, b) }
+    }
+  }
+
+  claim every circle in circles {
+    if is_overlooked(circle, circles, after) { is_overlooked(circle, circles, before) }
+  }
+}
+
+// Two who are alone suit each other or neither does, so a newcomer who found no circle has nothing
+// to offer either.
+pub proof fn suit_each_other(circles: [Circle], newcomer: Circle, land: Land) {
+  require newcomer.is_alone() and not is_overlooked(newcomer, circles, land)
+  require every circle in circles { not is_overlooked(circle, circles, land) }
+  claim every circle in circles + [newcomer] {
+    not is_overlooked(circle, circles + [newcomer], land)
+  }
+
+  prove every circle in circles {
+    if circle.is_alone() and suits(newcomer, land, circle.host().household, circle.host().spot) {
+      suits(circle, land, newcomer.host().household, newcomer.host().spot)
+    }
+  }
+}
+
+// Passing the pot changes the turns, and not who's in which circle.
+pub proof fn a_day_changes_nobody(before: [Circle], after: [Circle], land: Land, today: Day) {
+  require after.size == before.size
+    and every i, circle in before { after[i].follows(circle, today) }
+  claim has_same_households(before, after)
+  claim every i, circle in before {
+    if is_overlooked(after[i], after, land) { is_overlooked(circle, before, land) }
+  }
+
+  prove every i, circle in before { has_same_members(circle, after[i]) } by {
+    keeps_members(circle, after[i], today)
+  }
+
+  prove every i, circle in before {
+    every household: Household {
+      every spot: Spot {
+        if suits(after[i], land, household, spot) { suits(circle, land, household, spot) }
+      }
+    }
+  }
+}
+
+proof fn keeps_members(before: Circle, after: Circle, today: Day) {
+  require after.follows(before, today)
+  claim has_same_members(before, after)
+
+  size = before.members.size
+  prove every i in 0..size {
+    is_same(after.members[i], before.members[if i + 1 == size { 0 } else { i + 1 }])
+  }
+
+  prove every i in 0..size {
+    is_same(before.members[i], after.members[if i == 0 { size - 1 } else { i - 1 }])
+  }
+}
+
+spec fn has_same_members(a: Circle, b: Circle) -> Bool {
+  a.members.size == b.members.size
+    and (every one in a.members {
+      any other in b.members { is_same(one, other) }
+    })
+    and (every one in b.members {
+      any other in a.members { is_same(one, other) }
+    })
+}
+
+spec fn is_same(a: Member, b: Member) -> Bool { a.household == b.household and a.spot == b.spot }
