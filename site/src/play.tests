@@ -146,6 +146,20 @@ test "the game goes on if it can't be read, or can't be saved" {
   expect tally(tab) == "7 of 8 households have company"
 }
 
+test "a save whose fences have all become gates isn't loaded, and its text is kept" {
+  tab = open_tab("/")
+  tab.click("2")
+  use(tab, "Gate", ["F3"])
+  forged =
+    (tab.stored(:local, "coffee") else panic("nothing was saved")).replace(`"fence"`, `"gate"`)
+  tab.store(:local, "coffee", forged)
+  tab.reload()
+  tab.click("2")
+  expect tab.texts(css(".tool .count")) == ["2", "2"]
+  expect tally(tab) == "2 of 10 households have company"
+  expect tab.stored(:local, "coffee.unread") == forged
+}
+
 test "the last chapter holds everyone, and goes on through a day" {
   set_time_limit(120s)
   tab = open_tab("/")

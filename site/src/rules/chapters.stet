@@ -1,6 +1,7 @@
 // The maps that there are to play. In a drawing, the capital letters are the homes of the
 // residents, in order, and the other symbols are those in land.stet.
 import ./cast { Person }
+import ./land { Square }
 
 pub type Chapter = first_pot | fences | common | jacarandas | smallest | whole_sefer | your_own
 
@@ -16,6 +17,11 @@ pub data Plan {
   yards: Size? = 0,
   trees: Size? = 0,
   builds_on_grass: Bool = false,
+}
+
+// Whether a home can go on this kind of square.
+pub fn Plan.builds_on(self, square: Square) -> Bool {
+  square == :plot or (square == :grass and @builds_on_grass)
 }
 
 pub fn Chapter.plan(self) -> Plan {

@@ -2,10 +2,12 @@
 import json { Json }
 import ./chapters { Chapter }
 import ./circle { Member }
+import ./fairness
 import ./grid { Spot }
 import ./household { Household }
 import ./land { Land, Square }
 import ./neighborhood { Neighborhood, WouldSplit }
+import ./opening
 
 pub table Piece | square: Square | goes_on: Square {
   gate          | :gate          | :fence
@@ -22,6 +24,12 @@ pub fn Piece.supply(self, chapter: Chapter) -> Size? {
   }
 }
 
+// How many of a piece are still to place on this land, or none if there's no limit.
+pub fn Piece.left(self, chapter: Chapter, land: Land) -> Int? {
+  supply = try @supply(chapter)
+  supply + opening.of(chapter).ground.count(@square) - land.count(@square)
+}
+
 pub type Move = settle(Household, Spot) | build(Piece, Spot) | take_back(Spot)
 
 pub type Refusal =
@@ -34,37 +42,47 @@ pub type Refusal =
   | would_split(Member, Member)
 
 pub type Game { pub readonly chapter: Chapter, pub readonly place: Neighborhood }
+  // The land, the supplies and the people all fit the chapter. A save is tested for this as it
+  // loads.
+  claim fairness.is_fair(@chapter, @place)
+
 pub Game is Json
 
 pub fn Game.new(chapter: Chapter) -> Game {
-  plan = chapter.plan()
-  symbols = plan.drawing.replace("\n", "")
-  var place = Neighborhood(first_land(chapter))
-  for i, person in plan.residents {
-    spot = symbols.bytes.find(u8(65 + i)) else panic("a resident has no home in the drawing")
-    place.welcome(person.household(), spot) catch _ { panic("a resident is in the way") }
+  claim result.chapter == chapter
+
+  var place = Neighborhood(opening.of(chapter).ground)
+  for resident in opening.of(chapter).residents {
+    place.welcome(resident.person.household(), resident.spot) catch _ {
+      panic("a resident is in the way")
+    }
   }
 
+  if not fairness.is_fair(chapter, place) { panic("the chapter's plan contradicts itself") }
   Game { chapter, place }
-}
-
-// The chapter's land before any home is built.
-fn first_land(chapter: Chapter) -> Land {
-  ground = chapter.plan().drawing.bytes.map(byte => if byte is 'A'..='Z' { u8('.') } else { byte })
-  Land.drawn(ground.utf8_lossy())
 }
 
 // The newcomers who have no home yet.
 pub fn Game.waiting(self) -> List<Household> {
+  claim every household: Household { result.has(household) == @is_waiting(household) }
+
   housed = @place.members().map(member => member.household.name)
   @chapter.plan().newcomers.map(person => person.household()).filter(it => not housed.has(it.name))
 }
 
-// How many of a piece are still to place, or none if there's no limit.
-pub fn Game.left(self, piece: Piece) -> Int? {
-  supply = try piece.supply(@chapter)
-  supply + first_land(@chapter).count(piece.square) - @place.land.count(piece.square)
+pub spec fn Game.is_waiting(self, household: Household) -> Bool {
+  (any person in @chapter.plan().newcomers { household == person.household() })
+    and not @has_housed(household.name)
 }
+
+pub spec fn Game.has_housed(self, name: Str) -> Bool {
+  any circle in @place.circles {
+    any member in circle.members { member.household.name == name }
+  }
+}
+
+// How many of a piece are still to place, or none if there's no limit.
+pub fn Game.left(self, piece: Piece) -> Int? { piece.left(@chapter, @place.land) }
 
 pub fn Game.is_won(self) -> Bool { @waiting().is_empty() and @place.drinking_alone().is_empty() }
 
@@ -73,52 +91,68 @@ pub fn Game.is_stuck(self) -> Bool {
   @waiting().is_empty() and not @is_won() and Piece.all.all(piece => @left(piece) == 0)
 }
 
-pub fn Game.is_plot(self, spot: Spot) -> Bool {
-  square = @place.land.at(spot)
-  square == :plot or (square == :grass and @chapter.plan().builds_on_grass)
-}
+pub fn Game.is_plot(self, spot: Spot) -> Bool { @chapter.plan().builds_on(@place.land.at(spot)) }
 
 // Whether the player built what's on this square.
 pub fn Game.is_yours(self, spot: Spot) -> Bool {
-  if @place.member_at(spot) is some(member) {
-    return @chapter.plan().newcomers.any(person => person.called == member.household.name)
-  }
-
-  @place.land.at(spot) != first_land(@chapter).at(spot)
+  start = opening.of(@chapter)
+  @place.land.at(spot) != start.ground.at(spot) and not start.has_resident_at(spot)
 }
 
 // The game as it would be after a move.
 pub fn Game.after(self, move: Move) -> Game fails Refusal {
-  var place = @place
   {
     match move {
-      :settle(household, spot) => {
-        if not @waiting().has(household) { fail Refusal.not_waiting }
-        if not @is_plot(spot) { fail Refusal.no_plot }
-        place.welcome(household, spot)
-      }
-      :build(piece, spot) => {
-        if place.land.at(spot) != piece.goes_on { fail Refusal.wrong_ground(piece) }
-        if @left(piece) is some(left) and left <= 0 { fail Refusal.none_left(piece) }
-        place.rebuild(spot, piece.square)
-      }
-      :take_back(spot) => {
-        if not @is_yours(spot) { fail Refusal.not_yours }
-        clear(edit place, spot, first_land(@chapter).at(spot))
-      }
+      :settle(household, spot) => @after_settling(household, spot)
+      :build(piece, spot) => @after_building(piece, spot)
+      :take_back(spot) => @after_taking_back(spot)
     }
   } catch WouldSplit { a, b } {
     fail Refusal.would_split(a, b)
   }
+}
 
+fn Game.after_settling(self, household: Household, spot: Spot) -> Game {
+  if not @waiting().has(household) { fail Refusal.not_waiting }
+  if not @is_plot(spot) { fail Refusal.no_plot }
+  var place = @place
+  place.welcome(household, spot)
+  prove fairness.has_fair_land(@chapter, place.land)
+  prove fairness.is_within_supplies(@chapter, place.land)
+  prove fairness.may_live_at(@chapter, household, spot)
+  prove fairness.are_all_expected(@chapter, place.circles)
+  prove fairness.have_one_home_each(place.circles)
+  prove fairness.has_residents(@chapter, place.circles)
+  Game { chapter: @chapter, place }
+}
+
+fn Game.after_building(self, piece: Piece, spot: Spot) -> Game {
+  if @place.land.at(spot) != piece.goes_on { fail Refusal.wrong_ground(piece) }
+  if @left(piece) is some(left) and left <= 0 { fail Refusal.none_left(piece) }
+  var place = @place
+  place.rebuild(spot, piece.square)
+  prove fairness.has_fair_land(@chapter, place.land)
+  prove fairness.is_within_supplies(@chapter, place.land)
+  prove fairness.has_fair_people(@chapter, place.circles)
   Game { chapter: @chapter, place }
 }
 
 // Nobody is made to move out of a circle, so only a home that has no company can be taken back.
-fn clear(edit place: Neighborhood, spot: Spot, ground: Square) {
-  member = place.member_at(spot) else return place.rebuild(spot, ground)
-  if not place.drinking_alone().has(member) { fail Refusal.has_company(member) }
-  place.move_out(spot, ground)
+fn Game.after_taking_back(self, spot: Spot) -> Game {
+  if not @is_yours(spot) { fail Refusal.not_yours }
+  ground = opening.of(@chapter).ground.at(spot)
+  var place = @place
+  if @place.member_at(spot) is some(member) {
+    if not @place.drinking_alone().has(member) { fail Refusal.has_company(member) }
+    place.move_out(spot, ground)
+  } else {
+    place.rebuild(spot, ground)
+  }
+
+  prove fairness.has_fair_land(@chapter, place.land)
+  prove fairness.is_within_supplies(@chapter, place.land)
+  prove fairness.has_fair_people(@chapter, place.circles)
+  Game { chapter: @chapter, place }
 }
 
 pub fn Game.next_day(edit self) { @place.next_day() }

@@ -63,9 +63,21 @@ pub fn Neighborhood.circle_of(self, spot: Spot) -> read Circle? {
   @circles.first_where(circle => circle.has(spot))
 }
 
-pub fn Neighborhood.members(self) -> List<Member> { @circles.flat_map(circle => circle.members) }
+pub fn Neighborhood.members(self) -> List<Member> {
+  claim every member in result { lives_at(@circles, member.household, member.spot) }
+  claim every circle in @circles {
+    every member in circle.members { result.has(member) }
+  }
+
+  @circles.flat_map(circle => circle.members)
+}
 
 pub fn Neighborhood.member_at(self, spot: Spot) -> Member? {
+  claim (result is none) == (@land.at(spot) != :home)
+  claim if result is some(member) {
+    member.spot == spot and lives_at(@circles, member.household, spot)
+  }
+
   @members().first_where(member => member.spot == spot)
 }
 
