@@ -140,3 +140,25 @@ fn is_at_home(circles: [Circle], resident: Resident) -> Bool {
     circle.members.any(it => it.spot == resident.spot and resident.person.heads(it.household))
   })
 }
+
+pub proof fn restoring_is_fair(chapter: Chapter, land: Land, spot: Spot) {
+  require has_fair_land(chapter, land) and is_within_supplies(chapter, land)
+
+  spec ground = opening.of(chapter).ground.at(spot)
+
+  require ground is :fence | :grass | :plot
+
+  claim has_fair_land(chapter, land.with_square(spot, ground))
+  claim is_within_supplies(chapter, land.with_square(spot, ground))
+}
+
+pub proof fn leaving_is_fair(chapter: Chapter, before: [Circle], after: [Circle], spot: Spot) {
+  require has_fair_people(chapter, before) and not opening.of(chapter).has_resident_at(spot)
+  require every household: Household {
+    every home: Spot {
+      lives_at(after, household, home) == (home != spot and lives_at(before, household, home))
+    }
+  }
+
+  claim has_fair_people(chapter, after)
+}

@@ -6,8 +6,10 @@ import ./fairness
 import ./grid { Spot }
 import ./household { Household }
 import ./land { Land, Square }
+import ./moves { is_made, is_reason }
 import ./neighborhood { Neighborhood, WouldSplit }
 import ./opening
+import ./seating { is_close_knit }
 
 pub table Piece | square: Square | goes_on: Square {
   gate          | :gate          | :fence
@@ -101,22 +103,35 @@ pub fn Game.is_yours(self, spot: Spot) -> Bool {
 
 // The game as it would be after a move.
 pub fn Game.after(self, move: Move) -> Game fails Refusal {
-  {
-    match move {
-      :settle(household, spot) => @after_settling(household, spot)
-      :build(piece, spot) => @after_building(piece, spot)
-      :take_back(spot) => @after_taking_back(spot)
-    }
-  } catch WouldSplit { a, b } {
-    fail Refusal.would_split(a, b)
+  // A move is refused only for a reason that's true, and is made whenever there's none.
+  claim if fails refusal { is_reason(refusal, self, move) }
+  claim if succeeds {
+    every refusal: Refusal { not is_reason(refusal, self, move) }
+  }
+
+  claim if succeeds { is_made(move, self, result) }
+  claim never panics
+
+  match move {
+    :settle(household, spot) => @after_settling(household, spot)
+    :build(piece, spot) => @after_building(piece, spot)
+    :take_back(spot) => @after_taking_back(spot)
   }
 }
 
-fn Game.after_settling(self, household: Household, spot: Spot) -> Game {
-  if not @waiting().has(household) { fail Refusal.not_waiting }
-  if not @is_plot(spot) { fail Refusal.no_plot }
+fn Game.after_settling(self, household: Household, spot: Spot) -> Game fails Refusal {
+  spec move = Move.settle(household, spot)
+  claim if fails refusal { is_reason(refusal, self, move) }
+  claim if succeeds {
+    every refusal: Refusal { not is_reason(refusal, self, move) }
+  }
+
+  claim if succeeds { is_made(move, self, result) }
+
+  if not @waiting().has(household) { fail :not_waiting }
+  if not @is_plot(spot) { fail :no_plot }
   var place = @place
-  place.welcome(household, spot)
+  place.welcome(household, spot) catch WouldSplit { a, b } { fail :would_split(a, b) }
   prove fairness.has_fair_land(@chapter, place.land)
   prove fairness.is_within_supplies(@chapter, place.land)
   prove fairness.may_live_at(@chapter, household, spot)
@@ -126,11 +141,19 @@ fn Game.after_settling(self, household: Household, spot: Spot) -> Game {
   Game { chapter: @chapter, place }
 }
 
-fn Game.after_building(self, piece: Piece, spot: Spot) -> Game {
-  if @place.land.at(spot) != piece.goes_on { fail Refusal.wrong_ground(piece) }
-  if @left(piece) is some(left) and left <= 0 { fail Refusal.none_left(piece) }
+fn Game.after_building(self, piece: Piece, spot: Spot) -> Game fails Refusal {
+  spec move = Move.build(piece, spot)
+  claim if fails refusal { is_reason(refusal, self, move) }
+  claim if succeeds {
+    every refusal: Refusal { not is_reason(refusal, self, move) }
+  }
+
+  claim if succeeds { is_made(move, self, result) }
+
+  if @place.land.at(spot) != piece.goes_on { fail :wrong_ground(piece) }
+  if @left(piece) is some(left) and left <= 0 { fail :none_left(piece) }
   var place = @place
-  place.rebuild(spot, piece.square)
+  place.rebuild(spot, piece.square) catch WouldSplit { a, b } { fail :would_split(a, b) }
   prove fairness.has_fair_land(@chapter, place.land)
   prove fairness.is_within_supplies(@chapter, place.land)
   prove fairness.has_fair_people(@chapter, place.circles)
@@ -138,21 +161,39 @@ fn Game.after_building(self, piece: Piece, spot: Spot) -> Game {
 }
 
 // Nobody is made to move out of a circle, so only a home that has no company can be taken back.
-fn Game.after_taking_back(self, spot: Spot) -> Game {
-  if not @is_yours(spot) { fail Refusal.not_yours }
+fn Game.after_taking_back(self, spot: Spot) -> Game fails Refusal {
+  spec move = Move.take_back(spot)
+  claim if fails refusal { is_reason(refusal, self, move) }
+  claim if succeeds {
+    every refusal: Refusal { not is_reason(refusal, self, move) }
+  }
+
+  claim if succeeds { is_made(move, self, result) }
+
+  if not @is_yours(spot) { fail :not_yours }
   ground = opening.of(@chapter).ground.at(spot)
   var place = @place
   if @place.member_at(spot) is some(member) {
-    if not @place.drinking_alone().has(member) { fail Refusal.has_company(member) }
+    prove fairness.may_live_at(@chapter, member.household, spot)
+    proof @place.is_only_member_at(member)
+    if not @place.drinking_alone().has(member) { fail :has_company(member) }
     place.move_out(spot, ground)
+    proof fairness.leaving_is_fair(@chapter, @place.circles, place.circles, spot)
+    prove every circle in @place.circles { is_close_knit(circle, place.land) }
   } else {
-    place.rebuild(spot, ground)
+    place.rebuild(spot, ground) catch WouldSplit { a, b } { fail :would_split(a, b) }
+    prove fairness.has_fair_people(@chapter, place.circles)
+    prove every circle in @place.circles { not circle.has(spot) }
   }
 
-  prove fairness.has_fair_land(@chapter, place.land)
-  prove fairness.is_within_supplies(@chapter, place.land)
-  prove fairness.has_fair_people(@chapter, place.circles)
+  proof fairness.restoring_is_fair(@chapter, @place.land, spot)
   Game { chapter: @chapter, place }
 }
 
-pub fn Game.next_day(edit self) { @place.next_day() }
+pub fn Game.next_day(edit self) {
+  claim @chapter == old @chapter and @place.land == old @place.land
+  claim @place.day == old @place.day + 1 and @place.circles.size == old @place.circles.size
+  claim every i, circle in old @place.circles { @place.circles[i].follows(circle, @place.day) }
+
+  @place.next_day()
+}

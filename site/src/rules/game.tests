@@ -106,6 +106,14 @@ test "a tree that a circle depends on can't be taken back" {
   expect game.after(:take_back(at("H4"))) fails :would_split(_, _)
 }
 
+test "a home or a tree that would split a circle is refused, with the two whom it would part" {
+  game = played(:your_own, [settle(:tigist, "B1"), settle(:dawit, "F1")])
+  expect game.after(each(settle(:almaz, "D1"), build(:tree, "D1"))) fails :would_split(
+    Member { spot: 1, .. },
+    Member { spot: 5, .. },
+  )
+}
+
 test "the game isn't stuck while there's a piece left" {
   game = played(:fences, [settle(:lensa, "F8"), settle(:mulu, "K3"), build(:gate, "C2")])
   expect not game.is_stuck() and game.after(build(:gate, "D2")).is_stuck()
@@ -137,6 +145,7 @@ test "in any game, nothing is overspent and the reasons given are true" (
   }
 
   expect Piece.all.all(piece => game.left(piece) is some(0..=4))
+  expect json.decode<Game>(json.encode(game)) == game
   expect game.waiting().size + game.place.members().size == 14
   for member in game.place.drinking_alone() {
     if obstacle(game.place, member) is :too_far(other, minutes) {

@@ -46,6 +46,10 @@ pub fn Land.with_square(self, spot: Spot, square: Square) -> Land {
     result.at(other) == if other == spot { square } else { @at(other) }
   }
 
+  claim every kind: Square {
+    result.count(kind) == @count(kind) - Int(@at(spot) == kind) + Int(square == kind)
+  }
+
   var squares = copy @squares
   squares[spot] = square
   Land { squares }

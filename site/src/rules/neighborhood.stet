@@ -7,7 +7,7 @@ import ./regrouping {
   drinks_alone, has_same_households, have_looked, is_overlooked, keeps_company, lives_at,
   merges_none, regroup,
 }
-import ./seating { choose, is_best_choice, is_close_knit, seats, suits }
+import ./seating { are_parted, choose, is_best_choice, is_close_knit, seats, suits }
 import ./walks
 
 // A change is refused if it would leave two members of a circle too far apart.
@@ -64,7 +64,10 @@ pub fn Neighborhood.circle_of(self, spot: Spot) -> read Circle? {
 }
 
 pub fn Neighborhood.members(self) -> List<Member> {
-  claim every member in result { lives_at(@circles, member.household, member.spot) }
+  claim every member in result {
+    any circle in @circles { circle.members.has(member) }
+  }
+
   claim every circle in @circles {
     every member in circle.members { result.has(member) }
   }
@@ -75,13 +78,37 @@ pub fn Neighborhood.members(self) -> List<Member> {
 pub fn Neighborhood.member_at(self, spot: Spot) -> Member? {
   claim (result is none) == (@land.at(spot) != :home)
   claim if result is some(member) {
-    member.spot == spot and lives_at(@circles, member.household, spot)
+    member.spot == spot and any circle in @circles { circle.members.has(member) }
   }
 
   @members().first_where(member => member.spot == spot)
 }
 
+// A member is in no other circle, and shares their square with nobody.
+pub proof fn Neighborhood.is_only_member_at(self, member: Member) {
+  require any circle in @circles { circle.members.has(member) }
+  claim every circle in @circles {
+    every other in circle.members { other.spot != member.spot or other == member }
+  }
+
+  claim every one in @circles {
+    every other in @circles {
+      if one.members.has(member) and other.members.has(member) { one == other }
+    }
+  }
+
+  if @circles.find_where(circle => circle.members.has(member)) is some(index) {
+    if @circles[index].members.find(member) is some(place) {
+      seating.has_one_seat(@circles, index, place)
+    }
+  }
+}
+
 pub fn Neighborhood.drinking_alone(self) -> List<Member> {
+  claim every member: Member {
+    result.has(member) == any circle in @circles { circle.members == [member] }
+  }
+
   @circles.filter(circle => circle.is_alone()).map(circle => circle.host())
 }
 
@@ -98,14 +125,9 @@ pub fn Neighborhood.welcome(edit self, household: Household, spot: Spot) {
   spec before = old @circles
   spec land = (old @land).with_square(spot, :home)
   claim succeeds == every circle in before { is_close_knit(circle, land) }
+  claim if fails WouldSplit { a, b } { are_parted(before, land, a, b) }
   claim if fails { identical(self, old self) } else { @land == land and @day == old @day }
-  claim if succeeds and before.any(circle => suits(circle, land, household, spot)) {
-    any chosen in 0..before.size {
-      is_best_choice(before, chosen, land, household, spot)
-        and has_joined(before, @circles, chosen, Member { household, spot })
-    }
-  }
-
+  claim if succeeds { has_welcomed(before, @circles, land, household, spot, @day) }
   claim if succeeds {
     every other: Household {
       every home: Spot {
@@ -113,10 +135,6 @@ pub fn Neighborhood.welcome(edit self, household: Household, spot: Spot) {
           == (lives_at(before, other, home) or (other == household and home == spot))
       }
     }
-  }
-
-  claim if succeeds and not before.any(circle => suits(circle, land, household, spot)) {
-    @circles == before + [Circle.of_one(household, spot, @day)]
   }
 
   proof walks.home_is_no_shortcut(land, @land, spot)
@@ -130,6 +148,25 @@ pub fn Neighborhood.welcome(edit self, household: Household, spot: Spot) {
   } else {
     @circles.push(Circle.of_one(household, spot, @day))
     proof regrouping.suit_each_other(before, @circles[before.size], land)
+  }
+}
+
+// The newcomer has joined the smallest circle that suits them, or is alone if none does.
+pub spec fn has_welcomed(
+  before: [Circle],
+  after: [Circle],
+  land: Land,
+  household: Household,
+  spot: Spot,
+  today: Day,
+) -> Bool {
+  if not before.any(circle => suits(circle, land, household, spot)) {
+    return after == before + [Circle.of_one(household, spot, today)]
+  }
+
+  any chosen in 0..before.size {
+    is_best_choice(before, chosen, land, household, spot)
+      and has_joined(before, after, chosen, Member { household, spot })
   }
 }
 
@@ -153,6 +190,7 @@ pub fn Neighborhood.rebuild(edit self, spot: Spot, square: Square) {
   require @land.at(spot) != :home and square != :home
   spec land = (old @land).with_square(spot, square)
   claim succeeds == every circle in old @circles { is_close_knit(circle, land) }
+  claim if fails WouldSplit { a, b } { are_parted(old @circles, land, a, b) }
   claim if fails { identical(self, old self) } else { @land == land and @day == old @day }
   claim if succeeds { have_looked(old @circles, @circles, land, 0) }
   claim keeps_company(old @circles, @circles) and merges_none(old @circles, @circles)
@@ -171,14 +209,13 @@ pub fn Neighborhood.move_out(edit self, spot: Spot, square: Square) {
   claim if not drinks_alone(before, spot) {
     identical(self, old self)
   } else {
-    @land == land and @day == old @day and any index in 0..before.size {
-      before[index].is_alone()
-        and before[index].host().spot == spot
-        and have_looked(before.without(index), @circles, land, 0)
-    }
+    @land == land and @day == old @day and has_moved_out(before, @circles, land, spot)
   }
 
   claim keeps_company(before, @circles) and merges_none(before, @circles)
+  claim if drinks_alone(before, spot) {
+    every circle in before { is_close_knit(circle, land) }
+  }
 
   // That household has gone, and everyone else lives where they did.
   claim if drinks_alone(before, spot) {
@@ -210,6 +247,15 @@ pub fn Neighborhood.move_out(edit self, spot: Spot, square: Square) {
   }
 
   regroup(edit @circles, @land)
+}
+
+// Whoever drank alone at `spot` has gone, and the others have then looked again.
+pub spec fn has_moved_out(before: [Circle], after: [Circle], land: Land, spot: Spot) -> Bool {
+  any index in 0..before.size {
+    before[index].is_alone()
+      and before[index].host().spot == spot
+      and have_looked(before.without(index), after, land, 0)
+  }
 }
 
 pub fn Neighborhood.next_day(edit self) {

@@ -67,9 +67,17 @@ pub spec fn is_close_knit(circle: Circle, land: Land) -> Bool {
   }
 }
 
+// Whether these two share a circle, and yet aren't within an easy walk on this land.
+pub spec fn are_parted(circles: [Circle], land: Land, a: Member, b: Member) -> Bool {
+  a.spot != b.spot
+    and not are_near(land, a.spot, b.spot)
+    and any circle in circles { circle.members.has(a) and circle.members.has(b) }
+}
+
 // Two members of one circle who aren't within an easy walk on this land, if there are any.
 pub fn parted_pair(circles: [Circle], land: Land) -> (Member, Member)? {
   claim (result is none) == every circle in circles { is_close_knit(circle, land) }
+  claim if result is some((a, b)) { are_parted(circles, land, a, b) }
 
   for circle in circles {
     for a in circle.members {

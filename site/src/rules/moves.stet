@@ -1,0 +1,62 @@
+// What README.md says of a move. Game.after is proved against this, so keep the two apart.
+import ./game { Game, Move, Piece, Refusal }
+import ./grid { Spot }
+import ./land { Land }
+import ./neighborhood { Neighborhood, has_moved_out, has_welcomed }
+import ./opening
+import ./regrouping { have_looked }
+import ./seating { are_parted }
+
+// Whether the refusal is true of this move. A move is allowed if none is.
+pub spec fn is_reason(refusal: Refusal, game: Game, move: Move) -> Bool {
+  spot = square_of(move)
+  square = game.place.land.at(spot)
+  start = opening.of(game.chapter)
+  match (refusal, move) {
+    (:not_waiting, :settle(household, _)) => not game.is_waiting(household)
+    (:no_plot, :settle(_, _)) =>
+      square != :plot and not (square == :grass and game.chapter.plan().builds_on_grass)
+    (:wrong_ground(named), :build(piece, _)) => named == piece
+      and square != if piece == :gate { :fence } else { :grass }
+    (:none_left(named), :build(piece, _)) => named == piece and game.left(piece) == 0
+    (:not_yours, :take_back(_)) => square == start.ground.at(spot)
+      or any resident in start.residents { resident.spot == spot }
+    (:has_company(member), :take_back(_)) => member.spot == spot
+      and any circle in game.place.circles {
+        circle.members.size > 1 and circle.members.has(member)
+      }
+    (:would_split(a, b), _) => are_parted(game.place.circles, land_after(game, move), a, b)
+    else => false
+  }
+}
+
+// The one square has changed, and the households have done what that calls for.
+pub spec fn is_made(move: Move, before: Game, after: Game) -> Bool {
+  (was, now) = (before.place, after.place)
+  after.chapter == before.chapter
+    and now.day == was.day
+    and now.land == land_after(before, move)
+    and match move {
+      :settle(household, spot) =>
+        has_welcomed(was.circles, now.circles, now.land, household, spot, now.day)
+      :take_back(spot) if was.land.at(spot) == :home =>
+        has_moved_out(was.circles, now.circles, now.land, spot)
+      :build(_, _) | :take_back(_) => have_looked(was.circles, now.circles, now.land, 0)
+    }
+}
+
+pub spec fn land_after(game: Game, move: Move) -> Land {
+  game.place.land.with_square(square_of(move), match move {
+    :settle(_, _) => :home
+    :build(:gate, _) => :gate
+    :build(:yard, _) => :yard
+    :build(:tree, _) => :tree
+    :take_back(spot) => opening.of(game.chapter).ground.at(spot)
+  })
+}
+
+pub spec fn square_of(move: Move) -> Spot {
+  match move {
+    :settle(_, spot) | :build(_, spot) | :take_back(spot) => spot
+  }
+}
