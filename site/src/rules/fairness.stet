@@ -5,9 +5,11 @@ import ./game { Piece }
 import ./grid { Spot }
 import ./household { Household }
 import ./land { Land, Square }
+import ./moves
 import ./neighborhood { Neighborhood }
 import ./opening { Resident }
 import ./regrouping { lives_at }
+import ./seating
 
 // Each square is as the chapter drew it, or has a home, or has a piece that goes on such ground.
 pub spec fn has_fair_land(chapter: Chapter, land: Land) -> Bool {
@@ -161,4 +163,37 @@ pub proof fn leaving_is_fair(chapter: Chapter, before: [Circle], after: [Circle]
   }
 
   claim has_fair_people(chapter, after)
+}
+
+// If none has been taken away, those that were built are the difference between the two counts.
+pub proof fn counts_what_is_built(ground: Land, land: Land, square: Square, upto: Size) {
+  require upto <= grid.spot_count
+  require every spot: Spot {
+    if ground.at(spot) == square { land.at(spot) == square }
+  }
+
+  claim moves.times_built(ground, land, square, upto)
+    == land.squares[..upto].count(it => it == square)
+      - ground.squares[..upto].count(it => it == square)
+
+  if upto > 0 { counts_what_is_built(ground, land, square, upto - 1) }
+}
+
+pub proof fn homes_cover_no_piece(chapter: Chapter, place: Neighborhood) {
+  require has_fair_people(chapter, place.circles)
+
+  spec ground = opening.of(chapter).ground
+  claim every spot: Spot {
+    if place.land.at(spot) == :home { ground.at(spot) is :grass | :plot }
+  }
+
+  prove every circle in place.circles {
+    every member in circle.members { may_live_at(chapter, member.household, member.spot) }
+  }
+
+  prove every spot: Spot {
+    if place.land.at(spot) == :home { ground.at(spot) is :grass | :plot }
+  } by {
+    if place.land.at(spot) == :home { seating.is_seated(place.circles, spot) }
+  }
 }

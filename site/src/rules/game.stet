@@ -6,7 +6,7 @@ import ./fairness
 import ./grid { Spot }
 import ./household { Household }
 import ./land { Land, Square }
-import ./moves { is_made, is_reason }
+import ./moves { is_left, is_made, is_reason }
 import ./neighborhood { Neighborhood, WouldSplit }
 import ./opening
 import ./seating { is_close_knit }
@@ -67,9 +67,15 @@ pub fn Game.new(chapter: Chapter) -> Game {
 // The newcomers who have no home yet.
 pub fn Game.waiting(self) -> List<Household> {
   claim every household: Household { result.has(household) == @is_waiting(household) }
+  claim result.is_empty()
+    == every person in @chapter.plan().newcomers { @has_housed(person.called) }
 
   housed = @place.members().map(member => member.household.name)
-  @chapter.plan().newcomers.map(person => person.household()).filter(it => not housed.has(it.name))
+  waiting = @chapter.plan().newcomers
+    .map(person => person.household())
+    .filter(it => not housed.has(it.name))
+  prove if waiting.first() is some(first) { @is_waiting(first) }
+  waiting
 }
 
 pub spec fn Game.is_waiting(self, household: Household) -> Bool {
@@ -84,12 +90,37 @@ pub spec fn Game.has_housed(self, name: Str) -> Bool {
 }
 
 // How many of a piece are still to place, or none if there's no limit.
-pub fn Game.left(self, piece: Piece) -> Int? { piece.left(@chapter, @place.land) }
+pub fn Game.left(self, piece: Piece) -> Int? {
+  spec plan = @chapter.plan()
+  claim match piece {
+    :gate => is_left(result, plan.gates, self, :gate)
+    :yard => is_left(result, plan.yards, self, :yard)
+    :tree => is_left(result, plan.trees, self, :tree)
+  }
 
-pub fn Game.is_won(self) -> Bool { @waiting().is_empty() and @place.drinking_alone().is_empty() }
+  proof fairness.homes_cover_no_piece(@chapter, @place)
+  proof fairness.counts_what_is_built(
+    opening.of(@chapter).ground,
+    @place.land,
+    piece.square,
+    grid.spot_count,
+  )
+  piece.left(@chapter, @place.land)
+}
+
+pub fn Game.is_won(self) -> Bool {
+  spec are_all_housed = every person in @chapter.plan().newcomers { @has_housed(person.called) }
+  claim result == (are_all_housed and every circle in @place.circles { circle.members.size > 1 })
+
+  @waiting().is_empty() and @place.drinking_alone().is_empty()
+}
 
 // Someone is still alone, and there's nothing left to build.
 pub fn Game.is_stuck(self) -> Bool {
+  spec are_all_housed = every person in @chapter.plan().newcomers { @has_housed(person.called) }
+  spec is_anyone_alone = any circle in @place.circles { circle.members.size == 1 }
+  claim result == (are_all_housed and is_anyone_alone and every piece: Piece { @left(piece) == 0 })
+
   @waiting().is_empty() and not @is_won() and Piece.all.all(piece => @left(piece) == 0)
 }
 

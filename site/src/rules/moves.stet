@@ -1,7 +1,7 @@
 // What README.md says of a move. Game.after is proved against this, so keep the two apart.
 import ./game { Game, Move, Piece, Refusal }
 import ./grid { Spot }
-import ./land { Land }
+import ./land { Land, Square }
 import ./neighborhood { Neighborhood, has_moved_out, has_welcomed }
 import ./opening
 import ./regrouping { have_looked }
@@ -59,4 +59,18 @@ pub spec fn square_of(move: Move) -> Spot {
   match move {
     :settle(_, spot) | :build(_, spot) | :take_back(spot) => spot
   }
+}
+
+// What's left is the supply, less one for each square that the player has built this on.
+pub spec fn is_left(left: Int?, supply: Size?, game: Game, square: Square) -> Bool {
+  limit = supply else return left is none
+  built = times_built(opening.of(game.chapter).ground, game.place.land, square, grid.spot_count)
+  left is some(count) and 0 <= count == limit - built
+}
+
+pub spec fn times_built(ground: Land, land: Land, square: Square, upto: Size) -> Int {
+  require upto <= grid.spot_count
+
+  range_list(0, upto)
+    .count(spot => land.squares.get(spot) == square and ground.squares.get(spot) != square)
 }

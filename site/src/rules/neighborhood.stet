@@ -109,6 +109,8 @@ pub fn Neighborhood.drinking_alone(self) -> List<Member> {
     result.has(member) == any circle in @circles { circle.members == [member] }
   }
 
+  claim result.is_empty() == every circle in @circles { circle.members.size > 1 }
+
   @circles.filter(circle => circle.is_alone()).map(circle => circle.host())
 }
 

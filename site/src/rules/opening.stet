@@ -11,7 +11,11 @@ pub data Opening { ground: Land, residents: List<Resident> } where not ground.sq
 // The drawings are read as the page is built, so a mistake in one stops the build.
 const openings: List<Opening> = Chapter.all.map(chapter => read_drawing(chapter.plan()))
 
-pub fn of(chapter: Chapter) -> read Opening { openings[Int(chapter)] }
+pub fn of(chapter: Chapter) -> read Opening {
+  claim every resident in result.residents { result.ground.at(resident.spot) == :grass }
+
+  openings[Int(chapter)]
+}
 
 pub fn Opening.has_resident_at(self, spot: Spot) -> Bool {
   @residents.any(resident => resident.spot == spot)

@@ -46,3 +46,11 @@ test "a save that breaks a rule isn't read" {
   expect saved().contains(from)
   expect json.try_decode<Progress>(saved().replace(from, to)) is none
 }
+
+test "keeping a game replaces that chapter's, and leaves the others alone" {
+  var progress = json.decode<Progress>(first_release)
+  unfinished = progress.game(:whole_sefer)
+  progress.keep(Game(:first_pot))
+  expect progress.game(:first_pot) == Game(:first_pot) and progress.won == [:first_pot]
+  expect progress.game(:whole_sefer) == unfinished and progress.games.size == 2
+}

@@ -111,3 +111,14 @@ pub proof fn has_one_seat(circles: [Circle], index: Int, place: Int) {
   prove circles[index].seats(spot) == 1
   prove every circle in circles.without(index) { circle.seats(spot) == 0 }
 }
+
+pub proof fn is_seated(circles: [Circle], spot: Spot) {
+  require seats(circles, spot) > 0
+  claim any circle in circles {
+    any member in circle.members { member.spot == spot }
+  }
+
+  if circles.last() is some(last) and last.seats(spot) == 0 {
+    is_seated(circles[..circles.size - 1], spot)
+  }
+}
