@@ -30,6 +30,27 @@ test "a newcomer who's put too far away is told why, and can be moved" {
   expect tab.texts(css(".newcomers strong")) == ["Selam", "Chaltu", "Genet"]
 }
 
+test "a newcomer who has company can't be taken back" {
+  tab = open_tab("/")
+  use(tab, "Home", ["N3"])
+  use(tab, "Take back", ["N3"])
+  expect tab.texts(css(".caption.refusal")) == ["Selam has a circle now, and wants to stay."]
+  expect tally(tab) == "5 of 8 households have company"
+}
+
+test "the page says who joins when one gate suits two, and why the other is still alone" {
+  tab = open_tab("/")
+  tab.click("7")
+  for (name, plot) in [("Kedir", "D1"), ("Bekele", "C3"), ("Kebede", "E3")] {
+    settle(tab, name, plot)
+  }
+
+  use(tab, "Gate", ["D2"])
+  expect caption(tab) == "Kebede will join Kedir for coffee in the evening."
+  expect tab.texts(css(".lonely strong")) == ["Bekele"]
+  expect tab.texts(css(".lonely small")) == ["Needs a neighbor who can meet at noon."]
+}
+
 test "a gate brings two neighbors together, and then can't be taken from them" {
   tab = open_tab("/")
   tab.click("2")
@@ -68,6 +89,9 @@ test "a mistake is explained, and costs nothing" {
   }
 
   expect tab.texts(css(".tool .count")) == ["6", "2", "4", "2"]
+  tab.click("7")
+  use(tab, "Home", ["A6"])
+  expect tab.texts(css(".caption.refusal")) == ["A home needs a square of rough grass."]
 }
 
 test "clicking twice builds once" {
@@ -92,6 +116,8 @@ test "the arrow keys move over the map, stop at its edge, and Enter builds" {
   expect tab.is_focused(square("N3")) and tab.count(css(".squares [tabindex='0']")) == 1
   tab.press("enter")
   expect tab.attribute(square("N3"), "aria-label") == "N3, Selam's home"
+  for key in ["left", "up", "up", "up"] { tab.press(key) }
+  expect tab.is_focused(square("M1"))
 }
 
 test "Undo and Redo step through the moves, and skip a refused one" {
@@ -104,6 +130,26 @@ test "Undo and Redo step through the moves, and skip a refused one" {
   expect tally(tab) == "3 of 8 households have company" and tab.is_disabled("Undo")
   tab.click("Redo")
   expect tally(tab) == "5 of 8 households have company"
+}
+
+test "Undo winds the calendar back with the move, and Redo winds it on again" {
+  tab = open_tab("/")
+  tab.click("Next day")
+  use(tab, "Home", ["D8"])
+  tab.click("Next day")
+  tab.click("Undo")
+  expect tab.is_visible("Day 2") and squares_with(tab, "hosting") == ["F3"]
+  expect tab.is_disabled("Undo")
+  tab.click("Redo")
+  expect tab.is_visible("Day 3") and squares_with(tab, "hosting") == ["C5"]
+}
+
+test "a reload keeps the move, and forgets how to undo it" {
+  tab = open_tab("/")
+  use(tab, "Home", ["N3"])
+  expect not tab.is_disabled("Undo")
+  tab.reload()
+  expect tab.is_disabled("Undo") and tally(tab) == "5 of 8 households have company"
 }
 
 test "starting over can be undone" {

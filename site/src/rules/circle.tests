@@ -5,6 +5,8 @@ fn names(circle: Circle) -> Text {
 }
 
 fn noon_circle(names: [Str]) -> Circle {
+  require 1 <= names.size <= max_size
+
   var circle = Circle.of_one(free_at(names[0], [:noon]), 0, 1)
   for spot in 1..names.size { circle.welcome(free_at(names[spot], [:noon]), spot) }
   circle
