@@ -11,6 +11,8 @@ import ./opening { Resident }
 import ./regrouping { lives_at }
 import ./seating
 
+part fairness_proof
+
 // Each square is as the chapter drew it, or has a home, or has a piece that goes on such ground.
 pub spec fn has_fair_land(chapter: Chapter, land: Land) -> Bool {
   every spot: Spot {
@@ -141,59 +143,4 @@ fn is_at_home(circles: [Circle], resident: Resident) -> Bool {
   circles.any(circle => {
     circle.members.any(it => it.spot == resident.spot and resident.person.heads(it.household))
   })
-}
-
-pub proof fn restoring_is_fair(chapter: Chapter, land: Land, spot: Spot) {
-  require has_fair_land(chapter, land) and is_within_supplies(chapter, land)
-
-  spec ground = opening.of(chapter).ground.at(spot)
-
-  require ground is :fence | :grass | :plot
-
-  claim has_fair_land(chapter, land.with_square(spot, ground))
-  claim is_within_supplies(chapter, land.with_square(spot, ground))
-}
-
-pub proof fn leaving_is_fair(chapter: Chapter, before: [Circle], after: [Circle], spot: Spot) {
-  require has_fair_people(chapter, before) and not opening.of(chapter).has_resident_at(spot)
-  require every household: Household {
-    every home: Spot {
-      lives_at(after, household, home) == (home != spot and lives_at(before, household, home))
-    }
-  }
-
-  claim has_fair_people(chapter, after)
-}
-
-// If none has been taken away, those that were built are the difference between the two counts.
-pub proof fn counts_what_is_built(ground: Land, land: Land, square: Square, upto: Size) {
-  require upto <= grid.spot_count
-  require every spot: Spot {
-    if ground.at(spot) == square { land.at(spot) == square }
-  }
-
-  claim moves.times_built(ground, land, square, upto)
-    == land.squares[..upto].count(it => it == square)
-      - ground.squares[..upto].count(it => it == square)
-
-  if upto > 0 { counts_what_is_built(ground, land, square, upto - 1) }
-}
-
-pub proof fn homes_cover_no_piece(chapter: Chapter, place: Neighborhood) {
-  require has_fair_people(chapter, place.circles)
-
-  spec ground = opening.of(chapter).ground
-  claim every spot: Spot {
-    if place.land.at(spot) == :home { ground.at(spot) is :grass | :plot }
-  }
-
-  prove every circle in place.circles {
-    every member in circle.members { may_live_at(chapter, member.household, member.spot) }
-  }
-
-  prove every spot: Spot {
-    if place.land.at(spot) == :home { ground.at(spot) is :grass | :plot }
-  } by {
-    if place.land.at(spot) == :home { seating.is_seated(place.circles, spot) }
-  }
 }

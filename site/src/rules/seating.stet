@@ -112,6 +112,7 @@ pub proof fn has_one_seat(circles: [Circle], index: Int, place: Int) {
   prove every circle in circles.without(index) { circle.seats(spot) == 0 }
 }
 
+// A home that has a place in some circle has a member living in it.
 pub proof fn is_seated(circles: [Circle], spot: Spot) {
   require seats(circles, spot) > 0
   claim any circle in circles {
