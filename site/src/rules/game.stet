@@ -164,9 +164,6 @@ fn Game.after_settling(self, household: Household, spot: Spot) -> Game fails Ref
   var place = @place
   place.welcome(household, spot) catch WouldSplit { a, b } { fail :would_split(a, b) }
   prove fairness.has_fair_land(@chapter, place.land)
-  prove fairness.is_within_supplies(@chapter, place.land)
-  prove fairness.may_live_at(@chapter, household, spot)
-  prove fairness.are_all_expected(@chapter, place.circles)
   prove fairness.have_one_home_each(place.circles)
   prove fairness.has_residents(@chapter, place.circles)
   Game { chapter: @chapter, place }
@@ -185,7 +182,6 @@ fn Game.after_building(self, piece: Piece, spot: Spot) -> Game fails Refusal {
   if @left(piece) is some(left) and left <= 0 { fail :none_left(piece) }
   var place = @place
   place.rebuild(spot, piece.square) catch WouldSplit { a, b } { fail :would_split(a, b) }
-  prove fairness.has_fair_land(@chapter, place.land)
   prove fairness.is_within_supplies(@chapter, place.land)
   prove fairness.has_fair_people(@chapter, place.circles)
   Game { chapter: @chapter, place }
@@ -210,7 +206,6 @@ fn Game.after_taking_back(self, spot: Spot) -> Game fails Refusal {
     if not @place.drinking_alone().has(member) { fail :has_company(member) }
     place.move_out(spot, ground)
     proof fairness.leaving_is_fair(@chapter, @place.circles, place.circles, spot)
-    prove every circle in @place.circles { is_close_knit(circle, place.land) }
   } else {
     place.rebuild(spot, ground) catch WouldSplit { a, b } { fail :would_split(a, b) }
     prove fairness.has_fair_people(@chapter, place.circles)

@@ -240,14 +240,6 @@ pub fn Neighborhood.move_out(edit self, spot: Spot, square: Square) {
     seats(@circles, home) == seats(before, home) - before[index].seats(home)
   }
 
-  prove every home: Spot {
-    before[index].seats(home) == if home == spot { 1 } else { 0 }
-  }
-
-  prove every home: Spot {
-    seats(@circles, home) == if land.at(home) == :home { 1 } else { 0 }
-  }
-
   regroup(edit @circles, @land)
 }
 

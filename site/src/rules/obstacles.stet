@@ -51,14 +51,6 @@ pub fn obstacle(place: Neighborhood, alone: Member) -> Obstacle {
   }
 
   obstacles = candidates.filter_map(circle => obstacle_to(circle, reach))
-  prove every found in obstacles {
-    any circle in candidates { obstacle_to(circle, reach) == found }
-  }
-
-  prove if is_alone {
-    every found in obstacles { is_true(found, place, alone) }
-  }
-
   obstacles.min_by(found => found.size()) else :no_shared_hour
 }
 

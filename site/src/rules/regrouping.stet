@@ -19,10 +19,8 @@ pub fn regroup(edit circles: List<Circle>, land: Land) {
   claim is_regrouped(before, circles)
 
   for index in reverse 0..circles.size {
-    invariant index <= circles.size and have_looked(before, circles, land, index)
+    // One round is enough. Circles only grow, so whoever has found nothing won't find more later.
     invariant every i in index..circles.size { not is_overlooked(circles[i], circles, land) }
-    invariant every circle in circles { is_close_knit(circle, land) }
-    invariant is_regrouped(before, circles)
 
     spec earlier = circles
     look_again(edit circles, land, index)

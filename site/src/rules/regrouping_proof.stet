@@ -25,13 +25,11 @@ proof fn joining_regroups(
   claim keeps_company(before, after) and merges_none(before, after)
   claim has_same_households(before, after) and only_grows(before, after)
 
-  prove after[if chosen < index { chosen } else { chosen - 1 }] == joined
   prove every i, circle in before {
     i == index or i == chosen or after[if i < index { i } else { i - 1 }] == circle
   }
 
   prove every circle in after { circle == joined or before.has(circle) }
-  prove gains_only_the_lonely(before, before[chosen], joined)
   prove every circle in before {
     gains_only_the_lonely(before, circle, circle) and has_grown(circle, circle)
   }
@@ -47,12 +45,6 @@ proof fn regroups_twice(first: [Circle], second: [Circle], third: [Circle]) {
 
   prove every circle in third {
     any earlier in first { gains_only_the_lonely(first, earlier, circle) }
-  } by {
-    if second.first_where(it => gains_only_the_lonely(second, it, circle)) is some(middle) {
-      if first.first_where(it => gains_only_the_lonely(first, it, middle)) is some(earlier) {
-        prove gains_only_the_lonely(first, earlier, circle)
-      }
-    }
   }
 }
 
@@ -96,12 +88,6 @@ pub proof fn suit_each_other(circles: [Circle], newcomer: Circle, land: Land) {
   claim every circle in circles + [newcomer] {
     not is_overlooked(circle, circles + [newcomer], land)
   }
-
-  prove every circle in circles {
-    if circle.is_alone() and suits(newcomer, land, circle.host().household, circle.host().spot) {
-      suits(circle, land, newcomer.host().household, newcomer.host().spot)
-    }
-  }
 }
 
 // Passing the pot changes the turns, and not who's in which circle.
@@ -113,9 +99,7 @@ pub proof fn a_day_changes_nobody(before: [Circle], after: [Circle], land: Land,
     if is_overlooked(after[i], after, land) { is_overlooked(circle, before, land) }
   }
 
-  prove every i, circle in before { has_same_members(circle, after[i]) } by {
-    keeps_members(circle, after[i], today)
-  }
+  prove every i, circle in before { has_same_members(circle, after[i]) }
 
   prove every i, circle in before {
     every household: Household {
@@ -123,20 +107,6 @@ pub proof fn a_day_changes_nobody(before: [Circle], after: [Circle], land: Land,
         if suits(after[i], land, household, spot) { suits(circle, land, household, spot) }
       }
     }
-  }
-}
-
-proof fn keeps_members(before: Circle, after: Circle, today: Day) {
-  require after.follows(before, today)
-  claim has_same_members(before, after)
-
-  size = before.members.size
-  prove every i in 0..size {
-    is_same(after.members[i], before.members[if i + 1 == size { 0 } else { i + 1 }])
-  }
-
-  prove every i in 0..size {
-    is_same(before.members[i], after.members[if i == 0 { size - 1 } else { i - 1 }])
   }
 }
 

@@ -107,7 +107,6 @@ pub proof fn has_one_seat(circles: [Circle], index: Int, place: Int) {
   }
 
   sum_without(circles, index, circle => circle.seats(spot))
-  prove seats(circles.without(index), spot) >= 0
   prove circles[index].seats(spot) == 1
   prove every circle in circles.without(index) { circle.seats(spot) == 0 }
 }

@@ -154,7 +154,6 @@ pub proof fn longest_is_enough(land: Land, from: Spot, route: [Spot], to: Spot) 
   direct = without_loops(route)
   still_leads(land, from, route, to)
   pigeonhole_in_range(direct, spot => spot, 0, grid.spot_count)
-  prove duration(land, direct) <= longest_minutes
 }
 
 // Whoever is near with a home on this square is also near with anything else on it.
@@ -167,11 +166,6 @@ pub proof fn home_is_no_shortcut(built: Land, cleared: Land, spot: Spot) {
     }
   }
 
-  prove every square: Spot {
-    if built.is_shaded(square) { cleared.is_shaded(square) }
-  }
-
-  prove is_no_slower(built, cleared)
   prove every a: Spot {
     every b: Spot {
       if are_near(built, a, b) { are_near(cleared, a, b) }

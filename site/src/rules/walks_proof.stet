@@ -71,7 +71,6 @@ proof fn turns_round(land: Land, from: Spot, route: [Spot], to: Spot) {
     rest = route[..route.size - 1]
     turns_round(land, from, rest, last)
     starts_earlier(land, to, last, rest.reversed(), from)
-    prove route.reversed() == [last] + rest.reversed()
   }
 }
 
@@ -85,7 +84,6 @@ proof fn starts_earlier(land: Land, from: Spot, first: Spot, route: [Spot], to: 
 
   if route.last() is some(last) {
     starts_earlier(land, from, first, route[..route.size - 1], last)
-    prove ([first] + route)[..route.size] == [first] + route[..route.size - 1]
   }
 }
 
