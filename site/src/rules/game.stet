@@ -9,7 +9,6 @@ import ./land { Land, Square }
 import ./moves { is_left, is_made, is_reason }
 import ./neighborhood { Neighborhood, WouldSplit }
 import ./opening
-import ./seating { is_close_knit }
 
 pub table Piece | square: Square | goes_on: Square {
   gate          | :gate          | :fence

@@ -49,6 +49,21 @@ test "every chapter can be won, and isn't won before the last move" {
   expect played(chapter, moves).is_won()
 }
 
+test "a chapter begins on day 1, with its residents at home and nothing spent" {
+  chapter = each(Chapter.all)
+  (game, plan) = (Game(chapter), chapter.plan())
+  expect game.place.day == 1 and game.place.members().size == plan.residents.size
+  expect game.waiting() == plan.newcomers.map(person => person.household())
+  expect Piece.all.map(piece => game.left(piece)) == [plan.gates, plan.yards, plan.trees]
+  for spot, symbol in plan.drawing.replace("\n", "").bytes {
+    if symbol is 'A'..='Z' {
+      expect game.place.member_at(spot)?.household == plan.residents[Int(symbol) - 65].household()
+    } else {
+      expect game.place.land.at(spot).symbol == Char(symbol)
+    }
+  }
+}
+
 test "every drawing fills the map" {
   expect each(Chapter.all).plan().drawing.lines().map(line => line.size) == List.filled(9, 14)
 }
