@@ -12,6 +12,14 @@ been tried only in Chromium.
     stet test
     stet prove
 
+## An open question
+
+When one change lets several lone households find company, who should choose first? The brief
+doesn't say, and it can decide who's left out. Today it's the latest to have arrived, so if a gate
+brings Kedir within reach of both Selam and Samuel, Samuel joins him, though Selam has waited longer.
+Letting the longest wait go first might seem fairer. The order is set by `regroup` and `have_looked`,
+in site/src/rules/regrouping.stet.
+
 ## How to play
 
 Pick a tool and click a square. Pointing at a square first shows what would happen, and clicking a
@@ -49,31 +57,75 @@ Where the brief is silent, the page decides as follows.
 
 ## What's proved
 
-The rules are in site/src/rules, which has no state or views. For every map and every sequence of
-changes, `stet prove` shows that:
+The rules are in site/src/rules, which has no state or views. The page can change a game only by a
+move or a new day. For every chapter and every sequence of those, `stet prove` shows the following.
+
+**Walks**
+
+- Each kind of square takes the time that's given above, and shade falls only around a tree.
+- A walk that's found can really be walked, a step at a time over open ground, and takes as long as
+  it says. No easy walk is missed, and none is quicker than the one that's found.
+- A walk takes as long from either end.
+
+**Circles**
 
 - Every pair in a circle has a walk of 10 minutes or less, all its members share a free hour, and it
-  has at most five. Every home is in exactly one circle. A saved game that breaks any of this isn't
-  loaded.
-- A walk that's found can really be walked, a step at a time over open ground, and takes as long as
-  it says. No easy walk is missed, and none is quicker than the one that's found. Between two homes,
-  that's the walk from whichever comes first on the map.
+  has at most five. It meets at the first such hour. Every home is in exactly one circle.
 - A newcomer joins the smallest circle that has room, shares an hour with them and is wholly within
   range, and is alone only if there's none. That circle loses nobody, and the others don't change.
-- Building is refused for splitting a circle exactly when it would put two members out of range, and
-  changing the land never parts two who shared a circle.
+- After any other change to the land, those who are alone look again in the order that's given
+  above, and each joins the smallest circle that suits them by then. Nobody else changes circles, so
+  two who shared one are never parted, and two circles that had company never merge.
+- Nobody is ever alone while a circle would suit them.
 - Each day, the turn to host moves on by one in every circle. Nobody hosts again until each of the
-  others, newcomers included, has hosted since that member's last turn.
+  others, newcomers included, has hosted since that member's last turn. Whoever joins goes behind
+  those who haven't hosted and ahead of those who have, and the rest keep their order.
+
+**Moves**
+
+- A move is refused exactly when the household isn't waiting, the ground is wrong, the supply has
+  run out, the thing isn't yours, the home has company, or a circle would split. The refusal that's
+  given is a true one, and so is any name in it.
+- Any other move is made. It changes that one square, and not the day. Taking back a home removes
+  that household and no other, and never splits a circle.
+- No supply is overspent, and what's left is the supply less what you've built.
+- Nothing stands on the wrong ground, and nothing that the chapter drew is taken away, apart from
+  the fence, grass or plot that you build on. The residents stay in their homes. Everyone else is
+  one of the chapter's newcomers, with their own hours, and has just one home.
+- A chapter is won exactly when every newcomer has a home and nobody is alone. Keeping a game gives
+  a tick only for a win, takes none away, and leaves the other chapters as they were.
+
+**Why someone is alone**
+
+- "So many minutes away" is the quickest walk, is over 10, and is to a member of a circle that has
+  room and shares an hour. "No way through" is said of such a member only if there's no walk of any
+  length. A circle that "would suit, but it's full" has five, shares an hour and is wholly within
+  range. "Needs a neighbor" is said only if every circle that shares an hour is both full and out of
+  range.
+
+The proofs stop at the values that the rules return. They take the chapters and the cast as they're
+written, and say nothing of how a value is worded, drawn or stored.
+
+## What's checked as it runs
+
+- **A saved game** is loaded only if it keeps the rules above that can be seen in one position: the
+  circles, the order of turns, nobody alone whom a circle suits, and its chapter's ground, supplies
+  and people. It's proved that these checks miss none of that, and pass any game that was really
+  played. They don't show that some order of moves leads to the position, and ticks aren't checked.
+  If one game fails, every chapter starts afresh, and the old text is kept under `coffee.unread`.
+- **A chapter's opening** gets the same check against its chapter each time that it's set up.
+
+The checks read chapters.stet and cast.stet, so Stet asks about old saves after an edit to either
+(`stet doc SCHEMAS`). Rewording a title, a story, a hint or the line about a household is safe to
+accept. Changing a drawing, a name or an hour, or cutting a supply, can lose people's saves.
 
 ## What's only tested
 
-- The time that each kind of square takes, and where shade falls. It's proved only that a square
-  takes 1 to 3 minutes, and which kinds can't be crossed.
-- That those who are alone find a circle as soon as one suits them, and choose the smallest.
-- Supplies, what may be built where, what counts as a win, and that every chapter can be won.
-- The reasons that the page gives for someone being alone.
-- The whole of the page: its drawing, its words, Undo, saving, two tabs at once, the keys and the
-  layout on a phone.
+- That each chapter begins as it's drawn, and can be won.
+- Which reason is given for being alone when several are true.
+- That a game reads back from its JSON, and that a save from the first release still loads.
+- The whole of the page: its drawing, the minutes on the map's squares, its words, which move a click
+  makes, Undo, saving, two tabs at once, the keys and the layout on a phone.
 
 ## Stet's parts
 
