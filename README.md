@@ -57,8 +57,9 @@ Where the brief is silent, the page decides as follows.
 
 ## What's proved
 
-The rules are in site/src/rules, which has no state or views. The page can change a game only by a
-move or a new day. For every chapter and every sequence of those, `stet prove` shows the following.
+The rules are in site/src/rules, which has no state or views. Every game that the page holds comes
+from a chapter's opening or a checked save, by moves and new days. For every sequence of those,
+`stet prove` shows the following.
 
 **Walks**
 
