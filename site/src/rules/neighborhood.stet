@@ -81,6 +81,22 @@ pub fn Neighborhood.member_at(self, spot: Spot) -> Member? {
     member.spot == spot and any circle in @circles { circle.members.has(member) }
   }
 
+  // Every member has a home, and every home has a member.
+  prove every i, circle in @circles {
+    if circle.has(spot) { seats(@circles, spot) > 0 }
+  } by {
+    sum_without(@circles, i, other => other.seats(spot))
+    prove seats(@circles.without(i), spot) >= 0
+  }
+
+  prove if @land.at(spot) == :home {
+    any circle in @circles {
+      any member in circle.members { member.spot == spot }
+    }
+  } by {
+    seating.is_seated(@circles, spot)
+  }
+
   @members().first_where(member => member.spot == spot)
 }
 
