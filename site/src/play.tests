@@ -1,4 +1,4 @@
-import test_tabs { css, open_tab }
+import test_tabs { BrowserTab, css, open_tab }
 import ./helpers { caption, settle, square, squares_with, tally, use }
 
 with test_tabs
@@ -181,6 +181,22 @@ test "two tabs build on each other's work, and neither can undo the other's" {
   other.click("2")
   use(other, "Gate", ["F3"])
   expect tally(one) == "7 of 8 households have company"
+}
+
+// Builds homes in another tab while this one is frozen, so that it doesn't hear of the save.
+fn settle_unheard(tab: BrowserTab, plots: [Str]) {
+  other = open_tab("/", browser: "other")
+  other.store(:local, "coffee", tab.stored(:local, "coffee"))
+  use(other, "Home", plots)
+  tab.store(:local, "coffee", other.stored(:local, "coffee"), is_heard: false)
+}
+
+test "a tab that missed a save doesn't erase it by passing a day" {
+  tab = open_tab("/")
+  settle_unheard(tab, ["N3", "L9"])
+  tab.click("Next day")
+  tab.reload()
+  expect tally(tab) == "7 of 8 households have company"
 }
 
 test "the game goes on if it can't be read, or can't be saved" {
