@@ -11,7 +11,7 @@ import ./rules/progress { Progress }
 pub type Tool = home | build(Piece) | take_back
 pub data News { text: Text, is_refusal: Bool = false }
 
-live saved = storage.slot("coffee", Progress {}, on.outside_change: forget_history())
+live saved = storage.slot("coffee", Progress(), on.outside_change: forget_history())
 
 // Each tab can have its own chapter open.
 var chapter = @saved.value.last_opened
@@ -102,7 +102,10 @@ fn step_to(next: Game) {
   keep(next)
 }
 
-fn keep(next: Game) { @saved.change(it => it.keep(next)) }
+fn keep(next: Game) {
+  seen = copy @game
+  _ = @saved.change(it => it.keep(seen, next))
+}
 
 // Undo would otherwise erase what another tab has done.
 fn forget_history() { @history.clear() }

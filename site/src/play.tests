@@ -199,6 +199,20 @@ test "a tab that missed a save doesn't erase it by passing a day" {
   expect tally(tab) == "7 of 8 households have company"
 }
 
+test "whatever is pressed in a tab that missed a save, it catches up and says so" {
+  tab = open_tab("/")
+  use(tab, "Home", ["N3", "D8"])
+  tab.click("Undo")
+  settle_unheard(tab, ["L9"])
+  newest = tab.stored(:local, "coffee")
+  tab.click(each(square("D8"), "Undo", "Redo", "Start over", "Next day"))
+  expect tab.stored(:local, "coffee") == newest
+  expect tally(tab) == "7 of 8 households have company" and tab.is_disabled("Undo")
+  expect caption(tab) == "This chapter has changed in another tab. Have a look, and try again."
+  tab.click(square("D8"))
+  expect tally(tab) == "8 of 8 households have company"
+}
+
 test "the game goes on if it can't be read, or can't be saved" {
   tab = open_tab("/")
   tab.store(:local, "coffee", "not a game")

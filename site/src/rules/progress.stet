@@ -4,13 +4,15 @@ import ./chapters { Chapter }
 import ./game { Game }
 
 // A chapter stays in `won` even if it's started over.
-pub data Progress {
-  last_opened: Chapter = :first_pot,
+pub type Progress {
+  pub last_opened: Chapter = :first_pot,
   games: List<Game> = [],
-  won: List<Chapter> = [],
+  pub readonly won: List<Chapter> = [],
 }
 
 pub Progress is Json
+
+pub fn Progress.new() -> Progress { Progress {} }
 
 fn Progress.saved(self, chapter: Chapter) -> Game? {
   @games.first_where(game => game.chapter == chapter)
@@ -23,16 +25,24 @@ pub fn Progress.game(self, chapter: Chapter) -> Game {
   @saved(chapter) else Game(chapter)
 }
 
-pub fn Progress.keep(edit self, game: Game) {
-  claim @saved(game.chapter) == game and @last_opened == old @last_opened
-  claim every other: Chapter { other == game.chapter or @saved(other) == old @saved(other) }
+// Puts `next` in the place of `seen`, which is the game that the player had in front of them.
+// Returns false if the chapter has moved on since then, as it may have in another tab.
+pub fn Progress.keep(edit self, seen: Game, next: Game) -> Bool {
+  // No game is written over unseen, and nothing else is refused.
+  claim result == (old @game(next.chapter) == seen)
+  claim if result { @saved(next.chapter) == next } else { identical(self, old self) }
+
+  claim @last_opened == old @last_opened
+  claim every other: Chapter { other == next.chapter or @saved(other) == old @saved(other) }
 
   // A tick is given only for a win, and is never taken away.
   claim every chapter: Chapter {
-    @won.has(chapter) == (old @won.has(chapter) or (chapter == game.chapter and game.is_won()))
+    @won.has(chapter)
+      == (old @won.has(chapter) or (result and chapter == next.chapter and next.is_won()))
   }
 
-  @games.retain(other => other.chapter != game.chapter)
-  @games.push(game)
-  if game.is_won() and not @won.has(game.chapter) { @won.push(game.chapter) }
+  @games.retain(other => other.chapter != next.chapter)
+  @games.push(next)
+  if next.is_won() and not @won.has(next.chapter) { @won.push(next.chapter) }
+  true
 }

@@ -2,7 +2,7 @@ import ./helpers { at }
 
 fn saved() -> Text {
   var progress = Progress {}
-  progress.keep(Game(:fences).after(:build(:gate, at("F3"))))
+  expect progress.keep(Game(:fences), Game(:fences).after(:build(:gate, at("F3"))))
   json.encode(progress)
 }
 
@@ -23,7 +23,7 @@ test "a save from the first release still loads, with nothing lost" {
 
 test "a save isn't read if someone's alone though a circle suits them" {
   var progress = Progress {}
-  progress.keep(Game(:fences))
+  expect progress.keep(Game(:fences), Game(:fences))
   text = json.encode(progress)
 
   // This opens a gate at F3, between Bekele and Hirut, and leaves them in circles of their own.
@@ -50,7 +50,7 @@ test "a save that breaks a rule isn't read" {
 test "keeping a game replaces that chapter's, and leaves the others alone" {
   var progress = json.decode<Progress>(first_release)
   unfinished = progress.game(:whole_sefer)
-  progress.keep(Game(:first_pot))
+  expect progress.keep(progress.game(:first_pot), Game(:first_pot))
   expect progress.game(:first_pot) == Game(:first_pot) and progress.won == [:first_pot]
   expect progress.game(:whole_sefer) == unfinished and progress.games.size == 2
 }
