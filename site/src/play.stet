@@ -67,44 +67,47 @@ pub fn move_for(tool: Tool, newcomer: Household?, spot: Spot) -> Move? {
 pub fn use_tool(spot: Spot) {
   move = move_for(@tool, @newcomer, spot) else return refuse(:not_waiting)
   after = @game.after(move) catch refusal { return refuse(refusal) }
-  @news = News { text: reports.describe_move(@game.place, after.place, move, :will) }
-  step_to(after)
+  step_to(after, reports.describe_move(@game.place, after.place, move, :will))
 }
 
 pub fn start_over() {
-  step_to(Game(@chapter))
+  step_to(Game(@chapter), "The chapter starts over. Undo will bring back what you had.")
   (@chosen_tool, @chosen_newcomer) = (:home, none)
-  @news = News { text: "The chapter starts over. Undo will bring back what you had." }
 }
 
 // A day isn't a step to undo, or watching for a while would bury the player's moves.
 pub fn next_day() {
   var tomorrow = copy @game
   tomorrow.next_day()
-  keep(tomorrow)
-  @news = News { text: reports.describe_day(tomorrow.place) }
+  keep(tomorrow, reports.describe_day(tomorrow.place))
 }
 
 pub fn undo_move() {
   var earlier = copy @game
-  if @history.undo(edit earlier) { keep(earlier) }
-  @news = none
+  if @history.undo(edit earlier) { keep(earlier, none) }
 }
 
 pub fn redo_move() {
   var later = copy @game
-  if @history.redo(edit later) { keep(later) }
-  @news = none
+  if @history.redo(edit later) { keep(later, none) }
 }
 
-fn step_to(next: Game) {
+fn step_to(next: Game, report: Str) {
   @history.record(@game)
-  keep(next)
+  keep(next, report)
 }
 
-fn keep(next: Game) {
+// A tab that was frozen may have missed a save. It then takes up the newer game instead.
+fn keep(next: Game, report: Str?) {
   seen = copy @game
-  _ = @saved.change(it => it.keep(seen, next))
+  @news = if @saved.change(it => it.keep(seen, next)) {
+    report.map(text => News { text })
+  } else {
+    News {
+      text: "This chapter has changed in another tab. Have a look, and try again.",
+      is_refusal: true,
+    }
+  }
 }
 
 // Undo would otherwise erase what another tab has done.

@@ -41,6 +41,7 @@ pub fn Progress.keep(edit self, seen: Game, next: Game) -> Bool {
       == (old @won.has(chapter) or (result and chapter == next.chapter and next.is_won()))
   }
 
+  if @game(next.chapter) != seen { return false }
   @games.retain(other => other.chapter != next.chapter)
   @games.push(next)
   if next.is_won() and not @won.has(next.chapter) { @won.push(next.chapter) }
