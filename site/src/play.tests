@@ -236,6 +236,23 @@ test "a save whose fences have all become gates isn't loaded, and its text is ke
   expect tab.stored(:local, "coffee.unread") == forged
 }
 
+test "a chapter whose save can't be read costs no other chapter, and no tick" {
+  tab = open_tab("/")
+  use(tab, "Home", ["N3", "L9", "D8"])
+  tab.click("2")
+  use(tab, "Gate", ["F3"])
+
+  // Hirut isn't in the first chapter. This is what respelling her name in the cast would do.
+  text = tab.stored(:local, "coffee") else panic("nothing was saved")
+  tab.store(:local, "coffee", text.replace("Hirut", "Hiruth"))
+  tab.reload()
+  expect tab.count(css(".won")) == 1 and tally(tab) == "2 of 10 households have company"
+  use(tab, "Gate", ["D6"])
+  tab.reload()
+  tab.click(css("[role=tab]:first-child"))
+  expect tally(tab) == "8 of 8 households have company"
+}
+
 test "the last chapter holds everyone, and goes on through a day" {
   set_time_limit(120s)
   tab = open_tab("/")
