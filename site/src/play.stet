@@ -11,7 +11,7 @@ import ./rules/progress { Progress }
 pub type Tool = home | build(Piece) | take_back
 pub data News { text: Text, is_refusal: Bool = false }
 
-live saved = storage.slot("coffee", Progress(), on.outside_change: forget_history())
+live saved = storage.slot("coffee", Progress(), from_text: progress.from_text, on.outside_change: forget_history())
 
 // Each tab can have its own chapter open.
 var chapter = @saved.value.last_opened

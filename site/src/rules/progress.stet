@@ -14,6 +14,8 @@ pub Progress is Json
 
 pub fn Progress.new() -> Progress { Progress {} }
 
+pub fn from_text(text: Str) -> Progress? { json.try_decode<Progress>(text) }
+
 fn Progress.saved(self, chapter: Chapter) -> Game? {
   @games.first_where(game => game.chapter == chapter)
 }

@@ -54,3 +54,47 @@ test "keeping a game replaces that chapter's, and leaves the others alone" {
   expect progress.game(:first_pot) == Game(:first_pot) and progress.won == [:first_pot]
   expect progress.game(:whole_sefer) == unfinished and progress.games.size == 2
 }
+
+// Each of these replaces a piece of one game's JSON.
+table Damage     | from: Str     | to: Str {
+  other_land     | `"tree"`      | `"stream"`
+  unknown_square | `"grass"`     | `"marsh"`
+  no_such_day    | `"day":2`     | `"day":0`
+  missing_field  | `"circles":`  | `"rings":`
+  wrong_type     | `"land":`     | `"land":7,"was":`
+  later_chapter  | `"chapter":"` | `"chapter":"new_`
+}
+
+const second_days: List<Game> = Chapter.all.map(chapter => {
+  var game = Game(chapter)
+  game.next_day()
+  game
+})
+
+test "damage to some games costs those chapters, and nothing else" (
+  damages: List<(Chapter, Damage)>,
+  won: List<Chapter>,
+  last_opened: Chapter,
+) {
+  var games = second_days.map(game => json.encode(game))
+  for (chapter, damage) in damages {
+    games[Int(chapter)] = games[Int(chapter)].replace(damage.from, damage.to)
+  }
+
+  text = json.encode(Progress { last_opened, won })
+    .replace(`"games":[]`, `"games":[` + games.join(",") + "]")
+  progress = from_text(text) else Progress()
+  expect progress.won == won and progress.last_opened == last_opened
+  for game in second_days {
+    is_damaged = damages.any(((chapter, _)) => chapter == game.chapter)
+    expect progress.game(game.chapter) == if is_damaged { Game(game.chapter) } else { game }
+  }
+}
+
+test "a chapter that this version doesn't have costs nothing else" {
+  text = first_release
+    .replace(`"last_opened":"whole_sefer"`, `"last_opened":"eighth"`)
+    .replace(`"won":[`, `"won":["eighth",`)
+  expect from_text(text)
+    == Progress { ..json.decode<Progress>(first_release), last_opened: :first_pot }
+}
