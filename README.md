@@ -94,7 +94,8 @@ from a chapter's opening or a checked save, by moves and new days. For every seq
   the fence, grass or plot that you build on. The residents stay in their homes. Everyone else is
   one of the chapter's newcomers, with their own hours, and has just one home.
 - A chapter is won exactly when every newcomer has a home and nobody is alone. Keeping a game gives
-  a tick only for a win, takes none away, and leaves the other chapters as they were.
+  a tick only for a win, takes none away, and leaves the other chapters as they were. It's refused
+  exactly when the saved game is no longer the one that it's meant to replace.
 
 **Why someone is alone**
 
@@ -113,18 +114,20 @@ written, and say nothing of how a value is worded, drawn or stored.
   circles, the order of turns, nobody alone whom a circle suits, and its chapter's ground, supplies
   and people. It's proved that these checks miss none of that, and pass any game that was really
   played. They don't show that some order of moves leads to the position, and ticks aren't checked.
-  If one game fails, every chapter starts afresh, and the old text is kept under `coffee.unread`.
+  If a game fails, only its chapter starts afresh, and the old text is kept under `coffee.unread`.
 - **A chapter's opening** gets the same check against its chapter each time that it's set up.
 
 The checks read chapters.stet and cast.stet, so Stet asks about old saves after an edit to either
 (`stet doc SCHEMAS`). Rewording a title, a story, a hint or the line about a household is safe to
-accept. Changing a drawing, a name or an hour, or cutting a supply, can lose people's saves.
+accept. Changing a drawing, a name or an hour, or cutting a supply, can lose people's saves of the
+chapters that it touches.
 
 ## What's only tested
 
 - That each chapter begins as it's drawn, and can be won.
 - Which reason is given for being alone when several are true.
-- That a game reads back from its JSON, and that a save from the first release still loads.
+- That a game reads back from its JSON, that a save from the first release still loads, and that
+  one game that can't be read costs no other, and no tick.
 - The whole of the page: its drawing, the minutes on the map's squares, its words, which move a click
   makes, Undo, saving, two tabs at once, the keys and the layout on a phone.
 

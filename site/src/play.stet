@@ -1,4 +1,5 @@
 // The game that's being played, and the tool that's in the player's hand.
+import json
 import storage
 import extra/undo
 import ./reports
@@ -11,7 +12,14 @@ import ./rules/progress { Progress }
 pub type Tool = home | build(Piece) | take_back
 pub data News { text: Text, is_refusal: Bool = false }
 
-live saved = storage.slot("coffee", Progress(), from_text: progress.from_text, on.outside_change: forget_history())
+const save_key = "coffee"
+
+live saved = storage.slot(
+  save_key,
+  Progress(),
+  from_text: progress.from_text,
+  on.outside_change: forget_history(),
+)
 
 // Each tab can have its own chapter open.
 var chapter = @saved.value.last_opened
@@ -43,6 +51,7 @@ pub live tool = if @tools.has(@chosen_tool) { @chosen_tool } else { Tool.home }
 pub fn open(chapter: Chapter) {
   if chapter == @chapter { return }
   @chapter = chapter
+  set_aside_unread()
   @saved.change(it => it.last_opened = chapter)
   @history.clear()
   (@chosen_tool, @chosen_newcomer, @news) = (:home, none, none)
@@ -100,6 +109,7 @@ fn step_to(next: Game, report: Str) {
 // A tab that was frozen may have missed a save. It then takes up the newer game instead.
 fn keep(next: Game, report: Str?) {
   seen = copy @game
+  set_aside_unread()
   @news = if @saved.change(it => it.keep(seen, next)) {
     report.map(text => News { text })
   } else {
@@ -108,6 +118,13 @@ fn keep(next: Game, report: Str?) {
       is_refusal: true,
     }
   }
+}
+
+// The next save drops whatever couldn't be read. The slot keeps a copy of the text only if none of
+// it could.
+fn set_aside_unread() {
+  text = Storage.get(:local, save_key) else return
+  if json.try_decode<Progress>(text) is none { _ = Storage.set(:local, "{save_key}.unread", text) }
 }
 
 // Undo would otherwise erase what another tab has done.

@@ -230,6 +230,7 @@ test "a save whose fences have all become gates isn't loaded, and its text is ke
     (tab.stored(:local, "coffee") else panic("nothing was saved")).replace(`"fence"`, `"gate"`)
   tab.store(:local, "coffee", forged)
   tab.reload()
+  tab.click("1")
   tab.click("2")
   expect tab.texts(css(".tool .count")) == ["2", "2"]
   expect tally(tab) == "2 of 10 households have company"
@@ -244,10 +245,12 @@ test "a chapter whose save can't be read costs no other chapter, and no tick" {
 
   // Hirut isn't in the first chapter. This is what respelling her name in the cast would do.
   text = tab.stored(:local, "coffee") else panic("nothing was saved")
-  tab.store(:local, "coffee", text.replace("Hirut", "Hiruth"))
+  respelled = text.replace("Hirut", "Hiruth")
+  tab.store(:local, "coffee", respelled)
   tab.reload()
   expect tab.count(css(".won")) == 1 and tally(tab) == "2 of 10 households have company"
   use(tab, "Gate", ["D6"])
+  expect tab.stored(:local, "coffee.unread") == respelled
   tab.reload()
   tab.click(css("[role=tab]:first-child"))
   expect tally(tab) == "8 of 8 households have company"

@@ -1,5 +1,5 @@
 // All that's kept between visits. A saved neighborhood is checked against the rules as it's read.
-import json { Json }
+import json { Json, RawJson }
 import ./chapters { Chapter }
 import ./game { Game }
 
@@ -14,7 +14,20 @@ pub Progress is Json
 
 pub fn Progress.new() -> Progress { Progress {} }
 
-pub fn from_text(text: Str) -> Progress? { json.try_decode<Progress>(text) }
+// Reads a save. If a part of it can't be read, such as one chapter's game, only that is left out.
+pub fn from_text(text: Str) -> Progress? { json.try_decode<Progress>(text) else salvage(text) }
+
+data Parts { last_opened: Text = "", games: List<RawJson> = [], won: List<Text> = [] }
+Parts is Json
+
+fn salvage(text: Str) -> Progress? {
+  parts = try json.try_decode<Parts>(text)
+  Progress {
+    last_opened: Chapter.from_name(parts.last_opened) else :first_pot,
+    games: parts.games.filter_map(game => json.try_decode<Game>(game.text())),
+    won: parts.won.filter_map(name => Chapter.from_name(name)),
+  }
+}
 
 fn Progress.saved(self, chapter: Chapter) -> Game? {
   @games.first_where(game => game.chapter == chapter)
