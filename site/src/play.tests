@@ -161,6 +161,17 @@ test "starting over can be undone" {
   expect tally(tab) == "7 of 8 households have company"
 }
 
+test "starting over can still be undone after a look at another chapter, in this tab or another" {
+  (tab, other) = (open_tab("/"), open_tab("/"))
+  use(tab, "Home", ["N3", "L9"])
+  tab.click("Start over")
+  each(tab, other).click("2")
+  tab.click("1")
+  expect not tab.is_disabled("Undo")
+  tab.click("Undo")
+  expect tally(tab) == "7 of 8 households have company"
+}
+
 test "each chapter is kept through a reload, and Undo stays in its own" {
   tab = open_tab("/")
   use(tab, "Home", ["N3"])
