@@ -194,6 +194,58 @@ test "two tabs build on each other's work, and neither can undo the other's" {
   expect tally(one) == "7 of 8 households have company"
 }
 
+type Step = switch_chapter | build | undo | start_over
+type Steps = List<(Bool, Step)> where it.size <= 10
+
+// This builds yards in chapters 6 and 7, in two tabs. A game is known by its number of yards, and
+// each tab has a diary of the games that it has had in each chapter.
+test "a tab can undo its own moves for as long as the chapter is as it left it" (steps: Steps) {
+  set_time_limit(120s)
+  tabs = [open_tab("/"), open_tab("/")]
+  for tab in tabs { tab.click("6") }
+  var showing = [0, 0], yards = [0, 0]
+  var diaries = List.filled(2, List.filled(2, List.filled(1, 0)))
+  for (is_second, step) in steps {
+    who = Int(is_second)
+    (tab, open) = (tabs[who], copy showing[who])
+    before = copy yards[open]
+    var diary: List<Int> = if diaries[who][open].last() == before {
+      diaries[who][open]
+    } else {
+      [before]
+    }
+
+    match step {
+      :switch_chapter => {
+        showing[who] = 1 - open
+        tab.click("{7 - open}")
+      }
+      :build if before < 4 => {
+        tab.press("y")
+        tab.click(square(["B7", "C7", "E7", "F7"][before]))
+        diary.push(before + 1)
+      }
+      :start_over if before > 0 => {
+        tab.click("Start over")
+        diary.push(0)
+      }
+      :undo => {
+        tab.press("ctrl+z")
+        if diary.size > 1 { diary.truncate(diary.size - 1) }
+      }
+      else => {}
+    }
+
+    yards[open] = diary[diary.size - 1]
+    if yards[open] != before { diaries[who][open] = diary }
+    for i, shown in tabs {
+      (now, own) = (yards[showing[i]], diaries[i][showing[i]])
+      expect shown.count(css(".squares [aria-label$='7, Shared yard']")) == now
+      expect shown.is_enabled("Undo") == (own.size > 1 and own.last() == now)
+    }
+  }
+}
+
 // Builds homes in another tab while this one is frozen, so that it doesn't hear of the save.
 fn settle_unheard(tab: BrowserTab, plots: [Str]) {
   other = open_tab("/", browser: "other")
