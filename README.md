@@ -52,8 +52,10 @@ Where the brief is silent, the page decides as follows.
 - **A newcomer hosts** before anyone in their circle has another turn, after those who haven't yet
   had their first.
 - **Take back** removes only what you built, and a home only while it has no company.
-- **Undo** winds everything back to just before your last move, including the calendar. It's
-  forgotten on a reload, on changing chapter, or when another tab saves.
+- **Undo** winds everything back to just before your last move, including the calendar. Each chapter
+  has its own. It's forgotten on a reload, and works only while the chapter is as this tab left it.
+- **A tab that has missed another's save** makes no move on its old game. It shows the newer one, and
+  asks you to try again.
 
 ## What's proved
 

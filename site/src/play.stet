@@ -12,21 +12,28 @@ import ./rules/progress { Progress }
 pub type Tool = home | build(Piece) | take_back
 pub data News { text: Text, is_refusal: Bool = false }
 
+// The moves that this tab has made in a chapter, and the game as it left it.
+data Trail { history: undo.History<Game>, latest: Game }
+
 const save_key = "coffee"
 
-live saved = storage.slot(
-  save_key,
-  Progress(),
-  from_text: progress.from_text,
-  on.outside_change: forget_history(),
-)
+live saved =
+  storage.slot(save_key, Progress(), from_text: progress.from_text, on.outside_change: clear_news())
 
 // Each tab can have its own chapter open.
 var chapter = @saved.value.last_opened
-var history = undo.History<Game>.new(max_steps: 200)
+var trails = Map<Chapter, Trail>()
 
 pub live game = @saved.value.game(@chapter)
 pub live won_chapters = @saved.value.won
+
+// If another tab has changed the chapter since, Undo would erase its work.
+live history = if @trails.get(@chapter) is some(trail) and trail.latest == @game {
+  trail.history
+} else {
+  undo.History<Game>.new(max_steps: 200)
+}
+
 pub live can_undo = @history.can_undo()
 pub live can_redo = @history.can_redo()
 pub live can_start_over = @game != Game(@chapter)
@@ -53,7 +60,6 @@ pub fn open(chapter: Chapter) {
   @chapter = chapter
   set_aside_unread()
   @saved.change(it => it.last_opened = chapter)
-  @history.clear()
   (@chosen_tool, @chosen_newcomer, @news) = (:home, none, none)
 }
 
@@ -80,7 +86,10 @@ pub fn use_tool(spot: Spot) {
 }
 
 pub fn start_over() {
-  step_to(Game(@chapter), "The chapter starts over. Undo will bring back what you had.")
+  step_to(
+    Game(@chapter),
+    "The chapter starts over. Until you reload, Undo will bring back what you had.",
+  )
   (@chosen_tool, @chosen_newcomer) = (:home, none)
 }
 
@@ -88,32 +97,34 @@ pub fn start_over() {
 pub fn next_day() {
   var tomorrow = copy @game
   tomorrow.next_day()
-  keep(tomorrow, reports.describe_day(tomorrow.place))
+  keep(tomorrow, copy @history, reports.describe_day(tomorrow.place))
 }
 
 pub fn undo_move() {
-  var earlier = copy @game
-  if @history.undo(edit earlier) { keep(earlier, none) }
+  var earlier = copy @game, steps = copy @history
+  if steps.undo(edit earlier) { keep(earlier, steps, none) }
 }
 
 pub fn redo_move() {
-  var later = copy @game
-  if @history.redo(edit later) { keep(later, none) }
+  var later = copy @game, steps = copy @history
+  if steps.redo(edit later) { keep(later, steps, none) }
 }
 
 fn step_to(next: Game, report: Str) {
-  @history.record(@game)
-  keep(next, report)
+  var steps = copy @history
+  steps.record(@game)
+  keep(next, steps, report)
 }
 
 // A tab that was frozen may have missed a save. It then takes up the newer game instead.
-fn keep(next: Game, report: Str?) {
+fn keep(next: Game, take steps: undo.History<Game>, report: Str?) {
   seen = copy @game
   set_aside_unread()
-  @news = if @saved.change(it => it.keep(seen, next)) {
-    report.map(text => News { text })
+  if @saved.change(it => it.keep(seen, next)) {
+    @trails[@chapter] = Trail { history: steps, latest: next }
+    @news = report.map(text => News { text })
   } else {
-    News {
+    @news = News {
       text: "This chapter has changed in another tab. Have a look, and try again.",
       is_refusal: true,
     }
@@ -126,9 +137,6 @@ fn set_aside_unread() {
   text = Storage.get(:local, save_key) else return
   if json.try_decode<Progress>(text) is none { _ = Storage.set(:local, "{save_key}.unread", text) }
 }
-
-// Undo would otherwise erase what another tab has done.
-fn forget_history() { @history.clear() }
 
 pub fn tell_about(spot: Spot) {
   @news = News { text: reports.describe_square(@game.place, spot) }
