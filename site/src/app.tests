@@ -1,4 +1,4 @@
-import test_tabs { css, open_blank_tab, open_tab }
+import test_tabs { BrowserTab, css, open_blank_tab, open_tab, wait }
 import ./helpers { caption, square, tally }
 
 with test_tabs
@@ -24,6 +24,25 @@ test "dragging the zoomed map builds nothing, and a click on it still does" {
   expect tab.texts(css(".tool .count")) == ["28"]
   tab.click(square("H4"))
   expect tab.attribute(square("H4"), "aria-label") == "H4, Tigist's home"
+}
+
+// Whether the whole of the square that has the focus is inside the map's frame, to within a pixel.
+fn shows_focus(tab: BrowserTab) -> Bool {
+  wait(500ms)
+  (frame, focus) = (tab.bounding_box(css(".frame")), tab.bounding_box(css(".squares :focus")))
+  frame.x - 1.0 <= focus.x
+    and focus.x + focus.width <= frame.x + frame.width + 1.0
+    and frame.y - 1.0 <= focus.y
+    and focus.y + focus.height <= frame.y + frame.height + 1.0
+}
+
+test "the zoomed map follows the arrow keys" {
+  tab = open_tab("/")
+  tab.set_frame_rate(4)
+  tab.click("Zoom in")
+  tab.focus(square("J5"))
+  for _ in 0..4 { tab.press("right") }
+  expect tab.is_focused(square("N5")) and shows_focus(tab)
 }
 
 test "the map fills its frame" {
