@@ -45,6 +45,27 @@ test "the zoomed map follows the arrow keys" {
   expect tab.is_focused(square("N5")) and shows_focus(tab)
 }
 
+test "at any zoom, the square that the keys are on can be seen, however they got there" {
+  set_time_limit(120s)
+  tab = open_tab("/")
+  tab.set_frame_rate(4)
+  tab.click("7")
+  for _ in 0..each(0, 1, 2) { tab.click("Zoom in") }
+  tab.press_in("Map", "tab")
+  expect tab.is_focused(square("A1")) and shows_focus(tab)
+  for (key, count) in [("right", 13), ("down", 8), ("left", 13), ("up", 8)] {
+    for _ in 0..count {
+      tab.press(key)
+      expect shows_focus(tab)
+    }
+  }
+
+  // A click can leave the focus on a square that's then moved out of sight.
+  tab.focus(square("M9"))
+  tab.press("enter")
+  expect shows_focus(tab)
+}
+
 test "the map fills its frame" {
   tab = open_tab("/")
   tab.resize(each(360, 1280), 740)
