@@ -66,6 +66,20 @@ test "at any zoom, the square that the keys are on can be seen, however they got
   expect shows_focus(tab)
 }
 
+test "a resting mouse doesn't take the preview from the keys as the map moves under it" {
+  tab = open_tab("/")
+  tab.click("Zoom in")
+  tab.hover(square("H4"))
+  tab.press_in(square("M2"), "left")
+
+  // Chromium looks at what's under the mouse only when it draws, and a screenshot makes it draw.
+  for _ in 0..2 { tab.screenshot("panned") }
+  expect tab.attribute(css(".squares :hover"), "aria-label") != "H4, Rough grass"
+  expect caption(tab).starts_with("Tigist: ")
+  tab.hover(square("K4"))
+  expect caption(tab) == "Cobbled lane: 2 minutes to cross."
+}
+
 test "the map fills its frame" {
   tab = open_tab("/")
   tab.resize(each(360, 1280), 740)

@@ -12,6 +12,7 @@ import ./clock
 import ./days { Daylight, Gatherings }
 import ./play
 import ./pointing
+import ./rules/grid { Spot }
 import ./rules/neighborhood { Neighborhood }
 import ./squares { Squares }
 import ./toolbar { Sample }
@@ -25,14 +26,36 @@ pub view ZoomableMap() {
     if not press.touch and @zoom.scale == 1.0 { press.stop_propagation() }
   }
 
+  fn bring_into_view(spot: Spot) {
+    (scale, tall) = (@zoom.scale, layout.height + layout.sky_height)
+    @zoom = zoomable.Zoom.new(
+      scale: scale,
+      x: middle_showing(layout.x(spot), layout.width, @zoom.x, scale),
+      y: middle_showing(layout.y(spot) + layout.sky_height, tall, @zoom.y, scale),
+    )
+  }
+
   <div class="frame">
     <Zoomable label="Map" most={3.0} zoom={edit @zoom}>
-      <Map place={play.game.place} on.pointerdown={keep_from_frame(event)}/>
+      <Map
+        place={play.game.place}
+        on.key_at={bring_into_view(value)}
+        on.pointerdown={keep_from_frame(event)}
+      />
     </Zoomable>
   </div>
 }
 
-view Map(place: Neighborhood, ...svg) {
+// Moves the frame's middle no further than it takes to show the square at `center`, and those beside
+// it. The middle goes from 0 to 1 along a side of the picture.
+fn middle_showing(center: Int, length: Int, middle: F64, scale: F64) -> F64 {
+  half_frame = 0.5 / scale
+  slack = max(0.0, half_frame - 1.5 * F64(layout.side) / F64(length))
+  square = F64(center) / F64(length)
+  middle.clamp(square - slack, square + slack).clamp(half_frame, 1.0 - half_frame)
+}
+
+view Map(place: Neighborhood, on.key_at: Spot, ...svg) {
   <svg
     class="map"
     data-light={if clock.is_running { clock.hour.name } else { "plain" }}
@@ -57,7 +80,7 @@ view Map(place: Neighborhood, ...svg) {
     if pointing.featured is some(home) {
       <NearHomes land={pointing.previewed_place.land} from={home}/>
     }
-    <Squares/>
+    <Squares on.key_at={on.key_at(value)}/>
   </svg>
 }
 

@@ -78,6 +78,15 @@ test "the arrow keys preview too" {
   expect caption(tab) == "Selam would join Tigist for coffee in the morning."
 }
 
+test "so does coming back to a square by Tab" {
+  tab = open_tab("/")
+  tab.focus(square("N3"))
+  tab.press("tab")
+  expect caption(tab) == "Choose where Selam will live."
+  tab.press("shift+tab")
+  expect caption(tab) == "Selam would join Tigist for coffee in the morning."
+}
+
 test "a walk takes as long from either home, on the map and in the reason for being alone" {
   tab = open_tab("/")
   tab.click("4")

@@ -6,11 +6,50 @@ import ./rules/game { Game }
 import ./rules/grid { Spot }
 import ./rules/neighborhood { Neighborhood }
 
-pub view Squares() {
+// `on.key_at` hears of each square that the keyboard comes to, or builds on.
+pub view Squares(on.key_at: Spot) {
   // Tab stops at only one square, and the arrow keys go on from there.
   var tab_stop: Spot = 0
 
-  <g class="squares" on.pointerleave={pointing.point_at(none)}>
+  // The keys may move the map under a mouse that's at rest, which isn't pointing at anything.
+  var is_mouse_resting = false
+
+  fn press(event: KeyEvent, spot: Spot) {
+    if event.ctrl or event.meta or event.alt { return }
+    match event.key {
+      "ArrowUp" => step(spot, 0, -1)
+      "ArrowLeft" => step(spot, -1, 0)
+      "ArrowRight" => step(spot, 1, 0)
+      "ArrowDown" => step(spot, 0, 1)
+      "Enter" | " " => if not event.repeat {
+        arrive_at(spot)
+        pointing.press(spot)
+      }
+      else => return
+    }
+
+    event.prevent_default()
+    event.stop_propagation()
+  }
+
+  fn step(from: Spot, across: Int, down: Int) {
+    to = grid.offset(from, across, down) else return
+    Window.focus("square-{to}")
+    arrive_at(to)
+  }
+
+  fn arrive_at(spot: Spot) {
+    @is_mouse_resting = true
+    pointing.point_at(spot)
+    on.key_at(spot)
+  }
+
+  fn wake_mouse(spot: Spot) {
+    @is_mouse_resting = false
+    pointing.point_at(spot)
+  }
+
+  <g class="squares" on.pointerleave={if not @is_mouse_resting { pointing.point_at(none) }}>
     for spot in every_spot {
       <rect
         id="square-{spot}"
@@ -25,33 +64,14 @@ pub view Squares() {
         class.open={is_open(play.game, play.tool, play.newcomer is not none, spot)}
         on.focus={@tab_stop = spot}
         on.blur={if pointing.pointed == spot { pointing.point_at(none) }}
-        on.pointerenter={if not event.touch { pointing.point_at(spot) }}
+        on.pointerenter={if not event.touch and not @is_mouse_resting { pointing.point_at(spot) }}
+        on.pointermove={if not event.touch and @is_mouse_resting { wake_mouse(spot) }}
         on.click={pointing.press(spot)}
         on.keydown={press(event, spot)}
+        on.keyup={if event.key == "Tab" { arrive_at(spot) }}
       />
     }
   </g>
-}
-
-fn press(event: KeyEvent, spot: Spot) {
-  if event.ctrl or event.meta or event.alt { return }
-  match event.key {
-    "ArrowUp" => step(spot, 0, -1)
-    "ArrowLeft" => step(spot, -1, 0)
-    "ArrowRight" => step(spot, 1, 0)
-    "ArrowDown" => step(spot, 0, 1)
-    "Enter" | " " => if not event.repeat { pointing.press(spot) }
-    else => return
-  }
-
-  event.prevent_default()
-  event.stop_propagation()
-}
-
-fn step(from: Spot, across: Int, down: Int) {
-  to = grid.offset(from, across, down) else return
-  Window.focus("square-{to}")
-  pointing.point_at(to)
 }
 
 // The plots beckon while there's someone to house.
