@@ -62,6 +62,23 @@ test "someone can join, and be undone, in the middle of a gathering" {
   expect tab.count(css(".guest")) == 2
 }
 
+test "a host who poured in the morning doesn't again when a newcomer moves the hour to the evening" {
+  tab = open_tab("/")
+  tab.set_frame_rate(10)
+  tab.click("7")
+  settle(tab, "Hana", "C3")
+  settle(tab, "Tesfaye", "D3")
+  tab.click("Watch")
+  wait(3s)
+  expect today(tab) == "Day 1, Morning" and squares_with(tab, "gathering") == ["C3"]
+  wait(4s)
+  settle(tab, "Kebede", "D4")
+  wait(3s)
+  expect today(tab) == "Day 1, Evening" and squares_with(tab, "gathering") == []
+  wait(8s)
+  expect today(tab) == "Day 2, Evening" and squares_with(tab, "gathering") == ["D3"]
+}
+
 test "a day passes even if there are no circles" {
   tab = open_tab("/")
   tab.click("7")
