@@ -1,5 +1,5 @@
 import test_tabs { BrowserTab, css, open_tab, wait }
-import ./helpers { caption, settle, squares_with }
+import ./helpers { caption, on_square, settle, squares_with }
 
 with test_tabs
 
@@ -77,6 +77,29 @@ test "a host who poured in the morning doesn't again when a newcomer moves the h
   expect today(tab) == "Day 1, Evening" and squares_with(tab, "gathering") == []
   wait(8s)
   expect today(tab) == "Day 2, Evening" and squares_with(tab, "gathering") == ["D3"]
+}
+
+// This goes only by the gatherings that are drawn, and not by the turns that the circle keeps.
+test "everyone is seen to host once before anyone is twice, whenever a newcomer joins" {
+  set_time_limit(120s)
+  tab = open_tab("/")
+  tab.set_frame_rate(4)
+  tab.click("7")
+  settle(tab, "Ayelech", "C3")
+  settle(tab, "Rahel", "D3")
+  tab.click("Watch")
+  (newcomer, arrival) = (each("Tigist", "Almaz", "Kebede"), each(1, 5, 7, 9))
+  var seen = List<(Text, Text)>()
+  for second in 0..45 {
+    if second == arrival { settle(tab, newcomer, "D4") }
+    wait(1s)
+    for home in ["C3", "D3", "D4"] {
+      if tab.count(css(".gathering[transform='{on_square(home)}']")) == 0 { continue }
+      if not seen.has((today(tab), home)) { seen.push((today(tab), home)) }
+    }
+  }
+
+  expect seen[..4].map(((_, home)) => home) == ["C3", "D3", "D4", "C3"]
 }
 
 test "a day passes even if there are no circles" {
