@@ -50,7 +50,7 @@ Where the brief is silent, the page decides as follows.
   the latest to have arrived goes first. Each chooses as a newcomer would. Circles that already have
   company never merge.
 - **A newcomer hosts** before anyone in their circle has another turn, after those who haven't yet
-  had their first.
+  had their first. If they move the circle to a later hour once it has met, that begins tomorrow.
 - **Take back** removes only what you built, and a home only while it has no company.
 - **Undo** winds everything back to just before your last move, including the calendar. Each chapter
   has its own. It's forgotten on a reload, and works only while the chapter is as this tab left it.

@@ -1,5 +1,6 @@
 // The passing of the day, while the player watches. Only the turn of the day changes the game.
 import ./play
+import ./rules/circle { Member }
 import ./rules/household { Hour }
 
 const hour_ms = 6000.0
@@ -13,9 +14,22 @@ pub var hour = Hour.morning
 // How much of the hour has gone, from 0 to 1.
 pub var elapsed = 0.0
 
-live is_quiet = not play.game.place.circles.any(circle => circle.meets_at(@hour))
+// When each of today's hosts had their guests round. A newcomer may move a circle to a later hour,
+// and its host mustn't then have a second turn.
+var hosted_at = Map<Member, Hour>()
 
-pub fn start() { (@is_running, @hour, @elapsed) = (true, :morning, 0.0) }
+// The circles that are having coffee now.
+pub live meeting = play.game.place.circles.filter(circle => {
+  circle.meets_at(@hour) and (@hosted_at.get(circle.host()) else @hour) == @hour
+})
+
+live is_quiet = @meeting.is_empty()
+
+pub fn start() {
+  @is_running = true
+  dawn()
+}
+
 pub fn stop() { @is_running = false }
 
 pub fn toggle() {
@@ -24,8 +38,10 @@ pub fn toggle() {
 
 pub fn next_day() {
   play.next_day()
-  (@hour, @elapsed) = (:morning, 0.0)
+  dawn()
 }
+
+fn dawn() { (@hour, @elapsed, @hosted_at) = (:morning, 0.0, Map()) }
 
 task tick {
   run while @is_running
@@ -33,6 +49,9 @@ task tick {
   var last_frame = await Window.next_frame()
   loop {
     now = await Window.next_frame()
+    for host in @meeting.map(circle => copy circle.host()) {
+      if not @hosted_at.has(host) { @hosted_at[host] = @hour }
+    }
 
     // A hidden tab gets no frames, and shouldn't catch up when it's shown again.
     @elapsed += min(now - last_frame, 250.0) / if @is_quiet { quiet_hour_ms } else { hour_ms }

@@ -31,7 +31,7 @@ pub view Daylight() {
 
 pub view Gatherings() {
   if not clock.is_running { return }
-  for circle in play.game.place.circles if circle.meets_at(clock.hour) key circle.host().spot {
+  for circle in clock.meeting key circle.host().spot {
     <Gathering land={play.game.place.land} circle={circle} elapsed={clock.elapsed}/>
   }
 }
