@@ -1,5 +1,5 @@
 import test_tabs { BrowserTab, css, open_blank_tab, open_tab, wait }
-import ./helpers { caption, square, tally }
+import ./helpers { caption, square, tally, use }
 
 with test_tabs
 
@@ -12,6 +12,23 @@ test "the page fits a phone, where one tap builds" {
   expect caption(tab) == "Selam will join Tigist for coffee in the morning."
   for chapter in ["1", "6", "7"] {
     tab.click(chapter)
+    expect not tab.overflows_horizontally(css("html"))
+  }
+}
+
+test "the page fits the window, and the winner's ribbon keeps off the zoom buttons, at any width" {
+  set_time_limit(120s)
+  tab = open_tab("/")
+  tab.set_frame_rate(4)
+  use(tab, "Home", ["N3", "L9", "D8"])
+
+  // These are the narrowest phone, and each side of the widths at which the layout changes.
+  tab.resize(each(320, 352, 353, 512, 513, 590, 594, 640, 641, 960, 961, 1024), 600)
+  wait(1s)
+  expect not tab.bounding_box(css(".ribbon")).overlaps(tab.bounding_box("Zoom in"))
+  expect not tab.overflows_horizontally(css("html"))
+  for chapter in ["2", "6", "7"] {
+    tab.click(css(".chapter-number", text: chapter))
     expect not tab.overflows_horizontally(css("html"))
   }
 }
