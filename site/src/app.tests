@@ -22,14 +22,13 @@ test "the page fits the window, and the winner's ribbon keeps off the zoom butto
   tab.set_frame_rate(4)
   use(tab, "Home", ["N3", "L9", "D8"])
 
-  // These are the narrowest phone, and each side of the widths at which the layout changes.
-  tab.resize(each(320, 352, 353, 512, 513, 590, 594, 640, 641, 960, 961, 1024), 600)
+  // These are the narrowest phone, and the tightest fits around each change of layout.
+  tab.resize(each(320, 352, 353, 513, 591, 592, 640, 641, 761, 809, 960, 961, 1024), 600)
   wait(1s)
   expect not tab.bounding_box(css(".ribbon")).overlaps(tab.bounding_box("Zoom in"))
-  expect not tab.overflows_horizontally(css("html"))
-  for chapter in ["2", "6", "7"] {
+  for chapter in ["1", "2", "6", "7"] {
     tab.click(css(".chapter-number", text: chapter))
-    expect not tab.overflows_horizontally(css("html"))
+    expect not tab.overflows_horizontally(css("html, .toolbar"))
   }
 }
 

@@ -21,23 +21,31 @@
   .toolbar { gap: 0 }
   .toolbar > .icon { flex: none; width: 2.1rem; min-width: 0 }
 
-  .ending { position: static; translate: none; width: auto }
-  .ribbon { margin-top: .6rem; gap: .5rem; padding-left: .7rem }
-  .ribbon strong { font-size: 1.1rem }
-
   .under-map { flex-direction: column; align-items: stretch; gap: .5rem }
   .today { margin-right: auto; padding-left: .25rem; text-align: start }
 }
 
+/* The ribbon goes under the map when the sky has no room for it. */
+@container board (width < 36rem) {
+  .ending { position: static; translate: none; width: auto }
+  .ribbon { margin-top: .6rem; gap: .5rem; padding-left: .7rem }
+  .ribbon strong { font-size: 1.1rem }
+}
+
 /* A full set of tools loses its names where they wouldn't fit. */
-@container board (max-width: 45rem) {
+@container board (max-width: 48rem) {
   .tools:has(.tool:nth-child(5)) .tool-name { display: none }
 }
 
-@container board (max-width: 31rem) {
+@container board (width < 36rem) {
   .tools { gap: .25rem }
   .tools:has(.tool:nth-child(3)) .tool { position: relative; width: 2.7rem; padding: 0 }
   .tools:has(.tool:nth-child(3)) .tool-name { display: none }
   .tools:has(.tool:nth-child(3)) .count { position: absolute; inset: -.45rem -.2rem auto auto }
   .tools .tool { padding: 0 .4rem }
+}
+
+@container board (max-width: 21rem) {
+  .tools .tool-name { display: none }
+  .tools:has(.tool:nth-child(5)) .tool { width: 2.2rem; min-width: 0 }
 }
