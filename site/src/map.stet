@@ -46,8 +46,8 @@ pub view ZoomableMap() {
   </div>
 }
 
-// Moves the frame's middle no further than it takes to show the square at `center`, and those beside
-// it. The middle goes from 0 to 1 along a side of the picture.
+// Moves the frame's middle no further than it takes to show the square at `center`, and those
+// beside it. The middle goes from 0 to 1 along a side of the picture.
 fn middle_showing(center: Int, length: Int, middle: F64, scale: F64) -> F64 {
   half_frame = 0.5 / scale
   slack = max(0.0, half_frame - 1.5 * F64(layout.side) / F64(length))

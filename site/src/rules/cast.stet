@@ -38,5 +38,7 @@ pub fn Person.household(self) -> Household {
 
 // The line about them is left out, so that it can be reworded without losing anyone's saved game.
 pub fn Person.heads(self, household: Household) -> Bool {
+  claim result == (Household { ..household, about: @about } == @household())
+
   household.name == @called and household.free == @free
 }

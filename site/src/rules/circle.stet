@@ -63,7 +63,13 @@ pub fn Circle.hour(self) -> Hour {
   Hour.all.first_where(hour => @is_free(hour)) else panic("the members share an hour")
 }
 
-pub fn Circle.meets_at(self, hour: Hour) -> Bool { not @is_alone() and @hour() == hour }
+pub fn Circle.meets_at(self, hour: Hour) -> Bool {
+  spec is_first_shared = @is_free(hour)
+    and every earlier: Hour { Int(earlier) >= Int(hour) or not @is_free(earlier) }
+  claim result == (@members.size > 1 and is_first_shared)
+
+  not @is_alone() and @hour() == hour
+}
 
 // Whether the household is free at an hour when all the members are.
 pub fn Circle.has_time_for(self, household: Household) -> Bool {

@@ -60,6 +60,14 @@ pub fn Neighborhood.new(land: Land) -> Neighborhood {
 }
 
 pub fn Neighborhood.circle_of(self, spot: Spot) -> read Circle? {
+  claim if result is some(circle) {
+    @circles.has(circle) and any member in circle.members { member.spot == spot }
+  } else {
+    every circle in @circles {
+      every member in circle.members { member.spot != spot }
+    }
+  }
+
   @circles.first_where(circle => circle.has(spot))
 }
 
@@ -71,6 +79,9 @@ pub fn Neighborhood.members(self) -> List<Member> {
   claim every circle in @circles {
     every member in circle.members { result.has(member) }
   }
+
+  // Nobody is counted twice.
+  claim result.size == @circles.sum(circle => circle.members.size)
 
   @circles.flat_map(circle => circle.members)
 }

@@ -35,7 +35,7 @@ fn Progress.saved(self, chapter: Chapter) -> Game? {
 
 pub fn Progress.game(self, chapter: Chapter) -> Game {
   claim result.chapter == chapter
-  claim if @saved(chapter) is some(game) { result == game }
+  claim if @saved(chapter) is some(game) { result == game } else { result == Game(chapter) }
 
   @saved(chapter) else Game(chapter)
 }
