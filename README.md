@@ -12,13 +12,19 @@ been tried only in Chromium.
     stet test
     stet prove
 
-## An open question
+## Open questions
 
 When one change lets several lone households find company, who should choose first? The brief
 doesn't say, and it can decide who's left out. Today it's the latest to have arrived, so if a gate
 brings Kedir within reach of both Selam and Samuel, Samuel joins him, though Selam has waited longer.
 Letting the longest wait go first might seem fairer. The order is set by `regroup` and `have_looked`,
 in site/src/rules/regrouping.stet.
+
+Should **Start over** ask first? Today it's one click, and only Undo brings the neighborhood back, so
+a reload makes it final. It could ask, or Undo could be saved too.
+
+Should **Watch** go on from where it was stopped? Today it replays that day from the morning, so the
+same host can be seen pouring again. That's taken as a replay, and not as a second turn.
 
 ## How to play
 
@@ -131,7 +137,8 @@ chapters that it touches.
 - That a game reads back from its JSON, that a save from the first release still loads, and that
   one game that can't be read costs no other, and no tick.
 - The whole of the page: its drawing, the minutes on the map's squares, its words, which move a click
-  makes, Undo, saving, two tabs at once, the keys and the layout on a phone.
+  makes, Undo, saving, two tabs at once, the keys and the layout on a phone. Turns are proved by the
+  day, so it's only tested that Watch shows each host's gathering just once.
 
 ## Stet's parts
 
