@@ -12,27 +12,14 @@ been tried only in Chromium.
     stet test
     stet prove
 
-## Open questions
-
-When one change lets several lone households find company, who should choose first? The brief
-doesn't say, and it can decide who's left out. Today it's the latest to have arrived, so if a gate
-brings Kedir within reach of both Selam and Samuel, Samuel joins him, though Selam has waited longer.
-Letting the longest wait go first might seem fairer. The order is set by `regroup` and `have_looked`,
-in site/src/rules/regrouping.stet.
-
-Should **Start over** ask first? Today it's one click, and only Undo brings the neighborhood back, so
-a reload makes it final. It could ask, or Undo could be saved too.
-
-Should **Watch** go on from where it was stopped? Today it replays that day from the morning, so the
-same host can be seen pouring again. That's taken as a replay, and not as a second turn.
-
 ## How to play
 
 Pick a tool and click a square. Pointing at a square first shows what would happen, and clicking a
 home shows how far its people can walk. The four marks under a name are that household's free hours.
 Smoke marks today's host, and a red cup marks someone who's alone. **Watch** plays the days through,
 and **Next day** skips to the next. On the map, the arrow keys move and Enter builds. **How to play**
-has the other keys. Each chapter is saved in the browser.
+has the other keys. Each chapter is saved in the browser, though a browser that's killed may lose the
+last minute of play.
 
 ## The rules
 
@@ -57,6 +44,7 @@ Where the brief is silent, the page decides as follows.
   company never merge.
 - **A newcomer hosts** before anyone in their circle has another turn, after those who haven't yet
   had their first. If they move the circle to a later hour once it has met, that begins tomorrow.
+- **Watch** replays the day from the morning after a Stop. A replay isn't a turn.
 - **Take back** removes only what you built, and a home only while it has no company.
 - **Undo** winds everything back to just before your last move, including the calendar. Each chapter
   has its own. It's forgotten on a reload, and works only while the chapter is as this tab left it.

@@ -53,6 +53,17 @@ test "the days stop with Stop, or on leaving the chapter" {
   expect today(tab) == "Day 1" and tab.count(css(".guest")) == 0
 }
 
+test "Watch replays the day from the morning after a Stop, and the turn doesn't move" {
+  tab = watched_tab()
+  wait(6s)
+  expect today(tab) == "Day 1, Afternoon" and squares_with(tab, "gathering") == ["C3"]
+  tab.click("Stop")
+  tab.click("Watch")
+  expect today(tab) == "Day 1, Morning"
+  wait(6s)
+  expect today(tab) == "Day 1, Afternoon" and squares_with(tab, "gathering") == ["C3"]
+}
+
 test "someone can join, and be undone, in the middle of a gathering" {
   tab = watched_tab()
   wait(4s)
