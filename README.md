@@ -18,8 +18,8 @@ Pick a tool and click a square. Pointing at a square first shows what would happ
 home shows how far its people can walk. The four marks under a name are that household's free hours.
 Smoke marks today's host, and a red cup marks someone who's alone. **Watch** plays the days through,
 and **Next day** skips to the next. On the map, the arrow keys move and Enter builds. **How to play**
-has the other keys. Each chapter is saved in the browser, though a browser that's killed may lose the
-last minute of play.
+has the other keys. On a touch screen, tap a square and then press **Build here**. Each chapter is
+saved in the browser, though a browser that's killed may lose the last minute of play.
 
 ## The rules
 
@@ -45,6 +45,11 @@ Where the brief is silent, the page decides as follows.
 - **A newcomer hosts** before anyone in their circle has another turn, after those who haven't yet
   had their first. If they move the circle to a later hour once it has met, that begins tomorrow.
 - **Watch** replays the day from the morning after a Stop. A replay isn't a turn.
+- **No touch on the map changes the game,** whether by a finger or a pen. A tap chooses a square and
+  previews it. If the move is allowed, **Build here** or **Take it back** appears, and does just what
+  the preview then says. Another tool or newcomer previews the same square afresh. A move, Undo, Redo,
+  Start over, another chapter or a lone household's card drops the choice, and so does a second tap on
+  a chosen home.
 - **Take back** removes only what you built, and a home only while it has no company.
 - **Undo** winds everything back to just before your last move, including the calendar. Each chapter
   has its own. It's forgotten on a reload, and works only while the chapter is as this tab left it.

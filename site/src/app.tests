@@ -3,12 +3,14 @@ import ./helpers { caption, square, tally, use }
 
 with test_tabs
 
-test "the page fits a phone, where one tap builds" {
+test "the page fits a phone, where a tap and the button build" {
   tab = open_blank_tab()
   tab.add_touch_screen()
   tab.resize(360, 740)
   tab.visit("/")
   tab.tap(square("N3"))
+  expect not tab.overflows_horizontally(css("html"))
+  tab.tap("Build here")
   expect caption(tab) == "Selam will join Tigist for coffee in the morning."
   for chapter in ["1", "6", "7"] {
     tab.click(chapter)

@@ -1,14 +1,21 @@
 // The line under the map, which says what a click would do, what has just happened, or what to do
-// next.
+// next. After a tap, it has the button that makes the move.
 import ./play { Tool }
 import ./pointing
 
 pub view Caption() {
   live is_refusal = pointing.preview?.is_refusal else play.news?.is_refusal else false
 
-  <p class="caption" role="status" class.refusal={@is_refusal}>
-    {pointing.preview?.text else play.news?.text else instruction(play.tool, play.newcomer?.name)}
-  </p>
+  <div class="caption-row">
+    <p class="caption" role="status" class.refusal={@is_refusal}>
+      {pointing.preview?.text else play.news?.text else instruction(play.tool, play.newcomer?.name)}
+    </p>
+    if pointing.offered is some(spot) {
+      <button class="primary" on.click={pointing.press(spot)}>
+        if play.tool == :take_back { "Take it back" } else { "Build here" }
+      </button>
+    }
+  </div>
 }
 
 fn instruction(tool: Tool, newcomer: Text?) -> Text {

@@ -24,6 +24,8 @@ pub view Help() {
       </p>
       <Rules/>
       <Walking/>
+      <h3>"On a touch screen"</h3>
+      <p>"Tap a square to see what would happen, and then press the button under the map."</p>
       <h3>"Keys"</h3>
       <p>"On the map, the arrow keys move and Enter builds."</p>
       <shortcuts.Sheet commands={keys.commands}/>

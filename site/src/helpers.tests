@@ -1,4 +1,4 @@
-import test_tabs { BrowserTab, css }
+import test_tabs { BrowserTab, css, open_tab }
 
 // The transform of something that's drawn on the square with this name, such as "C4".
 pub fn on_square(name: Str) -> Text {
@@ -28,6 +28,14 @@ pub fn use(tab: BrowserTab, tool: Str, squares: [Str]) {
 
 pub fn settle(tab: BrowserTab, newcomer: Str, name: Str) {
   use(tab, "Find a home for {newcomer}", [name])
+}
+
+// Builds homes in another tab while this one is frozen, so that it doesn't hear of the save.
+pub fn settle_unheard(tab: BrowserTab, plots: [Str]) {
+  other = open_tab("/", browser: "other")
+  other.store(:local, "coffee", tab.stored(:local, "coffee"))
+  use(other, "Home", plots)
+  tab.store(:local, "coffee", other.stored(:local, "coffee"), is_heard: false)
 }
 
 pub fn caption(tab: BrowserTab) -> Text { tab.texts(css(".caption"))[0] }

@@ -15,6 +15,7 @@ import ./pointing
 import ./rules/grid { Spot }
 import ./rules/neighborhood { Neighborhood }
 import ./squares { Squares }
+import ./taps
 import ./toolbar { Sample }
 
 pub view ZoomableMap() {
@@ -23,7 +24,7 @@ pub view ZoomableMap() {
   // While the whole map shows, a mouse has nothing to drag. Keeping its presses from the frame
   // means that two quick clicks on a square don't zoom in.
   fn keep_from_frame(press: PointerEvent) {
-    if not press.touch and @zoom.scale == 1.0 { press.stop_propagation() }
+    if not taps.is_touch(press) and @zoom.scale == 1.0 { press.stop_propagation() }
   }
 
   fn bring_into_view(spot: Spot) {
@@ -40,7 +41,10 @@ pub view ZoomableMap() {
       <Map
         place={play.game.place}
         on.key_at={bring_into_view(value)}
-        on.pointerdown={keep_from_frame(event)}
+        on.pointerdown={
+          taps.begin_press(event)
+          keep_from_frame(event)
+        }
       />
     </Zoomable>
   </div>
@@ -86,7 +90,7 @@ view Map(place: Neighborhood, on.key_at: Spot, ...svg) {
 
 // A faint picture of what a click would build.
 view Ghost() {
-  spot = pointing.pointed else return
+  spot = pointing.aimed else return
 
   if pointing.preview?.after is none { return }
   if play.tool == :build(:tree) { <g class="shade"><Shade spot={spot}/></g> }

@@ -43,6 +43,9 @@ pub var news: News? = none
 var chosen_tool = Tool.home
 var chosen_newcomer: Household? = none
 
+// The square that's been tapped. Its move is previewed, and waits for the caption's button.
+pub var chosen_spot: Spot? = none
+
 pub live waiting = @game.waiting()
 
 // Once the chosen household has moved in, the first in the line is up next.
@@ -60,7 +63,7 @@ pub fn open(chapter: Chapter) {
   @chapter = chapter
   set_aside_unread()
   @saved.change(it => it.last_opened = chapter)
-  (@chosen_tool, @chosen_newcomer, @news) = (:home, none, none)
+  (@chosen_tool, @chosen_newcomer, @chosen_spot, @news) = (:home, none, none, none)
 }
 
 pub fn choose_tool(tool: Tool) { (@chosen_tool, @news) = (tool, none) }
@@ -69,6 +72,8 @@ pub fn choose_newcomer(household: Household) {
   choose_tool(:home)
   @chosen_newcomer = household
 }
+
+pub fn choose_spot(spot: Spot?) { @chosen_spot = spot }
 
 // The move that a tool makes on a square. It's none if there's nobody left to house.
 pub fn move_for(tool: Tool, newcomer: Household?, spot: Spot) -> Move? {
@@ -80,6 +85,7 @@ pub fn move_for(tool: Tool, newcomer: Household?, spot: Spot) -> Move? {
 }
 
 pub fn use_tool(spot: Spot) {
+  @chosen_spot = none
   move = move_for(@tool, @newcomer, spot) else return refuse(:not_waiting)
   after = @game.after(move) catch refusal { return refuse(refusal) }
   step_to(after, reports.describe_move(@game.place, after.place, move, :will))
@@ -90,7 +96,7 @@ pub fn start_over() {
     Game(@chapter),
     "The chapter starts over. Until you reload, Undo will bring back what you had.",
   )
-  (@chosen_tool, @chosen_newcomer) = (:home, none)
+  (@chosen_tool, @chosen_newcomer, @chosen_spot) = (:home, none, none)
 }
 
 // A day isn't a step to undo, or watching for a while would bury the player's moves.
@@ -101,11 +107,13 @@ pub fn next_day() {
 }
 
 pub fn undo_move() {
+  @chosen_spot = none
   var earlier = copy @game, steps = copy @history
   if steps.undo(edit earlier) { keep(earlier, steps, none) }
 }
 
 pub fn redo_move() {
+  @chosen_spot = none
   var later = copy @game, steps = copy @history
   if steps.redo(edit later) { keep(later, steps, none) }
 }
@@ -124,6 +132,8 @@ fn keep(next: Game, take steps: undo.History<Game>, report: Str?) {
     @trails[@chapter] = Trail { history: steps, latest: next }
     @news = report.map(text => News { text })
   } else {
+    // A chosen square's preview would hide this.
+    @chosen_spot = none
     @news = News {
       text: "This chapter has changed in another tab. Have a look, and try again.",
       is_refusal: true,

@@ -1,5 +1,5 @@
 import test_tabs { BrowserTab, css, open_tab }
-import ./helpers { caption, settle, square, squares_with, tally, use }
+import ./helpers { caption, settle, settle_unheard, square, squares_with, tally, use }
 
 with test_tabs
 
@@ -244,14 +244,6 @@ test "a tab can undo its own moves for as long as the chapter is as it left it" 
       expect shown.is_enabled("Undo") == (own.size > 1 and own.last() == now)
     }
   }
-}
-
-// Builds homes in another tab while this one is frozen, so that it doesn't hear of the save.
-fn settle_unheard(tab: BrowserTab, plots: [Str]) {
-  other = open_tab("/", browser: "other")
-  other.store(:local, "coffee", tab.stored(:local, "coffee"))
-  use(other, "Home", plots)
-  tab.store(:local, "coffee", other.stored(:local, "coffee"), is_heard: false)
 }
 
 test "a tab that missed a save doesn't erase it by passing a day" {

@@ -14,13 +14,23 @@ pub var pointed: Spot? = none
 // A home that's been clicked goes on showing its walks while the player builds for it.
 pub var pinned: Spot? = none
 
+// The square that's previewed. A tapped one gives way while a mouse or the keys point at another.
+pub live aimed: Spot? = if @pointed is none { play.chosen_spot } else { @pointed }
+
 pub live preview =
-  @pointed.map(spot => preview_of(play.game, play.move_for(play.tool, play.newcomer, spot), spot))
+  @aimed.map(spot => preview_of(play.game, play.move_for(play.tool, play.newcomer, spot), spot))
+
+// The tapped square, for as long as the preview is of a move that can be made there.
+pub live offered: Spot? = if @aimed == play.chosen_spot and @preview?.after is not none {
+  @aimed
+} else {
+  none
+}
 
 pub live previewed_place = @preview?.after else play.game.place
 
 // The home whose easy walks are drawn. It may be one that's only being previewed.
-pub live featured = [@pointed, @pinned]
+pub live featured = [@aimed, @pinned]
   .filter_map(spot => spot)
   .first_where(spot => @previewed_place.land.at(spot) == :home)
 
@@ -28,14 +38,28 @@ pub fn point_at(spot: Spot?) { @pointed = spot }
 pub fn clear() { (@pointed, @pinned) = (none, none) }
 
 pub fn toggle_pin(spot: Spot) {
+  play.choose_spot(none)
   @pinned = if @pinned == spot { none } else { spot }
   if @pinned is none { play.clear_news() } else { play.tell_about(spot) }
+}
+
+// A tap only chooses a square. It pins a home as a click does, and another tap lets that go.
+pub fn tap(spot: Spot) {
+  claim never uses Storage
+
+  @pointed = none
+  if is_pinnable(spot) {
+    if @pinned == spot and play.chosen_spot == spot { return toggle_pin(spot) }
+    @pinned = spot
+  }
+
+  play.choose_spot(spot)
 }
 
 // The preview is put away, so that the caption can say what came of the press.
 pub fn press(spot: Spot) {
   @pointed = none
-  if play.game.place.land.at(spot) == :home and play.tool != :take_back { return toggle_pin(spot) }
+  if is_pinnable(spot) { return toggle_pin(spot) }
 
   was_won = play.game.is_won()
   play.use_tool(spot)
@@ -44,6 +68,10 @@ pub fn press(spot: Spot) {
     @pinned = none
     ending.celebrate()
   }
+}
+
+fn is_pinnable(spot: Spot) -> Bool {
+  play.game.place.land.at(spot) == :home and play.tool != :take_back
 }
 
 fn preview_of(game: Game, move: Move?, spot: Spot) -> Preview {

@@ -5,13 +5,15 @@ import ./pointing
 import ./rules/game { Game }
 import ./rules/grid { Spot }
 import ./rules/neighborhood { Neighborhood }
+import ./taps
 
 // `on.key_at` hears of each square that the keyboard comes to, or builds on.
 pub view Squares(on.key_at: Spot) {
   // Tab stops at only one square, and the arrow keys go on from there.
   var tab_stop: Spot = 0
 
-  // The keys may move the map under a mouse that's at rest, which isn't pointing at anything.
+  // The keys or a finger may move the map under a mouse that's at rest, which isn't pointing at
+  // anything.
   var is_mouse_resting = false
 
   fn press(event: KeyEvent, spot: Spot) {
@@ -30,6 +32,12 @@ pub view Squares(on.key_at: Spot) {
 
     event.prevent_default()
     event.stop_propagation()
+  }
+
+  fn click(event: PointerEvent, spot: Spot) {
+    if not taps.is_tap(event) { return pointing.press(spot) }
+    @is_mouse_resting = true
+    pointing.tap(spot)
   }
 
   fn step(from: Spot, across: Int, down: Int) {
@@ -62,11 +70,12 @@ pub view Squares(on.key_at: Spot) {
         rx="8"
         tabindex={if spot == @tab_stop { 0 } else { -1 }}
         class.open={is_open(play.game, play.tool, play.newcomer is not none, spot)}
+        class.chosen={spot == play.chosen_spot}
         on.focus={@tab_stop = spot}
         on.blur={if pointing.pointed == spot { pointing.point_at(none) }}
         on.pointerenter={if not event.touch and not @is_mouse_resting { pointing.point_at(spot) }}
         on.pointermove={if not event.touch and @is_mouse_resting { wake_mouse(spot) }}
-        on.click={pointing.press(spot)}
+        on.click={click(event, spot)}
         on.keydown={press(event, spot)}
         on.keyup={if event.key == "Tab" { arrive_at(spot) }}
       />

@@ -1,5 +1,5 @@
-import test_tabs { BrowserTab, css, open_blank_tab, wait }
-import ./helpers { square, tally, use }
+import test_tabs { BrowserTab, css, open_blank_tab, open_tab, wait }
+import ./helpers { caption, settle_unheard, square, squares_with, tally, use }
 
 with test_tabs
 
@@ -19,6 +19,14 @@ fn double_tap(tab: BrowserTab, name: Str) {
   wait(1s)
 }
 
+// The wait keeps the next tap from making a double one.
+fn tap(tab: BrowserTab, name: Str) {
+  tab.tap(square(name))
+  wait(1s)
+}
+
+fn buttons(tab: BrowserTab) -> List<Text> { tab.texts(css(".caption-row button")) }
+
 fn is_zoomed(tab: BrowserTab) -> Bool {
   tab.bounding_box(css(".map")).width > tab.bounding_box(css(".frame")).width + 1.0
 }
@@ -28,6 +36,121 @@ test "a double tap zooms, and builds nothing" {
   double_tap(tab, "N3")
   expect is_zoomed(tab) and tab.attribute(square("N3"), "aria-label") == "N3, Empty plot"
   expect tally(tab) == "3 of 8 households have company" and tab.is_disabled("Undo")
+}
+
+test "a tap previews, and the button makes the move" {
+  tab = open_phone()
+  tap(tab, "N3")
+  expect caption(tab) == "Selam would join Tigist for coffee in the morning."
+  expect squares_with(tab, "to-be-built") == ["N3"] and squares_with(tab, "near") == ["L2"]
+  expect tally(tab) == "3 of 8 households have company"
+  tab.tap("Build here")
+  expect tab.attribute(square("N3"), "aria-label") == "N3, Selam's home"
+  expect tally(tab) == "5 of 8 households have company" and buttons(tab) == []
+  tab.tap("Undo")
+  expect tally(tab) == "3 of 8 households have company" and tab.is_disabled("Undo")
+}
+
+test "another newcomer is previewed on the same square, and is the one who moves in" {
+  tab = open_phone()
+  tap(tab, "N3")
+  tab.tap("Find a home for Chaltu")
+  expect caption(tab) == "Chaltu would drink alone here. Kebede has time, but is 16 minutes away."
+  tab.tap("Build here")
+  expect tab.attribute(square("N3"), "aria-label") == "N3, Chaltu's home"
+  expect tab.texts(css(".newcomers strong")) == ["Selam", "Genet"]
+  expect tally(tab) == "3 of 8 households have company"
+}
+
+test "there's a button only for a move that's allowed" {
+  tab = open_phone()
+  tab.tap("2")
+  tab.tap("Gate")
+  tap(tab, "B1")
+  expect buttons(tab) == []
+  tap(tab, "F3")
+  tab.tap("Build here")
+  expect tab.texts(css(".circle"))[0] == "Noon Bekele hosts today Then Hirut"
+  expect tally(tab) == "4 of 10 households have company"
+  expect tab.attribute("Gate", "aria-description") == "1 left"
+  tab.tap("Take back")
+  tap(tab, "F3")
+  expect caption(tab) == "That would leave Bekele and Hirut too far apart, and split their circle."
+  expect buttons(tab) == []
+}
+
+test "another tool is previewed on the same square, and Take back has its own button" {
+  tab = open_phone()
+  tab.tap("7")
+  tap(tab, "G4")
+  tab.tap("Gate")
+  expect caption(tab) == "Rough grass: 3 minutes to cross." and buttons(tab) == []
+  tab.tap("Yard")
+  tab.tap("Build here")
+  expect tab.attribute(square("G4"), "aria-label") == "G4, Shared yard"
+  tap(tab, "G4")
+  tab.tap("Take back")
+  expect caption(tab) == "You would have this yard to use again."
+  tab.tap("Take it back")
+  expect tab.attribute(square("G4"), "aria-label") == "G4, Rough grass" and buttons(tab) == []
+}
+
+test "a tapped home shows its walks while a gate is chosen for it, until it's tapped twice" {
+  tab = open_phone()
+  tab.tap("2")
+  tab.tap("Gate")
+  tap(tab, "C3")
+  expect caption(tab).starts_with("Bekele: ") and squares_with(tab, "near") == ["E5"]
+  tap(tab, "F3")
+  expect squares_with(tab, "featured") == ["C3"] and squares_with(tab, "near") == ["I3", "E5", "G5"]
+  tap(tab, "C3")
+  expect squares_with(tab, "featured") == ["C3"] and buttons(tab) == []
+  tap(tab, "C3")
+  expect squares_with(tab, "featured") == [] and caption(tab).starts_with("Choose a piece")
+}
+
+test "the choice is dropped by Undo, Redo, Start over, another chapter or a card, and not by a day" {
+  tab = open_phone()
+  tab.tap("7")
+  use(tab, "Home", ["C3", "D3"])
+  tab.tap("Undo")
+
+  // The mouse has been left on D3, and mustn't take the preview from the tap.
+  tap(tab, "G4")
+  tab.tap("Next day")
+  expect buttons(tab) == ["Build here"] and tab.count(css(".squares .chosen")) == 1
+  tab.tap(each("Undo", "Redo", "Start over", "6", css(".lonely button")))
+  expect buttons(tab) == [] and tab.count(css(".squares .chosen")) == 0
+}
+
+test "the button goes while a mouse previews another square, and the mouse still builds" {
+  tab = open_phone()
+  tap(tab, "N3")
+  tab.hover(square("D8"))
+  expect squares_with(tab, "to-be-built") == ["D8"] and buttons(tab) == []
+  tab.hover(css("h1"))
+  expect caption(tab) == "Selam would join Tigist for coffee in the morning."
+  expect buttons(tab) == ["Build here"]
+  tab.click(square("D8"))
+  expect tab.attribute(square("D8"), "aria-label") == "D8, Selam's home" and buttons(tab) == []
+}
+
+test "the preview and its button follow another tab's move" {
+  tab = open_phone()
+  tap(tab, "L9")
+  use(open_tab("/"), "Home", ["N3"])
+  expect caption(tab) == "Chaltu would join Kebede for coffee in the evening."
+  tab.tap("Build here")
+  expect tab.attribute(square("L9"), "aria-label") == "L9, Chaltu's home"
+}
+
+test "a tab that missed a save drops its choice, and says why" {
+  tab = open_phone()
+  tap(tab, "L9")
+  settle_unheard(tab, ["N3"])
+  tab.tap(each("Build here", "Next day"))
+  expect caption(tab) == "This chapter has changed in another tab. Have a look, and try again."
+  expect tab.attribute(square("L9"), "aria-label") == "L9, Empty plot" and buttons(tab) == []
 }
 
 type Gesture = tap | double_tap | slow_taps | long_press | slip | drag | pinch | interrupted

@@ -60,14 +60,18 @@
 }
 
 @media (prefers-reduced-motion: no-preference) {
-  .squares .open:not(:hover, :focus-visible) { animation: beckon 2s ease-in-out infinite }
+  .squares .open:not(:hover, :focus-visible, .chosen) { animation: beckon 2s ease-in-out infinite }
 }
 
 @keyframes beckon { 50% { opacity: .15 } }
 
 .squares rect:focus-visible { stroke: var(--coffee); stroke-width: 4 }
+.squares rect.chosen { stroke: var(--coffee); stroke-width: 6; stroke-opacity: 1 }
 
 .under-map { display: flex; align-items: center; gap: 1rem }
+
+.caption-row { flex: 1; display: flex; gap: .4rem }
+.caption-row button { flex: none; height: 3.4rem; padding-inline: .7rem }
 
 /* It has room for two lines, so that the page doesn't jump as the pointer moves. */
 .caption {
