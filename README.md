@@ -49,7 +49,7 @@ Where the brief is silent, the page decides as follows.
   previews it. If the move is allowed, **Build here** or **Take it back** appears, and does just what
   the preview then says. Another tool or newcomer previews the same square afresh. A move, Undo, Redo,
   Start over, another chapter or a lone household's card drops the choice, and so does a second tap on
-  a chosen home.
+  a chosen home. A double tap, a pinch or a drag changes only the view, and keeps the choice.
 - **Take back** removes only what you built, and a home only while it has no company.
 - **Undo** winds everything back to just before your last move, including the calendar. Each chapter
   has its own. It's forgotten on a reload, and works only while the chapter is as this tab left it.

@@ -42,9 +42,10 @@ pub view ZoomableMap() {
         place={play.game.place}
         on.key_at={bring_into_view(value)}
         on.pointerdown={
-          taps.begin_press(event)
+          taps.begin_press(event, @zoom.scale)
           keep_from_frame(event)
         }
+        on.click={taps.end_press(@zoom.scale)}
       />
     </Zoomable>
   </div>

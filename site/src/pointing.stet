@@ -9,10 +9,15 @@ import ./rules/neighborhood { Neighborhood }
 // `after` is the neighborhood as it would be, if the move is allowed.
 pub data Preview { text: Text, after: Neighborhood? = none, is_refusal: Bool = false }
 
+// The squares that the player has picked out in a game.
+pub type Picks { game: Game, chosen: Spot?, pinned: Spot? }
+
 pub var pointed: Spot? = none
 
 // A home that's been clicked goes on showing its walks while the player builds for it.
 pub var pinned: Spot? = none
+
+pub live picks = Picks { game: play.game, chosen: play.chosen_spot, pinned: @pinned }
 
 // The square that's previewed. A tapped one gives way while a mouse or the keys point at another.
 pub live aimed: Spot? = if @pointed is none { play.chosen_spot } else { @pointed }
@@ -54,6 +59,13 @@ pub fn tap(spot: Spot) {
   }
 
   play.choose_spot(spot)
+}
+
+// A choice that a move has dropped stays dropped.
+pub fn restore(earlier: Picks) {
+  if earlier.game != play.game { return }
+  play.choose_spot(earlier.chosen)
+  @pinned = earlier.pinned
 }
 
 // The preview is put away, so that the caption can say what came of the press.

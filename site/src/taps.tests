@@ -36,6 +36,7 @@ test "a double tap zooms, and builds nothing" {
   double_tap(tab, "N3")
   expect is_zoomed(tab) and tab.attribute(square("N3"), "aria-label") == "N3, Empty plot"
   expect tally(tab) == "3 of 8 households have company" and tab.is_disabled("Undo")
+  expect caption(tab) == "Choose where Selam will live." and buttons(tab) == []
 }
 
 test "a tap previews, and the button makes the move" {
@@ -183,6 +184,20 @@ fn make(tab: BrowserTab, gesture: Gesture, name: Str) {
   }
 
   wait(1s)
+}
+
+test "a double tap, a drag or a pinch leaves the chosen square and the pinned home as they were" {
+  tab = open_phone()
+  tab.tap("2")
+  tab.tap("Gate")
+  tap(tab, "C3")
+  tap(tab, "F3")
+  gesture = each(Gesture.double_tap, Gesture.drag, Gesture.pinch)
+  make(tab, gesture, each("D6", "E5"))
+  expect is_zoomed(tab) == (gesture != :drag) and squares_with(tab, "featured") == ["C3"]
+  expect caption(tab) == "Hirut would join Bekele for coffee at noon."
+  tab.tap("Build here")
+  expect tab.attribute(square("F3"), "aria-label") == "F3, Gate"
 }
 
 test "no touch on the map changes the game, with any tool and at any zoom" {
