@@ -1,4 +1,4 @@
-import test_tabs { BrowserTab, css, open_tab, wait }
+import test_tabs { BrowserTab, css, open_blank_tab, open_tab, wait }
 import ./helpers { tally, use }
 
 with test_tabs
@@ -33,4 +33,69 @@ test "a chapter that's lost is named, whichever is open, until the notice is dis
   expect notices(tab) == []
   tab.reload()
   expect notices(tab) == [] and tally(tab) == "4 of 10 households have company"
+}
+
+// This has games of chapters 1 and 6, in that order, and a tick for the first.
+const sound: Str = embed "rules/golden/first_release.json"
+
+fn open_with(text: Str?) -> BrowserTab {
+  tab = open_blank_tab()
+  tab.store(:local, "coffee", text)
+  tab.visit("/")
+  tab
+}
+
+test "there's no notice on a first visit, or for a sound save" {
+  tab = open_with(each(none, some(sound)))
+  expect notices(tab) == []
+  open_chapter(tab, "7")
+  use(tab, "Yard", ["G4"])
+  use(open_tab("/"), "Yard", ["H4"])
+  expect notices(tab) == []
+  tab.reload()
+  expect notices(tab) == []
+}
+
+const some_lost = "Some of your saved progress couldn't be read."
+const all_lost = "Your saved progress couldn't be read."
+const first_afresh = "Chapter 1, “The first pot”, has started afresh."
+const sixth_afresh = "Chapter 6, “The whole sefer”, has started afresh."
+const unknown_afresh = "A neighborhood was lost, and the save doesn't show from which chapter."
+
+// Each of these replaces some of the save's text.
+table Damage    | from: Str                | to: Str             | told: [Str] {
+  one_game      | "Hirut"                  | "Hiruth"            | [some_lost, sixth_afresh]
+  both_games    | "Almaz"                  | "Almas"             | [some_lost, first_afresh, sixth_afresh]
+  game_name     | `"chapter":"first_pot"`  | `"chapter":"first"` | [some_lost, unknown_afresh]
+  list_name     | `"games"`                | `"gamez"`           | [some_lost, first_afresh, sixth_afresh]
+  tick          | `["first_pot"]`          | `["first"]`         | [some_lost]
+  list_of_ticks | `"won"`                  | `"one"`             | [some_lost]
+  cut_short     | `],"won":["first_pot"]}` | ""                  | [all_lost, first_afresh, sixth_afresh]
+  overwritten   | sound                    | "not a game"        | [all_lost]
+}
+
+type Arrival = on_load | from_another_tab | unheard_until_a_day | unheard_until_a_chapter
+
+test "whatever the damage, and however it arrives, the player is told once and the text is kept" {
+  damage = each(Damage.all)
+  text = sound.replace(damage.from, damage.to)
+  arrival = each(Arrival.all)
+  tab = open_with(if arrival == :on_load { text } else { Text(sound) })
+  tab.store(:local, "coffee", text, is_heard: arrival == :from_another_tab)
+  if arrival == :unheard_until_a_day { tab.click("Next day") }
+  if arrival == :unheard_until_a_chapter { open_chapter(tab, "2") }
+  expect notices(tab) == [damage.told.join(" ")]
+  tab.click("Dismiss")
+  open_chapter(tab, "3")
+  tab.click("Next day")
+  expect notices(tab) == [] and tab.stored(:local, "coffee.unread") == text
+}
+
+test "the same damage is told again if it comes back" {
+  damaged = sound.replace("Hirut", "Hiruth")
+  tab = open_with(damaged)
+  tab.click("Dismiss")
+  use(tab, "Yard", ["G4"])
+  tab.store(:local, "coffee", damaged)
+  expect notices(tab) == ["{some_lost} {sixth_afresh}"]
 }
