@@ -53,6 +53,9 @@ Where the brief is silent, the page decides as follows.
 - **Take back** removes only what you built, and a home only while it has no company.
 - **Undo** winds everything back to just before your last move, including the calendar. Each chapter
   has its own. It's forgotten on a reload, and works only while the chapter is as this tab left it.
+- **A damaged save** brings a notice that stays until it's dismissed, whichever chapter is open. It
+  names each chapter that has started afresh, where the save shows which it was. It also comes if
+  the damage is met while the page is open, and again at each load until the game has been saved.
 - **A tab that has missed another's save** makes no move on its old game. It shows the newer one, and
   asks you to try again.
 
@@ -129,13 +132,14 @@ chapters that it touches.
 - Which reason is given for being alone when several are true.
 - That a game reads back from its JSON, that a save from the first release still loads, and that
   one game that can't be read costs no other, and no tick.
+- That each loss from a damaged save is found, and that the notice names the right chapters.
 - The whole of the page: its drawing, the minutes on the map's squares, its words, which move a click
   makes, Undo, saving, two tabs at once, the keys and the layout on a phone. Turns are proved by the
   day, so it's only tested that Watch shows each host's gathering just once.
 
 ## Stet's parts
 
-The page uses the starter's look, icons, tabs, dialog, tooltips, shortcuts, extra/undo and
-extra/zoomable. It leaves out toasts, because the caption under the map already previews each move,
-and its outcome reads best in the same place. It leaves out extra/data_table, because the households
-and circles are short lists of cards, with no columns to sort or filter.
+The page uses the starter's look, icons, tabs, dialog, toasts, tooltips, shortcuts, extra/undo and
+extra/zoomable. A toast tells only of a damaged save, because the caption under the map already
+previews each move, and its outcome reads best in the same place. It leaves out extra/data_table,
+because the households and circles are short lists of cards, with no columns to sort or filter.

@@ -1,6 +1,7 @@
 // Close Enough for Coffee: a neighborhood of coffee circles, to be grown until nobody drinks alone.
 import icons { Icon }
 import widgets/tabs
+import widgets/toasts
 import widgets/tooltips
 import ./caption { Caption }
 import ./clock
@@ -40,6 +41,7 @@ view Page() {
         </aside>
       </tabs.Panel>
     </main>
+    <toasts.ToastList/>
     <tooltips.Tooltips/>
   </div>
 }

@@ -3,16 +3,23 @@ import ./helpers { tally, use }
 
 with test_tabs
 
-fn notices(tab: BrowserTab) -> List<Text> { tab.texts(css(".toast")) }
+const some_lost = "Some of your saved progress couldn't be read."
+const all_lost = "Your saved progress couldn't be read."
+const first_afresh = "Chapter 1, “The first pot”, has started afresh."
+const second_afresh = "Chapter 2, “Over the fence”, has started afresh."
+const sixth_afresh = "Chapter 6, “The whole sefer”, has started afresh."
+const unknown_afresh = "A neighborhood was lost, and the save doesn't show from which chapter."
+
+// The × is the button that dismisses one.
+fn notices(tab: BrowserTab) -> List<Text> {
+  tab.texts(css(".toast")).map(text => text.replace("×", "").trim())
+}
 
 fn saved_text(tab: BrowserTab) -> Text {
   tab.stored(:local, "coffee") else panic("nothing was saved")
 }
 
 fn open_chapter(tab: BrowserTab, number: Str) { tab.click(css(".chapter-number", text: number)) }
-
-const fences_lost = "Some of your saved progress couldn't be read. "
-  + "Chapter 2, “Over the fence”, has started afresh."
 
 test "a chapter that's lost is named, whichever is open, until the notice is dismissed" {
   tab = open_tab("/")
@@ -23,11 +30,12 @@ test "a chapter that's lost is named, whichever is open, until the notice is dis
   open_chapter(tab, "1")
   tab.store(:local, "coffee", saved_text(tab).replace("Hirut", "Hiruth"), is_heard: false)
   tab.reload()
-  expect notices(tab) == [fences_lost]
+  expect notices(tab) == ["{some_lost} {second_afresh}"]
   expect tab.is_visible("Nobody drinks alone") and tab.count(css("[aria-selected=true] .won")) == 1
   wait(5m)
   open_chapter(tab, "2")
-  expect notices(tab) == [fences_lost] and tally(tab) == "2 of 10 households have company"
+  expect notices(tab) == ["{some_lost} {second_afresh}"]
+    and tally(tab) == "2 of 10 households have company"
   tab.click("Dismiss")
   use(tab, "Gate", ["F3"])
   expect notices(tab) == []
@@ -56,12 +64,6 @@ test "there's no notice on a first visit, or for a sound save" {
   expect notices(tab) == []
 }
 
-const some_lost = "Some of your saved progress couldn't be read."
-const all_lost = "Your saved progress couldn't be read."
-const first_afresh = "Chapter 1, “The first pot”, has started afresh."
-const sixth_afresh = "Chapter 6, “The whole sefer”, has started afresh."
-const unknown_afresh = "A neighborhood was lost, and the save doesn't show from which chapter."
-
 // Each of these replaces some of the save's text.
 table Damage    | from: Str                | to: Str             | told: [Str] {
   one_game      | "Hirut"                  | "Hiruth"            | [some_lost, sixth_afresh]
@@ -82,20 +84,29 @@ test "whatever the damage, and however it arrives, the player is told once and t
   arrival = each(Arrival.all)
   tab = open_with(if arrival == :on_load { text } else { Text(sound) })
   tab.store(:local, "coffee", text, is_heard: arrival == :from_another_tab)
-  if arrival == :unheard_until_a_day { tab.click("Next day") }
+
+  // A tab that's open takes nothing from a text that can't be read at all. It keeps its games, and
+  // meets the damage only as it saves them again.
+  is_spared = arrival != :on_load and damage.told[0] == all_lost
+  if arrival == :unheard_until_a_day or is_spared { tab.click("Next day") }
   if arrival == :unheard_until_a_chapter { open_chapter(tab, "2") }
-  expect notices(tab) == [damage.told.join(" ")]
+  expect notices(tab) == [if is_spared { all_lost } else { damage.told.join(" ") }]
   tab.click("Dismiss")
   open_chapter(tab, "3")
   tab.click("Next day")
   expect notices(tab) == [] and tab.stored(:local, "coffee.unread") == text
+  if is_spared {
+    tab.reload()
+    open_chapter(tab, "1")
+    expect tally(tab) == "8 of 8 households have company"
+  }
 }
 
 test "the same damage is told again if it comes back" {
   damaged = sound.replace("Hirut", "Hiruth")
   tab = open_with(damaged)
   tab.click("Dismiss")
-  use(tab, "Yard", ["G4"])
+  use(tab, "Yard", ["B7"])
   tab.store(:local, "coffee", damaged)
   expect notices(tab) == ["{some_lost} {sixth_afresh}"]
 }

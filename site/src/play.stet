@@ -1,7 +1,7 @@
 // The game that's being played, and the tool that's in the player's hand.
-import json
 import storage
 import extra/undo
+import widgets/toasts
 import ./reports
 import ./rules/chapters { Chapter }
 import ./rules/game { Game, Move, Piece, Refusal }
@@ -18,7 +18,10 @@ data Trail { history: undo.History<Game>, latest: Game }
 const save_key = "coffee"
 
 live saved =
-  storage.slot(save_key, Progress(), from_text: progress.from_text, on.outside_change: clear_news())
+  storage.slot(save_key, Progress(), from_text: progress.from_text, on.outside_change: catch_up())
+
+// The save as this tab last checked or wrote it, so that a loss is told only once.
+var checked_text: Text? = none
 
 // Each tab can have its own chapter open.
 var chapter = @saved.value.last_opened
@@ -61,8 +64,7 @@ pub live tool = if @tools.has(@chosen_tool) { @chosen_tool } else { Tool.home }
 pub fn open(chapter: Chapter) {
   if chapter == @chapter { return }
   @chapter = chapter
-  set_aside_unread()
-  @saved.change(it => it.last_opened = chapter)
+  change_save(it => it.last_opened = chapter)
   (@chosen_tool, @chosen_newcomer, @chosen_spot, @news) = (:home, none, none, none)
 }
 
@@ -127,8 +129,7 @@ fn step_to(next: Game, report: Str) {
 // A tab that was frozen may have missed a save. It then takes up the newer game instead.
 fn keep(next: Game, take steps: undo.History<Game>, report: Str?) {
   seen = copy @game
-  set_aside_unread()
-  if @saved.change(it => it.keep(seen, next)) {
+  if change_save(it => it.keep(seen, next)) {
     @trails[@chapter] = Trail { history: steps, latest: next }
     @news = report.map(text => News { text })
   } else {
@@ -141,11 +142,30 @@ fn keep(next: Game, take steps: undo.History<Game>, report: Str?) {
   }
 }
 
-// The next save drops whatever couldn't be read. The slot keeps a copy of the text only if none of
-// it could.
-fn set_aside_unread() {
+// A save drops whatever couldn't be read, and this tab may not have heard of the damage.
+fn change_save<R: Owned>(change: pure fn(edit Progress) -> R) -> R {
+  check_save()
+  outcome = @saved.change(change)
+  @checked_text = Storage.get(:local, save_key)
+  outcome
+}
+
+task check_on_load { check_save() }
+
+fn catch_up() {
+  clear_news()
+  check_save()
+}
+
+// Tells the player of any loss, and copies the text. The slot does that only if none of it can be
+// read.
+fn check_save() {
   text = Storage.get(:local, save_key) else return
-  if json.try_decode<Progress>(text) is none { _ = Storage.set(:local, "{save_key}.unread", text) }
+  if text == @checked_text { return }
+  @checked_text = text
+  loss = progress.loss(text, @saved.value) else return
+  _ = Storage.set(:local, "{save_key}.unread", text)
+  toasts.show(reports.describe_loss(loss), kind: :warning, duration: 0s)
 }
 
 pub fn tell_about(spot: Spot) {

@@ -50,7 +50,7 @@ pub fn toggle_pin(spot: Spot) {
 
 // A tap only chooses a square. It pins a home as a click does, and another tap lets that go.
 pub fn tap(spot: Spot) {
-  claim never uses Storage
+  claim never uses play.change_save
 
   @pointed = none
   if is_pinnable(spot) {

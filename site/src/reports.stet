@@ -1,9 +1,10 @@
-// What the page says about a square, and about a move before and after it's made.
+// What the page says about a square, a move before and after it's made, and a damaged save.
 import ./rules/circle { Member }
 import ./rules/game { Game, Move, Piece, Refusal }
 import ./rules/grid { Spot }
 import ./rules/neighborhood { Neighborhood }
 import ./rules/obstacles { obstacle }
+import ./rules/progress { Loss }
 import ./words { names, why_alone }
 
 // A preview says what would happen, and the news says what will.
@@ -86,4 +87,17 @@ pub fn describe_refusal(game: Game, refusal: Refusal) -> Text {
     :has_company(member) => "{member.household.name} has a circle now, and wants to stay."
     :would_split(a, b) => "That would leave {names([a, b])} too far apart, and split their circle."
   }
+}
+
+pub fn describe_loss(loss: Loss) -> Text {
+  var text = "{if loss.is_total { "Your" } else { "Some of your" }} saved progress couldn't be read."
+  for chapter in loss.chapters {
+    text.add(" Chapter {chapter.number()}, “{chapter.plan().title}”, has started afresh.")
+  }
+
+  if loss.has_unnamed {
+    text.add(" A neighborhood was lost, and the save doesn't show from which chapter.")
+  }
+
+  text
 }

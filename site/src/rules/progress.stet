@@ -29,6 +29,32 @@ fn salvage(text: Str) -> Progress? {
   }
 }
 
+// What a damaged save has cost. `chapters` have started afresh, and `has_unnamed` is for a game
+// that was lost with no sign of its chapter.
+pub data Loss { is_total: Bool, chapters: List<Chapter>, has_unnamed: Bool }
+
+// The page writes all three fields. Progress's defaults would pass over one that had been garbled.
+data Whole { last_opened: Chapter, games: List<Game>, won: List<Chapter> }
+Whole is Json
+
+// What `from_text` has to leave out of a save, or none if it's sound. `held` is what the tab has
+// already, which it goes on with if none of the text can be read.
+pub fn loss(text: Str, held: Progress) -> Loss? {
+  if json.try_decode<Whole>(text) is not none { return none }
+  kept = from_text(text)
+  games = kept?.games else held.games
+
+  // This goes by the text, since one that's been cut short is no longer JSON.
+  unspaced = text.words().list().join("")
+  chapters = Chapter.all.filter(chapter => {
+    unspaced.contains("\"chapter\":\"{chapter.name}\"")
+      and not games.any(game => game.chapter == chapter)
+  })
+
+  written = json.try_decode<Parts>(text)?.games.size else 0
+  Loss { is_total: kept is none, chapters, has_unnamed: written > games.size + chapters.size }
+}
+
 fn Progress.saved(self, chapter: Chapter) -> Game? {
   @games.first_where(game => game.chapter == chapter)
 }

@@ -89,6 +89,46 @@ test "damage to some games costs those chapters, and nothing else" (
     is_damaged = damages.any(((chapter, _)) => chapter == game.chapter)
     expect progress.game(game.chapter) == if is_damaged { Game(game.chapter) } else { game }
   }
+
+  unnamed = Chapter.all.filter(chapter => damages.has((chapter, :later_chapter)))
+  named =
+    Chapter.all.filter(it => damages.any(((chapter, _)) => chapter == it) and not unnamed.has(it))
+  expect loss(text, Progress())
+    == if damages.is_empty() {
+      none
+    } else {
+      Loss { is_total: false, chapters: named, has_unnamed: not unnamed.is_empty() }
+    }
+}
+
+// Whether the loss names just the chapters that have gone, wherever the text still shows them.
+fn is_told(text: Str) -> Bool {
+  kept = from_text(text) else Progress()
+  gone = [Chapter.first_pot, Chapter.whole_sefer].filter(chapter => kept.saved(chapter) is none)
+  told = loss(text, Progress()) else return gone.is_empty() and kept.won == [:first_pot]
+  shown = gone.filter(chapter => text.contains(`"chapter":` + json.quote(chapter.name)))
+  told.chapters == shown and (shown == gone or told.has_unnamed or told.is_total)
+}
+
+test "wherever a save is cut short, or has a byte changed or dropped, no chapter goes untold" {
+  set_time_limit(120s)
+
+  // This tries every byte near the text's ends and where the games meet, and a sample of the rest.
+  second = first_release.find_bytes(`{"chapter":"whole_sefer"`) else panic("no second game")
+  for at in 0..first_release.size {
+    if min(at, min((at - second).abs(), first_release.size - at)) > 100 and at % 37 != 0 {
+      continue
+    }
+
+    (head, tail) = (first_release[..at], first_release[at + 1..])
+    for text in [Text(head), "{head}{tail}", "{head}x{tail}"] { expect is_told(text) }
+  }
+}
+
+test "a save that's been laid out by hand is sound, and still names a chapter that's lost" {
+  spaced = json.pretty(first_release.trim())
+  expect loss(spaced, Progress()) is none
+  expect loss(spaced.replace("Hirut", "Hiruth"), Progress())?.chapters == [Chapter.whole_sefer]
 }
 
 test "a chapter that this version doesn't have costs nothing else" {
