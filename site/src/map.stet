@@ -38,15 +38,17 @@ pub view ZoomableMap() {
 
   <div class="frame">
     <Zoomable label="Map" most={3.0} zoom={edit @zoom}>
-      <Map
-        place={play.game.place}
-        on.key_at={bring_into_view(value)}
+      <div
+        class="map-holder"
+        role="presentation"
         on.pointerdown={
           taps.begin_press(event, @zoom.scale)
           keep_from_frame(event)
         }
         on.click={taps.end_press(@zoom.scale)}
-      />
+      >
+        <Map place={play.game.place} on.key_at={bring_into_view(value)}/>
+      </div>
     </Zoomable>
   </div>
 }
@@ -60,14 +62,13 @@ fn middle_showing(center: Int, length: Int, middle: F64, scale: F64) -> F64 {
   middle.clamp(square - slack, square + slack).clamp(half_frame, 1.0 - half_frame)
 }
 
-view Map(place: Neighborhood, on.key_at: Spot, ...svg) {
+view Map(place: Neighborhood, on.key_at: Spot) {
   <svg
     class="map"
     data-light={if clock.is_running { clock.hour.name } else { "plain" }}
     viewBox="0 {-layout.sky_height} {layout.width} {layout.height + layout.sky_height}"
     role="group"
     aria-label="The neighborhood"
-    ...
   >
     <Ground land={place.land}><WornGrass land={place.land} circles={place.circles}/></Ground>
     for i, circle in place.circles key i {

@@ -1,5 +1,7 @@
 /* The picture of the neighborhood. */
 
+/* The frame shrinks to fit what it holds, so this takes its width from the board. */
+.map-holder { width: 100cqw }
 .map { display: block; width: 100%; user-select: none; -webkit-user-select: none }
 
 .sky-top { stop-color: #8ec7e6 }
