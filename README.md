@@ -51,6 +51,8 @@ Where the brief is silent, the page decides as follows.
   Start over, another chapter or a lone household's card drops the choice, and so does a second tap on
   a chosen home. A double tap, a pinch or a drag changes only the view, and keeps the choice.
 - **Take back** removes only what you built, and a home only while it has no company.
+- **Start over** asks first, and names the chapter. **Keep playing** has the focus, and Escape does the
+  same. A yes can be undone. Redo repeats it without asking again, and says that it has.
 - **Undo** winds everything back to just before your last move, including the calendar. Each chapter
   has its own. It's forgotten on a reload, and works only while the chapter is as this tab left it.
 - **A damaged save** brings a notice that stays until it's dismissed, whichever chapter is open. It

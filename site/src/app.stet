@@ -1,5 +1,6 @@
 // Close Enough for Coffee: a neighborhood of coffee circles, to be grown until nobody drinks alone.
 import icons { Icon }
+import widgets/dialog
 import widgets/tabs
 import widgets/toasts
 import widgets/tooltips
@@ -15,6 +16,9 @@ import ./play
 import ./pointing
 import ./rules/chapters { Chapter }
 import ./toolbar { Toolbar }
+
+// No control starts a chapter over unless the player has been asked, and has said yes.
+claim before play.start_over() { dialog.confirm returned true }
 
 view Page() {
   <div class="page" on.keydown={keys.press(event)}>
@@ -41,6 +45,7 @@ view Page() {
         </aside>
       </tabs.Panel>
     </main>
+    <dialog.ConfirmDialog/>
     <toasts.ToastList/>
     <tooltips.Tooltips/>
   </div>

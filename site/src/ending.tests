@@ -1,5 +1,5 @@
 import test_tabs { css, open_tab }
-import ./helpers { settle, tally, use }
+import ./helpers { restart, settle, tally, use }
 
 with test_tabs
 
@@ -17,7 +17,7 @@ test "the winning move starts the day, and leads on to the next chapter" {
 test "a chapter keeps its tick when it's started over" {
   tab = open_tab("/")
   use(tab, "Home", ["N3", "L9", "D8"])
-  tab.click("Start over")
+  restart(tab)
   expect not tab.is_visible("Nobody drinks alone")
   tab.reload()
   expect tab.count(css(".won")) == 1 and tab.count(css("[aria-selected=true] .won")) == 1
@@ -29,7 +29,7 @@ test "housing everyone in the wrong order isn't a win" {
   use(tab, "Home", ["D7", "D5", "D3", "M9"])
   expect tally(tab) == "12 of 13 households have company"
   expect not tab.is_visible("Nobody drinks alone") and tab.count(css(".stuck")) == 1
-  tab.click("Start over")
+  restart(tab)
   expect tab.count(css(".stuck")) == 0
   for (name, plot) in [("Dawit", "D3"), ("Selam", "D5"), ("Lensa", "D7"), ("Nuru", "M9")] {
     settle(tab, name, plot)

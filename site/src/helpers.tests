@@ -30,6 +30,12 @@ pub fn settle(tab: BrowserTab, newcomer: Str, name: Str) {
   use(tab, "Find a home for {newcomer}", [name])
 }
 
+// Presses Start over, and says yes.
+pub fn restart(tab: BrowserTab) {
+  tab.click("Start over")
+  tab.click(css("dialog button", text: "Start over"))
+}
+
 // Builds homes in another tab while this one is frozen, so that it doesn't hear of the save.
 pub fn settle_unheard(tab: BrowserTab, plots: [Str]) {
   other = open_tab("/", browser: "other")

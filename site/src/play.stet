@@ -16,6 +16,7 @@ pub data News { text: Text, is_refusal: Bool = false }
 data Trail { history: undo.History<Game>, latest: Game }
 
 const save_key = "coffee"
+const started_over = "The chapter starts over. Until you reload, Undo will bring back what you had."
 
 live saved =
   storage.slot(save_key, Progress(), from_text: progress.from_text, on.outside_change: catch_up())
@@ -94,10 +95,7 @@ pub fn use_tool(spot: Spot) {
 }
 
 pub fn start_over() {
-  step_to(
-    Game(@chapter),
-    "The chapter starts over. Until you reload, Undo will bring back what you had.",
-  )
+  step_to(Game(@chapter), started_over)
   (@chosen_tool, @chosen_newcomer, @chosen_spot) = (:home, none, none)
 }
 
@@ -117,7 +115,10 @@ pub fn undo_move() {
 pub fn redo_move() {
   @chosen_spot = none
   var later = copy @game, steps = copy @history
-  if steps.redo(edit later) { keep(later, steps, none) }
+  if not steps.redo(edit later) { return }
+
+  // Redo can repeat a Start over, which mustn't pass without a word.
+  keep(later, steps, if later == Game(@chapter) { started_over } else { none })
 }
 
 fn step_to(next: Game, report: Str) {

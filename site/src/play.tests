@@ -1,5 +1,5 @@
 import test_tabs { BrowserTab, css, open_tab }
-import ./helpers { caption, settle, settle_unheard, square, squares_with, tally, use }
+import ./helpers { caption, restart, settle, settle_unheard, square, squares_with, tally, use }
 
 with test_tabs
 
@@ -152,10 +152,38 @@ test "a reload keeps the move, and forgets how to undo it" {
   expect tab.is_disabled("Undo") and tally(tab) == "5 of 8 households have company"
 }
 
+test "Start over asks first, and only a yes clears the chapter" {
+  tab = open_tab("/")
+  tab.click("7")
+  use(tab, "Home", ["G4", "H4"])
+  tab.click("Start over")
+  expect tab.has_text(css("dialog"), "Start chapter 7, “A sefer of your own”, over?")
+  expect tab.texts(css("dialog button")) == ["Keep playing", "Start over"]
+  expect tab.is_focused("Keep playing")
+  tab.press(each("escape", "enter"))
+  expect tab.count(css("dialog")) == 0 and tally(tab) == "2 of 28 households have company"
+  tab.reload()
+  expect tally(tab) == "2 of 28 households have company"
+  restart(tab)
+  expect tally(tab) == "0 of 28 households have company"
+  tab.click("Undo")
+  expect tally(tab) == "2 of 28 households have company"
+}
+
+test "Redo says so when it starts a chapter over again" {
+  tab = open_tab("/")
+  use(tab, "Home", ["N3"])
+  restart(tab)
+  for control in ["Undo", "Undo", "Redo"] { tab.click(control) }
+  expect caption(tab) == "Choose where Chaltu will live."
+  tab.click("Redo")
+  expect caption(tab).starts_with("The chapter starts over.")
+}
+
 test "starting over can be undone" {
   tab = open_tab("/")
   use(tab, "Home", ["N3", "L9"])
-  tab.click("Start over")
+  restart(tab)
   expect tally(tab) == "3 of 8 households have company"
   tab.click("Undo")
   expect tally(tab) == "7 of 8 households have company"
@@ -164,7 +192,7 @@ test "starting over can be undone" {
 test "starting over can still be undone after a look at another chapter, in this tab or another" {
   (tab, other) = (open_tab("/"), open_tab("/"))
   use(tab, "Home", ["N3", "L9"])
-  tab.click("Start over")
+  restart(tab)
   each(tab, other).click("2")
   tab.click("1")
   expect not tab.is_disabled("Undo")
@@ -226,7 +254,7 @@ test "a tab can undo its own moves for as long as the chapter is as it left it" 
         diary.push(before + 1)
       }
       :start_over if before > 0 => {
-        tab.click("Start over")
+        restart(tab)
         diary.push(0)
       }
       :undo => {
@@ -260,7 +288,8 @@ test "whatever is pressed in a tab that missed a save, it catches up and says so
   tab.click("Undo")
   settle_unheard(tab, ["L9"])
   newest = tab.stored(:local, "coffee")
-  tab.click(each(square("D8"), "Undo", "Redo", "Start over", "Next day"))
+  control = each(square("D8"), "Undo", "Redo", "Start over", "Next day")
+  if control == "Start over" { restart(tab) } else { tab.click(control) }
   expect tab.stored(:local, "coffee") == newest
   expect tally(tab) == "7 of 8 households have company" and tab.is_disabled("Undo")
   expect caption(tab) == "This chapter has changed in another tab. Have a look, and try again."

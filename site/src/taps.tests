@@ -1,5 +1,5 @@
 import test_tabs { BrowserTab, css, open_blank_tab, open_tab, wait }
-import ./helpers { caption, settle_unheard, square, squares_with, tally, use }
+import ./helpers { caption, restart, settle_unheard, square, squares_with, tally, use }
 
 with test_tabs
 
@@ -120,7 +120,8 @@ test "the choice is dropped by Undo, Redo, Start over, another chapter or a card
   tap(tab, "G4")
   tab.tap("Next day")
   expect buttons(tab) == ["Build here"] and tab.count(css(".squares .chosen")) == 1
-  tab.tap(each("Undo", "Redo", "Start over", "6", css(".lonely button")))
+  control = each("Undo", "Redo", "Start over", "6", css(".lonely button"))
+  if control == "Start over" { restart(tab) } else { tab.tap(control) }
   expect buttons(tab) == [] and tab.count(css(".squares .chosen")) == 0
 }
 

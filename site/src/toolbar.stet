@@ -1,5 +1,6 @@
 // The row of tools above the map.
 import icons { Icon }
+import widgets/dialog
 import ./art/fences { Gate, Joins }
 import ./art/ground { YardLife }
 import ./art/houses { House }
@@ -27,10 +28,25 @@ pub view Toolbar() {
     <IconButton label="Redo" disabled={not play.can_redo} on.click={play.redo_move()}>
       <Icon name={icons.redo_2}/>
     </IconButton>
-    <IconButton label="Start over" disabled={not play.can_start_over} on.click={play.start_over()}>
+    <IconButton label="Start over" disabled={not play.can_start_over} on.click={ask_to_start_over()}>
       <Icon name={icons.rotate_ccw}/>
     </IconButton>
   </div>
+}
+
+action ask_to_start_over() {
+  skip if running
+
+  chapter = play.game.chapter
+  is_sure = await dialog.confirm(
+    "Start chapter {chapter.number()}, “{chapter.plan().title}”, over?",
+    detail: "All that you've built in it will go. Undo can bring it back, but only until you reload.",
+    accept: "Start over",
+    decline: "Keep playing",
+    is_destructive: true,
+  )
+
+  if is_sure { play.start_over() }
 }
 
 pub view IconButton(label: Str, children: view(), ...button) {
