@@ -99,3 +99,13 @@ test "a walk takes as long from either home, on the map and in the reason for be
     expect mark_on(tab, "near", to) == ["10 min"]
   }
 }
+
+test "a preview hides the red cup of whoever would get company, until the pointer leaves" {
+  tab = open_tab("/")
+  tab.click("6")
+  tab.hover(square("G6"))
+  expect squares_with(tab, "alone") == ["A1", "N1", "L4", "A6", "M7", "A9", "F9"]
+  expect squares_with(tab, "hosting") == []
+  tab.hover(css("h1"))
+  expect squares_with(tab, "alone") == ["A1", "N1", "F2", "L4", "A6", "M7", "A9", "F9"]
+}
