@@ -1,5 +1,5 @@
 import test_tabs { BrowserTab, css, open_tab }
-import ./helpers { caption, on_square, square, squares_with, tally, use }
+import ./helpers { caption, on_square, settle, square, squares_with, tally, use }
 
 with test_tabs
 
@@ -108,4 +108,49 @@ test "a preview hides the red cup of whoever would get company, until the pointe
   expect squares_with(tab, "hosting") == []
   tab.hover(css("h1"))
   expect squares_with(tab, "alone") == ["A1", "N1", "F2", "L4", "A6", "M7", "A9", "F9"]
+}
+
+// Previews a move and then makes it. The preview must have kept just the cups that the move leaves.
+fn expect_true_cups(tab: BrowserTab, tool: Str, name: Str) {
+  before = squares_with(tab, "alone")
+  tab.click(tool)
+  tab.hover(square(name))
+  previewed = squares_with(tab, "alone")
+  tab.click(square(name))
+  tab.hover(css("h1"))
+  after = squares_with(tab, "alone")
+
+  // A home that's taken back hasn't been given company.
+  expect previewed == before.filter(home => after.has(home) or home == name)
+}
+
+test "with any tool, the cups that a preview hides are of those to whom the move gives company" {
+  set_time_limit(120s)
+  tab = open_tab("/")
+  (chapter, moves) = each(
+    ("1", [("Home", "D8"), ("Take back", "D8"), ("Home", "A1"), ("Home", "N3")]),
+    ("2", [("Gate", "B3"), ("Gate", "F3"), ("Take back", "F3"), ("Gate", "D6")]),
+    ("3", [("Yard", "G4"), ("Yard", "H4"), ("Yard", "F4"), ("Yard", "B1")]),
+    ("4", [("Tree", "E4"), ("Tree", "H4"), ("Tree", "J4"), ("Home", "F6")]),
+  )
+
+  tab.click(chapter)
+  cups = tab.count(css(".lone-cup"))
+  for (tool, name) in moves { expect_true_cups(tab, tool, name) }
+  expect tab.count(css(".lone-cup")) < cups
+}
+
+test "taking back a home would give company to those whom it parts, and not to its own household" {
+  tab = open_tab("/")
+  tab.click("7")
+
+  // Almaz blocks the gate at D5, between Tigist and Dawit.
+  for (name, plot) in [("Almaz", "D4"), ("Tigist", "D3"), ("Dawit", "D7")] {
+    settle(tab, name, plot)
+  }
+
+  tab.click("Take back")
+  tab.hover(square("D4"))
+  expect caption(tab) == "Dawit would join Tigist for coffee in the morning."
+  expect squares_with(tab, "alone") == ["D4"]
 }
