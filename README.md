@@ -45,6 +45,7 @@ Where the brief is silent, the page decides as follows.
 - **A newcomer hosts** before anyone in their circle has another turn, after those who haven't yet
   had their first. If they move the circle to a later hour once it has met, that begins tomorrow.
 - **Watch** replays the day from the morning after a Stop. A replay isn't a turn.
+- **A preview** hides the red cup of everyone to whom the move would give company.
 - **No touch on the map changes the game,** whether by a finger or a pen. A tap chooses a square and
   previews it. If the move is allowed, **Build here** or **Take it back** appears, and does just what
   the preview then says. Another tool or newcomer previews the same square afresh. A move, Undo, Redo,

@@ -101,6 +101,7 @@ view Ghost() {
 
 view Marks(place: Neighborhood) {
   for circle in place.circles key circle.host().spot {
+    if circle.is_alone() and pointing.would_have_company(circle.host().spot) { continue }
     <g
       class={if circle.is_alone() { "alone" } else { "hosting" }}
       transform={centered_on(circle.host().spot)}

@@ -39,6 +39,10 @@ pub live featured = [@aimed, @pinned]
   .filter_map(spot => spot)
   .first_where(spot => @previewed_place.land.at(spot) == :home)
 
+pub fn would_have_company(home: Spot) -> Bool {
+  @previewed_place.circle_of(home) is some(circle) and not circle.is_alone()
+}
+
 pub fn point_at(spot: Spot?) { @pointed = spot }
 pub fn clear() { (@pointed, @pinned) = (none, none) }
 

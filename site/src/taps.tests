@@ -44,6 +44,7 @@ test "a tap previews, and the button makes the move" {
   tap(tab, "N3")
   expect caption(tab) == "Selam would join Tigist for coffee in the morning."
   expect squares_with(tab, "to-be-built") == ["N3"] and squares_with(tab, "near") == ["L2"]
+  expect squares_with(tab, "alone") == ["J8"]
   expect tally(tab) == "3 of 8 households have company"
   tab.tap("Build here")
   expect tab.attribute(square("N3"), "aria-label") == "N3, Selam's home"
