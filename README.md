@@ -45,7 +45,9 @@ Where the brief is silent, the page decides as follows.
 - **A newcomer hosts** before anyone in their circle has another turn, after those who haven't yet
   had their first. If they move the circle to a later hour once it has met, that begins tomorrow.
 - **Watch** replays the day from the morning after a Stop. A replay isn't a turn.
-- **A preview** hides the red cup of everyone to whom the move would give company.
+- **A preview** hides the red cup of everyone to whom the move would give company. If more than one
+  circle suits a newcomer, it says why the one wins: it's the smallest, or the oldest of those that
+  tie for smallest.
 - **No touch on the map changes the game,** whether by a finger or a pen. A tap chooses a square and
   previews it. If the move is allowed, **Build here** or **Take it back** appears, and does just what
   the preview then says. Another tool or newcomer previews the same square afresh. A move, Undo, Redo,
@@ -81,6 +83,8 @@ from a chapter's opening or a checked save, by moves and new days. For every seq
   has at most five. It meets at the first such hour. Every home is in exactly one circle.
 - A newcomer joins the smallest circle that has room, shares an hour with them and is wholly within
   range, and is alone only if there's none. That circle loses nobody, and the others don't change.
+- A reason for a newcomer's choice is found exactly when more than one circle suits them. It's about
+  the circle that wins, and speaks of a tie exactly when another that suits is as small.
 - After any other change to the land, those who are alone look again in the order that's given
   above, and each joins the smallest circle that suits them by then. Nobody else changes circles, so
   two who shared one are never parted, and two circles that had company never merge.

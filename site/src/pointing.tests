@@ -154,3 +154,37 @@ test "taking back a home would give company to those whom it parts, and not to i
   expect caption(tab) == "Dawit would join Tigist for coffee in the morning."
   expect squares_with(tab, "alone") == ["D4"]
 }
+
+test "a preview says that the oldest circle wins a tie, and gives no reason if there's no choice" {
+  tab = open_tab("/")
+  tab.hover(square("N3"))
+  expect caption(tab) == "Selam would join Tigist for coffee in the morning."
+  tab.click("6")
+  tab.hover(square("G6"))
+  expect caption(tab)
+    == "Selam would join Hirut for coffee at noon. "
+      + "Hirut's is the oldest of the circles that tie for smallest."
+  tab.click(square("G6"))
+  expect caption(tab) == "Selam will join Hirut for coffee at noon."
+}
+
+test "a preview says that the smallest circle wins, whatever ties there are among larger ones" {
+  tab = open_tab("/")
+  tab.click("7")
+  for (name, plot) in [
+    ("Tigist", "C7"), ("Dawit", "D7"), ("Bekele", "F7"), ("Hirut", "G7"), ("Kebede", "E8"),
+  ] {
+    settle(tab, name, plot)
+  }
+
+  tab.click("Find a home for Ayelech")
+  tab.hover(square("E7"))
+  expect caption(tab)
+    == "Ayelech would join Kebede for coffee in the evening. "
+      + "Kebede's is the smallest of the circles that suit Ayelech."
+  tab.click("Find a home for Selam")
+  tab.hover(square("E7"))
+  expect caption(tab)
+    == "Selam would join Tigist and Dawit for coffee in the morning. "
+      + "Tigist's is the oldest of the circles that tie for smallest."
+}

@@ -5,6 +5,7 @@ import ./rules/grid { Spot }
 import ./rules/neighborhood { Neighborhood }
 import ./rules/obstacles { obstacle }
 import ./rules/progress { Loss }
+import ./rules/seating
 import ./words { names, why_alone }
 
 // A preview says what would happen, and the news says what will.
@@ -27,7 +28,8 @@ fn describe_home(place: Neighborhood, member: Member) -> Text {
 }
 
 pub fn describe_move(before: Neighborhood, after: Neighborhood, move: Move, tense: Tense) -> Text {
-  joinings = new_company(before, after, tense)
+  var joinings = new_company(before, after, tense)
+  if tense == :would and why_that_circle(before, after, move) is some(why) { joinings.push(why) }
   if not joinings.is_empty() { return joinings.join(" ") }
   match move {
     :settle(household, spot) => {
@@ -52,6 +54,15 @@ fn new_company(before: Neighborhood, after: Neighborhood, tense: Tense) -> List<
     if joining.is_empty() { return none }
     "{names(joining)} {tense.name} join {names(earlier.members)} for coffee {circle.hour().phrase}."
   })
+}
+
+// Why a newcomer chooses as they do, if more than one circle suits them.
+fn why_that_circle(before: Neighborhood, after: Neighborhood, move: Move) -> Text? {
+  :settle(household, spot) = move else return none
+  winner = try seating.winner(before.circles, after.land, household, spot)
+  host = before.circles[winner.index].host().household.name
+  if winner.is_tied { return "{host}'s is the oldest of the circles that tie for smallest." }
+  "{host}'s is the smallest of the circles that suit {household.name}."
 }
 
 // The first walk that's still too long, but has become shorter.

@@ -60,6 +60,37 @@ pub fn choose(circles: [Circle], land: Land, household: Household, spot: Spot) -
   chosen
 }
 
+// The circle that a household chooses over others, and whether it wins only by being older.
+pub data Winner { index: Size, is_tied: Bool }
+
+// This is none unless more than one circle suits the household.
+pub fn winner(circles: [Circle], land: Land, household: Household, spot: Spot) -> Winner? {
+  claim (result is none) == every i, one in circles {
+    every j, other in circles {
+      i == j or not (suits(one, land, household, spot) and suits(other, land, household, spot))
+    }
+  }
+
+  claim if result is some(won) {
+    is_best_choice(circles, won.index, land, household, spot)
+      and won.is_tied == any i, other in circles {
+        i != won.index
+          and suits(other, land, household, spot)
+          and other.members.size == circles[won.index].members.size
+      }
+  }
+
+  index = try choose(circles, land, household, spot)
+  var has_rival = false
+  for i, other in circles {
+    if i == index or not suits(other, land, household, spot) { continue }
+    if other.members.size == circles[index].members.size { return Winner { index, is_tied: true } }
+    has_rival = true
+  }
+
+  if has_rival { Winner { index, is_tied: false } } else { none }
+}
+
 // Whether every pair in the circle is within an easy walk.
 pub spec fn is_close_knit(circle: Circle, land: Land) -> Bool {
   every a in circle.members {
