@@ -18,16 +18,24 @@ test "the page fits a phone, where a tap and the button build" {
   }
 }
 
-test "the page fits the window, and the winner's ribbon keeps off the zoom buttons, at any width" {
+test "the page fits the window, and the winner's ribbon keeps off the map and the buttons, at any width" {
   set_time_limit(120s)
   tab = open_tab("/")
   tab.set_frame_rate(4)
   use(tab, "Home", ["N3", "L9", "D8"])
 
   // These are the narrowest phone, and the tightest fits around each change of layout.
-  tab.resize(each(320, 352, 353, 513, 591, 592, 640, 641, 761, 809, 960, 961, 1024), 600)
+  tab.resize(each(320, 352, 353, 513, 591, 592, 640, 641, 761, 809, 960, 961, 1024, 1920), 600)
   wait(1s)
-  expect not tab.bounding_box(css(".ribbon")).overlaps(tab.bounding_box("Zoom in"))
+
+  // A home can stand on any square, and its smoke rises into the sky, so no part of the map will
+  // do.
+  ribbon = tab.bounding_box(css(".ribbon"))
+  for box in tab.bounding_boxes(css(".frame, .caption, button:not(.ribbon *)")) {
+    expect not ribbon.overlaps(box)
+  }
+
+  expect not tab.overflows_horizontally(css(".ribbon"))
   for chapter in ["1", "2", "6", "7"] {
     tab.click(css(".chapter-number", text: chapter))
     expect not tab.overflows_horizontally(css("html, .toolbar"))
