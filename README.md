@@ -58,6 +58,7 @@ Where the brief is silent, the page decides as follows.
   same. A yes can be undone. Redo repeats it without asking again, and says that it has.
 - **Undo** winds everything back to just before your last move, including the calendar. Each chapter
   has its own. It's forgotten on a reload, and works only while the chapter is as this tab left it.
+- **The winner's ribbon** goes beside the map, or below it on a narrow screen, and covers none of it.
 - **A damaged save** brings a notice that stays until it's dismissed, whichever chapter is open. It
   names each chapter that has started afresh, where the save shows which it was. It also comes if
   the damage is met while the page is open, and again at each load until the game has been saved.

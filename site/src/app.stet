@@ -31,13 +31,11 @@ view Page() {
       <tabs.Panel id="chapters" class="chapter">
         <div class="board">
           <Toolbar/>
-          <div class="scene">
-            <ZoomableMap key={play.game.chapter}/>
-            <Ending on.continue_to={continue_to(value)}/>
-          </div>
+          <ZoomableMap key={play.game.chapter}/>
           <div class="under-map"><Caption/><DayControls/></div>
         </div>
         <aside class="panels">
+          <Ending on.continue_to={continue_to(value)}/>
           <Story/>
           <Newcomers/>
           <DrinkingAlone/>

@@ -88,26 +88,3 @@
 }
 
 .caption.refusal { color: #fff; background: #a5352a }
-
-/* The ribbon hangs in the sky, where it covers nobody's home. */
-.scene { position: relative }
-.ending { position: absolute; top: -.4rem; left: 50%; translate: -50%; width: max-content }
-
-.ribbon {
-  display: flex;
-  align-items: center;
-  justify-content: space-between;
-  gap: 1.25rem;
-  padding: .5rem .7rem .5rem 1.1rem;
-  border: 2px solid #f0ab00;
-  border-radius: 14px;
-  background: var(--sheet);
-  box-shadow: 0 6px 18px #3d241744;
-}
-
-.ribbon p { display: grid; margin: 0; line-height: 1.2 }
-.ribbon strong { font: 700 1.3rem var(--font-heading) }
-
-@media (prefers-reduced-motion: no-preference) {
-  .ribbon { animation: pop .45s cubic-bezier(.3, 1.6, .6, 1) }
-}

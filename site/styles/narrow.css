@@ -25,13 +25,6 @@
   .today { margin-right: auto; padding-left: .25rem; text-align: start }
 }
 
-/* The ribbon goes under the map when the sky has no room for it. */
-@container board (width < 36rem) {
-  .ending { position: static; translate: none; width: auto }
-  .ribbon { margin-top: .6rem; gap: .5rem; padding-left: .7rem }
-  .ribbon strong { font-size: 1.1rem }
-}
-
 /* A full set of tools loses its names where they wouldn't fit. */
 @container board (max-width: 48rem) {
   .tools:has(.tool:nth-child(5)) .tool-name { display: none }

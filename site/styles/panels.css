@@ -1,6 +1,6 @@
 /* The panels beside the map. */
 
-.panels { display: grid; gap: 1.1rem; align-content: start }
+.panels { display: flex; flex-direction: column; gap: 1.1rem }
 .panels ul { display: grid; gap: .4rem; margin: 0; padding: 0; list-style: none }
 .panels p { margin: 0 }
 
@@ -83,3 +83,28 @@
 .hint { margin-top: .3rem; padding: 0; border: 0; font-size: .88rem }
 .hint summary { width: fit-content; gap: .4rem; padding: .15rem 0; color: var(--primary-text) }
 .panels .stuck { margin-bottom: .5rem; font-weight: 600; color: var(--primary-text) }
+
+/* The winner's ribbon heads the panels, since smoke can rise into any part of the map's sky. */
+.ending { position: sticky; top: .85rem; z-index: 1 }
+
+/* It's there for screen readers even while it's empty, and mustn't leave a gap. */
+.ending:not(:has(.ribbon)) { position: absolute }
+
+.ribbon {
+  display: flex;
+  align-items: center;
+  justify-content: space-between;
+  gap: .5rem;
+  padding: .5rem .7rem;
+  border: 2px solid #f0ab00;
+  border-radius: 14px;
+  background: var(--sheet);
+  box-shadow: 0 6px 18px #3d241744;
+}
+
+.ribbon p { display: grid; margin: 0; line-height: 1.2 }
+.ribbon strong { font: 700 1.1rem var(--font-heading) }
+
+@media (prefers-reduced-motion: no-preference) {
+  .ribbon { animation: pop .45s cubic-bezier(.3, 1.6, .6, 1) }
+}
