@@ -53,6 +53,8 @@ Where the brief is silent, the page decides as follows.
   the preview then says. Another tool or newcomer previews the same square afresh. A move, Undo, Redo,
   Start over, another chapter or a lone household's card drops the choice, and so does a second tap on
   a chosen home. A double tap, a pinch or a drag changes only the view, and keeps the choice.
+- **On a phone** the story's words go below the map. That keeps the chosen square, its preview and
+  the button on one screen of 360 by 740, and a tap never scrolls the page.
 - **Take back** removes only what you built, and a home only while it has no company.
 - **Start over** asks first, and names the chapter. **Keep playing** has the focus, and Escape does the
   same. A yes can be undone. Redo repeats it without asking again, and says that it has.

@@ -12,13 +12,17 @@ pub view Story() {
   live in_company = @housed - play.game.place.drinking_alone().size
 
   <section class="story">
-    <p class="eyebrow">"Chapter {play.game.chapter.number()}"</p>
-    <h2 id="chapter-title" tabindex="-1">{@plan.title}</h2>
+    <hgroup>
+      <p class="eyebrow">"Chapter {play.game.chapter.number()}"</p>
+      <h2 id="chapter-title" tabindex="-1">{@plan.title}</h2>
+    </hgroup>
     <p>{@plan.story}</p>
-    <div class="cups" aria-hidden="true">
-      for cup in 0..@everyone { <span class.poured={cup < @in_company}></span> }
+    <div class="score">
+      <div class="cups" aria-hidden="true">
+        for cup in 0..@everyone { <span class.poured={cup < @in_company}></span> }
+      </div>
+      <p class="tally">"{@in_company} of {@everyone} households have company"</p>
     </div>
-    <p class="tally">"{@in_company} of {@everyone} households have company"</p>
     if @plan.hint is some(hint) and not play.game.is_won() {
       <details class="hint" key={play.game.chapter}><summary>"A hint"</summary>{hint}</details>
     }

@@ -157,7 +157,7 @@ test "Start over asks first, and only a yes clears the chapter" {
   tab.click("7")
   use(tab, "Home", ["G4", "H4"])
   tab.click("Start over")
-  expect tab.has_text(css("dialog"), "Start chapter 7, “A sefer of your own”, over?")
+  expect tab.has_text(css("dialog"), "Start over in chapter 7, “A sefer of your own”?")
   expect tab.texts(css("dialog button")) == ["Keep playing", "Start over"]
   expect tab.is_focused("Keep playing")
   tab.press(each("escape", "enter"))

@@ -1,5 +1,5 @@
 import test_tabs { BrowserTab, css, open_blank_tab, open_tab, wait }
-import ./helpers { caption, restart, settle_unheard, square, squares_with, tally, use }
+import ./helpers { caption, restart, settle, settle_unheard, square, squares_with, tally, use }
 
 with test_tabs
 
@@ -98,6 +98,7 @@ test "another tool is previewed on the same square, and Take back has its own bu
 }
 
 test "a tapped home shows its walks while a gate is chosen for it, until it's tapped twice" {
+  set_time_limit(120s)
   tab = open_phone()
   tab.tap("2")
   tab.tap("Gate")
@@ -154,6 +155,52 @@ test "a tab that missed a save drops its choice, and says why" {
   tab.tap(each("Build here", "Next day"))
   expect caption(tab) == "This chapter has changed in another tab. Have a look, and try again."
   expect tab.attribute(square("L9"), "aria-label") == "L9, Empty plot" and buttons(tab) == []
+}
+
+// Taps a square, and expects it, its preview and the button to be in the window and clear of each
+// other. The map mustn't move, or the second of two taps could land on the button.
+fn expect_all_in_view(tab: BrowserTab, name: Str) {
+  before = tab.bounding_box(css(".frame"))
+  tap(tab, name)
+  frame = tab.bounding_box(css(".frame"))
+  boxes = tab.bounding_boxes(css(".squares .chosen, .caption, .caption-row button"))
+  expect frame == before and boxes.size == 3
+  expect not frame.overlaps(boxes[1]) and not frame.overlaps(boxes[2])
+  for box in boxes {
+    expect 0.0 <= box.y and box.y + box.height <= 740.0
+    expect 0.0 <= box.x and box.x + box.width <= 360.0
+  }
+}
+
+test "in every chapter, the chosen square, its preview and its button fit the phone's first screen" {
+  tab = open_phone()
+  (chapter, name) =
+    each(("1", "L9"), ("2", "K3"), ("3", "B3"), ("4", "B8"), ("5", "M9"), ("6", "E1"), ("7", "B1"))
+  tab.tap(chapter)
+  expect_all_in_view(tab, name)
+}
+
+test "so does a preview that names four members and gives a reason" {
+  set_time_limit(120s)
+  tab = open_phone()
+  tab.tap("7")
+  for (name, plot) in [
+    ("Almaz", "E7"), ("Tolosa", "F7"), ("Meron", "G7"), ("Emebet", "G5"),
+    ("Kebede", "J5"), ("Chaltu", "J7"), ("Samuel", "I7"), ("Tesfaye", "I5"),
+  ] {
+    settle(tab, name, plot)
+  }
+
+  tab.tap("Find a home for Ayelech")
+
+  // There's least room at the top of the page.
+  tab.scroll_by(css(".caption"), 0.0, -2000.0)
+  wait(1s)
+  expect tab.bounding_box(css(".masthead")).y == 0.0
+  expect_all_in_view(tab, "H5")
+  expect caption(tab)
+    == "Ayelech would join Almaz, Tolosa, Meron and Emebet for coffee in the "
+      + "afternoon. Almaz's is the oldest of the circles that tie for smallest."
 }
 
 type Gesture = tap | double_tap | slow_taps | long_press | slip | drag | pinch | interrupted

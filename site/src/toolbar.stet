@@ -39,7 +39,7 @@ action ask_to_start_over() {
 
   chapter = play.game.chapter
   is_sure = await dialog.confirm(
-    "Start chapter {chapter.number()}, “{chapter.plan().title}”, over?",
+    "Start over in chapter {chapter.number()}, “{chapter.plan().title}”?",
     detail: "All that you've built in it will go. Undo can bring it back, but only until you reload.",
     accept: "Start over",
     decline: "Keep playing",

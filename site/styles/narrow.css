@@ -15,14 +15,31 @@
   .masthead [role=tablist] { order: 1; width: 100%; justify-content: space-between }
 
   .chapter { padding-inline: .5rem }
-  .story { padding-inline: .25rem }
-  .story h2 { font-size: 1.45rem }
+
+  /* The story's words go below the map, so that a tapped square, its preview and its button fit on
+     the first screen. Scrolling to them could bring the button under the second tap of a pair. */
+  .story { display: contents }
+  .story > * { padding-inline: .25rem }
+  .story :is(hgroup, .score) { order: -1 }
+  .story .score { margin: -.6rem 0 -.2rem }
+  .story .cups { margin-top: 0 }
+  .story .hint { margin-top: -.6rem }
+  .story h2 { margin-bottom: 0; font-size: 1.45rem }
 
   .toolbar { gap: 0 }
   .toolbar > .icon { flex: none; width: 2.1rem; min-width: 0 }
 
   .under-map { flex-direction: column; align-items: stretch; gap: .5rem }
+  .caption { padding-inline: .65rem; font-size: .9rem }
   .today { margin-right: auto; padding-left: .25rem; text-align: start }
+}
+
+/* On a tablet, a preview and its button get the whole row where they'd be squeezed. */
+@media (pointer: coarse) {
+  @container board (max-width: 44rem) {
+    .under-map { flex-direction: column; align-items: stretch; gap: .5rem }
+    .days { justify-content: end }
+  }
 }
 
 /* A full set of tools loses its names where they wouldn't fit. */

@@ -12,6 +12,7 @@
   color: var(--muted-foreground);
 }
 
+.story hgroup { display: block; margin: 0 }
 .story h2 { margin: .1rem 0 .3rem; font: 700 1.8rem/1.15 var(--font-heading); outline: none }
 .story .eyebrow { color: var(--primary-text) }
 .story .tally { font-size: .85rem; font-weight: 600 }
