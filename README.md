@@ -120,7 +120,12 @@ from a chapter's opening or a checked save, by moves and new days. For every seq
   range.
 
 The proofs stop at the values that the rules return. They take the chapters and the cast as they're
-written, and say nothing of how a value is worded, drawn or stored.
+written, and say nothing of how a value is worded, drawn or stored. Two claims go further, into the
+page:
+
+- No control runs Start over unless a question has been answered yes. Its wording is only tested.
+- What the page does for a tap on a square never saves a game. Telling a tap from a click is only
+  tested.
 
 ## What's checked as it runs
 
@@ -144,8 +149,11 @@ chapters that it touches.
   one game that can't be read costs no other, and no tick.
 - That each loss from a damaged save is found, and that the notice names the right chapters.
 - The whole of the page: its drawing, the minutes on the map's squares, its words, which move a click
-  makes, Undo, saving, two tabs at once, the keys and the layout on a phone. Turns are proved by the
+  makes, Undo, saving, two tabs at once, the keys, touch and the layout on a phone. That includes the
+  cups that a preview hides, and that the button does what the preview says. Turns are proved by the
   day, so it's only tested that Watch shows each host's gathering just once.
+
+Touch has been tried only with Chromium's simulated fingers, and a pen not at all.
 
 ## Stet's parts
 
