@@ -61,7 +61,10 @@ fn why_that_circle(before: Neighborhood, after: Neighborhood, move: Move) -> Tex
   :settle(household, spot) = move else return none
   winner = try seating.winner(before.circles, after.land, household, spot)
   host = before.circles[winner.index].host().household.name
-  if winner.is_tied { return "{host}'s is the oldest of the circles that tie for smallest." }
+  if winner.is_tied {
+    return "{host}'s is the oldest of the circles that tie for smallest."
+  }
+
   "{host}'s is the smallest of the circles that suit {household.name}."
 }
 
@@ -101,7 +104,8 @@ pub fn describe_refusal(game: Game, refusal: Refusal) -> Text {
 }
 
 pub fn describe_loss(loss: Loss) -> Text {
-  var text = "{if loss.is_total { "Your" } else { "Some of your" }} saved progress couldn't be read."
+  var text =
+    "{if loss.is_total { "Your" } else { "Some of your" }} saved progress couldn't be read."
   for chapter in loss.chapters {
     text.add(" Chapter {chapter.number()}, “{chapter.plan().title}”, has started afresh.")
   }

@@ -28,7 +28,11 @@ pub view Toolbar() {
     <IconButton label="Redo" disabled={not play.can_redo} on.click={play.redo_move()}>
       <Icon name={icons.redo_2}/>
     </IconButton>
-    <IconButton label="Start over" disabled={not play.can_start_over} on.click={ask_to_start_over()}>
+    <IconButton
+      label="Start over"
+      disabled={not play.can_start_over}
+      on.click={ask_to_start_over()}
+    >
       <Icon name={icons.rotate_ccw}/>
     </IconButton>
   </div>
