@@ -120,12 +120,12 @@ from a chapter's opening or a checked save, by moves and new days. For every seq
   range.
 
 The proofs stop at the values that the rules return. They take the chapters and the cast as they're
-written, and say nothing of how a value is worded, drawn or stored. Two claims go further, into the
-page:
+written, and say nothing of how a value is worded, drawn or stored. Two rules of the page itself are
+proved too:
 
 - No control runs Start over unless a question has been answered yes. Its wording is only tested.
-- What the page does for a tap on a square never saves a game. Telling a tap from a click is only
-  tested.
+- Choosing a square by a tap never saves a game, and nor does taking that back at a double tap. That a
+  touch leads to just those two is only tested.
 
 ## What's checked as it runs
 
