@@ -67,6 +67,27 @@ Where the brief is silent, the page decides as follows.
 - **A tab that has missed another's save** makes no move on its old game. It shows the newer one, and
   asks you to try again.
 
+## Seasons
+
+Chapters 8 to 10 are seasons. Each lasts a fixed number of days, and the rules above hold there
+except as follows.
+
+- **Each morning** the turns move on, the calendar's news follows in its order, and then those who
+  are alone look again, the latest housed first.
+- **Someone who arrives** starts waiting, and can't be housed sooner.
+- **Someone with new hours** stays in their circle if they all still share an hour. Otherwise they
+  leave, and become the youngest circle, of one. Someone who was already alone keeps their circle.
+- **Someone who moves away** leaves their circle, or the waiting list, for good. Their home becomes an
+  empty plot.
+- **Whoever leaves a circle** drops out of its turns, and the rest keep their order. If the leaver was
+  due to host, the next does. Whoever joins a circle is a new member, even if they once left it.
+- **End day** writes who hosted guests, and who was alone or waiting, into the diary. Each of the
+  latter is a lonely cup. It's a step for Undo, stops Watch and drops a tapped square.
+- **Watch** plays today and stops.
+- **Ending the last day** closes the season to moves. It's won exactly when there's no lonely cup and
+  the diary shows every household hosting. So **Yet to host** lists those who are still to arrive,
+  and those who have left.
+
 ## What's proved
 
 The rules are in site/src/rules, which has no state or views. Every game that the page holds comes
