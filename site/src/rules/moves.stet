@@ -37,11 +37,14 @@ pub spec fn is_made(move: Move, before: Game, after: Game) -> Bool {
     and now.day == was.day
     and now.land == land_after(before, move)
     and match move {
-      :settle(household, spot) =>
-        has_welcomed(was.circles, now.circles, now.land, household, spot, now.day)
-      :take_back(spot) if was.land.at(spot) == :home =>
-        has_moved_out(was.circles, now.circles, now.land, spot)
-      :build(_, _) | :take_back(_) => have_looked(was.circles, now.circles, now.land, 0)
+      :settle(household, spot) => has_welcomed(
+        was.circles, now.circles, now.land, household, spot, now.day,
+      ) and now.homes == was.homes + [spot]
+      :take_back(spot) if was.land.at(spot) == :home => has_moved_out(
+        was.circles, now.circles, now.land, now.homes, spot,
+      ) and now.homes == was.homes.filter(home => home != spot)
+      :build(_, _) | :take_back(_) =>
+        have_looked(was.circles, now.circles, now.land, now.homes, 0) and now.homes == was.homes
     }
 }
 

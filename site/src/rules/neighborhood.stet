@@ -13,9 +13,11 @@ import ./walks
 // A change is refused if it would leave two members of a circle too far apart.
 pub data WouldSplit { a: Member, b: Member }
 
+// The circles are listed oldest first, and the homes in the order in which they were built.
 pub type Neighborhood {
   pub readonly land: Land,
   pub readonly circles: List<Circle>,
+  pub readonly homes: List<Spot>,
   pub readonly day: Day,
 }
   // Every pair in a circle is within an easy walk.
@@ -24,16 +26,27 @@ pub type Neighborhood {
   claim every spot in 0..grid.spot_count {
     seats(@circles, spot) == if @land.at(spot) == :home { 1 } else { 0 }
   }
+  // Every home has its place in the order, and nothing else does.
+  claim every spot: Spot { @homes.has(spot) == (@land.at(spot) == :home) }
   // Every circle has a host for today.
   claim every circle in @circles { circle.host().hosted_on == @day }
   // Nobody drinks alone while a circle would suit them.
   claim every circle in @circles { not is_overlooked(circle, @circles, @land) }
 
-pub data Saved { land: Land, circles: List<Circle>, day: Day }
+// `homes` is left out if the circles list them in the same order. A save from before the seasons
+// never has it, and needs none, since those who were alone were always listed as they were housed.
+pub data Saved { land: Land, circles: List<Circle>, day: Day, homes: List<Spot>? = none }
+
+fn homes_by_circle(circles: [Circle]) -> List<Spot> {
+  circles.flat_map(circle => circle.members).map(member => member.spot)
+}
 
 // A saved neighborhood is loaded only if it keeps the rules.
 pub Neighborhood is StandIn {
-  fn stand_in(self) -> Saved { Saved { land: @land, circles: @circles, day: @day } }
+  fn stand_in(self) -> Saved {
+    homes = if @homes == homes_by_circle(@circles) { none } else { some(@homes) }
+    Saved { land: @land, circles: @circles, day: @day, homes }
+  }
 
   fn from_stand_in(take saved: Saved) -> Neighborhood? {
     // Whatever the game itself has saved is read back.
@@ -41,22 +54,34 @@ pub Neighborhood is StandIn {
       if place.stand_in() == old saved { result == place }
     }
 
-    Saved { land, circles, day } = take saved
+    // So is any that was saved before the homes were listed.
+    claim every place: Neighborhood {
+      if old saved == (Saved { land: place.land, circles: place.circles, day: place.day }) {
+        result is some(loaded)
+          and loaded.land == place.land
+          and loaded.circles == place.circles
+          and loaded.day == place.day
+      }
+    }
+
+    Saved { land, circles, day, homes: listed } = take saved
+    homes = listed else homes_by_circle(circles)
     if seating.parted_pair(circles, land) is not none { return none }
     if circles.any(circle => circle.host().hosted_on != day) { return none }
     for spot in 0..grid.spot_count {
       if seats(circles, spot) != if land.at(spot) == :home { 1 } else { 0 } { return none }
+      if homes.has(spot) != (land.at(spot) == :home) { return none }
     }
 
     if regrouping.is_anyone_overlooked(circles, land) { return none }
-    Neighborhood { land, circles, day }
+    Neighborhood { land, circles, homes, day }
   }
 }
 
 pub fn Neighborhood.new(land: Land) -> Neighborhood {
   require every spot in 0..grid.spot_count { land.at(spot) != :home }
 
-  Neighborhood { land, circles: [], day: 1 }
+  Neighborhood { land, circles: [], homes: [], day: 1 }
 }
 
 pub fn Neighborhood.circle_of(self, spot: Spot) -> read Circle? {
@@ -156,6 +181,7 @@ pub fn Neighborhood.welcome(edit self, household: Household, spot: Spot) {
   claim succeeds == every circle in before { is_close_knit(circle, land) }
   claim if fails WouldSplit { a, b } { are_parted(before, land, a, b) }
   claim if fails { identical(self, old self) } else { @land == land and @day == old @day }
+  claim if succeeds { @homes == old @homes + [spot] }
   claim if succeeds { has_welcomed(before, @circles, land, household, spot, @day) }
   claim if succeeds {
     every other: Household {
@@ -169,6 +195,7 @@ pub fn Neighborhood.welcome(edit self, household: Household, spot: Spot) {
   proof walks.home_is_no_shortcut(land, @land, spot)
   proof regrouping.stay_unsuited_on(@circles, @land, land)
   @land = @land_with(spot, :home)
+  @homes.push(spot)
   if choose(@circles, @land, household, spot) is some(chosen) {
     @circles[chosen].welcome(household, spot)
     prove regrouping.has_grown(before[chosen], @circles[chosen])
@@ -221,12 +248,13 @@ pub fn Neighborhood.rebuild(edit self, spot: Spot, square: Square) {
   claim succeeds == every circle in old @circles { is_close_knit(circle, land) }
   claim if fails WouldSplit { a, b } { are_parted(old @circles, land, a, b) }
   claim if fails { identical(self, old self) } else { @land == land and @day == old @day }
-  claim if succeeds { have_looked(old @circles, @circles, land, 0) }
+  claim if succeeds { have_looked(old @circles, @circles, land, @homes, 0) }
+  claim @homes == old @homes
   claim keeps_company(old @circles, @circles) and merges_none(old @circles, @circles)
   claim has_same_households(old @circles, @circles)
 
   @land = @land_with(spot, square)
-  regroup(edit @circles, @land)
+  regroup(edit @circles, @land, @homes)
 }
 
 // Takes down the home of someone who drinks alone, and leaves `square` where it stood. Those who
@@ -238,7 +266,10 @@ pub fn Neighborhood.move_out(edit self, spot: Spot, square: Square) {
   claim if not drinks_alone(before, spot) {
     identical(self, old self)
   } else {
-    @land == land and @day == old @day and has_moved_out(before, @circles, land, spot)
+    @land == land
+      and @day == old @day
+      and @homes == (old @homes).filter(home => home != spot)
+      and has_moved_out(before, @circles, land, @homes, spot)
   }
 
   claim keeps_company(before, @circles) and merges_none(before, @circles)
@@ -262,20 +293,27 @@ pub fn Neighborhood.move_out(edit self, spot: Spot, square: Square) {
   proof walks.home_is_no_shortcut(@land, land, spot)
   proof seating.has_one_seat(@circles, index, 0)
   @land = @land.with_square(spot, square)
+  @homes.retain(home => home != spot)
   @circles.remove(index)
   prove every home: Spot {
     seats(@circles, home) == seats(before, home) - before[index].seats(home)
   }
 
-  regroup(edit @circles, @land)
+  regroup(edit @circles, @land, @homes)
 }
 
 // Whoever drank alone at `spot` has gone, and the others have then looked again.
-pub spec fn has_moved_out(before: [Circle], after: [Circle], land: Land, spot: Spot) -> Bool {
+pub spec fn has_moved_out(
+  before: [Circle],
+  after: [Circle],
+  land: Land,
+  homes: [Spot],
+  spot: Spot,
+) -> Bool {
   any index in 0..before.size {
     before[index].is_alone()
       and before[index].host().spot == spot
-      and have_looked(before.without(index), after, land, 0)
+      and have_looked(before.without(index), after, land, homes, 0)
   }
 }
 

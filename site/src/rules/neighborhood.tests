@@ -138,5 +138,9 @@ test "nobody is left alone while a circle would suit them" (
     for alone in place.drinking_alone() {
       expect not place.circles.any(circle => suits(circle, place.land, alone.household, alone.spot))
     }
+
+    // A save from before the seasons relies on this, since it doesn't list the homes.
+    lone_homes = place.drinking_alone().map(member => member.spot)
+    expect lone_homes == place.homes.filter(home => lone_homes.has(home))
   }
 }

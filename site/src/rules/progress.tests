@@ -1,3 +1,4 @@
+import ./cast { Person }
 import ./helpers { at }
 
 fn saved() -> Text {
@@ -19,6 +20,24 @@ test "a save from the first release still loads, with nothing lost" {
   progress = json.decode<Progress>(first_release)
   expect json.encode(progress) == first_release.trim()
   expect progress.game(:first_pot).is_won() and progress.game(:whole_sefer).place.day == 2
+}
+
+// This was saved by the last version that had no seasons.
+const before_seasons: Str = embed "golden/before_seasons.json"
+
+test "so does a save from before the seasons" {
+  progress = json.decode<Progress>(before_seasons)
+  expect json.encode(progress) == before_seasons.trim() and progress.won == [:first_pot]
+  expect loss(before_seasons, Progress()) is none
+}
+
+test "a save keeps the order in which people were housed, and has to list just their homes" {
+  game = Game(:first_pot).after(:settle(Person.genet.household(), at("D8")))
+  text = json.encode(game)
+  expect json.decode<Game>(text).place.homes
+    == ["C3", "F3", "C5", "L2", "J8", "D8"].map(name => at(name))
+  expect json.try_decode<Game>(text.replace(`"homes":[30,`, each(`"homes":[`, `"homes":[0,30,`)))
+    is none
 }
 
 test "a save isn't read if someone's alone though a circle suits them" {

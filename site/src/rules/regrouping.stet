@@ -8,43 +8,50 @@ import ./walks { are_near }
 
 part regrouping_proof
 
-// They look one at a time, and the latest to have arrived goes first. The circles are listed oldest
-// first, so that's from the end of the list.
-pub fn regroup(edit circles: List<Circle>, land: Land) {
+// They look one at a time, and the latest housed goes first. `homes` is in the order in which they
+// were housed, so that's from its end.
+pub fn regroup(edit circles: List<Circle>, land: Land, homes: [Spot]) {
   proved require every circle in circles { is_close_knit(circle, land) }
+  proved require every spot: Spot {
+    seats(circles, spot) <= if homes.has(spot) { 1 } else { 0 }
+  }
+
   spec before = old circles
-  claim have_looked(before, circles, land, 0)
+  claim have_looked(before, circles, land, homes, 0)
   claim every circle in circles { not is_overlooked(circle, circles, land) }
   claim every circle in circles { is_close_knit(circle, land) }
   claim is_regrouped(before, circles)
 
-  for index in reverse 0..circles.size {
+  for turn in reverse 0..homes.size {
     // One round is enough. Circles only grow, so whoever has found nothing won't find more later.
-    invariant every i in index..circles.size { not is_overlooked(circles[i], circles, land) }
+    invariant every circle in circles {
+      if homes[turn..].has(circle.host().spot) { not is_overlooked(circle, circles, land) }
+    }
 
     spec earlier = circles
-    look_again(edit circles, land, index)
+    look_again(edit circles, land, homes[turn])
     proof regroups_twice(before, earlier, circles)
     proof stay_unsuited(earlier, circles, land)
   }
 }
 
-// If the circle at `index` is just one household, that moves to the smallest circle that suits it.
-fn look_again(edit circles: List<Circle>, land: Land, index: Size) {
-  require index < circles.size
+// If the household at `spot` is alone, it moves to the smallest circle that suits it.
+fn look_again(edit circles: List<Circle>, land: Land, spot: Spot) {
   proved require every circle in circles { is_close_knit(circle, land) }
+  proved require seats(circles, spot) <= 1
   spec before = old circles
-  claim has_looked(before, circles, land, index) and circles.size >= index
+  claim has_looked(before, circles, land, spot)
   claim every circle in circles { is_close_knit(circle, land) }
   claim is_regrouped(before, circles)
 
-  // Anyone who's alone from here on has already looked, or has just found nothing.
-  claim every i in index..circles.size {
-    not is_overlooked(circles[i], before, land) or before[index + 1..].has(circles[i])
+  // If they're still alone, they've found nothing.
+  claim every circle in circles {
+    if circle.host().spot == spot { not is_overlooked(circle, before, land) }
   }
 
-  if not circles[index].is_alone() { return }
-  Member { household, spot, .. } = copy circles[index].host()
+  index = circles.find_where(circle => circle.is_alone() and circle.host().spot == spot) else return
+  proof seating.has_one_seat(circles, index, 0)
+  household = copy circles[index].host().household
   chosen = choose(circles, land, household, spot) else return
   circles[chosen].welcome(household, spot)
   spec joined = circles[chosen]
@@ -64,23 +71,31 @@ pub fn is_anyone_overlooked(circles: [Circle], land: Land) -> Bool {
   false
 }
 
-// Each circle from `first` on has had its turn to look, beginning with the last.
-pub spec fn have_looked(before: [Circle], after: [Circle], land: Land, first: Int) -> Bool {
+// Each of the homes from `first` on has had its turn to look, beginning with the last.
+pub spec fn have_looked(
+  before: [Circle],
+  after: [Circle],
+  land: Land,
+  homes: [Spot],
+  first: Int,
+) -> Bool {
   require first >= 0
-  decreases before.size - first
+  decreases homes.size - first
 
-  if first >= before.size { return after == before }
+  if first >= homes.size { return after == before }
   any earlier: List<Circle> {
-    have_looked(before, earlier, land, first + 1) and has_looked(earlier, after, land, first)
+    have_looked(before, earlier, land, homes, first + 1)
+      and has_looked(earlier, after, land, homes[first])
   }
 }
 
 // One turn. Someone who's alone joins the smallest circle that suits them, and nothing else
 // changes.
-pub spec fn has_looked(before: [Circle], after: [Circle], land: Land, index: Int) -> Bool {
-  circle = before.get(index) else return false
-  if not is_overlooked(circle, before, land) { return after == before }
-  (household, spot) = (circle.host().household, circle.host().spot)
+pub spec fn has_looked(before: [Circle], after: [Circle], land: Land, spot: Spot) -> Bool {
+  index = before.find_where(circle => circle.is_alone() and circle.host().spot == spot)
+    else return after == before
+  if not is_overlooked(before[index], before, land) { return after == before }
+  household = before[index].host().household
   any chosen in 0..before.size {
     is_best_choice(before, chosen, land, household, spot) and any joined: Circle {
       joined.has_added(before[chosen], Member { household, spot })
