@@ -102,6 +102,55 @@ pub fn Circle.welcome(edit self, household: Household, spot: Spot) {
   @members.insert(place, Member { household, spot })
 }
 
+// The member at `place` has dropped out, and the rest keep their order. Whoever is now first hosts
+// today.
+pub spec fn Circle.has_lost(self, before: Circle, place: Size) -> Bool {
+  require place < before.members.size
+
+  rest = before.members.without(place)
+  rest.size > 0
+    and @members == [Member { ..rest[0], hosted_on: before.host().hosted_on }] + rest[1..]
+}
+
+pub fn Circle.see_off(edit self, place: Size) {
+  proved require place < @members.size and not @is_alone()
+  spec leaver = old @members[place]
+  claim @has_lost(old self, place)
+  claim every spot: Spot {
+    @seats(spot) == old @seats(spot) - if spot == leaver.spot { 1 } else { 0 }
+  }
+
+  // Whoever steps in for the host has no second turn before each of the others has had one.
+  claim if place == 0 and old @members[1].hosted_on > 0 {
+    every guest in @guests() { guest.hosted_on > old @members[1].hosted_on }
+  }
+
+  today = copy @host().hosted_on
+  @members.remove(place)
+  @members[0].hosted_on = today
+}
+
+// Gives the member at `place` new hours, unless the circle would then have none in common.
+pub fn Circle.reschedule(edit self, place: Size, household: Household) -> Bool {
+  proved require place < @members.size
+  spec changed = (old @members).with_item_at(place, Member { ..old @members[place], household })
+  claim result == any hour: Hour {
+    every member in changed { member.household.free.has(hour) }
+  }
+
+  claim if result { @members == changed } else { identical(self, old self) }
+  claim every spot: Spot { @seats(spot) == old @seats(spot) }
+
+  var members = @members
+  members[place].household = household
+  if not Hour.all.any(hour => members.all(member => member.household.free.has(hour))) {
+    return false
+  }
+
+  @members = members
+  true
+}
+
 // Yesterday's host goes to the back of the line, and whoever was at its front hosts today.
 pub spec fn Circle.follows(self, yesterday: Circle, today: Day) -> Bool {
   line = yesterday.members[1..] + [yesterday.members[0]]

@@ -3,6 +3,8 @@ import ./circle { Circle, Day, Member }
 import ./grid { Spot }
 import ./household { Household }
 import ./land { Land, Square }
+import ./morning { Morning }
+import ./news { News }
 import ./regrouping {
   drinks_alone, has_same_households, have_looked, is_overlooked, keeps_company, lives_at,
   merges_none, regroup,
@@ -325,4 +327,12 @@ pub fn Neighborhood.next_day(edit self) {
   @day += 1
   for edit circle in @circles { circle.pass_the_pot(@day) }
   proof regrouping.a_day_changes_nobody(old @circles, @circles, @land, @day)
+}
+
+// The news comes in order, and only then do those who are alone look again.
+pub fn Neighborhood.hear(edit self, items: [News]) {
+  var heard = Morning(self)
+  for item in items { heard.hear(item) }
+  (@land, @circles, @homes) = (heard.land, heard.circles, heard.homes)
+  regroup(edit @circles, @land, @homes)
 }
