@@ -38,7 +38,7 @@ test "housing everyone in the wrong order isn't a win" {
   expect tab.is_visible("Nobody drinks alone")
 }
 
-fn win_the_last_chapter() -> BrowserTab {
+fn win_the_open_land() -> BrowserTab {
   tab = open_tab("/")
   tab.set_frame_rate(4)
   tab.click("7")
@@ -51,7 +51,7 @@ fn win_the_last_chapter() -> BrowserTab {
 
 test "the ribbon covers no smoke in the top row, no home and no button" {
   set_time_limit(120s)
-  tab = win_the_last_chapter()
+  tab = win_the_open_land()
   expect tab.count(css(".circle strong", text: "Almaz hosts today")) == 1
   for width in [360, 961, 1280] {
     tab.resize(width, 740)

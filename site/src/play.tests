@@ -340,14 +340,14 @@ test "a chapter whose save can't be read costs no other chapter, and no tick" {
   expect tally(tab) == "8 of 8 households have company"
 }
 
-test "the last chapter holds everyone, and goes on through a day" {
+test "the open land holds everyone, and goes on through a day" {
   set_time_limit(120s)
   tab = open_tab("/")
   tab.click("7")
   plots = "C3 D3 E3 G2 G3 G4 H1 I1 J1 I4 J4 K4 A7 A8 C7 C8 E7 E8 G8 G9 I7 I8 M7 M8 M2 N2 N3 N4"
   use(tab, "Home", plots.split(' ').list())
   expect tally(tab) == "28 of 28 households have company"
-  expect tab.is_visible("Nobody drinks alone") and not tab.is_visible("Next chapter")
+  expect tab.is_visible("Nobody drinks alone") and tab.is_visible("Next chapter")
   tab.click("Next day")
   tab.reload()
   expect tab.count(css(".map .house")) == 28 and tab.is_visible("Day 2")

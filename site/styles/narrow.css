@@ -12,7 +12,8 @@
   .masthead { gap: .4rem 0; padding-inline: .75rem }
   .masthead h1 { font-size: 1.25rem }
   .masthead .help span { display: none }
-  .masthead [role=tablist] { order: 1; width: 100%; justify-content: space-between }
+  .masthead [role=tablist] { order: 1; gap: .1rem; width: 100%; justify-content: space-between }
+  .masthead [role=tab] { flex: 0 1 2.1rem; min-width: 0; height: auto; aspect-ratio: 1 }
 
   .chapter { padding-inline: .5rem }
 

@@ -78,7 +78,7 @@
   background: var(--hour);
 }
 
-/* The last chapter has a long line of newcomers. Half a card shows that it scrolls. */
+/* The open land has a long line of newcomers. Half a card shows that it scrolls. */
 .newcomers ul { max-height: 23.4rem; overflow-y: auto }
 
 .hint { margin-top: .3rem; padding: 0; border: 0; font-size: .88rem }

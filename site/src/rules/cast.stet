@@ -35,10 +35,3 @@ pub table Person | called: Str | free: [Hour]                            | about
 pub fn Person.household(self) -> Household {
   Household { name: @called, about: @about, free: @free }
 }
-
-// The line about them is left out, so that it can be reworded without losing anyone's saved game.
-pub fn Person.heads(self, household: Household) -> Bool {
-  claim result == (Household { ..household, about: @about } == @household())
-
-  household.name == @called and household.free == @free
-}

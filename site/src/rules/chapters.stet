@@ -2,10 +2,20 @@
 // residents, in order, and the other symbols are those in land.stet.
 import ./cast { Person }
 import ./land { Square }
+import ./news { News, arrives, moves_away, new_hours }
 
-pub type Chapter = first_pot | fences | common | jacarandas | smallest | whole_sefer | your_own
+pub type Chapter =
+  | first_pot
+  | fences
+  | common
+  | jacarandas
+  | smallest
+  | whole_sefer
+  | your_own
+  | bega
 
-// A supply that's none never runs out.
+// A supply that's none never runs out. Only a season has a calendar, with the news of each of its
+// days. Its homes go on plots, since that's what they leave behind.
 pub data Plan {
   title: Text,
   story: Text,
@@ -17,11 +27,16 @@ pub data Plan {
   yards: Size? = 0,
   trees: Size? = 0,
   builds_on_grass: Bool = false,
-}
+  calendar: List<List<News>> = [],
+} where calendar.is_empty() or not builds_on_grass
 
 // Whether a home can go on this kind of square.
 pub fn Plan.builds_on(self, square: Square) -> Bool {
   square == :plot or (square == :grass and @builds_on_grass)
+}
+
+pub fn Plan.sees_off(self, person: Person) -> Bool {
+  @calendar.any(items => items.has(moves_away(person)))
 }
 
 pub fn Chapter.plan(self) -> Plan {
@@ -33,9 +48,11 @@ pub fn Chapter.plan(self) -> Plan {
     :smallest => smallest
     :whole_sefer => whole_sefer
     :your_own => your_own
+    :bega => bega
   }
 }
 
+pub fn Chapter.is_season(self) -> Bool { not @plan().calendar.is_empty() }
 pub fn Chapter.number(self) -> Int { Int(self) + 1 }
 pub fn Chapter.next(self) -> Chapter? { Chapter.all.get(Int(self) + 1) }
 
@@ -186,4 +203,35 @@ const your_own = Plan {
   yards: none,
   trees: none,
   builds_on_grass: true,
+}
+
+const bega = Plan {
+  title: "Bega",
+  story: "Bega is the dry season, when the roads are good and people come and go. Now every day "
+    + "counts. Read the calendar before you build, leave nobody alone, and see that everyone hosts.",
+  hint: "Tigist will need Selam once Dawit's hours change, and the gate is free to move after Tolosa "
+    + "has gone. Hana and Tesfaye have only one day to host in, so they can't share a circle.",
+  drawing: """
+    *.#######.~..*
+    ..#B:#C:#.~...
+    A./::#:D#.~.Go
+    .o#o:#oo#.~.=.
+    ..####/##.~.=.
+    ==========+===
+    ...o####..~.H.
+    ..E.#:F#..~...
+    *...####.*~..*
+    """,
+  residents: [:tigist, :dawit, :kebede, :chaltu, :almaz, :tolosa, :bekele, :hirut],
+  newcomers: [],
+  gates: 1,
+  calendar: [
+    [arrives(:selam)],
+    [arrives(:yonas)],
+    [moves_away(:tolosa)],
+    [new_hours(:dawit, [:evening], "Now drives a school bus from dawn to dusk")],
+    [moves_away(:bekele), arrives(:lensa)],
+    [arrives(:hana), arrives(:tesfaye)],
+    [new_hours(:hirut, [:evening], "Is head teacher now, and stays at school all day")],
+  ],
 }

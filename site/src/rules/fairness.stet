@@ -1,6 +1,7 @@
 // What a neighborhood has to be like, to have come of playing a chapter.
+import ./calendar { heads, household_on, newcomers_by }
 import ./chapters { Chapter }
-import ./circle { Circle, Member }
+import ./circle { Circle, Day, Member }
 import ./game { Piece }
 import ./grid { Spot }
 import ./household { Household }
@@ -37,17 +38,17 @@ pub spec fn is_within(chapter: Chapter, land: Land, square: Square, supply: Size
 }
 
 // Everyone is a resident in their own home or a newcomer on a plot, nobody has two homes, and no
-// resident has gone.
-pub spec fn has_fair_people(chapter: Chapter, circles: [Circle]) -> Bool {
-  are_all_expected(chapter, circles)
+// resident has gone. All of that is as the calendar has it on this day.
+pub spec fn has_fair_people(chapter: Chapter, day: Day, circles: [Circle]) -> Bool {
+  are_all_expected(chapter, day, circles)
     and have_one_home_each(circles)
-    and has_residents(chapter, circles)
+    and has_residents(chapter, day, circles)
 }
 
-pub spec fn are_all_expected(chapter: Chapter, circles: [Circle]) -> Bool {
+pub spec fn are_all_expected(chapter: Chapter, day: Day, circles: [Circle]) -> Bool {
   every household: Household {
     every spot: Spot {
-      if lives_at(circles, household, spot) { may_live_at(chapter, household, spot) }
+      if lives_at(circles, household, spot) { may_live_at(chapter, day, household, spot) }
     }
   }
 }
@@ -68,31 +69,34 @@ pub spec fn lives_only_at(circles: [Circle], name: Str, home: Spot) -> Bool {
   }
 }
 
-pub spec fn has_residents(chapter: Chapter, circles: [Circle]) -> Bool {
+pub spec fn has_residents(chapter: Chapter, day: Day, circles: [Circle]) -> Bool {
   every resident in opening.of(chapter).residents {
-    any household: Household {
-      lives_at(circles, household, resident.spot) and resident.person.heads(household)
+    household_on(chapter, day, resident.person) is none or any household: Household {
+      lives_at(circles, household, resident.spot)
+        and heads(chapter, day, resident.person, household)
     }
   }
 }
 
-pub spec fn may_live_at(chapter: Chapter, household: Household, spot: Spot) -> Bool {
+pub spec fn may_live_at(chapter: Chapter, day: Day, household: Household, spot: Spot) -> Bool {
   ground = opening.of(chapter).ground.at(spot)
   is_plot = ground == :plot or (ground == :grass and chapter.plan().builds_on_grass)
   (any resident in opening.of(chapter).residents {
-    resident.spot == spot and resident.person.heads(household)
-  }) or (is_plot and any person in chapter.plan().newcomers { person.heads(household) })
+    resident.spot == spot and heads(chapter, day, resident.person, household)
+  })
+    or (is_plot
+      and any person in newcomers_by(chapter, day) { heads(chapter, day, person, household) })
 }
 
 // The same three rules, in a form that can be run on a saved game.
 pub fn is_fair(chapter: Chapter, place: Neighborhood) -> Bool {
   spec land_is_fair = has_fair_land(chapter, place.land) and is_within_supplies(chapter, place.land)
-  claim result == (land_is_fair and has_fair_people(chapter, place.circles))
+  claim result == (land_is_fair and has_fair_people(chapter, place.day, place.circles))
   claim never panics
 
   fits_the_drawing(chapter, place.land)
     and Piece.all.all(piece => (piece.left(chapter, place.land) else 0) >= 0)
-    and fits_the_cast(chapter, place.circles)
+    and fits_the_cast(chapter, place.day, place.circles)
 }
 
 fn fits_the_drawing(chapter: Chapter, land: Land) -> Bool {
@@ -108,23 +112,29 @@ fn fits_the_drawing(chapter: Chapter, land: Land) -> Bool {
   true
 }
 
-fn fits_the_cast(chapter: Chapter, circles: [Circle]) -> Bool {
-  claim result == has_fair_people(chapter, circles)
+fn fits_the_cast(chapter: Chapter, day: Day, circles: [Circle]) -> Bool {
+  claim result == has_fair_people(chapter, day, circles)
   claim never panics
 
-  circles.all(circle => circle.members.all(member => is_expected(chapter, member)))
+  circles.all(circle => circle.members.all(member => is_expected(chapter, day, member)))
     and circles.all(circle => circle.members.all(member => has_one_home(circles, member)))
-    and opening.of(chapter).residents.all(resident => is_at_home(circles, resident))
+    and opening.of(chapter).residents.all(resident => {
+      household_on(chapter, day, resident.person) is none
+        or is_at_home(chapter, day, circles, resident)
+    })
 }
 
-fn is_expected(chapter: Chapter, member: Member) -> Bool {
-  claim result == may_live_at(chapter, member.household, member.spot)
+fn is_expected(chapter: Chapter, day: Day, member: Member) -> Bool {
+  claim result == may_live_at(chapter, day, member.household, member.spot)
 
   Member { household, spot, .. } = member
   start = opening.of(chapter)
-  if start.residents.any(it => it.spot == spot and it.person.heads(household)) { return true }
+  if start.residents.any(it => it.spot == spot and heads(chapter, day, it.person, household)) {
+    return true
+  }
+
   chapter.plan().builds_on(start.ground.at(spot))
-    and chapter.plan().newcomers.any(person => person.heads(household))
+    and newcomers_by(chapter, day).any(person => heads(chapter, day, person, household))
 }
 
 fn has_one_home(circles: [Circle], member: Member) -> Bool {
@@ -135,12 +145,14 @@ fn has_one_home(circles: [Circle], member: Member) -> Bool {
   })
 }
 
-fn is_at_home(circles: [Circle], resident: Resident) -> Bool {
+fn is_at_home(chapter: Chapter, day: Day, circles: [Circle], resident: Resident) -> Bool {
   claim result == any household: Household {
-    lives_at(circles, household, resident.spot) and resident.person.heads(household)
+    lives_at(circles, household, resident.spot) and heads(chapter, day, resident.person, household)
   }
 
   circles.any(circle => {
-    circle.members.any(it => it.spot == resident.spot and resident.person.heads(it.household))
+    circle.members.any(
+      it => it.spot == resident.spot and heads(chapter, day, resident.person, it.household)
+    )
   })
 }

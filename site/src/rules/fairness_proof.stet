@@ -14,15 +14,21 @@ pub proof fn restoring_is_fair(chapter: Chapter, land: Land, spot: Spot) {
 }
 
 // Anyone but a resident may go back to waiting.
-pub proof fn leaving_is_fair(chapter: Chapter, before: [Circle], after: [Circle], spot: Spot) {
-  require has_fair_people(chapter, before) and not opening.of(chapter).has_resident_at(spot)
+pub proof fn leaving_is_fair(
+  chapter: Chapter,
+  day: Day,
+  before: [Circle],
+  after: [Circle],
+  spot: Spot,
+) {
+  require has_fair_people(chapter, day, before) and not opening.has_resident_at(chapter, day, spot)
   require every household: Household {
     every home: Spot {
       lives_at(after, household, home) == (home != spot and lives_at(before, household, home))
     }
   }
 
-  claim has_fair_people(chapter, after)
+  claim has_fair_people(chapter, day, after)
 }
 
 // If none has been taken away, those that were built are the difference between the two counts.
@@ -41,7 +47,7 @@ pub proof fn counts_what_is_built(ground: Land, land: Land, square: Square, upto
 
 // No home stands where the chapter drew a gate, a yard or a tree.
 pub proof fn homes_cover_no_piece(chapter: Chapter, place: Neighborhood) {
-  require has_fair_people(chapter, place.circles)
+  require has_fair_people(chapter, place.day, place.circles)
 
   spec ground = opening.of(chapter).ground
   claim every spot: Spot {
@@ -49,7 +55,9 @@ pub proof fn homes_cover_no_piece(chapter: Chapter, place: Neighborhood) {
   }
 
   prove every circle in place.circles {
-    every member in circle.members { may_live_at(chapter, member.household, member.spot) }
+    every member in circle.members {
+      may_live_at(chapter, place.day, member.household, member.spot)
+    }
   }
 
   prove every spot: Spot {

@@ -1,5 +1,6 @@
 // One chapter in play: what the player may do, and what they have left to do it with.
 import json { Json }
+import ./calendar { household_on, newcomers_by }
 import ./chapters { Chapter }
 import ./circle { Member }
 import ./fairness
@@ -63,23 +64,30 @@ pub fn Game.new(chapter: Chapter) -> Game {
   Game { chapter, place }
 }
 
-// The newcomers who have no home yet.
+// The newcomers who have come, and have no home yet.
 pub fn Game.waiting(self) -> List<Household> {
   claim every household: Household { result.has(household) == @is_waiting(household) }
-  claim result.is_empty()
-    == every person in @chapter.plan().newcomers { @has_housed(person.called) }
+  claim result.is_empty() == @has_housed_all()
 
   housed = @place.members().map(member => member.household.name)
-  waiting = @chapter.plan().newcomers
-    .map(person => person.household())
+  waiting = newcomers_by(@chapter, @place.day)
+    .filter_map(person => household_on(@chapter, @place.day, person))
     .filter(it => not housed.has(it.name))
   prove if waiting.first() is some(first) { @is_waiting(first) }
   waiting
 }
 
 pub spec fn Game.is_waiting(self, household: Household) -> Bool {
-  (any person in @chapter.plan().newcomers { household == person.household() })
-    and not @has_housed(household.name)
+  (any person in newcomers_by(@chapter, @place.day) {
+    household_on(@chapter, @place.day, person) == household
+  }) and not @has_housed(household.name)
+}
+
+// Every newcomer so far has a home, or has moved away.
+pub spec fn Game.has_housed_all(self) -> Bool {
+  every person in newcomers_by(@chapter, @place.day) {
+    @has_housed(person.called) or household_on(@chapter, @place.day, person) is none
+  }
 }
 
 pub spec fn Game.has_housed(self, name: Str) -> Bool {
@@ -108,17 +116,16 @@ pub fn Game.left(self, piece: Piece) -> Int? {
 }
 
 pub fn Game.is_won(self) -> Bool {
-  spec are_all_housed = every person in @chapter.plan().newcomers { @has_housed(person.called) }
-  claim result == (are_all_housed and every circle in @place.circles { circle.members.size > 1 })
+  claim result == (@has_housed_all() and every circle in @place.circles { circle.members.size > 1 })
 
   @waiting().is_empty() and @place.drinking_alone().is_empty()
 }
 
 // Someone is still alone, and there's nothing left to build.
 pub fn Game.is_stuck(self) -> Bool {
-  spec are_all_housed = every person in @chapter.plan().newcomers { @has_housed(person.called) }
   spec is_anyone_alone = any circle in @place.circles { circle.members.size == 1 }
-  claim result == (are_all_housed and is_anyone_alone and every piece: Piece { @left(piece) == 0 })
+  claim result
+    == (@has_housed_all() and is_anyone_alone and every piece: Piece { @left(piece) == 0 })
 
   @waiting().is_empty() and not @is_won() and Piece.all.all(piece => @left(piece) == 0)
 }
@@ -127,8 +134,8 @@ pub fn Game.is_plot(self, spot: Spot) -> Bool { @chapter.plan().builds_on(@place
 
 // Whether the player built what's on this square.
 pub fn Game.is_yours(self, spot: Spot) -> Bool {
-  start = opening.of(@chapter)
-  @place.land.at(spot) != start.ground.at(spot) and not start.has_resident_at(spot)
+  @place.land.at(spot) != opening.of(@chapter).ground.at(spot)
+    and not opening.has_resident_at(@chapter, @place.day, spot)
 }
 
 // The game as it would be after a move.
@@ -164,7 +171,7 @@ fn Game.after_settling(self, household: Household, spot: Spot) -> Game fails Ref
   place.welcome(household, spot) catch WouldSplit { a, b } { fail :would_split(a, b) }
   prove fairness.has_fair_land(@chapter, place.land)
   prove fairness.have_one_home_each(place.circles)
-  prove fairness.has_residents(@chapter, place.circles)
+  prove fairness.has_residents(@chapter, @place.day, place.circles)
   Game { chapter: @chapter, place }
 }
 
@@ -182,7 +189,7 @@ fn Game.after_building(self, piece: Piece, spot: Spot) -> Game fails Refusal {
   var place = @place
   place.rebuild(spot, piece.square) catch WouldSplit { a, b } { fail :would_split(a, b) }
   prove fairness.is_within_supplies(@chapter, place.land)
-  prove fairness.has_fair_people(@chapter, place.circles)
+  prove fairness.has_fair_people(@chapter, @place.day, place.circles)
   Game { chapter: @chapter, place }
 }
 
@@ -200,14 +207,14 @@ fn Game.after_taking_back(self, spot: Spot) -> Game fails Refusal {
   ground = opening.of(@chapter).ground.at(spot)
   var place = @place
   if @place.member_at(spot) is some(member) {
-    prove fairness.may_live_at(@chapter, member.household, spot)
+    prove fairness.may_live_at(@chapter, @place.day, member.household, spot)
     proof @place.is_only_member_at(member)
     if not @place.drinking_alone().has(member) { fail :has_company(member) }
     place.move_out(spot, ground)
-    proof fairness.leaving_is_fair(@chapter, @place.circles, place.circles, spot)
+    proof fairness.leaving_is_fair(@chapter, @place.day, @place.circles, place.circles, spot)
   } else {
     place.rebuild(spot, ground) catch WouldSplit { a, b } { fail :would_split(a, b) }
-    prove fairness.has_fair_people(@chapter, place.circles)
+    prove fairness.has_fair_people(@chapter, @place.day, place.circles)
     prove every circle in @place.circles { not circle.has(spot) }
   }
 
@@ -216,9 +223,9 @@ fn Game.after_taking_back(self, spot: Spot) -> Game fails Refusal {
 }
 
 pub fn Game.next_day(edit self) {
-  claim @chapter == old @chapter and @place.land == old @place.land
-  claim @place.day == old @place.day + 1 and @place.circles.size == old @place.circles.size
-  claim every i, circle in old @place.circles { @place.circles[i].follows(circle, @place.day) }
+  claim @chapter == old @chapter and @place.day == old @place.day + 1
+  claim if not @chapter.is_season() { @place.follows(old @place) }
 
   @place.next_day()
+  if @chapter.is_season() { @place.hear(calendar.news_on(@chapter, @place.day)) }
 }

@@ -1,9 +1,6 @@
 import ./cast { Person }
-import ./helpers { at }
+import ./helpers { at, build, settle }
 import ./obstacles { obstacle }
-
-fn settle(person: Person, spot: Str) -> Move { :settle(person.household(), at(spot)) }
-fn build(piece: Piece, spot: Str) -> Move { :build(piece, at(spot)) }
 
 fn played(chapter: Chapter, moves: [Move]) -> Game {
   var game = Game(chapter)
@@ -35,6 +32,7 @@ fn solution(chapter: Chapter) -> List<Move> {
     ]
     // The cast is listed by hours, so those who are next to each other in it have one in common.
     :your_own => List.filled_by(Person.all.size, i => settle(Person.all[i], open_plots[i]))
+    else => panic("the seasons are played in calendar.tests")
   }
 }
 
@@ -42,8 +40,8 @@ const open_plots =
   "C3 D3 E3 G2 G3 G4 H1 I1 J1 I4 J4 K4 A7 A8 C7 C8 E7 E8 G8 G9 I7 I8 M7 M8 M2 N2 N3 N4".split(' ')
     .list()
 
-test "every chapter can be won, and isn't won before the last move" {
-  chapter = each(Chapter.all)
+test "every chapter before the seasons can be won, and isn't won before the last move" {
+  chapter = each(Chapter.all.filter(it => not it.is_season()))
   moves = solution(chapter)
   expect not played(chapter, moves[..moves.size - 1]).is_won()
   expect played(chapter, moves).is_won()
@@ -53,7 +51,8 @@ test "a chapter begins on day 1, with its residents at home and nothing spent" {
   chapter = each(Chapter.all)
   (game, plan) = (Game(chapter), chapter.plan())
   expect game.place.day == 1 and game.place.members().size == plan.residents.size
-  expect game.waiting() == plan.newcomers.map(person => person.household())
+  arrivals = (plan.calendar.first() else []).map(item => item.person)
+  expect game.waiting() == (plan.newcomers + arrivals).map(person => person.household())
   expect Piece.all.map(piece => game.left(piece)) == [plan.gates, plan.yards, plan.trees]
   for spot, symbol in plan.drawing.replace("\n", "").bytes {
     if symbol is 'A'..='Z' {

@@ -1,5 +1,5 @@
 import ./cast { Person }
-import ./helpers { at }
+import ./helpers { at, lineup }
 import ./neighborhood { Neighborhood }
 import ./news { arrives, moves_away, new_hours }
 
@@ -8,11 +8,6 @@ fn street(people: [Person]) -> Neighborhood {
   var place = Neighborhood(Land.drawn("\n::::::::::"))
   for spot, person in people { place.welcome(person.household(), spot) }
   place
-}
-
-// The circles, oldest first, each in the order of its turns.
-fn lineup(place: Neighborhood) -> List<Text> {
-  place.circles.map(circle => circle.members.map(member => member.household.name).join(" "))
 }
 
 test "whoever moves away drops out of the turns, and leaves an empty plot" {

@@ -1,4 +1,5 @@
 // What README.md says of a move. Game.after is proved against this, so keep the two apart.
+import ./calendar
 import ./game { Game, Move, Piece, Refusal }
 import ./grid { Spot }
 import ./land { Land, Square }
@@ -20,7 +21,10 @@ pub spec fn is_reason(refusal: Refusal, game: Game, move: Move) -> Bool {
       and square != if piece == :gate { :fence } else { :grass }
     (:none_left(named), :build(piece, _)) => named == piece and game.left(piece) == 0
     (:not_yours, :take_back(_)) => square == start.ground.at(spot)
-      or any resident in start.residents { resident.spot == spot }
+      or any resident in start.residents {
+        resident.spot == spot
+          and calendar.household_on(game.chapter, game.place.day, resident.person) is not none
+      }
     (:has_company(member), :take_back(_)) => member.spot == spot
       and any circle in game.place.circles {
         circle.members.size > 1 and circle.members.has(member)

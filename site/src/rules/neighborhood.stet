@@ -319,9 +319,17 @@ pub spec fn has_moved_out(
   }
 }
 
+// It's a day later, the turn has moved on in every circle, and nothing else has changed.
+pub spec fn Neighborhood.follows(self, yesterday: Neighborhood) -> Bool {
+  @day == yesterday.day + 1
+    and @land == yesterday.land
+    and @homes == yesterday.homes
+    and @circles.size == yesterday.circles.size
+    and every i, before in yesterday.circles { @circles[i].follows(before, @day) }
+}
+
 pub fn Neighborhood.next_day(edit self) {
-  claim @day == old @day + 1 and @land == old @land and @circles.size == old @circles.size
-  claim every i, before in old @circles { @circles[i].follows(before, @day) }
+  claim @follows(old self)
   claim has_same_households(old @circles, @circles)
 
   @day += 1

@@ -22,3 +22,24 @@ pub fn News.outcome(self, household: Household) -> Household? {
     :moves_away => none
   }
 }
+
+// A household as all this news leaves it, taken in order.
+pub fn outcome(items: [News], household: Household) -> Household? {
+  claim result == outcome_of(items, household)
+
+  var now: Household? = household
+  for i, item in items {
+    invariant now == outcome_of(items[..i], household)
+
+    now = if now is some(earlier) { item.outcome(earlier) } else { none }
+  }
+
+  now
+}
+
+pub spec fn outcome_of(items: [News], household: Household) -> Household? {
+  claim if result is some(now) { now.name == household.name }
+
+  last = items.last() else return household
+  last.outcome(try outcome_of(items[..items.size - 1], household))
+}

@@ -1,0 +1,38 @@
+// Who belongs in a chapter on a given day, and with what hours. Outside a season there's no news,
+// so the answers are the same on every day.
+import ./cast { Person }
+import ./chapters { Chapter }
+import ./circle { Day }
+import ./household { Household }
+import ./news { News }
+
+pub fn news_on(chapter: Chapter, day: Day) -> List<News> {
+  chapter.plan().calendar.get(day - 1) else []
+}
+
+// The news of this day and all those before it.
+fn news_by(chapter: Chapter, day: Day) -> List<News> {
+  days = chapter.plan().calendar
+  days[..min(day, days.size)].flat_map(items => items)
+}
+
+// Those who have come to look for a home by this day, including any who have since moved away.
+pub fn newcomers_by(chapter: Chapter, day: Day) -> List<Person> {
+  chapter.plan().newcomers
+    + news_by(chapter, day).filter(item => item.change == :arrives).map(item => item.person)
+}
+
+// Someone's household as it is on this day, or none if they've moved away.
+pub fn household_on(chapter: Chapter, day: Day, person: Person) -> Household? {
+  news.outcome(news_by(chapter, day), person.household())
+}
+
+// The line about them is left out, so that it can be reworded without losing anyone's saved game.
+pub fn heads(chapter: Chapter, day: Day, person: Person, household: Household) -> Bool {
+  claim result
+    == (household_on(chapter, day, person) is some(own)
+      and Household { ..household, about: own.about } == own)
+
+  own = household_on(chapter, day, person) else return false
+  household.name == own.name and household.free == own.free
+}
