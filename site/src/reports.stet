@@ -91,6 +91,7 @@ pub fn describe_day(place: Neighborhood) -> Text {
 
 pub fn describe_refusal(game: Game, refusal: Refusal) -> Text {
   match refusal {
+    :season_over => "The season is over. Undo or start over to play on."
     :not_waiting => "Everyone has a home."
     :no_plot if game.chapter.plan().builds_on_grass => "A home needs a square of rough grass."
     :no_plot => "A home needs an empty plot. Look for the pegs and string."

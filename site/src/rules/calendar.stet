@@ -22,6 +22,19 @@ pub fn newcomers_by(chapter: Chapter, day: Day) -> List<Person> {
     + news_by(chapter, day).filter(item => item.change == :arrives).map(item => item.person)
 }
 
+// All who are ever in the chapter, in the order in which they come.
+pub fn everyone(chapter: Chapter) -> List<Person> {
+  spec plan = chapter.plan()
+  claim every person: Person {
+    result.has(person)
+      == (plan.residents.has(person)
+        or plan.newcomers.has(person)
+        or any items in plan.calendar { items.has(News { person, change: :arrives }) })
+  }
+
+  chapter.plan().residents + newcomers_by(chapter, Int.max_value())
+}
+
 // Someone's household as it is on this day, or none if they've moved away.
 pub fn household_on(chapter: Chapter, day: Day, person: Person) -> Household? {
   news.outcome(news_by(chapter, day), person.household())

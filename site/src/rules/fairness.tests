@@ -1,15 +1,17 @@
 import json { Json }
 import ./cast { Person }
+import ./diary { Diary }
 import ./game { Game }
 import ./helpers { at, free_at }
 
-data Forgery { chapter: Chapter, place: Neighborhood }
+data Forgery { chapter: Chapter, place: Neighborhood, diary: Diary? }
 Forgery is Json
 
 // A neighborhood keeps its own rules whatever's built on it, so these saves can be wrong only for
 // their chapter.
 fn loads(chapter: Chapter, place: Neighborhood) -> Bool {
-  json.try_decode<Game>(json.encode(Forgery { chapter, place })) is not none
+  json.try_decode<Game>(json.encode(Forgery { chapter, place, diary: Game(chapter).diary }))
+    is not none
 }
 
 fn rebuilt(chapter: Chapter, square: Square, spots: [Str]) -> Neighborhood {

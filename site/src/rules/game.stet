@@ -1,8 +1,10 @@
 // One chapter in play: what the player may do, and what they have left to do it with.
 import json { Json }
 import ./calendar { household_on, newcomers_by }
+import ./cast { Person }
 import ./chapters { Chapter }
 import ./circle { Member }
+import ./diary { Diary, Entry, fits }
 import ./fairness
 import ./grid { Spot }
 import ./household { Household }
@@ -35,6 +37,7 @@ pub fn Piece.left(self, chapter: Chapter, land: Land) -> Int? {
 pub type Move = settle(Household, Spot) | build(Piece, Spot) | take_back(Spot)
 
 pub type Refusal =
+  | season_over
   | not_waiting
   | no_plot
   | wrong_ground(Piece)
@@ -43,10 +46,16 @@ pub type Refusal =
   | has_company(Member)
   | would_split(Member, Member)
 
-pub type Game { pub readonly chapter: Chapter, pub readonly place: Neighborhood }
+pub type Game {
+  pub readonly chapter: Chapter,
+  pub readonly place: Neighborhood,
+  pub readonly diary: Diary? = none,
+}
   // The land, the supplies and the people all fit the chapter. A save is tested for this as it
   // loads.
   claim fairness.is_fair(@chapter, @place)
+  // So does the diary, which has each ended day of a season once.
+  claim fits(@diary, @chapter, @place.day)
 
 pub Game is Json
 
@@ -61,7 +70,7 @@ pub fn Game.new(chapter: Chapter) -> Game {
   }
 
   if not fairness.is_fair(chapter, place) { panic("the chapter's plan contradicts itself") }
-  Game { chapter, place }
+  Game { chapter, place, diary: if chapter.is_season() { Diary { entries: [] } } else { none } }
 }
 
 // The newcomers who have come, and have no home yet.
@@ -115,18 +124,60 @@ pub fn Game.left(self, piece: Piece) -> Int? {
   piece.left(@chapter, @place.land)
 }
 
-pub fn Game.is_won(self) -> Bool {
-  claim result == (@has_housed_all() and every circle in @place.circles { circle.members.size > 1 })
+// Whether this is a season whose last day has ended.
+pub fn Game.is_over(self) -> Bool { @diary?.entries.size == @chapter.plan().calendar.size }
 
-  @waiting().is_empty() and @place.drinking_alone().is_empty()
+// What the diary would say if the day ended now. The hosts are in the order in which they pour.
+pub fn Game.today(self) -> Entry {
+  claim result.is_true_of(self)
+
+  pouring =
+    @place.circles.filter(circle => not circle.is_alone()).sorted_by(circle => Int(circle.hour()))
+  Entry {
+    hosts: pouring.map(circle => circle.host().household.name),
+    alone: @place.drinking_alone().map(member => member.household.name),
+    waiting: @waiting().map(household => household.name),
+  }
 }
 
-// Someone is still alone, and there's nothing left to build.
+// All whom a season's diary doesn't show hosting, even if they've left or are still to come.
+pub fn Game.yet_to_host(self) -> List<Person> {
+  claim if @diary is some(written) {
+    every person: Person {
+      result.has(person)
+        == (calendar.everyone(@chapter).has(person)
+          and every entry in written.entries { not entry.hosts.has(person.called) })
+    }
+  }
+
+  written = @diary else return []
+  calendar.everyone(@chapter).filter(person => not written.shows_hosting(person.called))
+}
+
+pub fn Game.is_won(self) -> Bool {
+  claim result
+    == if @diary is some(written) {
+      written.entries.size == @chapter.plan().calendar.size
+        and (every entry in written.entries { entry.alone.is_empty() and entry.waiting.is_empty() })
+        and every person in calendar.everyone(@chapter) {
+          any entry in written.entries { entry.hosts.has(person.called) }
+        }
+    } else {
+      @has_housed_all() and every circle in @place.circles { circle.members.size > 1 }
+    }
+
+  written = @diary else return @waiting().is_empty() and @place.drinking_alone().is_empty()
+  @is_over() and written.lonely_cups() == 0 and @yet_to_host().is_empty()
+}
+
+// Someone is still alone, and there's nothing left to build. A season is never stuck, since its
+// days go on.
 pub fn Game.is_stuck(self) -> Bool {
   spec is_anyone_alone = any circle in @place.circles { circle.members.size == 1 }
-  claim result
-    == (@has_housed_all() and is_anyone_alone and every piece: Piece { @left(piece) == 0 })
+  spec is_all_built = @has_housed_all() and every piece: Piece { @left(piece) == 0 }
+  claim result == (not @chapter.is_season() and is_all_built and is_anyone_alone)
 
+  if @chapter.is_season() { return false }
   @waiting().is_empty() and not @is_won() and Piece.all.all(piece => @left(piece) == 0)
 }
 
@@ -147,8 +198,10 @@ pub fn Game.after(self, move: Move) -> Game fails Refusal {
   }
 
   claim if succeeds { is_made(move, self, result) }
+  claim if @is_over() { fails :season_over }
   claim never panics
 
+  if @is_over() { fail :season_over }
   match move {
     :settle(household, spot) => @after_settling(household, spot)
     :build(piece, spot) => @after_building(piece, spot)
@@ -157,6 +210,7 @@ pub fn Game.after(self, move: Move) -> Game fails Refusal {
 }
 
 fn Game.after_settling(self, household: Household, spot: Spot) -> Game fails Refusal {
+  proved require not @is_over()
   spec move = Move.settle(household, spot)
   claim if fails refusal { is_reason(refusal, self, move) }
   claim if succeeds {
@@ -172,10 +226,11 @@ fn Game.after_settling(self, household: Household, spot: Spot) -> Game fails Ref
   prove fairness.has_fair_land(@chapter, place.land)
   prove fairness.have_one_home_each(place.circles)
   prove fairness.has_residents(@chapter, @place.day, place.circles)
-  Game { chapter: @chapter, place }
+  Game { ..self, place }
 }
 
 fn Game.after_building(self, piece: Piece, spot: Spot) -> Game fails Refusal {
+  proved require not @is_over()
   spec move = Move.build(piece, spot)
   claim if fails refusal { is_reason(refusal, self, move) }
   claim if succeeds {
@@ -190,11 +245,12 @@ fn Game.after_building(self, piece: Piece, spot: Spot) -> Game fails Refusal {
   place.rebuild(spot, piece.square) catch WouldSplit { a, b } { fail :would_split(a, b) }
   prove fairness.is_within_supplies(@chapter, place.land)
   prove fairness.has_fair_people(@chapter, @place.day, place.circles)
-  Game { chapter: @chapter, place }
+  Game { ..self, place }
 }
 
 // Nobody is made to move out of a circle, so only a home that has no company can be taken back.
 fn Game.after_taking_back(self, spot: Spot) -> Game fails Refusal {
+  proved require not @is_over()
   spec move = Move.take_back(spot)
   claim if fails refusal { is_reason(refusal, self, move) }
   claim if succeeds {
@@ -219,13 +275,29 @@ fn Game.after_taking_back(self, spot: Spot) -> Game fails Refusal {
   }
 
   proof fairness.restoring_is_fair(@chapter, @place.land, spot)
-  Game { chapter: @chapter, place }
+  Game { ..self, place }
 }
 
+// In a season, today goes into the diary first, and the last day has no morning after it.
 pub fn Game.next_day(edit self) {
-  claim @chapter == old @chapter and @place.day == old @place.day + 1
-  claim if not @chapter.is_season() { @place.follows(old @place) }
+  spec before = old self
+  claim @chapter == before.chapter
+  claim if not @chapter.is_season() { @place.follows(before.place) }
+  claim if before.is_over() { identical(self, before) }
+  claim if before.place.day == @chapter.plan().calendar.size { @place == before.place }
 
+  // The diary gains the day as it stood, and loses nothing.
+  claim if before.diary is some(earlier) and not before.is_over() {
+    any entry: Entry {
+      entry.is_true_of(before) and @diary is some(now) and now.entries == earlier.entries + [entry]
+    }
+  }
+
+  if not @chapter.is_season() { return @place.next_day() }
+  if @is_over() { return }
+  entry = @today()
+  if edit @diary is some(written) { written.entries.push(entry) }
+  if @place.day == @chapter.plan().calendar.size { return }
   @place.next_day()
-  if @chapter.is_season() { @place.hear(calendar.news_on(@chapter, @place.day)) }
+  @place.hear(calendar.news_on(@chapter, @place.day))
 }

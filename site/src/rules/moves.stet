@@ -14,6 +14,7 @@ pub spec fn is_reason(refusal: Refusal, game: Game, move: Move) -> Bool {
   square = game.place.land.at(spot)
   start = opening.of(game.chapter)
   match (refusal, move) {
+    (:season_over, _) => game.diary?.entries.size == game.chapter.plan().calendar.size
     (:not_waiting, :settle(household, _)) => not game.is_waiting(household)
     (:no_plot, :settle(_, _)) =>
       square != :plot and not (square == :grass and game.chapter.plan().builds_on_grass)
@@ -38,6 +39,7 @@ pub spec fn is_reason(refusal: Refusal, game: Game, move: Move) -> Bool {
 pub spec fn is_made(move: Move, before: Game, after: Game) -> Bool {
   (was, now) = (before.place, after.place)
   after.chapter == before.chapter
+    and after.diary == before.diary
     and now.day == was.day
     and now.land == land_after(before, move)
     and match move {

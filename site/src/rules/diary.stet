@@ -1,0 +1,52 @@
+// The record of a season's ended days, by which it's won or lost.
+import ./calendar
+import ./chapters { Chapter }
+import ./circle { Day }
+import ./game { Game }
+import ./household { Household }
+
+// One day, by the households' names. `hosts` has only those who had guests.
+pub data Entry { hosts: List<Text>, alone: List<Text>, waiting: List<Text> }
+
+// There's an entry for each ended day, from the first on.
+pub data Diary { entries: List<Entry> }
+
+pub fn Entry.lonely_cups(self) -> Int { @alone.size + @waiting.size }
+
+pub fn Diary.lonely_cups(self) -> Int {
+  claim (result == 0)
+    == every entry in @entries { entry.alone.is_empty() and entry.waiting.is_empty() }
+
+  @entries.sum(entry => entry.lonely_cups())
+}
+
+pub fn Diary.shows_hosting(self, name: Str) -> Bool { @entries.any(entry => entry.hosts.has(name)) }
+
+// Whether the entry names everyone that it should for the game's day, and nobody else.
+pub spec fn Entry.is_true_of(self, game: Game) -> Bool {
+  every name: Text {
+    @hosts.has(name) == (any circle in game.place.circles {
+      circle.members.size > 1 and circle.members[0].household.name == name
+    })
+      and @alone.has(name) == (any circle in game.place.circles {
+        circle.members.size == 1 and circle.members[0].household.name == name
+      })
+      and @waiting.has(name)
+        == (any household: Household { game.is_waiting(household) and household.name == name })
+  }
+}
+
+// Only a season has a diary. It has each day before this one, and this one too once it's the last
+// and has ended.
+pub fn fits(diary: Diary?, chapter: Chapter, day: Day) -> Bool {
+  entries = diary?.entries else return not chapter.is_season()
+  last_day = chapter.plan().calendar.size
+  day <= last_day
+    and (entries.size == day - 1 or entries.size == day == last_day)
+    and names_no_stranger(entries, chapter)
+}
+
+fn names_no_stranger(entries: [Entry], chapter: Chapter) -> Bool {
+  names = calendar.everyone(chapter).map(person => Text(person.called))
+  entries.all(entry => (entry.hosts + entry.alone + entry.waiting).all(name => names.has(name)))
+}
