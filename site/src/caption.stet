@@ -2,13 +2,15 @@
 // next. After a tap, it has the button that makes the move.
 import ./play { Tool }
 import ./pointing
+import ./reports
+import ./rules/game { Game }
 
 pub view Caption() {
   live is_refusal = pointing.preview?.is_refusal else play.news?.is_refusal else false
 
   <div class="caption-row">
     <p class="caption" role="status" class.refusal={@is_refusal}>
-      {pointing.preview?.text else play.news?.text else instruction(play.tool, play.newcomer?.name)}
+      {pointing.preview?.text else play.news?.text else instruction(play.game, play.tool, play.newcomer?.name)}
     </p>
     if pointing.offered is some(spot) {
       <button class="primary" on.click={pointing.press(spot)}>
@@ -18,7 +20,8 @@ pub view Caption() {
   </div>
 }
 
-fn instruction(tool: Tool, newcomer: Text?) -> Text {
+fn instruction(game: Game, tool: Tool, newcomer: Text?) -> Text {
+  if game.is_over() { return reports.describe_refusal(game, :season_over) }
   match tool {
     :home => if newcomer is some(name) {
       "Choose where {name} will live."

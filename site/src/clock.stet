@@ -60,7 +60,11 @@ task tick {
   }
 }
 
+// Watching never ends a day of a season.
 fn next_hour() {
-  next = Hour.all.get(Int(@hour) + 1) else return next_day()
+  next = Hour.all.get(Int(@hour) + 1) else {
+    return if play.game.chapter.is_season() { stop() } else { next_day() }
+  }
+
   (@hour, @elapsed) = (next, 0.0)
 }

@@ -3,19 +3,39 @@ import icons { Icon }
 import ./art/gathering { Gathering }
 import ./art/layout
 import ./clock
+import ./ending
 import ./play
+import ./pointing
+
+pub live turn_label = if play.game.chapter.is_season() { "End day" } else { "Next day" }
+
+pub fn turn() {
+  if not play.game.chapter.is_season() { return clock.next_day() }
+
+  // A preview would hide the morning's news.
+  pointing.clear()
+  clock.stop()
+  was_won = play.game.is_won()
+  play.end_day()
+  if play.game.is_won() and not was_won { ending.celebrate() }
+}
 
 pub view DayControls() {
+  live last_day = play.game.chapter.plan().calendar.size
+
   <div class="days" role="group" aria-label="Days">
     <p class="today">
-      <strong>"Day {play.game.place.day}"</strong>
+      <strong>
+        "Day {play.game.place.day}"
+        if play.game.chapter.is_season() { " of {@last_day}" }
+      </strong>
       if clock.is_running { <small>{clock.hour.label}</small> }
     </p>
     <button on.click={clock.toggle()}>
       <Icon name={if clock.is_running { icons.square } else { icons.play }}/>
       if clock.is_running { "Stop" } else { "Watch" }
     </button>
-    <button on.click={clock.next_day()}><Icon name={icons.skip_forward}/>"Next day"</button>
+    <button on.click={turn()}><Icon name={icons.skip_forward}/>{@turn_label}</button>
   </div>
 }
 

@@ -1,5 +1,5 @@
 import test_tabs { BrowserTab, css, open_tab, wait }
-import ./helpers { caption, on_square, settle, squares_with }
+import ./helpers { caption, end_days, on_square, settle, square, squares_with, use }
 
 with test_tabs
 
@@ -118,4 +118,82 @@ test "a day passes even if there are no circles" {
   tab.click("7")
   tab.click("Next day")
   expect caption(tab) == "It's day 2, and nobody has a guest."
+}
+
+fn open_season() -> BrowserTab {
+  tab = open_tab("/")
+  tab.set_frame_rate(4)
+  tab.click("8")
+  tab
+}
+
+test "in a season, Watch plays to the evening's end and stops, and saves nothing" {
+  tab = open_season()
+  before = tab.stored(:local, "coffee")
+  tab.click("Watch")
+  wait(18s)
+  expect today(tab) == "Day 1 of 7, Evening" and squares_with(tab, "gathering") == ["G2"]
+  wait(4s)
+  expect today(tab) == "Day 1 of 7" and tab.is_visible("Watch")
+  expect tab.stored(:local, "coffee") == before
+}
+
+test "End day stops Watch, tells the news over any preview, and is a step for Undo" {
+  tab = open_season()
+  expect not tab.is_visible("Next day") and tab.is_visible("End day")
+  tab.click("Watch")
+  tab.press_in(square("D3"), "down")
+  tab.press("n")
+  expect today(tab) == "Day 2 of 7" and caption(tab) == "It's day 2. Yonas arrives."
+  tab.press("ctrl+z")
+  expect today(tab) == "Day 1 of 7" and tab.is_disabled("Undo")
+  tab.press("ctrl+shift+z")
+  expect today(tab) == "Day 2 of 7" and caption(tab) == "It's day 2. Yonas arrives."
+}
+
+test "a key that's held down ends only one day" {
+  tab = open_season()
+  tab.key_down("n")
+  tab.key_repeat("n")
+  tab.key_up("n")
+  expect today(tab) == "Day 2 of 7"
+}
+
+test "each morning, the page says what happened" {
+  tab = open_season()
+  use(tab, "Gate", ["F3"])
+  for told in [
+    "It's day 2. Yonas arrives.",
+    "It's day 3. Tolosa moves away.",
+    "It's day 4. Dawit is now free only in the evening, and leaves their circle. "
+      + "Dawit will join Chaltu and Kebede for coffee in the evening. That leaves Tigist alone.",
+    "It's day 5. Bekele moves away. Lensa arrives. That leaves Hirut alone.",
+    "It's day 6. Hana arrives. Tesfaye arrives.",
+    "It's day 7. Hirut is now free only in the evening.",
+    "The last day is in the diary, and the season is over.",
+  ] {
+    tab.click("End day")
+    expect caption(tab) == told
+  }
+}
+
+test "once a season is over, every tool and End day say so, and a home still tells of its people" {
+  tab = open_season()
+  end_days(tab, 7)
+  closed = tab.stored(:local, "coffee")
+  refusal: List<Text> = ["The season is over. Undo or start over to play on."]
+  tab.click("End day")
+  expect tab.texts(css(".caption.refusal")) == refusal
+  for (tool, name) in [("Home", "D4"), ("Gate", "F3"), ("Take back", "D2")] {
+    tab.click(tool)
+    tab.hover(square(name))
+    expect tab.texts(css(".caption.refusal")) == refusal
+    tab.click(square(name))
+    expect tab.texts(css(".caption.refusal")) == refusal
+  }
+
+  tab.click("Home")
+  tab.hover(square("D2"))
+  expect caption(tab).starts_with("Dawit: Now drives a school bus")
+  expect tab.stored(:local, "coffee") == closed
 }

@@ -46,3 +46,7 @@ pub fn settle_unheard(tab: BrowserTab, plots: [Str]) {
 
 pub fn caption(tab: BrowserTab) -> Text { tab.texts(css(".caption"))[0] }
 pub fn tally(tab: BrowserTab) -> Text { tab.texts(css(".tally"))[0] }
+
+pub fn end_days(tab: BrowserTab, count: Int) {
+  for _ in 0..count { tab.click("End day") }
+}

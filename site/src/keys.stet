@@ -1,6 +1,7 @@
 // The keyboard's shortcuts.
 import widgets/shortcuts { Command }
 import ./clock
+import ./days
 import ./play { Tool }
 import ./toolbar
 
@@ -10,7 +11,7 @@ pub live commands: List<Command<Action>> = play.tools.map(tool => tool_command(t
   Command { id: Action.undo, label: "Undo", keys: "mod+z" },
   Command { id: Action.redo, label: "Redo", keys: "mod+shift+z" },
   Command { id: Action.watch, label: "Watch the day, or stop", keys: "w" },
-  Command { id: Action.next_day, label: "Next day", keys: "n" },
+  Command { id: Action.next_day, label: days.turn_label, keys: "n" },
 ]
 
 var listener = shortcuts.Listener()
@@ -33,6 +34,7 @@ pub fn press(event: KeyEvent) {
     :undo => play.undo_move()
     :redo => play.redo_move()
     :watch => clock.toggle()
-    :next_day => clock.next_day()
+    // A key that's held down mustn't run through a whole season.
+    :next_day => if not (event.repeat and play.game.chapter.is_season()) { days.turn() }
   }
 }

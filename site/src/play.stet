@@ -89,6 +89,7 @@ pub fn move_for(tool: Tool, newcomer: Household?, spot: Spot) -> Move? {
 
 pub fn use_tool(spot: Spot) {
   @chosen_spot = none
+  if @game.is_over() { return refuse(:season_over) }
   move = move_for(@tool, @newcomer, spot) else return refuse(:not_waiting)
   after = @game.after(move) catch refusal { return refuse(refusal) }
   step_to(after, reports.describe_move(@game.place, after.place, move, :will))
@@ -106,6 +107,15 @@ pub fn next_day() {
   keep(tomorrow, copy @history, reports.describe_day(tomorrow.place))
 }
 
+// In a season it is one, and only the player ends it.
+pub fn end_day() {
+  @chosen_spot = none
+  if @game.is_over() { return refuse(:season_over) }
+  var tomorrow = copy @game
+  tomorrow.next_day()
+  step_to(tomorrow, reports.describe_morning(@game, tomorrow))
+}
+
 pub fn undo_move() {
   @chosen_spot = none
   var earlier = copy @game, steps = copy @history
@@ -117,7 +127,11 @@ pub fn redo_move() {
   var later = copy @game, steps = copy @history
   if not steps.redo(edit later) { return }
 
-  // Redo can repeat a Start over, which mustn't pass without a word.
+  // Redo can repeat an End day or a Start over, which mustn't pass without a word.
+  if (later.diary?.entries.size else 0) > (@game.diary?.entries.size else 0) {
+    return keep(later, steps, reports.describe_morning(@game, later))
+  }
+
   keep(later, steps, if later == Game(@chapter) { started_over } else { none })
 }
 

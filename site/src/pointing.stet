@@ -1,9 +1,10 @@
 // The square that the player is pointing at, and what the tool would do there.
 import ./ending
-import ./play
+import ./play { Tool }
 import ./reports
-import ./rules/game { Game, Move }
+import ./rules/game { Game }
 import ./rules/grid { Spot }
+import ./rules/household { Household }
 import ./rules/neighborhood { Neighborhood }
 
 // `after` is the neighborhood as it would be, if the move is allowed.
@@ -22,8 +23,7 @@ pub live picks = Picks { game: play.game, chosen: play.chosen_spot, pinned: @pin
 // The square that's previewed. A tapped one gives way while a mouse or the keys point at another.
 pub live aimed: Spot? = if @pointed is none { play.chosen_spot } else { @pointed }
 
-pub live preview =
-  @aimed.map(spot => preview_of(play.game, play.move_for(play.tool, play.newcomer, spot), spot))
+pub live preview = @aimed.map(spot => preview_of(play.game, play.tool, play.newcomer, spot))
 
 // The tapped square, for as long as the preview is of a move that can be made there.
 pub live offered: Spot? = if @aimed == play.chosen_spot and @preview?.after is not none {
@@ -57,7 +57,7 @@ pub fn tap(spot: Spot) {
   claim never uses play.change_save
 
   @pointed = none
-  if is_pinnable(spot) {
+  if is_pinnable(play.game, play.tool, spot) {
     if @pinned == spot and play.chosen_spot == spot { return toggle_pin(spot) }
     @pinned = spot
   }
@@ -75,7 +75,7 @@ pub fn restore(earlier: Picks) {
 // The preview is put away, so that the caption can say what came of the press.
 pub fn press(spot: Spot) {
   @pointed = none
-  if is_pinnable(spot) { return toggle_pin(spot) }
+  if is_pinnable(play.game, play.tool, spot) { return toggle_pin(spot) }
 
   was_won = play.game.is_won()
   play.use_tool(spot)
@@ -86,16 +86,22 @@ pub fn press(spot: Spot) {
   }
 }
 
-fn is_pinnable(spot: Spot) -> Bool {
-  play.game.place.land.at(spot) == :home and play.tool != :take_back
+fn is_pinnable(game: Game, tool: Tool, spot: Spot) -> Bool {
+  game.place.land.at(spot) == :home and tool != :take_back
 }
 
-fn preview_of(game: Game, move: Move?, spot: Spot) -> Preview {
+fn preview_of(game: Game, tool: Tool, newcomer: Household?, spot: Spot) -> Preview {
   plain = Preview { text: reports.describe_square(game.place, spot) }
-  attempt = move else return plain
+
+  // Once a season is over, a home still tells of its people, and any other square is refused.
+  if game.is_over() and not is_pinnable(game, tool, spot) {
+    return Preview { text: reports.describe_refusal(game, :season_over), is_refusal: true }
+  }
+
+  attempt = play.move_for(tool, newcomer, spot) else return plain
   after = game.after(attempt) catch refusal {
     // Merely passing over the wrong kind of square is no mistake.
-    if refusal is :no_plot | :wrong_ground(_) | :not_yours { return plain }
+    if refusal is :no_plot | :wrong_ground(_) | :not_yours | :season_over { return plain }
     return Preview { text: reports.describe_refusal(game, refusal), is_refusal: true }
   }
 

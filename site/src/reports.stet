@@ -1,7 +1,9 @@
-// What the page says about a square, a move before and after it's made, and a damaged save.
-import ./rules/circle { Member }
+// What the page says about a square, a move before and after it's made, a new day, and a damaged save.
+import ./rules/calendar
+import ./rules/circle { Circle, Member }
 import ./rules/game { Game, Move, Piece, Refusal }
 import ./rules/grid { Spot }
+import ./rules/morning { Morning }
 import ./rules/neighborhood { Neighborhood }
 import ./rules/obstacles { obstacle }
 import ./rules/progress { Loss }
@@ -28,7 +30,7 @@ fn describe_home(place: Neighborhood, member: Member) -> Text {
 }
 
 pub fn describe_move(before: Neighborhood, after: Neighborhood, move: Move, tense: Tense) -> Text {
-  var joinings = new_company(before, after, tense)
+  var joinings = new_company(before.circles, after, tense)
   if tense == :would and why_that_circle(before, after, move) is some(why) { joinings.push(why) }
   if not joinings.is_empty() { return joinings.join(" ") }
   match move {
@@ -47,9 +49,9 @@ pub fn describe_move(before: Neighborhood, after: Neighborhood, move: Move, tens
 }
 
 // A sentence for each circle that has gained members.
-fn new_company(before: Neighborhood, after: Neighborhood, tense: Tense) -> List<Text> {
+fn new_company(before: [Circle], after: Neighborhood, tense: Tense) -> List<Text> {
   after.circles.filter_map(circle => {
-    earlier = try before.circle_of(circle.host().spot)
+    earlier = try before.first_where(it => it.has(circle.host().spot))
     joining = circle.members.filter(member => not earlier.has(member.spot))
     if joining.is_empty() { return none }
     "{names(joining)} {tense.name} join {names(earlier.members)} for coffee {circle.hour().phrase}."
@@ -87,6 +89,29 @@ pub fn describe_day(place: Neighborhood) -> Text {
   }
 
   "It's day {place.day}, and the turn to host has come to {names(hosts)}."
+}
+
+// What came of ending a day in a season.
+pub fn describe_morning(yesterday: Game, today: Game) -> Text {
+  if today.is_over() { return "The last day is in the diary, and the season is over." }
+  items = calendar.news_on(today.chapter, today.place.day)
+  if items.is_empty() { return describe_day(today.place) }
+
+  // Someone may have left a circle and joined one again, so this goes through the morning afresh.
+  var dawn = copy yesterday.place
+  dawn.next_day()
+  var heard = Morning(dawn), sentences: List<Text> = ["It's day {dawn.day}."]
+  for item in items {
+    circle_count = copy heard.circles.size
+    heard.hear(item)
+    parting = if heard.circles.size > circle_count { ", and leaves their circle" } else { "" }
+    sentences.push("{words.headline(item)}{parting}.")
+  }
+
+  sentences += new_company(heard.circles, today.place, :will)
+  left_alone = today.today().alone.filter(name => not yesterday.today().alone.has(name))
+  if not left_alone.is_empty() { sentences.push("That leaves {words.listed(left_alone)} alone.") }
+  sentences.join(" ")
 }
 
 pub fn describe_refusal(game: Game, refusal: Refusal) -> Text {

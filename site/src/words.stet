@@ -2,6 +2,7 @@
 import ./rules/circle { Member }
 import ./rules/household { Hour, Household }
 import ./rules/neighborhood { Neighborhood }
+import ./rules/news { News }
 import ./rules/obstacles { obstacle }
 
 // Gives "A", "A and B" or "A, B and C".
@@ -14,6 +15,14 @@ pub fn names(members: [Member]) -> Text { listed(members.map(member => member.ho
 
 pub fn free_hours(household: Household, conjunction: Str = "and") -> Text {
   listed(household.free.map(hour => Text(hour.phrase)), conjunction)
+}
+
+pub fn headline(item: News) -> Text {
+  match item.change {
+    :arrives => "{item.person.called} arrives"
+    :new_hours(free, _) => "{item.person.called} is now free only {listed(free.map(hour => Text(hour.phrase)))}"
+    :moves_away => "{item.person.called} moves away"
+  }
 }
 
 pub fn why_alone(place: Neighborhood, alone: Member) -> Text {
