@@ -15,6 +15,7 @@ import ./panels { Circles, DrinkingAlone, Newcomers, Story }
 import ./play
 import ./pointing
 import ./rules/chapters { Chapter }
+import ./seasons { Calendar, DiaryPages, Standings }
 import ./toolbar { Toolbar }
 
 // No control starts a chapter over unless the player has been asked, and has said yes.
@@ -37,9 +38,12 @@ view Page() {
         <aside class="panels">
           <Ending on.continue_to={continue_to(value)}/>
           <Story/>
+          <Standings/>
           <Newcomers/>
+          <Calendar/>
           <DrinkingAlone/>
           <Circles/>
+          <DiaryPages/>
         </aside>
       </tabs.Panel>
     </main>

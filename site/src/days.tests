@@ -1,5 +1,5 @@
 import test_tabs { BrowserTab, css, open_tab, wait }
-import ./helpers { caption, end_days, on_square, settle, square, squares_with, use }
+import ./helpers { caption, end_days, on_square, open_bega, settle, square, squares_with, use }
 
 with test_tabs
 
@@ -120,15 +120,8 @@ test "a day passes even if there are no circles" {
   expect caption(tab) == "It's day 2, and nobody has a guest."
 }
 
-fn open_season() -> BrowserTab {
-  tab = open_tab("/")
-  tab.set_frame_rate(4)
-  tab.click("8")
-  tab
-}
-
 test "in a season, Watch plays to the evening's end and stops, and saves nothing" {
-  tab = open_season()
+  tab = open_bega()
   before = tab.stored(:local, "coffee")
   tab.click("Watch")
   wait(18s)
@@ -139,7 +132,7 @@ test "in a season, Watch plays to the evening's end and stops, and saves nothing
 }
 
 test "End day stops Watch, tells the news over any preview, and is a step for Undo" {
-  tab = open_season()
+  tab = open_bega()
   expect not tab.is_visible("Next day") and tab.is_visible("End day")
   tab.click("Watch")
   tab.press_in(square("D3"), "down")
@@ -152,7 +145,7 @@ test "End day stops Watch, tells the news over any preview, and is a step for Un
 }
 
 test "a key that's held down ends only one day" {
-  tab = open_season()
+  tab = open_bega()
   tab.key_down("n")
   tab.key_repeat("n")
   tab.key_up("n")
@@ -160,7 +153,7 @@ test "a key that's held down ends only one day" {
 }
 
 test "each morning, the page says what happened" {
-  tab = open_season()
+  tab = open_bega()
   use(tab, "Gate", ["F3"])
   for told in [
     "It's day 2. Yonas arrives.",
@@ -178,7 +171,7 @@ test "each morning, the page says what happened" {
 }
 
 test "once a season is over, every tool and End day say so, and a home still tells of its people" {
-  tab = open_season()
+  tab = open_bega()
   end_days(tab, 7)
   closed = tab.stored(:local, "coffee")
   refusal: List<Text> = ["The season is over. Undo or start over to play on."]

@@ -3,6 +3,7 @@ import icons { Icon }
 import ./clock
 import ./play
 import ./rules/chapters { Chapter }
+import ./words
 
 // The day begins to play by itself at the winning move, unless motion is unwelcome.
 pub fn celebrate() {
@@ -25,6 +26,19 @@ pub view Ending(on.continue_to: Chapter) {
           </button>
         }
       </div>
+    } else if play.game.is_over() {
+      <Shortfall/>
     }
   </div>
+}
+
+// Why a season wasn't won.
+view Shortfall() {
+  written = play.game.diary else return
+  missed = play.game.yet_to_host().map(person => Text(person.called))
+
+  <p class="shortfall">
+    <strong>"The season ended with {words.lonely_cups(written.lonely_cups())}."</strong>
+    if missed.is_empty() { " Everyone hosted." } else { " {words.listed(missed)} never hosted." }
+  </p>
 }

@@ -40,6 +40,7 @@ pub fn restart(tab: BrowserTab) {
 pub fn settle_unheard(tab: BrowserTab, plots: [Str]) {
   other = open_tab("/", browser: "other")
   other.store(:local, "coffee", tab.stored(:local, "coffee"))
+  other.reload()
   use(other, "Home", plots)
   tab.store(:local, "coffee", other.stored(:local, "coffee"), is_heard: false)
 }
@@ -49,4 +50,11 @@ pub fn tally(tab: BrowserTab) -> Text { tab.texts(css(".tally"))[0] }
 
 pub fn end_days(tab: BrowserTab, count: Int) {
   for _ in 0..count { tab.click("End day") }
+}
+
+pub fn open_bega() -> BrowserTab {
+  tab = open_tab("/")
+  tab.set_frame_rate(4)
+  tab.click("8")
+  tab
 }

@@ -85,7 +85,7 @@ pub view Squares(on.key_at: Spot) {
 
 // The plots beckon while there's someone to house.
 fn is_open(game: Game, tool: Tool, has_newcomer: Bool, spot: Spot) -> Bool {
-  tool == :home and has_newcomer and game.place.land.at(spot) == :plot
+  tool == :home and has_newcomer and not game.is_over() and game.place.land.at(spot) == :plot
 }
 
 fn contents(place: Neighborhood, spot: Spot) -> Text {

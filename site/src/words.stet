@@ -25,6 +25,8 @@ pub fn headline(item: News) -> Text {
   }
 }
 
+pub fn lonely_cups(count: Int) -> Text { count.with_noun("lonely cup", "lonely cups") }
+
 pub fn why_alone(place: Neighborhood, alone: Member) -> Text {
   match obstacle(place, alone) {
     :no_shared_hour => "Needs a neighbor who can meet {free_hours(alone.household, "or")}."

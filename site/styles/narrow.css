@@ -21,7 +21,8 @@
      the first screen. Scrolling to them could bring the button under the second tap of a pair. */
   .story { display: contents }
   .story > * { padding-inline: .25rem }
-  .story :is(hgroup, .score) { order: -1 }
+  .story :is(hgroup, .score) { order: -2 }
+  .board, .ending, .standings { order: -1 }
   .story .score { margin: -.6rem 0 -.2rem }
   .story .cups { margin-top: 0 }
   .story .hint { margin-top: -.6rem }

@@ -89,7 +89,7 @@
 .ending { position: sticky; top: .85rem; z-index: 1 }
 
 /* It's there for screen readers even while it's empty, and mustn't leave a gap. */
-.ending:not(:has(.ribbon)) { position: absolute }
+.ending:not(:has(.ribbon, .shortfall)) { position: absolute }
 
 .ribbon {
   display: flex;
