@@ -37,8 +37,3 @@ test "a season's save has to agree with its calendar" {
   expect json.try_decode<Game>(text) == game
   expect json.try_decode<Game>(text.replace(from, to)) is none
 }
-
-test "Bega can be won, and isn't won before its last day has ended" {
-  expect not after_days(:bega, winning_bega(), each(1..7)).is_won()
-  expect after_days(:bega, winning_bega(), 7).is_won()
-}

@@ -13,6 +13,7 @@ pub type Chapter =
   | whole_sefer
   | your_own
   | bega
+  | belg
 
 // A supply that's none never runs out. Only a season has a calendar, with the news of each of its
 // days. Its homes go on plots, since that's what they leave behind.
@@ -49,6 +50,7 @@ pub fn Chapter.plan(self) -> Plan {
     :whole_sefer => whole_sefer
     :your_own => your_own
     :bega => bega
+    :belg => belg
   }
 }
 
@@ -233,5 +235,40 @@ const bega = Plan {
     [moves_away(:bekele), arrives(:lensa)],
     [arrives(:hana), arrives(:tesfaye)],
     [new_hours(:hirut, [:evening], "Is head teacher now, and stays at school all day")],
+  ],
+}
+
+const belg = Plan {
+  title: "Belg",
+  story: "Belg brings the small rains, and new work with them. You have two yards and one tree for "
+    + "ten days, so lend them only where you'll get them back.",
+  hint: "Tigist will need all three on day 7. So house Nuru near Meron and Abebe near Hirut, who "
+    + "are staying, and not near those who are leaving.",
+  drawing: """
+    ....o..~*....*
+    A..B...~..o...
+    ..o....~...E..
+    ....C..~.o....
+    =======+======
+    ....o..~.D..F.
+    o......~......
+    .G.H...~~...o.
+    *.....*.~*...o
+    """,
+  residents: [:zehara, :tigist, :jemal, :hirut, :almaz, :meron, :samuel, :chaltu],
+  newcomers: [],
+  yards: 2,
+  trees: 1,
+  calendar: [
+    [],
+    [arrives(:nuru)],
+    [arrives(:abebe)],
+    [moves_away(:almaz)],
+    [moves_away(:jemal)],
+    [arrives(:girma)],
+    [new_hours(:tigist, [:evening], "Has been moved to the day ward")],
+    [],
+    [arrives(:mulu), arrives(:hagos)],
+    [],
   ],
 }

@@ -32,7 +32,7 @@ fn solution(chapter: Chapter) -> List<Move> {
     ]
     // The cast is listed by hours, so those who are next to each other in it have one in common.
     :your_own => List.filled_by(Person.all.size, i => settle(Person.all[i], open_plots[i]))
-    else => panic("the seasons are played in calendar.tests")
+    else => panic("the seasons are played in chapters.tests")
   }
 }
 

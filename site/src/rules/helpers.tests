@@ -42,3 +42,21 @@ pub fn winning_bega() -> List<(Int, Move)> {
     (6, settle(:hana, "B4")), (6, settle(:tesfaye, "H4")),
   ]
 }
+
+fn winning_belg() -> List<(Int, Move)> {
+  [
+    (1, build(:tree, "G6")), (2, build(:yard, "L4")), (2, build(:yard, "M7")),
+    (2, settle(:nuru, "M8")), (3, settle(:abebe, "J4")), (4, take_back("L4")), (4, take_back("M7")),
+    (5, take_back("G6")), (6, settle(:girma, "C3")), (7, build(:yard, "D3")),
+    (7, build(:yard, "D4")), (7, build(:tree, "C6")), (9, settle(:mulu, "N9")),
+    (9, settle(:hagos, "E6")),
+  ]
+}
+
+pub fn winning(season: Chapter) -> List<(Int, Move)> {
+  match season {
+    :bega => winning_bega()
+    :belg => winning_belg()
+    else => panic("it isn't a season")
+  }
+}
