@@ -14,6 +14,7 @@ pub type Chapter =
   | your_own
   | bega
   | belg
+  | kiremt
 
 // A supply that's none never runs out. Only a season has a calendar, with the news of each of its
 // days. Its homes go on plots, since that's what they leave behind.
@@ -51,6 +52,7 @@ pub fn Chapter.plan(self) -> Plan {
     :your_own => your_own
     :bega => bega
     :belg => belg
+    :kiremt => kiremt
   }
 }
 
@@ -270,5 +272,48 @@ const belg = Plan {
     [],
     [arrives(:mulu), arrives(:hagos)],
     [],
+  ],
+}
+
+const kiremt = Plan {
+  title: "Kiremt",
+  story: "Kiremt brings the big rains. Two swollen streams cut the sefer in three, and dry plots "
+    + "are fewer than the people who'll need them. Think who has to have each one in the end.",
+  hint: "Yonas won't stay long enough to host a large circle. Keep Chaltu's plot for Tesfaye, the "
+    + "one beside Almaz for Hagos, and a seat in Almaz's circle for Kebede.",
+  drawing: """
+    A.o.~*...~####
+    ....~.EoF~#I:J
+    ====+====+#::K
+    ....~.G:H~####
+    o..B~....~..*.
+    ...C~....~....
+    ====+====+====
+    ....~.o..~D...
+    *...~...*~...*
+    """,
+  residents: [
+    :dawit, :zehara, :bekele, :hirut, :almaz, :tolosa, :meron, :genet, :kebede, :chaltu, :samuel,
+  ],
+  newcomers: [],
+  gates: 1,
+  yards: 3,
+  trees: 2,
+  calendar: [
+    [],
+    [arrives(:yonas)],
+    [arrives(:aster)],
+    [moves_away(:chaltu)],
+    [moves_away(:yonas), arrives(:lensa)],
+    [moves_away(:zehara)],
+    [new_hours(:bekele, [:morning], "Sews raincoats from noon until late")],
+    [],
+    [
+      new_hours(:kebede, [:afternoon], "Is rained off by two, and guards the site at night"),
+      arrives(:tesfaye),
+    ],
+    [new_hours(:genet, [:noon], "Roasts corn at the taxi stand all afternoon")],
+    [arrives(:tigist), arrives(:hagos)],
+    [new_hours(:samuel, [:morning], "Now drives the last train of the night")],
   ],
 }

@@ -1,6 +1,6 @@
 // That the seasons are the puzzles that they're meant to be.
 import ./calendar
-import ./game { Game }
+import ./game { Game, Move }
 import ./grid { Spot }
 import ./helpers { after_days, at, build, settle, take_back, winning }
 import ./land { Land }
@@ -78,4 +78,52 @@ test "in Belg, the home that's cheapest today leaves someone alone later, or hol
     after_days(:belg, [tree, (2, build(:yard, "K3")), (2, settle(:nuru, "K2")), abebe], 4)
   expect for_one_yard.diary?.lonely_cups() == 0
   expect for_one_yard.after(take_back("K3")) fails :would_split(_, _)
+}
+
+test "Kiremt can't be won without its trees, or without its yards" {
+  set_time_limit(120s)
+
+  // Genet can't leave her circle, which has no time at noon.
+  expect possible_company(:kiremt, 1, :bekele) == [:hirut, :genet]
+  expect Game(:kiremt).place.circle_of(at("I4"))?.is_free(:noon) == false
+  expect possible_company(:kiremt, 1, :dawit) == [:zehara]
+
+  // The only fence is far from both walks, and the first can't stray above row 5 in ten minutes.
+  ground = opening.of(:kiremt).ground
+  noon = (at("D6"), at("K8"))
+  morning = (at("A1"), at("D5"))
+  expect not could_join(ground, noon, :yard, 3, first: at("A5"))
+  for one in 0..grid.spot_count {
+    for other in one..grid.spot_count {
+      if ground.at(one) != :grass or ground.at(other) != :grass { continue }
+      land = ground.with_square(one, :tree).with_square(other, :tree)
+      expect not (walks.are_near(land, noon.0, noon.1)
+        and walks.are_near(land, morning.0, morning.1))
+    }
+  }
+}
+
+test "Kiremt needs a plot that someone has left" {
+  expect Game(:kiremt).place.land.count(:plot) == 4
+  expect after_days(:kiremt, [], 11).waiting().size == 5
+}
+
+// The winning moves, but with one newcomer housed elsewhere.
+fn kiremt_with(person: Person, plot: Str) -> List<(Int, Move)> {
+  winning(:kiremt).map(((day, move)) => {
+    is_theirs = move is :settle(household, _) and household.name == person.called
+    (day, if is_theirs { settle(person, plot) } else { move })
+  })
+}
+
+test "in Kiremt, a home that has company at once costs a turn, a circle or a plot later" {
+  unhosted = after_days(:kiremt, kiremt_with(:yonas, "H2"), 12)
+  expect unhosted.diary?.lonely_cups() == 0 and unhosted.yet_to_host() == [:yonas]
+  for (person, plot, days, lonely) in [
+    (Person.aster, "H2", 5, "Dawit"),
+    (Person.lensa, "N2", 6, "Hirut"),
+  ] {
+    game = after_days(:kiremt, kiremt_with(person, plot), days)
+    expect game.diary?.lonely_cups() == 0 and game.today().alone.has(lonely)
+  }
 }

@@ -53,10 +53,24 @@ fn winning_belg() -> List<(Int, Move)> {
   ]
 }
 
+fn winning_kiremt() -> List<(Int, Move)> {
+  [
+    (1, build(:tree, "F8")), (1, build(:tree, "I6")), (1, build(:yard, "A2")),
+    (1, build(:yard, "D4")),
+    (2, settle(:yonas, "G8")), (3, settle(:aster, "C1")), (5, settle(:lensa, "G8")),
+    (6, take_back("D4")),
+    (7, take_back("F8")), (7, take_back("I6")), (7, build(:tree, "C4")),
+    (9, build(:gate, "K3")), (9, build(:tree, "F2")), (9, settle(:tesfaye, "N2")),
+    (10, build(:yard, "H5")), (10, build(:yard, "I5")), (11, settle(:tigist, "A5")),
+    (11, settle(:hagos, "H2")),
+  ]
+}
+
 pub fn winning(season: Chapter) -> List<(Int, Move)> {
   match season {
     :bega => winning_bega()
     :belg => winning_belg()
+    :kiremt => winning_kiremt()
     else => panic("it isn't a season")
   }
 }
