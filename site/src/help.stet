@@ -24,6 +24,7 @@ pub view Help() {
       </p>
       <Rules/>
       <Walking/>
+      <Seasons/>
       <h3>"On a touch screen"</h3>
       <p>"Tap a square to see what would happen, and then press the button under the map."</p>
       <h3>"Keys"</h3>
@@ -47,7 +48,7 @@ view Rules() {
       "Someone alone counts as the smallest of all, and {circle.max_size} is full."
     </li>
     <li>
-      "Whoever is alone looks again each time you build, and the latest to arrive looks first. "
+      "Whoever is alone looks again each time you build, and the latest housed looks first. "
       "Nothing you build may split a circle."
     </li>
     <li>"Everyone hosts once before anyone hosts twice. Smoke marks today's host."</li>
@@ -72,4 +73,27 @@ view Walking() {
     "Shade takes a minute off, down to 1. Nobody walks diagonally, or through a home or a tree. "
     "Click a home to see how far its people can get."
   </p>
+}
+
+view Seasons() {
+  <h3>"Seasons"</h3>
+  <ul>
+    <li>
+      "Chapters 8 to 10 last a fixed number of days. The calendar shows from the start who will "
+      "arrive, whose hours will change, and who will move away and leave an empty plot."
+    </li>
+    <li>
+      "End day writes the day into the diary. Each household that's alone or still waiting is one "
+      "lonely cup. Undo takes a day back, and Watch never ends one."
+    </li>
+    <li>
+      "Each morning the turns move on, then the news comes, and then whoever is alone looks again. "
+      "Someone with new hours leaves their circle if it no longer shares one. If a leaver was due "
+      "to host, the next in line does."
+    </li>
+    <li>
+      "To win, end the last day with no lonely cup, and with everyone in the diary as a host, even "
+      "those who have left. A newcomer's turn comes after those who are still waiting for their first."
+    </li>
+  </ul>
 }

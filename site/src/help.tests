@@ -32,3 +32,11 @@ test "each shortcut does what the guide says" {
   tab.press("w")
   expect tab.is_visible("Day 2") and tab.is_visible("Stop")
 }
+
+test "the guide explains the seasons, and has their name for the key that ends a day" {
+  tab = open_tab("/")
+  tab.click("8")
+  tab.click("How to play")
+  expect tab.is_visible("Seasons") and tab.has_text(css(".guide"), "one lonely cup")
+  expect tab.has_text(css(".shortcuts"), "End day") and not tab.has_text(css(".guide"), "Next day")
+}
