@@ -25,7 +25,7 @@ test "the page fits the window, and the winner's ribbon keeps off the map and th
   use(tab, "Home", ["N3", "L9", "D8"])
 
   // These are the narrowest phone, and the tightest fits around each change of layout.
-  tab.resize(each(320, 352, 353, 513, 591, 592, 640, 641, 761, 809, 960, 961, 1024, 1920), 600)
+  tab.resize(each(320, 352, 353, 513, 591, 592, 640, 641, 713, 761, 809, 960, 961, 1024, 1920), 600)
   wait(1s)
 
   // A home can stand on any square, and its smoke rises into the sky, so no part of the map will
@@ -36,8 +36,8 @@ test "the page fits the window, and the winner's ribbon keeps off the map and th
   }
 
   expect not tab.overflows_horizontally(css(".ribbon"))
-  for chapter in ["1", "2", "6", "7"] {
-    tab.click(css(".chapter-number", text: chapter))
+  for chapter in [1, 2, 6, 7, 9, 10] {
+    tab.click(css("[role=tab]:nth-child({chapter})"))
     expect not tab.overflows_horizontally(css("html, .toolbar"))
   }
 }
@@ -126,6 +126,6 @@ test "nothing that someone might press at random breaks the page" {
   set_time_limit(120s)
   tab = open_tab("/")
   tab.set_frame_rate(4)
-  tab.click(each("1", "6", "7"))
+  tab.click(each("1", "6", "7", "8", "10"))
   tab.run_random_steps(40)
 }

@@ -203,6 +203,40 @@ test "so does a preview that names four members and gives a reason" {
       + "afternoon. Almaz's is the oldest of the circles that tie for smallest."
 }
 
+const before_seasons: Str = embed "rules/golden/before_seasons.json"
+
+test "a save from before the seasons opens on a phone, where they fit the first screen too" {
+  set_time_limit(120s)
+  tab = open_phone()
+  tab.store(:local, "coffee", before_seasons, is_heard: false)
+  tab.reload()
+  expect tab.count(css(".toast")) == 0 and tally(tab) == "2 of 28 households have company"
+  expect tab.attribute(square("H4"), "aria-label") == "H4, Dawit's home"
+  for number in 1..=10 {
+    tab.tap(css("[role=tab]:nth-child({number})"))
+    expect tab.is_visible("Chapter {number}") and not tab.overflows_horizontally(css("html"))
+    expect tab.count(css(".ribbon, [aria-selected=true] .won")) == if number == 1 { 2 } else { 0 }
+    if number >= 9 { tab.tap("Yard") }
+    if number >= 8 { expect_all_in_view(tab, ["D7", "F4", "A2"][number - 8]) }
+  }
+}
+
+test "a season's day can be played and ended by touch, and a closed one offers no button" {
+  set_time_limit(120s)
+  tab = open_phone()
+  tab.tap("8")
+  tap(tab, "D4")
+  tab.tap("Build here")
+  tab.tap("Gate")
+  tap(tab, "E8")
+  tab.tap("End day")
+  expect caption(tab) == "It's day 2. Yonas arrives." and buttons(tab) == []
+  expect tab.texts(css(".standings dd")) == ["2", "3"]
+  for _ in 0..6 { tab.tap("End day") }
+  tap(tab, "E8")
+  expect caption(tab).starts_with("The season is over.") and buttons(tab) == []
+}
+
 type Gesture = tap | double_tap | slow_taps | long_press | slip | drag | pinch | interrupted
 
 fn make(tab: BrowserTab, gesture: Gesture, name: Str) {

@@ -49,6 +49,10 @@
   .tools:has(.tool:nth-child(5)) .tool-name { display: none }
 }
 
+@container board (max-width: 42rem) {
+  .tools:has(.tool:nth-child(4)) .tool-name { display: none }
+}
+
 @container board (width < 36rem) {
   .tools { gap: .25rem }
   .tools:has(.tool:nth-child(3)) .tool { position: relative; width: 2.7rem; padding: 0 }
