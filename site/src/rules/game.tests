@@ -167,3 +167,27 @@ test "in any game, nothing is overspent and the reasons given are true" (
     }
   }
 }
+
+test "in any season, each day is saved and read back, and its entry has everyone once" (
+  attempts: List<(Attempt, Spot)>,
+) {
+  var game = Game(each(Chapter.bega, Chapter.belg, Chapter.kiremt))
+  for day in 1..=game.chapter.plan().calendar.size {
+    for (attempt, spot) in attempts[min(attempts.size, 3 * day - 3)..min(attempts.size, 3 * day)] {
+      game = attempted(game, attempt, spot)
+    }
+
+    before = copy game
+    game.next_day()
+    expect json.decode<Game>(json.encode(game)) == game
+    entry = game.diary?.entries.last() else panic("the day wasn't written")
+    guests = before.place.circles.flat_map(circle => circle.guests().map(it => it.household.name))
+    names = entry.hosts + guests + entry.alone + entry.waiting
+    items = game.chapter.plan().calendar[..day].flat_map(it => it)
+    expect Set.of(names).size == names.size
+    expect names.size
+      == game.chapter.plan().residents.size
+        + items.count(it => it.change == :arrives)
+        - items.count(it => it.change == :moves_away)
+  }
+}
