@@ -10,7 +10,11 @@ pub view Caption() {
 
   <div class="caption-row">
     <p class="caption" role="status" class.refusal={@is_refusal}>
-      {pointing.preview?.text else play.news?.text else instruction(play.game, play.tool, play.newcomer?.name)}
+      {
+        pointing.preview?.text
+          else play.news?.text
+          else instruction(play.game, play.tool, play.newcomer?.name)
+      }
     </p>
     if pointing.offered is some(spot) {
       <button class="primary" on.click={pointing.press(spot)}>

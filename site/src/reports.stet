@@ -1,5 +1,5 @@
-// What the page says about a square, a move before and after it's made, a new day, and a damaged save.
-import ./rules/calendar
+// What the page says about a square, a move before and after it's made, a new day, and a damaged
+// save.
 import ./rules/circle { Circle, Member }
 import ./rules/game { Game, Move, Piece, Refusal }
 import ./rules/grid { Spot }
@@ -93,8 +93,11 @@ pub fn describe_day(place: Neighborhood) -> Text {
 
 // What came of ending a day in a season.
 pub fn describe_morning(yesterday: Game, today: Game) -> Text {
-  if today.is_over() { return "The last day is in the diary, and the season is over." }
-  items = calendar.news_on(today.chapter, today.place.day)
+  if today.is_over() {
+    return "The last day is in the diary, and the season is over."
+  }
+
+  items = today.news()
   if items.is_empty() { return describe_day(today.place) }
 
   // Someone may have left a circle and joined one again, so this goes through the morning afresh.
@@ -110,7 +113,10 @@ pub fn describe_morning(yesterday: Game, today: Game) -> Text {
 
   sentences += new_company(heard.circles, today.place, :will)
   left_alone = today.today().alone.filter(name => not yesterday.today().alone.has(name))
-  if not left_alone.is_empty() { sentences.push("That leaves {words.listed(left_alone)} alone.") }
+  if not left_alone.is_empty() {
+    sentences.push("That leaves {words.listed(left_alone)} alone.")
+  }
+
   sentences.join(" ")
 }
 

@@ -20,7 +20,8 @@ pub fn free_hours(household: Household, conjunction: Str = "and") -> Text {
 pub fn headline(item: News) -> Text {
   match item.change {
     :arrives => "{item.person.called} arrives"
-    :new_hours(free, _) => "{item.person.called} is now free only {listed(free.map(hour => Text(hour.phrase)))}"
+    :new_hours(free, _) =>
+      "{item.person.called} is now free only {listed(free.map(hour => Text(hour.phrase)))}"
     :moves_away => "{item.person.called} moves away"
   }
 }

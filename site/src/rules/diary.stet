@@ -1,9 +1,15 @@
 // The record of a season's ended days, by which it's won or lost.
 import ./calendar
+import ./cast { Person }
 import ./chapters { Chapter }
-import ./circle { Day }
+import ./circle { Circle, Day }
+import ./fairness
 import ./game { Game }
+import ./grid { Spot }
 import ./household { Household }
+import ./opening
+
+part diary_proof
 
 // One day, by the households' names. `hosts` has only those who had guests.
 pub data Entry { hosts: List<Text>, alone: List<Text>, waiting: List<Text> }
@@ -24,21 +30,31 @@ pub fn Diary.shows_hosting(self, name: Str) -> Bool { @entries.any(entry => entr
 
 // Whether the entry names everyone that it should for the game's day, and nobody else.
 pub spec fn Entry.is_true_of(self, game: Game) -> Bool {
-  every name: Text {
-    @hosts.has(name) == (any circle in game.place.circles {
+  has_the_hosts = every name: Text {
+    @hosts.has(name) == any circle in game.place.circles {
       circle.members.size > 1 and circle.members[0].household.name == name
-    })
-      and @alone.has(name) == (any circle in game.place.circles {
-        circle.members.size == 1 and circle.members[0].household.name == name
-      })
-      and @waiting.has(name)
-        == (any household: Household { game.is_waiting(household) and household.name == name })
+    }
   }
+
+  has_those_alone = every name: Text {
+    @alone.has(name) == any circle in game.place.circles {
+      circle.members.size == 1 and circle.members[0].household.name == name
+    }
+  }
+
+  has_those_waiting = every name: Text {
+    @waiting.has(name)
+      == any household: Household { game.is_waiting(household) and household.name == name }
+  }
+
+  has_the_hosts and has_those_alone and has_those_waiting
 }
 
 // Only a season has a diary. It has each day before this one, and this one too once it's the last
 // and has ended.
 pub fn fits(diary: Diary?, chapter: Chapter, day: Day) -> Bool {
+  claim never panics
+
   entries = diary?.entries else return not chapter.is_season()
   last_day = chapter.plan().calendar.size
   day <= last_day
@@ -46,7 +62,18 @@ pub fn fits(diary: Diary?, chapter: Chapter, day: Day) -> Bool {
     and names_no_stranger(entries, chapter)
 }
 
-fn names_no_stranger(entries: [Entry], chapter: Chapter) -> Bool {
-  names = calendar.everyone(chapter).map(person => Text(person.called))
-  entries.all(entry => (entry.hosts + entry.alone + entry.waiting).all(name => names.has(name)))
+pub fn names_no_stranger(entries: [Entry], chapter: Chapter) -> Bool {
+  claim result == every entry in entries { entry.is_about(calendar.everyone(chapter)) }
+  claim never panics
+
+  people = calendar.everyone(chapter)
+  entries.all(entry => entry.is_about(people))
+}
+
+pub fn Entry.is_about(self, people: [Person]) -> Bool {
+  are_among(@hosts, people) and are_among(@alone, people) and are_among(@waiting, people)
+}
+
+fn are_among(names: [Text], people: [Person]) -> Bool {
+  names.all(name => people.any(person => person.called == name))
 }

@@ -1,13 +1,16 @@
 // What a neighborhood has to be like, to have come of playing a chapter.
 import ./calendar { heads, household_on, newcomers_by }
+import ./cast { Person }
 import ./chapters { Chapter }
 import ./circle { Circle, Day, Member }
 import ./game { Piece }
 import ./grid { Spot }
+import ./hearing
 import ./household { Household }
 import ./land { Land, Square }
 import ./moves
 import ./neighborhood { Neighborhood }
+import ./news { outcome_of }
 import ./opening { Resident }
 import ./regrouping { lives_at }
 import ./seating

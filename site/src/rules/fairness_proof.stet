@@ -66,3 +66,141 @@ pub proof fn homes_cover_no_piece(chapter: Chapter, place: Neighborhood) {
     if place.land.at(spot) == :home { seating.is_seated(place.circles, spot) }
   }
 }
+
+// News changes the people on the map just as it changes those in the calendar.
+pub proof fn news_is_fair(
+  chapter: Chapter,
+  day: Day,
+  next: Day,
+  before: [Circle],
+  after: [Circle],
+) {
+  require next == day + 1 and has_fair_people(chapter, day, before)
+  require hearing.are_outcomes(before, after, calendar.news_on(chapter, next))
+  claim has_fair_people(chapter, next, after)
+
+  spec items = calendar.news_on(chapter, next)
+  hearing.keeps_one_home_each(before, after, items)
+  prove every earlier: Household {
+    every spot: Spot {
+      if lives_at(before, earlier, spot) and outcome_of(items, earlier) is some(now) {
+        may_live_at(chapter, next, now, spot)
+      }
+    }
+  } by {
+    may_stay(chapter, day, next, earlier, spot)
+  }
+
+  prove are_all_expected(chapter, next, after)
+  prove every resident in opening.of(chapter).residents {
+    household_on(chapter, next, resident.person) is none or any household: Household {
+      lives_at(after, household, resident.spot) and heads(chapter, next, resident.person, household)
+    }
+  } by {
+    stays_at_home(chapter, day, next, before, after, resident)
+  }
+}
+
+proof fn may_stay(chapter: Chapter, day: Day, next: Day, earlier: Household, spot: Spot) {
+  require next == day + 1 and may_live_at(chapter, day, earlier, spot)
+  claim if outcome_of(calendar.news_on(chapter, next), earlier) is some(now) {
+    may_live_at(chapter, next, now, spot)
+  }
+
+  if outcome_of(calendar.news_on(chapter, next), earlier) is some(now) {
+    prove every person: Person {
+      if heads(chapter, day, person, earlier) { heads(chapter, next, person, now) }
+    } by {
+      calendar.still_heads(chapter, day, next, person, earlier)
+    }
+
+    prove every person in newcomers_by(chapter, day) {
+      newcomers_by(chapter, next).has(person)
+    } by {
+      calendar.is_for_good(chapter, day, next, person)
+    }
+  }
+}
+
+proof fn stays_at_home(
+  chapter: Chapter,
+  day: Day,
+  next: Day,
+  before: [Circle],
+  after: [Circle],
+  resident: Resident,
+) {
+  require next == day + 1 and hearing.are_outcomes(before, after, calendar.news_on(chapter, next))
+  require household_on(chapter, day, resident.person) is none or any household: Household {
+    lives_at(before, household, resident.spot) and heads(chapter, day, resident.person, household)
+  }
+
+  claim household_on(chapter, next, resident.person) is none or any household: Household {
+    lives_at(after, household, resident.spot) and heads(chapter, next, resident.person, household)
+  }
+
+  calendar.is_for_good(chapter, day, next, resident.person)
+  prove every earlier: Household {
+    if lives_at(before, earlier, resident.spot) and heads(chapter, day, resident.person, earlier) {
+      if outcome_of(calendar.news_on(chapter, next), earlier) is some(now) {
+        lives_at(after, now, resident.spot) and heads(chapter, next, resident.person, now)
+      } else {
+        household_on(chapter, next, resident.person) is none
+      }
+    }
+  } by {
+    calendar.still_heads(chapter, day, next, resident.person, earlier)
+  }
+}
+
+// Whoever moves away lived on a plot, so leaving one behind puts back the chapter's own ground.
+pub proof fn leaves_fair_land(
+  chapter: Chapter,
+  day: Day,
+  before: Neighborhood,
+  after: Neighborhood,
+) {
+  spec items = calendar.news_on(chapter, after.day)
+
+  require chapter.is_season() and has_fair_people(chapter, day, before.circles)
+  require has_fair_land(chapter, before.land) and is_within_supplies(chapter, before.land)
+  require hearing.are_outcomes(before.circles, after.circles, items)
+  require hearing.only_clears_homes(before.land, after.land)
+
+  claim has_fair_land(chapter, after.land) and is_within_supplies(chapter, after.land)
+
+  prove every spot: Spot {
+    if after.land.at(spot) != before.land.at(spot) { opening.of(chapter).ground.at(spot) == :plot }
+  } by {
+    before.homes_are_lived_in(spot)
+    after.homes_are_lived_in(spot)
+    prove every household: Household {
+      if lives_at(before.circles, household, spot) { opening.of(chapter).ground.at(spot) == :plot }
+    } by {
+      if outcome_of(items, household) is some(now) { prove lives_at(after.circles, now, spot) }
+      leaver_had_a_plot(chapter, day, after.day, household, spot)
+    }
+  }
+}
+
+proof fn leaver_had_a_plot(
+  chapter: Chapter,
+  day: Day,
+  next: Day,
+  household: Household,
+  spot: Spot,
+) {
+  require chapter.is_season() and may_live_at(chapter, day, household, spot)
+  require outcome_of(calendar.news_on(chapter, next), household) is none
+  claim opening.of(chapter).ground.at(spot) == :plot
+
+  prove every a: Person {
+    every b: Person {
+      if a.called == b.called { a == b }
+    }
+  }
+
+  prove every person: Person {
+    if person.called == household.name { chapter.plan().sees_off(person) }
+  }
+}

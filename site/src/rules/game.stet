@@ -4,13 +4,15 @@ import ./calendar { household_on, newcomers_by }
 import ./cast { Person }
 import ./chapters { Chapter }
 import ./circle { Member }
-import ./diary { Diary, Entry, fits }
+import ./diary { Diary, Entry, fits, names_no_stranger, true_entry_names_no_stranger }
 import ./fairness
 import ./grid { Spot }
+import ./hearing
 import ./household { Household }
 import ./land { Land, Square }
 import ./moves { is_left, is_made, is_reason }
 import ./neighborhood { Neighborhood, WouldSplit }
+import ./news { News }
 import ./opening
 
 pub table Piece | square: Square | goes_on: Square {
@@ -79,9 +81,7 @@ pub fn Game.waiting(self) -> List<Household> {
   claim result.is_empty() == @has_housed_all()
 
   housed = @place.members().map(member => member.household.name)
-  waiting = newcomers_by(@chapter, @place.day)
-    .filter_map(person => household_on(@chapter, @place.day, person))
-    .filter(it => not housed.has(it.name))
+  waiting = calendar.newcomers_here(@chapter, @place.day).filter(it => not housed.has(it.name))
   prove if waiting.first() is some(first) { @is_waiting(first) }
   waiting
 }
@@ -127,17 +127,49 @@ pub fn Game.left(self, piece: Piece) -> Int? {
 // Whether this is a season whose last day has ended.
 pub fn Game.is_over(self) -> Bool { @diary?.entries.size == @chapter.plan().calendar.size }
 
+pub fn Game.news(self) -> List<News> { calendar.news_on(@chapter, @place.day) }
+
 // What the diary would say if the day ended now. The hosts are in the order in which they pour.
 pub fn Game.today(self) -> Entry {
   claim result.is_true_of(self)
 
-  pouring =
-    @place.circles.filter(circle => not circle.is_alone()).sorted_by(circle => Int(circle.hour()))
   Entry {
-    hosts: pouring.map(circle => circle.host().household.name),
-    alone: @place.drinking_alone().map(member => member.household.name),
+    hosts: @hosts(),
+    alone: @names_alone(),
     waiting: @waiting().map(household => household.name),
   }
+}
+
+fn Game.hosts(self) -> List<Text> {
+  claim every name: Text {
+    result.has(name) == any circle in @place.circles {
+      circle.members.size > 1 and circle.members[0].household.name == name
+    }
+  }
+
+  var pouring = @place.circles.filter(circle => not circle.is_alone())
+  spec in_company = pouring
+  pouring.sort_by(circle => Int(circle.hour()))
+  prove every circle in pouring { in_company.has(circle) }
+  prove every circle in in_company { pouring.has(circle) }
+  pouring.map(circle => circle.host().household.name)
+}
+
+fn Game.names_alone(self) -> List<Text> {
+  claim every name: Text {
+    result.has(name) == any circle in @place.circles {
+      circle.members.size == 1 and circle.members[0].household.name == name
+    }
+  }
+
+  alone = @place.drinking_alone()
+  prove every circle in @place.circles {
+    if circle.is_alone() {
+      circle.members == [circle.members[0]] and alone.has(circle.members[0])
+    }
+  }
+
+  alone.map(member => member.household.name)
 }
 
 // All whom a season's diary doesn't show hosting, even if they've left or are still to come.
@@ -293,11 +325,65 @@ pub fn Game.next_day(edit self) {
     }
   }
 
-  if not @chapter.is_season() { return @place.next_day() }
+  // The turns move on first, and then comes the new day's news, which parts nobody else.
+  claim if before.place.day < @chapter.plan().calendar.size {
+    any dawn: Neighborhood {
+      dawn.follows(before.place) and hearing.is_after_news(dawn, @place, @news())
+    }
+  }
+
+  claim hearing.parts_no_others(before.place.circles, @place.circles, @news())
+
   if @is_over() { return }
+  written = @diary_with_today()
+  if @place.day != @chapter.plan().calendar.size { @place = @next_morning() }
+  @diary = written
+}
+
+fn Game.diary_with_today(self) -> Diary? {
+  claim if @diary is some(earlier) {
+    result is some(now)
+      and now.entries.size == earlier.entries.size + 1
+      and names_no_stranger(now.entries, @chapter)
+      and any entry: Entry {
+        entry.is_true_of(self) and now.entries == earlier.entries + [entry]
+      }
+  } else {
+    result is none
+  }
+
+  written = try @diary
   entry = @today()
-  if edit @diary is some(written) { written.entries.push(entry) }
-  if @place.day == @chapter.plan().calendar.size { return }
-  @place.next_day()
-  @place.hear(calendar.news_on(@chapter, @place.day))
+  proof true_entry_names_no_stranger(entry, self)
+  Diary { entries: written.entries + [entry] }
+}
+
+fn Game.next_morning(self) -> Neighborhood {
+  claim result.day == @place.day + 1 and fairness.is_fair(@chapter, result)
+  claim hearing.parts_no_others(
+    @place.circles,
+    result.circles,
+    calendar.news_on(@chapter, result.day),
+  )
+  claim if @chapter.is_season() {
+    any dawn: Neighborhood {
+      dawn.follows(@place)
+        and hearing.is_after_news(dawn, result, calendar.news_on(@chapter, result.day))
+    }
+  } else {
+    result.follows(@place)
+  }
+
+  var place = @place
+  place.next_day()
+  spec turned = place
+  proof hearing.turns_part_nobody(@place, place)
+  prove fairness.has_fair_people(@chapter, @place.day, place.circles)
+  if @chapter.is_season() { place.hear(calendar.news_on(@chapter, place.day)) }
+  proof fairness.news_is_fair(@chapter, @place.day, place.day, turned.circles, place.circles)
+  proof if @chapter.is_season() {
+    fairness.leaves_fair_land(@chapter, @place.day, turned, place)
+  }
+
+  place
 }

@@ -1,11 +1,17 @@
 // What a day's news does to the homes and the circles.
 import ./circle { Circle, Day, Member }
+import ./fairness { have_one_home_each }
 import ./grid { Spot }
+import ./hearing { are_together, is_in, parts_no_others }
 import ./household { Household }
 import ./land { Land }
 import ./neighborhood { Neighborhood }
 import ./news { News }
+import ./regrouping { is_same, lives_at }
 import ./seating { is_close_knit, seats }
+import ./walks
+
+part morning_proof
 
 // A neighborhood while the news goes round. It keeps all of Neighborhood's rules but the last,
 // because those who are alone don't look again until they've heard everything.
@@ -28,15 +34,35 @@ pub fn Morning.new(place: Neighborhood) -> Morning {
 
 // News of someone who has no home changes nothing here.
 pub fn Morning.hear(edit self, item: News) {
+  claim hearing.has_heard(old self, self, item) and @day == old @day
+  claim parts_no_others(old @circles, @circles, [item])
+  claim if have_one_home_each(old @circles) { hearing.is_outcome(old @circles, @circles, item) }
+  claim hearing.only_clears_homes(old @land, @land)
+
+  if item.change == :arrives { return }
   (index, place) = find_member(@circles, item.person.called) else return
+  spec before = @circles
+  proof seating.has_one_seat(before, index, place)
   match item.outcome(@circles[index].members[place].household) {
     some(household) => @reschedule(index, place, household)
     none => @see_off(index, place)
   }
+
+  proof is_the_outcome(before, @circles, before[index].members[place], item)
 }
 
 // Which circle a household is in, and its place in the turns.
 fn find_member(circles: [Circle], name: Str) -> (Size, Size)? {
+  claim if result is some((index, place)) {
+    index < circles.size
+      and place < circles[index].members.size
+      and circles[index].members[place].household.name == name
+  } else {
+    every circle in circles {
+      every member in circle.members { member.household.name != name }
+    }
+  }
+
   for index, circle in circles {
     place = circle.members.find_where(member => member.household.name == name) else continue
     return (index, place)
@@ -47,18 +73,52 @@ fn find_member(circles: [Circle], name: Str) -> (Size, Size)? {
 
 fn Morning.reschedule(edit self, index: Size, place: Size, household: Household) {
   proved require index < @circles.size and place < @circles[index].members.size
+  claim hearing.has_new_hours(old self, self, index, place, household) and @day == old @day
+  claim changes_only(old @circles, @circles, old @circles[index].members[place], household)
 
-  if @circles[index].reschedule(place, household) { return }
+  proof seating.has_one_seat(@circles, index, place)
+  spec before = @circles
+  if @circles[index].reschedule(place, household) {
+    proof staying_changes_only(before, @circles, index, place, household)
+    return
+  }
+
   spot = copy @circles[index].members[place].spot
   @circles[index].see_off(place)
+  spec rest = @circles
+  proof leaving_changes_only(before, rest, index, place)
   @circles.push(Circle.of_one(household, spot, @day))
+  proof parting_changes_only(before, rest, @circles[rest.size], before[index].members[place])
 }
 
 fn Morning.see_off(edit self, index: Size, place: Size) {
   proved require index < @circles.size and place < @circles[index].members.size
+  claim hearing.has_moved_away(old self, self, index, place) and @day == old @day
+  claim changes_only(old @circles, @circles, old @circles[index].members[place], none)
 
   spot = copy @circles[index].members[place].spot
+
+  // Nobody could walk through the home, so no walk gets longer and no circle can split.
+  proof seating.has_one_seat(@circles, index, place)
+  proof walks.home_is_no_shortcut(@land, @land.with_square(spot, :plot), spot)
   if @circles[index].is_alone() { @circles.remove(index) } else { @circles[index].see_off(place) }
   @land = @land.with_square(spot, :plot)
   @homes.retain(home => home != spot)
+}
+
+// The member's home now has this household, or none. Everyone else keeps their home and company.
+spec fn changes_only(before: [Circle], after: [Circle], member: Member, now: Household?) -> Bool {
+  (every household: Household {
+    every spot: Spot {
+      lives_at(after, household, spot)
+        == if spot == member.spot { now == household } else { lives_at(before, household, spot) }
+    }
+  })
+    and every a: Household {
+      every b: Household {
+        if a != member.household and b != member.household and are_together(before, a, b) {
+          are_together(after, a, b)
+        }
+      }
+    }
 }

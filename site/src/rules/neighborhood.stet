@@ -1,6 +1,8 @@
 // The land and the circles on it. Every change to either one goes through this file.
 import ./circle { Circle, Day, Member }
+import ./fairness { have_one_home_each }
 import ./grid { Spot }
+import ./hearing { are_outcomes, only_clears_homes, parts_no_others }
 import ./household { Household }
 import ./land { Land, Square }
 import ./morning { Morning }
@@ -40,6 +42,14 @@ pub type Neighborhood {
 pub data Saved { land: Land, circles: List<Circle>, day: Day, homes: List<Spot>? = none }
 
 fn homes_by_circle(circles: [Circle]) -> List<Spot> {
+  claim every spot: Spot { result.has(spot) == (seats(circles, spot) > 0) }
+
+  prove every spot: Spot {
+    (seats(circles, spot) > 0) == any circle in circles { circle.has(spot) }
+  } by {
+    seating.has_a_seat(circles, spot)
+  }
+
   circles.flat_map(circle => circle.members).map(member => member.spot)
 }
 
@@ -154,6 +164,22 @@ pub proof fn Neighborhood.is_only_member_at(self, member: Member) {
   if @circles.find_where(circle => circle.members.has(member)) is some(index) {
     if @circles[index].members.find(member) is some(place) {
       seating.has_one_seat(@circles, index, place)
+    }
+  }
+}
+
+pub proof fn Neighborhood.homes_are_lived_in(self, spot: Spot) {
+  claim (@land.at(spot) == :home)
+    == any household: Household { lives_at(@circles, household, spot) }
+
+  seating.has_a_seat(@circles, spot)
+  prove every circle in @circles {
+    every member in circle.members { lives_at(@circles, member.household, member.spot) }
+  }
+
+  if @circles.first_where(circle => circle.has(spot)) is some(circle) {
+    if circle.members.first_where(member => member.spot == spot) is some(member) {
+      prove lives_at(@circles, member.household, spot)
     }
   }
 }
@@ -339,8 +365,30 @@ pub fn Neighborhood.next_day(edit self) {
 
 // The news comes in order, and only then do those who are alone look again.
 pub fn Neighborhood.hear(edit self, items: [News]) {
+  claim hearing.is_after_news(old self, self, items)
+  claim parts_no_others(old @circles, @circles, items)
+  claim if have_one_home_each(old @circles) { are_outcomes(old @circles, @circles, items) }
+  claim only_clears_homes(old @land, @land)
+
   var heard = Morning(self)
-  for item in items { heard.hear(item) }
+  for i, item in items {
+    invariant hearing.has_heard_all(Morning(self), heard, items[..i]) and heard.day == @day
+    invariant parts_no_others(@circles, heard.circles, items[..i])
+    invariant if have_one_home_each(@circles) { are_outcomes(@circles, heard.circles, items[..i]) }
+    invariant only_clears_homes(@land, heard.land)
+
+    spec earlier = heard.circles
+    heard.hear(item)
+    prove if have_one_home_each(@circles) {
+      are_outcomes(@circles, heard.circles, items[..i + 1])
+    } by {
+      hearing.keeps_one_home_each(@circles, earlier, items[..i])
+      hearing.one_more_outcome(@circles, earlier, heard.circles, items, i)
+    }
+  }
+
+  spec last = heard
   (@land, @circles, @homes) = (heard.land, heard.circles, heard.homes)
   regroup(edit @circles, @land, @homes)
+  proof hearing.regrouping_parts_nobody(last.circles, @circles)
 }

@@ -26,6 +26,7 @@ pub fn News.outcome(self, household: Household) -> Household? {
 // A household as all this news leaves it, taken in order.
 pub fn outcome(items: [News], household: Household) -> Household? {
   claim result == outcome_of(items, household)
+  claim never panics
 
   var now: Household? = household
   for i, item in items {
@@ -39,6 +40,9 @@ pub fn outcome(items: [News], household: Household) -> Household? {
 
 pub spec fn outcome_of(items: [News], household: Household) -> Household? {
   claim if result is some(now) { now.name == household.name }
+  claim (result is none) == any item in items {
+    item.change == :moves_away and item.person.called == household.name
+  }
 
   last = items.last() else return household
   last.outcome(try outcome_of(items[..items.size - 1], household))

@@ -19,6 +19,8 @@ pub fn of(chapter: Chapter) -> read Opening {
       == if chapter.plan().sees_off(resident.person) { :plot } else { :grass }
   }
 
+  claim every resident in result.residents { chapter.plan().residents.has(resident.person) }
+
   openings[Int(chapter)]
 }
 

@@ -33,6 +33,10 @@ pub fn regroup(edit circles: List<Circle>, land: Land, homes: [Spot]) {
     proof regroups_twice(before, earlier, circles)
     proof stay_unsuited(earlier, circles, land)
   }
+
+  prove every i, circle in circles { homes.has(circle.host().spot) } by {
+    seating.has_one_seat(circles, i, 0)
+  }
 }
 
 // If the household at `spot` is alone, it moves to the smallest circle that suits it.
@@ -55,7 +59,21 @@ fn look_again(edit circles: List<Circle>, land: Land, spot: Spot) {
   chosen = choose(circles, land, household, spot) else return
   circles[chosen].welcome(household, spot)
   spec joined = circles[chosen]
+  spec both = circles
+  prove every other: Spot {
+    seats(both, other) == seats(before, other) + if other == spot { 1 } else { 0 }
+  }
+
+  prove both[index] == before[index]
+  prove every other: Spot {
+    before[index].seats(other) == if other == spot { 1 } else { 0 }
+  }
+
   circles.remove(index)
+  prove every other: Spot {
+    seats(circles, other) == seats(both, other) - both[index].seats(other)
+  }
+
   proof joining_regroups(before, circles, index, chosen, joined)
 }
 

@@ -120,4 +120,6 @@ spec fn has_same_members(a: Circle, b: Circle) -> Bool {
     })
 }
 
-spec fn is_same(a: Member, b: Member) -> Bool { a.household == b.household and a.spot == b.spot }
+pub spec fn is_same(a: Member, b: Member) -> Bool {
+  a.household == b.household and a.spot == b.spot
+}

@@ -153,3 +153,13 @@ pub proof fn is_seated(circles: [Circle], spot: Spot) {
     is_seated(circles[..circles.size - 1], spot)
   }
 }
+
+pub proof fn has_a_seat(circles: [Circle], spot: Spot) {
+  claim (seats(circles, spot) > 0) == any circle in circles { circle.has(spot) }
+
+  if seats(circles, spot) > 0 { is_seated(circles, spot) }
+  if circles.find_where(circle => circle.has(spot)) is some(i) {
+    sum_without(circles, i, other => other.seats(spot))
+    prove seats(circles.without(i), spot) >= 0
+  }
+}
