@@ -133,11 +133,7 @@ pub fn Game.news(self) -> List<News> { calendar.news_on(@chapter, @place.day) }
 pub fn Game.today(self) -> Entry {
   claim result.is_true_of(self)
 
-  Entry {
-    hosts: @hosts(),
-    alone: @names_alone(),
-    waiting: @waiting().map(household => household.name),
-  }
+  Entry { hosts: @hosts(), alone: @names_alone(), waiting: @names_waiting() }
 }
 
 fn Game.hosts(self) -> List<Text> {
@@ -170,6 +166,15 @@ fn Game.names_alone(self) -> List<Text> {
   }
 
   alone.map(member => member.household.name)
+}
+
+fn Game.names_waiting(self) -> List<Text> {
+  claim every name: Text {
+    result.has(name)
+      == any household: Household { @is_waiting(household) and household.name == name }
+  }
+
+  @waiting().map(household => household.name)
 }
 
 // All whom a season's diary doesn't show hosting, even if they've left or are still to come.
@@ -255,6 +260,8 @@ fn Game.after_settling(self, household: Household, spot: Spot) -> Game fails Ref
   if not @is_plot(spot) { fail :no_plot }
   var place = @place
   place.welcome(household, spot) catch WouldSplit { a, b } { fail :would_split(a, b) }
+  prove @is_waiting(household) and place.land == moves.land_after(self, move)
+  prove every refusal: Refusal { not is_reason(refusal, self, move) } by { cases refusal }
   prove fairness.has_fair_land(@chapter, place.land)
   prove fairness.have_one_home_each(place.circles)
   prove fairness.has_residents(@chapter, @place.day, place.circles)
