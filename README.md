@@ -2,8 +2,8 @@
 
 A small puzzle game in an invented Addis Ababa neighborhood. You place homes, gates, shared yards and
 shade trees, and the households form their own coffee circles, wear footpaths to each other's doors
-and take turns hosting. The aim is to leave nobody drinking alone. There are six puzzles, and then
-open land with room for all 28 households.
+and take turns hosting. The aim is to leave nobody drinking alone. There are six puzzles, then
+open land with room for all 28 households, and then three seasons in which you have to plan ahead.
 
 It's a web page of HTML and SVG, written in Stet. Stet's pages are experimental, and this one has
 been tried only in Chromium.
@@ -17,9 +17,10 @@ been tried only in Chromium.
 Pick a tool and click a square. Pointing at a square first shows what would happen, and clicking a
 home shows how far its people can walk. The four marks under a name are that household's free hours.
 Smoke marks today's host, and a red cup marks someone who's alone. **Watch** plays the days through,
-and **Next day** skips to the next. On the map, the arrow keys move and Enter builds. **How to play**
-has the other keys. On a touch screen, tap a square and then press **Build here**. Each chapter is
-saved in the browser, though a browser that's killed may lose the last minute of play.
+and **Next day** skips to the next. In a season, only **End day** does. On the map, the arrow keys move
+and Enter builds. **How to play** has the other keys. On a touch screen, tap a square and then press
+**Build here**. Each chapter is saved in the browser, though a browser that's killed may lose the last
+minute of play.
 
 ## The rules
 
@@ -40,7 +41,7 @@ Where the brief is silent, the page decides as follows.
 - **Nothing may split a circle.** A home, a tree or a removal that would put two members out of range
   is refused.
 - **Those who are alone look again** after any other change to the land. They go one at a time, and
-  the latest to have arrived goes first. Each chooses as a newcomer would. Circles that already have
+  the latest housed goes first. Each chooses as a newcomer would. Circles that already have
   company never merge.
 - **A newcomer hosts** before anyone in their circle has another turn, after those who haven't yet
   had their first. If they move the circle to a later hour once it has met, that begins tomorrow.
@@ -82,16 +83,24 @@ except as follows.
 - **Whoever leaves a circle** drops out of its turns, and the rest keep their order. If the leaver was
   due to host, the next does. Whoever joins a circle is a new member, even if they once left it.
 - **End day** writes who hosted guests, and who was alone or waiting, into the diary. Each of the
-  latter is a lonely cup. It's a step for Undo, stops Watch and drops a tapped square.
+  latter is a lonely cup. It's a step for Undo, stops Watch and drops a tapped square. Holding its key
+  down ends only one day. The caption then tells the morning's news, and does so again on Redo.
+- **The calendar** shows all the news from the start, with the hours of those who are to come.
 - **Watch** plays today and stops.
 - **Ending the last day** closes the season to moves. It's won exactly when there's no lonely cup and
   the diary shows every household hosting. So **Yet to host** lists those who are still to arrive,
-  and those who have left.
+  and those who have left. A season that can no longer be won still plays to its end.
+
+| Season | Days | Supplies | What it asks you to foresee |
+|-|-|-|-|
+| Bega | 7 | 1 gate | Who'll be left behind, and who has time to host |
+| Belg | 10 | 2 yards, 1 tree | Also which homes would hold on to a piece that's needed later |
+| Kiremt | 12 | 1 gate, 3 yards, 2 trees | Also a short stay, a full circle, and five homes for four plots |
 
 ## What's proved
 
 The rules are in site/src/rules, which has no state or views. Every game that the page holds comes
-from a chapter's opening or a checked save, by moves and new days. For every sequence of those,
+from a chapter's opening or a checked save, by moves, new days and their news. For every sequence of those,
 `stet prove` shows the following.
 
 **Walks**
@@ -119,18 +128,31 @@ from a chapter's opening or a checked save, by moves and new days. For every seq
 
 **Moves**
 
-- A move is refused exactly when the household isn't waiting, the ground is wrong, the supply has
-  run out, the thing isn't yours, the home has company, or a circle would split. The refusal that's
-  given is a true one, and so is any name in it.
+- A move is refused exactly when the season is over, the household isn't waiting, the ground is
+  wrong, the supply has run out, the thing isn't yours, the home has company, or a circle would
+  split. The refusal that's given is a true one, and so is any name in it.
 - Any other move is made. It changes that one square, and not the day. Taking back a home removes
   that household and no other, and never splits a circle.
 - No supply is overspent, and what's left is the supply less what you've built.
 - Nothing stands on the wrong ground, and nothing that the chapter drew is taken away, apart from
-  the fence, grass or plot that you build on. The residents stay in their homes. Everyone else is
-  one of the chapter's newcomers, with their own hours, and has just one home.
-- A chapter is won exactly when every newcomer has a home and nobody is alone. Keeping a game gives
-  a tick only for a win, takes none away, and leaves the other chapters as they were. It's refused
-  exactly when the saved game is no longer the one that it's meant to replace.
+  the fence, grass or plot that you build on. The residents stay in their homes until the calendar
+  moves them away. Everyone else is a newcomer who has arrived and hasn't left. Each has the hours
+  that the calendar gives them by that day, and just one home.
+- Chapters 1 to 7 are won exactly when every newcomer has a home and nobody is alone. Keeping a game
+  gives a tick only for a win, takes none away, and leaves the other chapters as they were. It's
+  refused exactly when the saved game is no longer the one that it's meant to replace.
+
+**Seasons**
+
+- Each morning goes in the order that's given above, and each kind of news does what's said there
+  and nothing more. The rules on range, shared hours and being alone hold after it. Whoever steps in
+  for a host has no second turn until each of the others has had one.
+- News never parts two households that it doesn't name.
+- Ending a day adds one entry to the diary, which names exactly those who hosted guests, were alone
+  or were waiting as the day stood. No move or later day changes an entry, and a closed season gains
+  none. That an entry names nobody twice, and so the number of cups above 0, is only tested.
+- Once a season is over, that's the reason for refusing every move. It's won exactly when every day
+  is in the diary, none has anyone alone or waiting, and everyone who was ever in it is shown hosting.
 
 **Why someone is alone**
 
@@ -152,27 +174,31 @@ proved too:
 
 - **A saved game** is loaded only if it keeps the rules above that can be seen in one position: the
   circles, the order of turns, nobody alone whom a circle suits, and its chapter's ground, supplies
-  and people. It's proved that these checks miss none of that, and pass any game that was really
-  played. They don't show that some order of moves leads to the position, and ticks aren't checked.
+  and people on that day. A diary has to have an entry for each ended day, and name only its
+  season's people. It's proved that these checks miss none of that, and pass any game that was
+  really played. They don't show that some order of moves leads to the position or the diary, and
+  ticks aren't checked.
   If a game fails, only its chapter starts afresh, and the old text is kept under `coffee.unread`.
 - **A chapter's opening** gets the same check against its chapter each time that it's set up.
 
 The checks read chapters.stet and cast.stet, so Stet asks about old saves after an edit to either
 (`stet doc SCHEMAS`). Rewording a title, a story, a hint or the line about a household is safe to
-accept. Changing a drawing, a name or an hour, or cutting a supply, can lose people's saves of the
-chapters that it touches.
+accept. Changing a drawing, a calendar, a name or an hour, or cutting a supply, can lose people's
+saves of the chapters that it touches.
 
 ## What's only tested
 
-- That each chapter begins as it's drawn, and can be won.
+- That each chapter begins as it's drawn, and can be won. That Belg and Kiremt need both yards and
+  trees, that their cheapest homes cost something later, and that Kiremt needs a plot that's been left.
 - Which reason is given for being alone when several are true.
-- That a game reads back from its JSON, that a save from the first release still loads, and that
-  one game that can't be read costs no other, and no tick.
+- That a game reads back from its JSON, that saves from the first release and from before the
+  seasons still load, and that one game that can't be read costs no other, and no tick.
 - That each loss from a damaged save is found, and that the notice names the right chapters.
 - The whole of the page: its drawing, the minutes on the map's squares, its words, which move a click
   makes, Undo, saving, two tabs at once, the keys, touch and the layout on a phone. That includes the
   cups that a preview hides, and that the button does what the preview says. Turns are proved by the
-  day, so it's only tested that Watch shows each host's gathering just once.
+  day, so it's only tested that Watch shows each host's gathering just once, and never ends a day of
+  a season. So is it that only Undo and Start over take a day out of the diary.
 
 Touch has been tried only with Chromium's simulated fingers, and a pen not at all.
 
@@ -181,4 +207,5 @@ Touch has been tried only with Chromium's simulated fingers, and a pen not at al
 The page uses the starter's look, icons, tabs, dialog, toasts, tooltips, shortcuts, extra/undo and
 extra/zoomable. A toast tells only of a damaged save, because the caption under the map already
 previews each move, and its outcome reads best in the same place. It leaves out extra/data_table,
-because the households and circles are short lists of cards, with no columns to sort or filter.
+because the households and circles are short lists of cards, and the calendar and the diary are
+sentences in the order of their days, with no columns to sort or filter.
