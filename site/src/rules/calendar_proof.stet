@@ -20,10 +20,7 @@ proof fn outcomes_add_up(first: [News], second: [News], household: Household) {
       none
     }
 
-  if second.size > 0 {
-    outcomes_add_up(first, second[..second.size - 1], household)
-    prove (first + second)[..first.size + second.size - 1] == first + second[..second.size - 1]
-  }
+  if second.size > 0 { outcomes_add_up(first, second[..second.size - 1], household) }
 }
 
 // The line about a household has no bearing on what becomes of it.
@@ -64,5 +61,4 @@ pub proof fn is_for_good(chapter: Chapter, day: Day, next: Day, person: Person) 
   }
 
   news_adds_up(chapter, day, next)
-  outcomes_add_up(news_by(chapter, day), news_on(chapter, next), person.household())
 }

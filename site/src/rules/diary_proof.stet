@@ -30,7 +30,6 @@ proof fn hosts_are_no_strangers(chapter: Chapter, day: Day, circles: [Circle]) {
   claim every circle in circles {
     any person in calendar.everyone(chapter) { person.called == circle.members[0].household.name }
   } by {
-    prove circle.members.has(circle.members[0])
     is_no_stranger(chapter, day, circle.members[0].household, circle.members[0].spot)
   }
 }

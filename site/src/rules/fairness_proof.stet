@@ -91,7 +91,6 @@ pub proof fn news_is_fair(
     may_stay(chapter, day, next, earlier, spot)
   }
 
-  prove are_all_expected(chapter, next, after)
   prove every resident in opening.of(chapter).residents {
     household_on(chapter, next, resident.person) is none or any household: Household {
       lives_at(after, household, resident.spot) and heads(chapter, next, resident.person, household)
@@ -177,7 +176,6 @@ pub proof fn leaves_fair_land(
     prove every household: Household {
       if lives_at(before.circles, household, spot) { opening.of(chapter).ground.at(spot) == :plot }
     } by {
-      if outcome_of(items, household) is some(now) { prove lives_at(after.circles, now, spot) }
       leaver_had_a_plot(chapter, day, after.day, household, spot)
     }
   }

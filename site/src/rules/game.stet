@@ -147,7 +147,6 @@ fn Game.hosts(self) -> List<Text> {
   spec in_company = pouring
   pouring.sort_by(circle => Int(circle.hour()))
   prove every circle in pouring { in_company.has(circle) }
-  prove every circle in in_company { pouring.has(circle) }
   pouring.map(circle => circle.host().household.name)
 }
 
@@ -204,6 +203,7 @@ pub fn Game.is_won(self) -> Bool {
     }
 
   written = @diary else return @waiting().is_empty() and @place.drinking_alone().is_empty()
+  prove if @yet_to_host().first() is some(first) { @yet_to_host().has(first) }
   @is_over() and written.lonely_cups() == 0 and @yet_to_host().is_empty()
 }
 
@@ -261,7 +261,7 @@ fn Game.after_settling(self, household: Household, spot: Spot) -> Game fails Ref
   var place = @place
   place.welcome(household, spot) catch WouldSplit { a, b } { fail :would_split(a, b) }
   prove @is_waiting(household) and place.land == moves.land_after(self, move)
-  prove every refusal: Refusal { not is_reason(refusal, self, move) } by { cases refusal }
+  prove every refusal: Refusal { not is_reason(refusal, self, move) }
   prove fairness.has_fair_land(@chapter, place.land)
   prove fairness.have_one_home_each(place.circles)
   prove fairness.has_residents(@chapter, @place.day, place.circles)

@@ -17,16 +17,6 @@ pub proof fn one_more_outcome(
     and are_outcomes(first, second, items[..i])
     and is_outcome(second, third, items[i])
   claim are_outcomes(first, third, items[..i + 1])
-
-  prove items[..i + 1][..i] == items[..i]
-  prove every household: Household {
-    outcome_of(items[..i + 1], household)
-      == if outcome_of(items[..i], household) is some(between) {
-        items[i].outcome(between)
-      } else {
-        none
-      }
-  }
 }
 
 pub proof fn regrouping_parts_nobody(before: [Circle], after: [Circle]) {
@@ -51,9 +41,5 @@ pub proof fn turns_part_nobody(before: Neighborhood, after: Neighborhood) {
       after.circles[i].members[if j == 0 { circle.members.size - 1 } else { j - 1 }].household
         == member.household
     }
-  }
-
-  prove every i, circle in before.circles {
-    every member in circle.members { is_in(after.circles[i], member.household) }
   }
 }

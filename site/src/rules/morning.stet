@@ -78,10 +78,7 @@ fn Morning.reschedule(edit self, index: Size, place: Size, household: Household)
 
   proof seating.has_one_seat(@circles, index, place)
   spec before = @circles
-  if @circles[index].reschedule(place, household) {
-    proof staying_changes_only(before, @circles, index, place, household)
-    return
-  }
+  if @circles[index].reschedule(place, household) { return }
 
   spot = copy @circles[index].members[place].spot
   @circles[index].see_off(place)

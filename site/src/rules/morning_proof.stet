@@ -9,40 +9,6 @@ spec fn has_one_seat(circles: [Circle], index: Size, place: Size) -> Bool {
   }
 }
 
-proof fn staying_changes_only(
-  before: [Circle],
-  after: [Circle],
-  index: Size,
-  place: Size,
-  household: Household,
-) {
-  require has_one_seat(before, index, place) and index < after.size
-  require after == before.with_item_at(index, after[index])
-
-  spec member = before[index].members[place]
-
-  require after[index].members
-    == before[index].members.with_item_at(place, Member { ..member, household })
-
-  claim changes_only(before, after, member, household)
-
-  prove every i, circle in before {
-    every j, other in circle.members { (i == index and j == place) or after[i].members[j] == other }
-  }
-
-  prove every i, circle in after {
-    every j, other in circle.members {
-      (i == index and j == place) or before[i].members[j] == other
-    }
-  }
-
-  prove after[index].members[place].household == household
-  prove lives_at(after, household, member.spot)
-  prove every i, circle in before {
-    every other in circle.members { other == member or is_in(after[i], other.household) }
-  }
-}
-
 proof fn leaving_changes_only(before: [Circle], after: [Circle], index: Size, place: Size) {
   require has_one_seat(before, index, place) and index < after.size
   require after == before.with_item_at(index, after[index])
@@ -53,23 +19,6 @@ proof fn leaving_changes_only(before: [Circle], after: [Circle], index: Size, pl
 
   prove every j, other in before[index].members {
     j == place or is_same(after[index].members[if j < place { j } else { j - 1 }], other)
-  }
-
-  prove every j, other in after[index].members {
-    is_same(before[index].members[if j < place { j } else { j + 1 }], other)
-  }
-
-  prove every i, circle in before {
-    every other in circle.members {
-      other == member
-        or (is_in(after[i], other.household) and lives_at(after, other.household, other.spot))
-    }
-  }
-
-  prove every circle in after {
-    every other in circle.members {
-      other.spot != member.spot and lives_at(before, other.household, other.spot)
-    }
   }
 }
 
@@ -89,12 +38,4 @@ proof fn is_the_outcome(before: [Circle], after: [Circle], member: Member, item:
 
   require changes_only(before, after, member, item.outcome(member.household))
   claim if have_one_home_each(before) { hearing.is_outcome(before, after, item) }
-
-  if have_one_home_each(before) {
-    prove every other: Household {
-      every spot: Spot {
-        if lives_at(before, other, spot) and spot != member.spot { item.outcome(other) == other }
-      }
-    }
-  }
 }

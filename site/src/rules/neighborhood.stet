@@ -46,8 +46,6 @@ fn homes_by_circle(circles: [Circle]) -> List<Spot> {
 
   prove every spot: Spot {
     (seats(circles, spot) > 0) == any circle in circles { circle.has(spot) }
-  } by {
-    seating.has_a_seat(circles, spot)
   }
 
   circles.flat_map(circle => circle.members).map(member => member.spot)
@@ -134,15 +132,12 @@ pub fn Neighborhood.member_at(self, spot: Spot) -> Member? {
     if circle.has(spot) { seats(@circles, spot) > 0 }
   } by {
     sum_without(@circles, i, other => other.seats(spot))
-    prove seats(@circles.without(i), spot) >= 0
   }
 
   prove if @land.at(spot) == :home {
     any circle in @circles {
       any member in circle.members { member.spot == spot }
     }
-  } by {
-    seating.is_seated(@circles, spot)
   }
 
   @members().first_where(member => member.spot == spot)
@@ -373,9 +368,7 @@ pub fn Neighborhood.hear(edit self, items: [News]) {
   var heard = Morning(self)
   for i, item in items {
     invariant hearing.has_heard_all(Morning(self), heard, items[..i]) and heard.day == @day
-    invariant parts_no_others(@circles, heard.circles, items[..i])
     invariant if have_one_home_each(@circles) { are_outcomes(@circles, heard.circles, items[..i]) }
-    invariant only_clears_homes(@land, heard.land)
 
     spec earlier = heard.circles
     heard.hear(item)

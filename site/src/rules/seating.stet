@@ -137,9 +137,7 @@ pub proof fn has_one_seat(circles: [Circle], index: Int, place: Int) {
     every j, member in circle.members { member.spot != spot or (i == index and j == place) }
   }
 
-  sum_without(circles, index, circle => circle.seats(spot))
   prove circles[index].seats(spot) == 1
-  prove every circle in circles.without(index) { circle.seats(spot) == 0 }
 }
 
 // A home that has a place in some circle has a member living in it.
@@ -156,10 +154,4 @@ pub proof fn is_seated(circles: [Circle], spot: Spot) {
 
 pub proof fn has_a_seat(circles: [Circle], spot: Spot) {
   claim (seats(circles, spot) > 0) == any circle in circles { circle.has(spot) }
-
-  if seats(circles, spot) > 0 { is_seated(circles, spot) }
-  if circles.find_where(circle => circle.has(spot)) is some(i) {
-    sum_without(circles, i, other => other.seats(spot))
-    prove seats(circles.without(i), spot) >= 0
-  }
 }
