@@ -175,3 +175,27 @@ test "two tabs write one diary, and a tab that missed a move doesn't end the day
   expect pages(one).size == 2 and waiting(one) == ["Yonas"]
   expect caption(one) == "This chapter has changed in another tab. Have a look, and try again."
 }
+
+test "the longest season can be won by the keys, and has no chapter after it" {
+  set_time_limit(120s)
+  tab = open_tab("/")
+  tab.set_frame_rate(4)
+  tab.press_in("1", "end")
+
+  // Each move is a tool's key and a square.
+  for moves in [
+    "tF8 tI6 yA2 yD4", "hG8", "hC1", "", "hG8", "bD4", "bF8 bI6 tC4", "", "gK3 tF2 hN2", "yH5 yI5",
+    "hA5 hH2", "",
+  ] {
+    for move in moves.split(' ') {
+      if move.is_empty() { continue }
+      tab.press(move[..1])
+      tab.press_in(square(move[1..]), "enter")
+    }
+
+    tab.press("n")
+  }
+
+  expect tab.is_visible("Day 12 of 12") and cups(tab) == ["0"] and pages(tab).size == 12
+  expect tab.is_visible("Nobody drinks alone") and not tab.is_visible("Next chapter")
+}
