@@ -17,10 +17,10 @@ been tried only in Chromium.
 Pick a tool and click a square. Pointing at a square first shows what would happen, and clicking a
 home shows how far its people can walk. The four marks under a name are that household's free hours.
 Smoke marks today's host, and a red cup marks someone who's alone. **Watch** plays the days through,
-and **Next day** skips to the next. In a season, only **End day** does. On the map, the arrow keys move
-and Enter builds. **How to play** has the other keys. On a touch screen, tap a square and then press
-**Build here**. Each chapter is saved in the browser, though a browser that's killed may lose the last
-minute of play.
+and **Next day** skips to the next. In a season, only **End day** does, and the names on a circle's
+card choose who hosts today. On the map, the arrow keys move and Enter builds. **How to play** has the
+other keys. On a touch screen, tap a square and then press **Build here**. Each chapter is saved in the
+browser, though a browser that's killed may lose the last minute of play.
 
 ## The rules
 
@@ -46,6 +46,8 @@ Where the brief is silent, the page decides as follows.
 - **A newcomer hosts** before anyone in their circle has another turn, after those who haven't yet
   had their first. If they move the circle to a later hour once it has met, that begins tomorrow.
 - **Watch** replays the day from the morning after a Stop. A replay isn't a turn.
+- **A red cup** stays on its own home's square, above the name. No home or name covers it, and it
+  covers no name or hours.
 - **A preview** hides the red cup of everyone to whom the move would give company. If more than one
   circle suits a newcomer, it says why the one wins: it's the smallest, or the oldest of those that
   tie for smallest.
@@ -96,6 +98,26 @@ except as follows.
 | Bega | 7 | 1 gate | Who'll be left behind, and who has time to host |
 | Belg | 10 | 2 yards, 1 tree | Also which homes would hold on to a piece that's needed later |
 | Kiremt | 12 | 1 gate, 3 yards, 2 trees | Also a short stay, a full circle, and five homes for four plots |
+
+### Choosing today's host
+
+In a season, each circle's card has a button for each member.
+
+- **Choosing a guest** makes them today's host. They and the host change places in the turns, and
+  nobody else moves. No home, circle, hour or diary entry changes, and nor does any other circle.
+- **Only the last choice counts** as hosting. Whoever gives way has had no turn, and whoever was due
+  can always be chosen back. A day spent alone is no turn either.
+- **Rule 3 outranks a choice.** Nobody may host again until each of the others has since their last
+  turn. So a choice is refused in two cases:
+  - The guest has already hosted this circle, and wasn't the one who was due today.
+  - The host has already hosted it, and would land ahead of a guest who hasn't. Choosing the last such
+    guest is allowed, and after that so is any of the others.
+- **A choice** is a step for Undo, is saved, stops Watch and drops a tapped square. The caption says
+  who now hosts, and does so again on Redo. Pressing the host's own name does nothing.
+- **A refused choice** does none of that. Its reason shows under the cards as well as in the caption,
+  and stays inside the window.
+- **An older save** doesn't say when today's host last hosted, so that's read from the diary. For that
+  one turn, hosting another circle may count as hosting this one, which can only put them further back.
 
 ## What's proved
 
