@@ -13,7 +13,12 @@ pub data Member { household: Household, spot: Spot, hosted_on: Int = 0 } where h
 
 // The members are in the order of their turns, beginning with today's host. A household that drinks
 // alone is a circle of one.
-pub type Circle { pub readonly members: List<Member> } where 1 <= members.size <= max_size
+//
+// Today isn't a turn until it has ended. So `due_since` keeps the day on which whoever was due to
+// host today last did, and is 0 if they never have. A save from before hosts could be chosen hasn't
+// got it.
+pub type Circle { pub readonly members: List<Member>, pub readonly due_since: Int? = none }
+  where 1 <= members.size <= max_size
   // All the members share a free hour.
   claim any hour in Hour.all {
     every member in @members { member.household.free.has(hour) }
@@ -28,13 +33,23 @@ pub type Circle { pub readonly members: List<Member> } where 1 <= members.size <
       @members[i].hosted_on == 0 or @members[i].hosted_on < @members[j].hosted_on
     }
   }
+  // Nobody has waited longer for another turn than whoever was due.
+  claim if @due_since is some(day) {
+    0 <= day < @members[0].hosted_on
+      and every member in @members { member.hosted_on == 0 or day <= member.hosted_on }
+  }
 
 pub Circle is Json
 
 pub fn Circle.of_one(household: Household, spot: Spot, today: Day) -> Circle {
   claim result.members == [Member { household, spot, hosted_on: today }]
 
-  Circle { members: [Member { household, spot, hosted_on: today }] }
+  Circle { members: [Member { household, spot, hosted_on: today }], due_since: noted(0, today) }
+}
+
+// Day 1 needs no note, and without one a chapter's opening is the same as in an older save.
+fn noted(due_since: Int, today: Day) -> Int? {
+  if today == 1 { none } else { due_since }
 }
 
 pub fn Circle.host(self) -> read Member { @members[0] }
@@ -127,6 +142,7 @@ pub fn Circle.see_off(edit self, place: Size) {
 
   today = copy @host().hosted_on
   @members.remove(place)
+  if place == 0 { @due_since = @members[0].hosted_on }
   @members[0].hosted_on = today
 }
 
@@ -168,5 +184,8 @@ pub fn Circle.pass_the_pot(edit self, today: Day) {
   }
 
   @members.push(@members.remove(0))
+
+  // A day spent alone was no turn.
+  if @members.size > 1 { @due_since = @members[0].hosted_on }
   @members[0].hosted_on = today
 }

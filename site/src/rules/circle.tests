@@ -44,6 +44,20 @@ test "a newcomer hosts before anyone has a second turn" {
   expect names(circle) == "B C N A"
 }
 
+test "a circle knows when whoever is due last had guests" {
+  var circle = noon_circle(["A"])
+  circle.pass_the_pot(2)
+  circle.welcome(free_at("B", [:noon]), 1)
+  expect (circle.due_since else 0) == 0
+  circle.pass_the_pot(3)
+  expect names(circle) == "B A" and circle.due_since == 0
+  circle.pass_the_pot(4)
+  expect names(circle) == "A B" and circle.due_since == 2
+  circle.see_off(0)
+  circle.pass_the_pot(5)
+  expect names(circle) == "B" and circle.due_since == 3
+}
+
 // This keeps a diary of the hosts, and doesn't look at the dates that the circle keeps.
 test "between two turns of one host, everyone else has one" (is_arrival: List<Bool>) {
   var circle = noon_circle(["A"]), diary: List<Spot> = [0]

@@ -31,6 +31,19 @@ test "so does a save from before the seasons" {
   expect loss(before_seasons, Progress()) is none
 }
 
+// This was saved on day 6 of Bega, by the last version in which no host could be chosen.
+const before_choices: Str = embed "golden/before_choices.json"
+
+test "and so does one from partway through a season, before hosts could be chosen" {
+  progress = json.decode<Progress>(before_choices)
+  expect json.encode(progress) == before_choices.trim() and progress.won == [:first_pot]
+  expect progress.game(:bega).place.day == 6 and loss(before_choices, Progress()) is none
+}
+
+test "a chapter's opening is saved as it always was" {
+  expect not json.encode(Game(each(Chapter.all))).contains("due_since")
+}
+
 test "a save keeps the order in which people were housed, and has to list just their homes" {
   game = Game(:first_pot).after(:settle(Person.genet.household(), at("D8")))
   text = json.encode(game)
