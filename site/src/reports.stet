@@ -1,6 +1,6 @@
 // What the page says about a square, a move before and after it's made, a new day, and a damaged
 // save.
-import ./rules/circle { Circle, Member }
+import ./rules/circle { Circle, Member, OutOfTurn }
 import ./rules/game { Game, Move, Piece, Refusal }
 import ./rules/grid { Spot }
 import ./rules/morning { Morning }
@@ -45,7 +45,16 @@ pub fn describe_move(before: Neighborhood, after: Neighborhood, move: Move, tens
     } else {
       "You {tense.name} have this {before.land.at(spot).name} to use again."
     }
+    :choose_host(spot) => {
+      (was, now) = (host_at(before, spot), host_at(after, spot))
+      "{now.household.name} {tense.name} host today, in place of {was.household.name}."
+    }
   }
+}
+
+// The host of the circle that a home is in.
+fn host_at(place: Neighborhood, spot: Spot) -> read Member {
+  place.circle_of(spot)?.host() else panic("every member is in a circle")
 }
 
 // A sentence for each circle that has gained members.
@@ -132,7 +141,19 @@ pub fn describe_refusal(game: Game, refusal: Refusal) -> Text {
     :not_yours => "You can take back only what you've built."
     :has_company(member) => "{member.household.name} has a circle now, and wants to stay."
     :would_split(a, b) => "That would leave {names([a, b])} too far apart, and split their circle."
+    :not_a_season => "A host can be chosen only in a season."
+    :no_guest => "Only a guest can be chosen to host."
+    :out_of_turn(clash) => describe_clash(game.place, clash)
   }
+}
+
+fn describe_clash(place: Neighborhood, clash: OutOfTurn) -> Text {
+  (again, waiting) = (clash.again.household.name, clash.waiting.household.name)
+  if host_at(place, clash.again.spot) != clash.again {
+    return "{again} can't host again until {waiting} has had a turn."
+  }
+
+  "That would have {again} host again before {waiting} has had a turn. Choose {waiting} first."
 }
 
 pub fn describe_loss(loss: Loss) -> Text {

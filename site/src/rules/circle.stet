@@ -1,5 +1,6 @@
 // A coffee circle: who's in it, when it meets, and whose turn it is to host.
 import json { Json }
+import ./choosing { has_given_way, passes_over }
 import ./grid { Spot }
 import ./household { Hour, Household }
 
@@ -188,4 +189,47 @@ pub fn Circle.pass_the_pot(edit self, today: Day) {
   // A day spent alone was no turn.
   if @members.size > 1 { @due_since = @members[0].hosted_on }
   @members[0].hosted_on = today
+}
+
+// The day on which whoever was due to host today last did. An older save leaves that to `in_diary`,
+// the host's last day in the diary. If a guest has waited longer, that was in another circle.
+pub fn Circle.due_day(self, in_diary: Size) -> Int {
+  if @due_since is some(day) { return day }
+  is_earliest = @members.all(member => member.hosted_on == 0 or in_diary < member.hosted_on)
+  if is_earliest { in_diary } else { 0 }
+}
+
+// A choice of host is refused if one member would host again before the other has had a turn.
+pub data OutOfTurn { again: Member, waiting: Member }
+
+// The host changes places with the guest at `place`, and today no longer counts as their turn.
+pub fn Circle.give_way(edit self, place: Size, in_diary: Size) {
+  proved require 0 < place < @members.size
+  spec before = old self
+  spec due_day = before.due_day(in_diary)
+  claim if fails OutOfTurn { again, waiting } {
+    passes_over(before, due_day, place, again, waiting)
+  }
+
+  claim if succeeds {
+    every again: Member {
+      every waiting: Member { not passes_over(before, due_day, place, again, waiting) }
+    }
+  }
+
+  claim if fails { identical(self, before) } else { has_given_way(before, self, due_day, place) }
+  claim every spot: Spot { @seats(spot) == old @seats(spot) }
+
+  (host, guest, due) = (copy @host(), copy @members[place], @due_day(in_diary))
+  if guest.hosted_on > due { fail OutOfTurn { again: guest, waiting: host } }
+
+  // If whoever was due is a guest by now, the host is someone who stepped in for a first turn.
+  last_turn = if @guests().any(other => other.hosted_on == due) { 0 } else { due }
+  if last_turn > 0 and @members[place + 1..].last_where(it => it.hosted_on == 0) is some(waiting) {
+    fail OutOfTurn { again: host, waiting }
+  }
+
+  @members[0] = Member { ..guest, hosted_on: host.hosted_on }
+  @members[place] = Member { ..host, hosted_on: last_turn }
+  @due_since = noted(due, host.hosted_on)
 }

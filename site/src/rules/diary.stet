@@ -28,6 +28,15 @@ pub fn Diary.lonely_cups(self) -> Int {
 
 pub fn Diary.shows_hosting(self, name: Str) -> Bool { @entries.any(entry => entry.hosts.has(name)) }
 
+// The last day on which someone is shown hosting, or 0 if there's none.
+pub fn Diary.last_hosted(self, name: Str) -> Size {
+  claim result == 0 or (result <= @entries.size and @entries[result - 1].hosts.has(name))
+  claim every i, entry in @entries { i < result or not entry.hosts.has(name) }
+
+  index = @entries.find_last_where(entry => entry.hosts.has(name)) else return 0
+  index + 1
+}
+
 // Whether the entry names everyone that it should for the game's day, and nobody else.
 pub spec fn Entry.is_true_of(self, game: Game) -> Bool {
   has_the_hosts = every name: Text {

@@ -3,7 +3,7 @@ import json { Json }
 import ./calendar { household_on, newcomers_by }
 import ./cast { Person }
 import ./chapters { Chapter }
-import ./circle { Member }
+import ./circle { Member, OutOfTurn }
 import ./diary { Diary, Entry, fits, names_no_stranger, true_entry_names_no_stranger }
 import ./fairness
 import ./grid { Spot }
@@ -36,7 +36,7 @@ pub fn Piece.left(self, chapter: Chapter, land: Land) -> Int? {
   supply + opening.of(chapter).ground.count(@square) - land.count(@square)
 }
 
-pub type Move = settle(Household, Spot) | build(Piece, Spot) | take_back(Spot)
+pub type Move = settle(Household, Spot) | build(Piece, Spot) | take_back(Spot) | choose_host(Spot)
 
 pub type Refusal =
   | season_over
@@ -47,6 +47,9 @@ pub type Refusal =
   | not_yours
   | has_company(Member)
   | would_split(Member, Member)
+  | not_a_season
+  | no_guest
+  | out_of_turn(OutOfTurn)
 
 pub type Game {
   pub readonly chapter: Chapter,
@@ -243,6 +246,7 @@ pub fn Game.after(self, move: Move) -> Game fails Refusal {
     :settle(household, spot) => @after_settling(household, spot)
     :build(piece, spot) => @after_building(piece, spot)
     :take_back(spot) => @after_taking_back(spot)
+    :choose_host(spot) => @after_choosing(spot)
   }
 }
 
@@ -314,6 +318,24 @@ fn Game.after_taking_back(self, spot: Spot) -> Game fails Refusal {
   }
 
   proof fairness.restoring_is_fair(@chapter, @place.land, spot)
+  Game { ..self, place }
+}
+
+fn Game.after_choosing(self, spot: Spot) -> Game fails Refusal {
+  proved require not @is_over()
+  spec move = Move.choose_host(spot)
+  claim if fails refusal { is_reason(refusal, self, move) }
+  claim if succeeds {
+    every refusal: Refusal { not is_reason(refusal, self, move) }
+  }
+
+  claim if succeeds { is_made(move, self, result) }
+
+  written = @diary else fail :not_a_season
+  (index, seat) = @place.find_guest(spot) else fail :no_guest
+  in_diary = written.last_hosted(@place.circles[index].host().household.name)
+  var place = @place
+  place.change_host(index, seat, in_diary) catch clash { fail :out_of_turn(clash) }
   Game { ..self, place }
 }
 

@@ -20,6 +20,7 @@ pub fn lineup(place: Neighborhood) -> List<Text> {
 pub fn settle(person: Person, spot: Str) -> Move { :settle(person.household(), at(spot)) }
 pub fn build(piece: Piece, spot: Str) -> Move { :build(piece, at(spot)) }
 pub fn take_back(spot: Str) -> Move { :take_back(at(spot)) }
+pub fn choose_host(spot: Str) -> Move { :choose_host(at(spot)) }
 
 // Makes each move on its day, and stops when so many days have ended.
 pub fn after_days(chapter: Chapter, moves: [(Int, Move)], days: Int) -> Game {

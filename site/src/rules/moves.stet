@@ -1,5 +1,7 @@
 // What README.md says of a move. Game.after is proved against this, so keep the two apart.
 import ./calendar
+import ./choosing { has_given_way, passes_over }
+import ./circle { Circle }
 import ./game { Game, Move, Piece, Refusal }
 import ./grid { Spot }
 import ./land { Land, Square }
@@ -30,12 +32,24 @@ pub spec fn is_reason(refusal: Refusal, game: Game, move: Move) -> Bool {
       and any circle in game.place.circles {
         circle.members.size > 1 and circle.members.has(member)
       }
+    (:not_a_season, :choose_host(_)) => not game.chapter.is_season()
+    (:no_guest, :choose_host(_)) => every circle in game.place.circles {
+      every place in 1..circle.members.size { circle.members[place].spot != spot }
+    }
+    (:out_of_turn(clash), :choose_host(_)) => any circle in game.place.circles {
+      any place in 1..circle.members.size {
+        circle.members[place].spot == spot
+          and passes_over(circle, due_day(game, circle), place, clash.again, clash.waiting)
+      }
+    }
+    (_, :choose_host(_)) => false
     (:would_split(a, b), _) => are_parted(game.place.circles, land_after(game, move), a, b)
     else => false
   }
 }
 
-// The one square has changed, and the households have done what that calls for.
+// The one square has changed, or the one circle's host, and the households have done what that
+// calls for.
 pub spec fn is_made(move: Move, before: Game, after: Game) -> Bool {
   (was, now) = (before.place, after.place)
   after.chapter == before.chapter
@@ -51,7 +65,23 @@ pub spec fn is_made(move: Move, before: Game, after: Game) -> Bool {
       ) and now.homes == was.homes.filter(home => home != spot)
       :build(_, _) | :take_back(_) =>
         have_looked(was.circles, now.circles, now.land, now.homes, 0) and now.homes == was.homes
+      :choose_host(spot) => has_chosen(before, now.circles, spot) and now.homes == was.homes
     }
+}
+
+// The guest at `spot` has changed places with their host, and the other circles are as they were.
+pub spec fn has_chosen(game: Game, after: [Circle], spot: Spot) -> Bool {
+  after.size == game.place.circles.size and any index, circle in game.place.circles {
+    after == game.place.circles.with_item_at(index, after[index])
+      and any place in 1..circle.members.size {
+        circle.members[place].spot == spot
+          and has_given_way(circle, after[index], due_day(game, circle), place)
+      }
+  }
+}
+
+pub spec fn due_day(game: Game, circle: Circle) -> Int {
+  circle.due_day(game.diary?.last_hosted(circle.host().household.name) else 0)
 }
 
 pub spec fn land_after(game: Game, move: Move) -> Land {
@@ -61,12 +91,13 @@ pub spec fn land_after(game: Game, move: Move) -> Land {
     :build(:yard, _) => :yard
     :build(:tree, _) => :tree
     :take_back(spot) => opening.of(game.chapter).ground.at(spot)
+    :choose_host(_) => return game.place.land
   })
 }
 
 pub spec fn square_of(move: Move) -> Spot {
   match move {
-    :settle(_, spot) | :build(_, spot) | :take_back(spot) => spot
+    :settle(_, spot) | :build(_, spot) | :take_back(spot) | :choose_host(spot) => spot
   }
 }
 

@@ -1,5 +1,6 @@
 // The land and the circles on it. Every change to either one goes through this file.
-import ./circle { Circle, Day, Member }
+import ./choosing { has_given_way, passes_over }
+import ./circle { Circle, Day, Member, OutOfTurn }
 import ./fairness { have_one_home_each }
 import ./grid { Spot }
 import ./hearing { are_outcomes, only_clears_homes, parts_no_others }
@@ -338,6 +339,49 @@ pub spec fn has_moved_out(
       and before[index].host().spot == spot
       and have_looked(before.without(index), after, land, homes, 0)
   }
+}
+
+// Which circle has a guest who lives at `spot`, and their place in its turns.
+pub fn Neighborhood.find_guest(self, spot: Spot) -> (Size, Size)? {
+  claim if result is some((index, place)) {
+    index < @circles.size
+      and 0 < place < @circles[index].members.size
+      and @circles[index].members[place].spot == spot
+  } else {
+    every circle in @circles {
+      every place in 1..circle.members.size { circle.members[place].spot != spot }
+    }
+  }
+
+  for index, circle in @circles {
+    place = circle.guests().find_where(guest => guest.spot == spot) else continue
+    return (index, place + 1)
+  }
+
+  none
+}
+
+// Has the guest at `place` host the circle at `index` today.
+pub fn Neighborhood.change_host(edit self, index: Size, place: Size, in_diary: Size) {
+  proved require index < @circles.size and 0 < place < @circles[index].members.size
+  spec before = old @circles
+  spec due = before[index].due_day(in_diary)
+  claim if fails OutOfTurn { again, waiting } {
+    passes_over(before[index], due, place, again, waiting)
+  }
+
+  claim if succeeds {
+    every again: Member {
+      every waiting: Member { not passes_over(before[index], due, place, again, waiting) }
+    }
+  }
+
+  claim if succeeds { has_given_way(before[index], @circles[index], due, place) }
+  claim @circles.size == before.size and @circles == before.with_item_at(index, @circles[index])
+  claim @land == old @land and @homes == old @homes and @day == old @day
+  claim has_same_households(before, @circles)
+
+  @circles[index].give_way(place, in_diary)
 }
 
 // It's a day later, the turn has moved on in every circle, and nothing else has changed.

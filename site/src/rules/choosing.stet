@@ -1,0 +1,50 @@
+// What README.md says of choosing a host. Circle.give_way is proved against this, so keep the two
+// apart. In all of it, `due` is the day on which whoever was due to host today last did.
+import ./circle { Circle, Member }
+
+// The day on which the member at `place` last hosted, not counting today, or 0 if they haven't.
+pub spec fn last_turn(circle: Circle, due: Int, place: Size) -> Int {
+  require place < circle.members.size
+
+  if place > 0 { return circle.members[place].hosted_on }
+  has_stepped_in = any i in 1..circle.members.size { circle.members[i].hosted_on == due }
+  if has_stepped_in { 0 } else { due }
+}
+
+// Where the member at `place` stands once the host and the guest at `chosen` have changed places.
+pub spec fn swapped(place: Size, chosen: Size) -> Size {
+  if place == 0 { chosen } else if place == chosen { 0 } else { place }
+}
+
+// Whether the choice would have one member host again while another, who hasn't since, still waits.
+// Whoever was due today may go ahead of a newcomer, as they would have with no choice at all.
+pub spec fn passes_over(
+  circle: Circle,
+  due: Int,
+  chosen: Size,
+  again: Member,
+  waiting: Member,
+) -> Bool {
+  any a in 0..circle.members.size {
+    any b in 0..circle.members.size {
+      circle.members[a] == again
+        and circle.members[b] == waiting
+        and swapped(a, chosen) < swapped(b, chosen)
+        and last_turn(circle, due, a) > last_turn(circle, due, b)
+        and not (a == chosen and last_turn(circle, due, a) == due)
+    }
+  }
+}
+
+// The two have changed places, nobody else has moved, and nobody has gained or lost an earlier
+// turn.
+pub spec fn has_given_way(before: Circle, after: Circle, due: Int, chosen: Size) -> Bool {
+  chosen < before.members.size == after.members.size
+    and after.host().hosted_on == before.host().hosted_on
+    and (after.due_since else 0) == due
+    and every i, member in before.members {
+      after.members[swapped(i, chosen)].household == member.household
+        and after.members[swapped(i, chosen)].spot == member.spot
+        and last_turn(after, due, swapped(i, chosen)) == last_turn(before, due, i)
+    }
+}
