@@ -47,6 +47,15 @@ pub fn settle_unheard(tab: BrowserTab, plots: [Str]) {
 
 pub fn caption(tab: BrowserTab) -> Text { tab.texts(css(".caption"))[0] }
 pub fn tally(tab: BrowserTab) -> Text { tab.texts(css(".tally"))[0] }
+pub fn pages(tab: BrowserTab) -> List<Text> { tab.texts(css(".diary li p")) }
+pub fn yet_to_host(tab: BrowserTab) -> Text { tab.texts(css(".yet-to-host"))[0] }
+
+// What each circle's card says, apart from its buttons.
+pub fn circles(tab: BrowserTab) -> List<Text> {
+  tab.texts(css(".circle > :not(.host-choice)")).chunks(3).map(parts => parts.join(" "))
+}
+
+pub fn host_button(name: Str) -> Text { "Have {name} host today" }
 
 pub fn end_days(tab: BrowserTab, count: Int) {
   for _ in 0..count { tab.click("End day") }

@@ -1,8 +1,11 @@
 // The panels beside the map: the story so far, who's moving in, who's alone, and the circles.
+import ./clock
 import ./people { HourIcon, Resident }
 import ./play
 import ./pointing
 import ./rules/circle { Circle }
+import ./rules/game { Game }
+import ./rules/grid { Spot }
 import ./words
 
 pub view Story() {
@@ -92,6 +95,10 @@ pub view Circles() {
     <h3>"Coffee circles"</h3>
     if @circles.is_empty() {
       <p class="muted">"There are none yet. It only takes two."</p>
+    } else if play.game.chapter.is_season() {
+      <p class="how-to-choose">
+        <small>"Pick a guest's name to have them host today instead."</small>
+      </p>
     }
     <ul>
       for i, circle in @circles key i { <CircleCard circle={circle}/> }
@@ -104,5 +111,37 @@ view CircleCard(circle: Circle) {
     <span class="when"><HourIcon hour={circle.hour()}/>{circle.hour().label}</span>
     <strong>"{circle.host().household.name} hosts today"</strong>
     <small>"Then {words.names(circle.guests())}"</small>
+    if play.game.chapter.is_season() { <HostChoice circle={circle}/> }
   </li>
+}
+
+// The names keep their places as the turns change, so the focus stays put, and a second press of
+// the same one does nothing.
+view HostChoice(circle: Circle) {
+  <div class="host-choice" role="group" aria-label="Today's host {circle.hour().phrase}">
+    for member in circle.members.sorted_by(it => it.household.name[..]) key member.spot {
+      is_host = member.spot == circle.host().spot
+      <button
+        class.barred={not is_host and not can_host(play.game, member.spot)}
+        aria-label="Have {member.household.name} host today"
+        aria-pressed={is_host}
+        on.click={if not is_host { choose_host(member.spot) }}
+      >
+        {member.household.name}
+      </button>
+    }
+  </div>
+}
+
+fn can_host(game: Game, spot: Spot) -> Bool {
+  _ = game.after(:choose_host(spot)) catch _ { return false }
+  true
+}
+
+fn choose_host(spot: Spot) {
+  if not play.choose_host(spot) { return }
+
+  // A preview would hide who now hosts.
+  pointing.clear()
+  clock.stop()
 }

@@ -95,6 +95,19 @@ pub fn use_tool(spot: Spot) {
   step_to(after, reports.describe_move(@game.place, after.place, move, :will))
 }
 
+// Returns whether the choice was made.
+pub fn choose_host(spot: Spot) -> Bool {
+  move = Move.choose_host(spot)
+  after = @game.after(move) catch refusal {
+    refuse(refusal)
+    return false
+  }
+
+  @chosen_spot = none
+  step_to(after, reports.describe_move(@game.place, after.place, move, :will))
+  @news?.is_refusal == false
+}
+
 pub fn start_over() {
   step_to(Game(@chapter), started_over)
   (@chosen_tool, @chosen_newcomer, @chosen_spot) = (:home, none, none)

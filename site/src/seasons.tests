@@ -1,17 +1,15 @@
 import test_tabs { BrowserTab, css, open_tab, wait }
 import ./helpers {
-  caption, end_days, open_bega, restart, settle, settle_unheard, square, tally, use,
+  caption, circles, end_days, open_bega, pages, restart, settle, settle_unheard, square, tally, use,
+  yet_to_host,
 }
 
 with test_tabs
 
 // The lonely cups so far, and those that today would add.
 fn cups(tab: BrowserTab) -> List<Text> { tab.texts(css(".standings dd")) }
-fn pages(tab: BrowserTab) -> List<Text> { tab.texts(css(".diary li p")) }
-fn circles(tab: BrowserTab) -> List<Text> { tab.texts(css(".circle")) }
 fn alone(tab: BrowserTab) -> List<Text> { tab.texts(css(".lonely strong")) }
 fn waiting(tab: BrowserTab) -> List<Text> { tab.texts(css(".newcomers strong")) }
-fn yet_to_host(tab: BrowserTab) -> Text { tab.texts(css(".yet-to-host"))[0] }
 
 test "Bega opens on day 1 of 7 with its whole calendar, and chapter 7 has none of that" {
   tab = open_bega()

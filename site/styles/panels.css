@@ -78,6 +78,28 @@
   background: var(--hour);
 }
 
+/* In a season, a card also has a row of names to choose the host from. */
+.circle:has(.host-choice) .when { grid-row: span 3 }
+.panels .how-to-choose { margin: -.3rem 0 .4rem }
+.host-choice { display: flex; flex-wrap: wrap; gap: .3rem; padding: 0 .4rem .5rem 0 }
+
+.host-choice button {
+  height: 1.9rem;
+  min-height: 0;
+  padding: 0 .6rem;
+  border: 1px solid var(--hour);
+  border-radius: 2rem;
+  font-size: .82rem;
+  background: var(--sheet);
+}
+
+.host-choice [aria-pressed=true] { color: var(--on-hour); background: var(--hour) }
+.host-choice .barred { border: 1px dashed var(--faint); color: var(--muted-foreground) }
+
+@media (pointer: coarse) {
+  .host-choice button { height: 2.75rem; padding: 0 .8rem }
+}
+
 /* The open land has a long line of newcomers. Half a card shows that it scrolls. */
 .newcomers ul { max-height: 23.4rem; overflow-y: auto }
 
