@@ -1,4 +1,4 @@
-import test_tabs { BrowserTab, css, open_tab }
+import test_tabs { BrowserTab, css, open_blank_tab, open_tab }
 
 // The transform of something that's drawn on the square with this name, such as "C4".
 pub fn on_square(name: Str) -> Text {
@@ -65,5 +65,14 @@ pub fn open_bega() -> BrowserTab {
   tab = open_tab("/")
   tab.set_frame_rate(4)
   tab.click("8")
+  tab
+}
+
+pub fn open_phone() -> BrowserTab {
+  tab = open_blank_tab()
+  tab.add_touch_screen()
+  tab.resize(360, 740)
+  tab.visit("/")
+  tab.set_frame_rate(4)
   tab
 }

@@ -1,14 +1,15 @@
 // Choosing today's host, from the circles' cards.
-import test_tabs { BrowserTab, css, open_tab }
+import test_tabs { BrowserTab, css, open_tab, wait }
 import ./helpers {
-  caption, circles, end_days, host_button, open_bega, pages, settle, settle_unheard, squares_with,
-  use, yet_to_host,
+  caption, circles, end_days, host_button, open_bega, open_phone, pages, settle, settle_unheard,
+  square, squares_with, use, yet_to_host,
 }
 
 with test_tabs
 
 fn choose(tab: BrowserTab, name: Str) { tab.click(host_button(name)) }
 fn hosts(tab: BrowserTab) -> List<Text> { tab.texts(css(".circle [aria-pressed=true]")) }
+fn refusals(tab: BrowserTab) -> List<Text> { tab.texts(css(".refused-choice")) }
 fn saved(tab: BrowserTab) -> Text? { tab.stored(:local, "coffee") }
 
 test "a chosen guest hosts at once, through Undo and a reload, and only the last choice counts" {
@@ -137,4 +138,69 @@ test "two tabs build on each other's choices, and one that missed a move makes n
   choose(one, "Tigist")
   expect circles(one)[0] == "Morning Dawit hosts today Then Tigist and Selam"
   expect caption(one) == "This chapter has changed in another tab. Have a look, and try again."
+  expect refusals(one) == [caption(one)]
+}
+
+test "two newcomers can share a circle and both host, and once it's over the season says so" {
+  set_time_limit(120s)
+  tab = open_bega()
+  use(tab, "Gate", ["E8"])
+  settle(tab, "Selam", "D4")
+  end_days(tab, 1)
+  settle(tab, "Yonas", "D7")
+  end_days(tab, 1)
+  use(tab, "Take back", ["E8"])
+  use(tab, "Gate", ["F3"])
+  end_days(tab, 2)
+  settle(tab, "Lensa", "M3")
+  end_days(tab, 1)
+  use(tab, "Home", ["B4", "G4"])
+  choose(tab, "Hana")
+  expect refusals(tab)
+    == ["That would have Tigist host again before Tesfaye has had a turn. Choose Tesfaye first."]
+  is_chosen = each(true, false)
+  if is_chosen { choose(tab, "Tesfaye") }
+  end_days(tab, 2)
+  expect tab.is_visible("Nobody drinks alone") == is_chosen and refusals(tab) == []
+  (diary, closed) = (pages(tab), saved(tab))
+  choose(tab, if is_chosen { "Tigist" } else { "Tesfaye" })
+  expect refusals(tab) == ["The season is over. Undo or start over to play on."]
+  expect hosts(tab)[0] == "Hana" and pages(tab) == diary and saved(tab) == closed
+}
+
+test "a finger can choose, which drops the tapped square" {
+  tab = open_phone()
+  tab.tap("9")
+  tab.tap("Tree")
+  tab.tap(square("G6"))
+  wait(1s)
+  expect tab.is_visible("Build here")
+  tab.tap(host_button("Meron"))
+  expect circles(tab).has("Afternoon Meron hosts today Then Almaz")
+  expect not tab.is_visible("Build here") and tab.count(css(".squares .chosen")) == 0
+  expect tab.attribute(square("G6"), "aria-label") == "G6, Rough grass"
+  expect tab.attribute("Tree", "aria-description") == "1 left"
+  expect tab.bounding_boxes(css(".host-choice button"))
+    .all(box => min(box.width, box.height) >= 40.0)
+  expect not tab.overflows_horizontally(css("html, .circle"))
+}
+
+test "a refusal can be read wherever the card is in the window, and keeps the tapped square" {
+  set_time_limit(120s)
+  tab = open_phone()
+  tab.tap("8")
+  tab.tap("End day")
+  tab.tap(square("D4"))
+  wait(1s)
+  tab.resize(each(360, 1280), 740)
+  name = each("Tigist", "Kebede")
+  tab.focus(host_button(name))
+  tab.scroll_by(host_button(name), 0.0, tab.bounding_box(host_button(name)).y - each(5.0, 690.0))
+  wait(1s)
+  before = tab.bounding_boxes(css(".circle"))
+  tab.tap(host_button(name))
+  reason = tab.bounding_box(css(".refused-choice"))
+  expect refusals(tab)[0].starts_with("{name} can't host again")
+  expect 0.0 <= reason.y and reason.y + reason.height <= 740.0
+  expect tab.bounding_boxes(css(".circle")) == before and tab.is_visible("Build here")
 }

@@ -103,6 +103,9 @@ pub view Circles() {
     <ul>
       for i, circle in @circles key i { <CircleCard circle={circle}/> }
     </ul>
+    if play.news is some(news) and news.is_for_cards {
+      <p class="refused-choice" role="alert">{news.text}</p>
+    }
   </section>
 }
 

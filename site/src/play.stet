@@ -10,7 +10,9 @@ import ./rules/household { Household }
 import ./rules/progress { Progress }
 
 pub type Tool = home | build(Piece) | take_back
-pub data News { text: Text, is_refusal: Bool = false }
+
+// `is_for_cards` marks a refused choice of host, which is told beside the circles' cards too.
+pub data News { text: Text, is_refusal: Bool = false, is_for_cards: Bool = false }
 
 // The moves that this tab has made in a chapter, and the game as it left it.
 data Trail { history: undo.History<Game>, latest: Game }
@@ -90,22 +92,24 @@ pub fn move_for(tool: Tool, newcomer: Household?, spot: Spot) -> Move? {
 pub fn use_tool(spot: Spot) {
   @chosen_spot = none
   if @game.is_over() { return refuse(:season_over) }
-  move = move_for(@tool, @newcomer, spot) else return refuse(:not_waiting)
-  after = @game.after(move) catch refusal { return refuse(refusal) }
-  step_to(after, reports.describe_move(@game.place, after.place, move, :will))
+  make(move_for(@tool, @newcomer, spot) else return refuse(:not_waiting))
 }
 
 // Returns whether the choice was made.
 pub fn choose_host(spot: Spot) -> Bool {
-  move = Move.choose_host(spot)
-  after = @game.after(move) catch refusal {
-    refuse(refusal)
+  make(:choose_host(spot))
+  if edit @news is some(told) and told.is_refusal {
+    told.is_for_cards = true
     return false
   }
 
   @chosen_spot = none
+  true
+}
+
+fn make(move: Move) {
+  after = @game.after(move) catch refusal { return refuse(refusal) }
   step_to(after, reports.describe_move(@game.place, after.place, move, :will))
-  @news?.is_refusal == false
 }
 
 pub fn start_over() {

@@ -1,16 +1,9 @@
-import test_tabs { BrowserTab, css, open_blank_tab, open_tab, wait }
-import ./helpers { caption, restart, settle, settle_unheard, square, squares_with, tally, use }
+import test_tabs { BrowserTab, css, open_tab, wait }
+import ./helpers {
+  caption, open_phone, restart, settle, settle_unheard, square, squares_with, tally, use,
+}
 
 with test_tabs
-
-fn open_phone() -> BrowserTab {
-  tab = open_blank_tab()
-  tab.add_touch_screen()
-  tab.resize(360, 740)
-  tab.visit("/")
-  tab.set_frame_rate(4)
-  tab
-}
 
 fn double_tap(tab: BrowserTab, name: Str) {
   tab.tap(square(name))

@@ -81,12 +81,12 @@
 /* In a season, a card also has a row of names to choose the host from. */
 .circle:has(.host-choice) .when { grid-row: span 3 }
 .panels .how-to-choose { margin: -.3rem 0 .4rem }
-.host-choice { display: flex; flex-wrap: wrap; gap: .3rem; padding: 0 .4rem .5rem 0 }
+.host-choice { display: flex; flex-wrap: wrap; gap: .25rem; padding: 0 .3rem .5rem 0 }
 
 .host-choice button {
   height: 1.9rem;
   min-height: 0;
-  padding: 0 .6rem;
+  padding: 0 .5rem;
   border: 1px solid var(--hour);
   border-radius: 2rem;
   font-size: .82rem;
@@ -99,6 +99,23 @@
 @media (pointer: coarse) {
   .host-choice button { height: 2.75rem; padding: 0 .8rem }
 }
+
+/* The caption may be a screen away. This follows the cards, but never leaves the window's bottom. */
+.panels .refused-choice {
+  position: sticky;
+  bottom: .5rem;
+  z-index: 2;
+  margin-top: .4rem;
+  padding: .5rem .7rem;
+  border-radius: var(--radius);
+  font-size: .9rem;
+  line-height: 1.35;
+  color: #fff;
+  background: #a5352a;
+}
+
+/* Tab brings a name out from under it. */
+.circles:has(.refused-choice) button { scroll-margin-bottom: 5rem }
 
 /* The open land has a long line of newcomers. Half a card shows that it scrolls. */
 .newcomers ul { max-height: 23.4rem; overflow-y: auto }
