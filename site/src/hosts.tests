@@ -1,8 +1,8 @@
 // Choosing today's host, from the circles' cards.
 import test_tabs { BrowserTab, css, open_tab, wait }
 import ./helpers {
-  caption, circles, end_days, host_button, open_bega, open_phone, pages, settle, settle_unheard,
-  square, squares_with, use, yet_to_host,
+  caption, circles, end_days, host_button, open_bega, open_phone, pages, restart, settle,
+  settle_unheard, square, squares_with, use, yet_to_host,
 }
 
 with test_tabs
@@ -104,6 +104,17 @@ test "a choice that's out of turn is refused, and is no step for Undo" {
   expect saved(tab) == before and tab.is_visible("Stop")
   tab.click("Undo")
   expect tab.is_visible("Day 1 of 7")
+}
+
+test "Redo says who hosts, and tells choosing back from starting over" {
+  tab = open_bega()
+  for name in ["Dawit", "Tigist", "Dawit"] { choose(tab, name) }
+  restart(tab)
+  for _ in 0..3 { tab.click("Undo") }
+  for told in ["Tigist will host today", "Dawit will host today", "The chapter starts over."] {
+    tab.click("Redo")
+    expect caption(tab).starts_with(told)
+  }
 }
 
 test "pressing a name twice chooses once" {

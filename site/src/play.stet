@@ -14,8 +14,12 @@ pub type Tool = home | build(Piece) | take_back
 // `is_for_cards` marks a refused choice of host, which is told beside the circles' cards too.
 pub data News { text: Text, is_refusal: Bool = false, is_for_cards: Bool = false }
 
+// A game, and what Redo says on coming back to it. An End day, a Start over or a choice of host
+// mustn't pass without a word, and the game alone doesn't show which of them led to it.
+data Stage { game: Game, retold: Text? = none }
+
 // The moves that this tab has made in a chapter, and the game as it left it.
-data Trail { history: undo.History<Game>, latest: Game }
+data Trail { history: undo.History<Stage>, latest: Stage }
 
 const save_key = "coffee"
 const started_over = "The chapter starts over. Until you reload, Undo will bring back what you had."
@@ -34,14 +38,14 @@ pub live game = @saved.value.game(@chapter)
 pub live won_chapters = @saved.value.won
 
 // If another tab has changed the chapter since, Undo would erase its work.
-live history = if @trails.get(@chapter) is some(trail) and trail.latest == @game {
-  trail.history
+live trail = if @trails.get(@chapter) is some(own) and own.latest.game == @game {
+  own
 } else {
-  undo.History<Game>.new(max_steps: 200)
+  Trail { history: undo.History<Stage>.new(max_steps: 200), latest: Stage { game: @game } }
 }
 
-pub live can_undo = @history.can_undo()
-pub live can_redo = @history.can_redo()
+pub live can_undo = @trail.history.can_undo()
+pub live can_redo = @trail.history.can_redo()
 pub live can_start_over = @game != Game(@chapter)
 
 pub var news: News? = none
@@ -109,11 +113,12 @@ pub fn choose_host(spot: Spot) -> Bool {
 
 fn make(move: Move) {
   after = @game.after(move) catch refusal { return refuse(refusal) }
-  step_to(after, reports.describe_move(@game.place, after.place, move, :will))
+  report = reports.describe_move(@game.place, after.place, move, :will)
+  step_to(after, report, is_retold: move is :choose_host(_))
 }
 
 pub fn start_over() {
-  step_to(Game(@chapter), started_over)
+  step_to(Game(@chapter), started_over, is_retold: true)
   (@chosen_tool, @chosen_newcomer, @chosen_spot) = (:home, none, none)
 }
 
@@ -121,7 +126,7 @@ pub fn start_over() {
 pub fn next_day() {
   var tomorrow = copy @game
   tomorrow.next_day()
-  keep(tomorrow, copy @history, reports.describe_day(tomorrow.place))
+  keep(Stage { game: tomorrow }, copy @trail.history, reports.describe_day(tomorrow.place))
 }
 
 // In a season it is one, and only the player ends it.
@@ -130,38 +135,31 @@ pub fn end_day() {
   if @game.is_over() { return refuse(:season_over) }
   var tomorrow = copy @game
   tomorrow.next_day()
-  step_to(tomorrow, reports.describe_morning(@game, tomorrow))
+  step_to(tomorrow, reports.describe_morning(@game, tomorrow), is_retold: true)
 }
 
 pub fn undo_move() {
   @chosen_spot = none
-  var earlier = copy @game, steps = copy @history
+  var earlier = copy @trail.latest, steps = copy @trail.history
   if steps.undo(edit earlier) { keep(earlier, steps, none) }
 }
 
 pub fn redo_move() {
   @chosen_spot = none
-  var later = copy @game, steps = copy @history
-  if not steps.redo(edit later) { return }
-
-  // Redo can repeat an End day or a Start over, which mustn't pass without a word.
-  if (later.diary?.entries.size else 0) > (@game.diary?.entries.size else 0) {
-    return keep(later, steps, reports.describe_morning(@game, later))
-  }
-
-  keep(later, steps, if later == Game(@chapter) { started_over } else { none })
+  var later = copy @trail.latest, steps = copy @trail.history
+  if steps.redo(edit later) { keep(later, steps, later.retold) }
 }
 
-fn step_to(next: Game, report: Str) {
-  var steps = copy @history
-  steps.record(@game)
-  keep(next, steps, report)
+fn step_to(next: Game, report: Str, is_retold: Bool) {
+  var steps = copy @trail.history
+  steps.record(@trail.latest)
+  keep(Stage { game: next, retold: if is_retold { report } else { none } }, steps, report)
 }
 
 // A tab that was frozen may have missed a save. It then takes up the newer game instead.
-fn keep(next: Game, take steps: undo.History<Game>, report: Str?) {
+fn keep(next: Stage, take steps: undo.History<Stage>, report: Str?) {
   seen = copy @game
-  if change_save(it => it.keep(seen, next)) {
+  if change_save(it => it.keep(seen, next.game)) {
     @trails[@chapter] = Trail { history: steps, latest: next }
     @news = report.map(text => News { text })
   } else {
