@@ -86,6 +86,7 @@ view Map(place: Neighborhood, on.key_at: Spot) {
     if pointing.featured is some(home) {
       <NearHomes land={pointing.previewed_place.land} from={home}/>
     }
+    <LoneCups place={place}/>
     <Squares on.key_at={on.key_at(value)}/>
   </svg>
 }
@@ -100,16 +101,18 @@ view Ghost() {
 }
 
 view Marks(place: Neighborhood) {
-  for circle in place.circles key circle.host().spot {
-    if circle.is_alone() and pointing.would_have_company(circle.host().spot) { continue }
-    <g
-      class={if circle.is_alone() { "alone" } else { "hosting" }}
-      transform={centered_on(circle.host().spot)}
-    >
-      if circle.is_alone() { <LoneCup/> } else { <Smoke/> }
-    </g>
+  for circle in place.circles if not circle.is_alone() key circle.host().spot {
+    <g class="hosting" transform={centered_on(circle.host().spot)}><Smoke/></g>
   }
   for member in place.members() key member.spot {
     <g transform={centered_on(member.spot)}><Lamplight/><NameTag household={member.household}/></g>
+  }
+}
+
+// These are drawn last, so that no smoke, lamp or ring can hide one.
+view LoneCups(place: Neighborhood) {
+  for member in place.drinking_alone() key member.spot {
+    if pointing.would_have_company(member.spot) { continue }
+    <g class="alone" transform={centered_on(member.spot)}><LoneCup/></g>
   }
 }

@@ -1,5 +1,5 @@
-import test_tabs { css, open_tab }
-import ./helpers { on_square, settle, squares_with }
+import test_tabs { BrowserTab, css, open_tab, wait }
+import ./helpers { on_square, settle, square, squares_with }
 
 with test_tabs
 
@@ -15,6 +15,50 @@ test "smoke marks the host, and a single cup marks whoever drinks alone" {
   tab = open_tab("/")
   expect squares_with(tab, "hosting") == ["C3"] and tab.count(css(".map .smoke")) == 1
   expect squares_with(tab, "alone") == ["L2", "J8"] and tab.count(css(".map .lone-cup")) == 2
+}
+
+// No cup touches a name or its hours, or another cup, or the map's edge, and nothing but the
+// squares' outlines is drawn after the cups.
+fn expect_clear_cups(tab: BrowserTab, count: Int) {
+  expect tab.count(css(".map .alone ~ :not(.alone, .squares)")) == 0
+  (map, cups) = (tab.bounding_box(css(".map")), tab.bounding_boxes(css(".map .lone-cup")))
+  names = tab.bounding_boxes(css(".map .name-tag"))
+  expect cups.size == count
+  for cup in cups {
+    expect not names.any(name => name.overlaps(cup))
+    expect cups.count(other => other.overlaps(cup)) == 1
+    expect map.x <= cup.x and cup.x + cup.width <= map.x + map.width
+  }
+}
+
+test "when Kiremt opens, all four red cups can be seen whole, and so can the names" {
+  tab = open_tab("/")
+  tab.resize(each(360, 1280), 740)
+  tab.click("10")
+  expect squares_with(tab, "alone") == ["A1", "D5", "D6", "K8"]
+  expect_clear_cups(tab, 4)
+}
+
+test "a red cup keeps clear with homes all round it, and at the map's edge" {
+  set_time_limit(120s)
+  tab = open_tab("/")
+  tab.click("7")
+
+  // Bekele is in the middle, Meron is cut off beside him, and Kebede is at the right-hand edge,
+  // below Dawit.
+  for (name, plot) in [
+    ("Bekele", "C8"), ("Tigist", "C7"), ("Almaz", "C9"), ("Tolosa", "B8"), ("Meron", "D8"),
+    ("Zehara", "D7"), ("Dawit", "N2"), ("Kebede", "N3"),
+  ] {
+    settle(tab, name, plot)
+  }
+
+  tab.click(square("C9"))
+  expect squares_with(tab, "alone") == ["N2", "N3", "C8", "D8"]
+  for _ in 0..6 {
+    wait(400ms)
+    expect_clear_cups(tab, 4)
+  }
 }
 
 test "a name tag has the household's name and free hours" {

@@ -37,5 +37,5 @@
 .reach text { font-size: 17px; font-weight: 700; text-anchor: middle; fill: var(--coffee) }
 .featured rect { fill: none; stroke: var(--coffee); stroke-width: 3 }
 .near rect { fill: var(--coffee); stroke: #fffaf0; stroke-width: 1.5 }
-.near text { font-size: 11.5px; font-weight: 700; text-anchor: middle; fill: #fffaf0 }
+.near text { font-size: 11px; font-weight: 700; text-anchor: middle; fill: #fffaf0 }
 .to-be-built { opacity: .8 }

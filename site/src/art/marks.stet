@@ -38,9 +38,10 @@ const curls = [
   "M1-4c-6-10 8-15 3-25s-3-15 4-14s5 9 0 7",
 ]
 
-// One cup, and nobody to share it with.
+// One cup, and nobody to share it with. Even as it bobs, it fits between its own home's name and
+// that of a home on the square above.
 pub view LoneCup() {
-  <g class="lone-cup" transform="translate(17 -38)">
+  <g class="lone-cup" transform="translate(18 -12) scale(.92)">
     <g>
       <path class="bubble" d="M-6 12.6A14 14 0 1 0-11.5 8L-13 17Z"/>
       <path class="cup" d="M-7-1H7q0 8-5 8h-4q-5 0-5-8Z"/>

@@ -31,8 +31,8 @@ pub view NearHomes(land: Land, from: Spot) {
   for spot in every_spot if spot != from and land.at(spot) == :home {
     walk = @found[spot] else continue
     <g class="near" transform={centered_on(spot)}>
-      <rect x="-32" y="-31" width="44" height="19" rx="9.5"/>
-      <text x="-10" y="-17.5">"{walk.minutes} min"</text>
+      <rect x="-33" y="-31" width="40" height="19" rx="9.5"/>
+      <text x="-13" y="-17.5">"{walk.minutes} min"</text>
     </g>
   }
 }
