@@ -25,6 +25,7 @@ pub view Help() {
       <Rules/>
       <Walking/>
       <Seasons/>
+      <Choosing/>
       <h3>"On a touch screen"</h3>
       <p>"Tap a square to see what would happen, and then press the button under the map."</p>
       <h3>"Keys"</h3>
@@ -93,7 +94,27 @@ view Seasons() {
     </li>
     <li>
       "To win, end the last day with no lonely cup, and with everyone in the diary as a host, even "
-      "those who have left. A newcomer's turn comes after those who are still waiting for their first."
+      "those who have left. A newcomer's turn comes after those who are still waiting for their first, "
+      "unless you choose them sooner."
+    </li>
+  </ul>
+}
+
+view Choosing() {
+  <h3>"Choosing today's host"</h3>
+  <ul>
+    <li>
+      "In a season, pick a guest's name on a circle's card to have them host today. Click it, tap it, "
+      "or Tab to it and press Enter. They change places with the host, and nobody else moves."
+    </li>
+    <li>
+      "It costs nothing, and you can choose again until the day ends. Only the last choice counts as "
+      "hosting, and the turns go on from the new order."
+    </li>
+    <li>
+      "Everyone still hosts once before anyone hosts twice. So you can't bring forward a guest who "
+      "has already hosted the circle, or put a host who has ahead of someone who hasn't. A name "
+      "with a dashed outline would be refused, and picking it says why."
     </li>
   </ul>
 }

@@ -40,3 +40,10 @@ test "the guide explains the seasons, and has their name for the key that ends a
   expect tab.is_visible("Seasons") and tab.has_text(css(".guide"), "one lonely cup")
   expect tab.has_text(css(".shortcuts"), "End day") and not tab.has_text(css(".guide"), "Next day")
 }
+
+test "the guide explains choosing a host, and the rule that limits it" {
+  tab = open_tab("/")
+  tab.click("How to play")
+  expect tab.is_visible("Choosing today's host")
+  expect tab.has_text(css(".guide"), "Everyone still hosts once before anyone hosts twice.")
+}

@@ -214,7 +214,7 @@ const bega = Plan {
   story: "Bega is the dry season, when the roads are good and people come and go. Now every day "
     + "counts. Read the calendar before you build, leave nobody alone, and see that everyone hosts.",
   hint: "Tigist will need Selam once Dawit's hours change, and the gate is free to move after Tolosa "
-    + "has gone. Hana and Tesfaye have only one day to host in, so they can't share a circle.",
+    + "has gone. If Hana and Tesfaye share a circle, choose one of them to host on day 6.",
   drawing: """
     *.#######.~..*
     ..#B:#C:#.~...
@@ -279,8 +279,8 @@ const kiremt = Plan {
   title: "Kiremt",
   story: "Kiremt brings the big rains. Two swollen streams cut the sefer in three, and dry plots "
     + "are fewer than the people who'll need them. Think who has to have each one in the end.",
-  hint: "Yonas won't stay long enough to host a large circle. Keep Chaltu's plot for Tesfaye, the "
-    + "one beside Almaz for Hagos, and a seat in Almaz's circle for Kebede.",
+  hint: "Yonas won't stay long, so in a large circle, choose him to host. Keep Chaltu's plot for "
+    + "Tesfaye, the one beside Almaz for Hagos, and a seat in Almaz's circle for Kebede.",
   drawing: """
     A.o.~*...~####
     ....~.EoF~#I:J

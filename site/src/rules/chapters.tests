@@ -2,7 +2,7 @@
 import ./calendar
 import ./game { Game, Move }
 import ./grid { Spot }
-import ./helpers { after_days, at, build, settle, take_back, winning }
+import ./helpers { after_days, at, build, choose_host, settle, take_back, winning }
 import ./land { Land }
 import ./opening
 import ./walks
@@ -126,4 +126,9 @@ test "in Kiremt, a home that has company at once costs a turn, a circle or a plo
     game = after_days(:kiremt, kiremt_with(person, plot), days)
     expect game.diary?.lonely_cups() == 0 and game.today().alone.has(lonely)
   }
+}
+
+test "as its hint says, Kiremt can be won with Yonas in the large circle, if he's chosen in time" {
+  moves = kiremt_with(:yonas, "H2") + [(each(2, 3, 4), choose_host("H2"))]
+  expect after_days(:kiremt, moves, 12).is_won()
 }
