@@ -44,6 +44,7 @@ pub Circle is Json
 
 pub fn Circle.of_one(household: Household, spot: Spot, today: Day) -> Circle {
   claim result.members == [Member { household, spot, hosted_on: today }]
+  claim result.due_since == 0 or (result.due_since is none and today == 1)
 
   Circle { members: [Member { household, spot, hosted_on: today }], due_since: noted(0, today) }
 }
@@ -95,7 +96,7 @@ pub fn Circle.has_time_for(self, household: Household) -> Bool {
 // The newcomer stands behind those who haven't yet hosted, and ahead of those who have. The others
 // keep their order.
 pub spec fn Circle.has_added(self, before: Circle, newcomer: Member) -> Bool {
-  any place in 1..=before.members.size {
+  @due_since == before.due_since and any place in 1..=before.members.size {
     @members == before.members[..place] + [newcomer] + before.members[place..]
       and every i in 1..before.members.size { (before.members[i].hosted_on == 0) == (i < place) }
   }
@@ -126,6 +127,7 @@ pub spec fn Circle.has_lost(self, before: Circle, place: Size) -> Bool {
   rest = before.members.without(place)
   rest.size > 0
     and @members == [Member { ..rest[0], hosted_on: before.host().hosted_on }] + rest[1..]
+    and @due_since == if place == 0 { some(rest[0].hosted_on) } else { before.due_since }
 }
 
 pub fn Circle.see_off(edit self, place: Size) {
@@ -156,6 +158,7 @@ pub fn Circle.reschedule(edit self, place: Size, household: Household) -> Bool {
   }
 
   claim if result { @members == changed } else { identical(self, old self) }
+  claim @due_since == old @due_since
   claim every spot: Spot { @seats(spot) == old @seats(spot) }
 
   var members = @members
@@ -172,6 +175,7 @@ pub fn Circle.reschedule(edit self, place: Size, household: Household) -> Bool {
 pub spec fn Circle.follows(self, yesterday: Circle, today: Day) -> Bool {
   line = yesterday.members[1..] + [yesterday.members[0]]
   @members == [Member { ..line[0], hosted_on: today }] + line[1..]
+    and @due_since == if line.size > 1 { some(line[0].hosted_on) } else { yesterday.due_since }
 }
 
 pub fn Circle.pass_the_pot(edit self, today: Day) {
@@ -194,6 +198,9 @@ pub fn Circle.pass_the_pot(edit self, today: Day) {
 // The day on which whoever was due to host today last did. An older save leaves that to `in_diary`,
 // the host's last day in the diary. If a guest has waited longer, that was in another circle.
 pub fn Circle.due_day(self, in_diary: Size) -> Int {
+  claim if @due_since is some(day) { result == day } else { result == in_diary or result == 0 }
+  claim every member in @members { member.hosted_on == 0 or 0 <= result <= member.hosted_on }
+
   if @due_since is some(day) { return day }
   is_earliest = @members.all(member => member.hosted_on == 0 or in_diary < member.hosted_on)
   if is_earliest { in_diary } else { 0 }
@@ -219,6 +226,19 @@ pub fn Circle.give_way(edit self, place: Size, in_diary: Size) {
 
   claim if fails { identical(self, before) } else { has_given_way(before, self, due_day, place) }
   claim every spot: Spot { @seats(spot) == old @seats(spot) }
+  claim @hour() == before.hour()
+
+  // Nobody gets a second turn by being chosen: they've had none here, or today was theirs already.
+  claim if succeeds {
+    before.members[place].hosted_on == 0 or before.members[place].hosted_on == due_day
+  }
+
+  // Whoever was due can be chosen back, and so can the last in line of those who've had no turn.
+  claim if before.members[place].hosted_on == due_day { succeeds }
+  claim if before.members[place].hosted_on == 0
+      and every later in before.members[place + 1..] { later.hosted_on > 0 } {
+    succeeds
+  }
 
   (host, guest, due) = (copy @host(), copy @members[place], @due_day(in_diary))
   if guest.hosted_on > due { fail OutOfTurn { again: guest, waiting: host } }

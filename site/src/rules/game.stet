@@ -14,6 +14,7 @@ import ./moves { is_left, is_made, is_reason }
 import ./neighborhood { Neighborhood, WouldSplit }
 import ./news { News }
 import ./opening
+import ./seating
 
 pub table Piece | square: Square | goes_on: Square {
   gate          | :gate          | :fence
@@ -333,6 +334,7 @@ fn Game.after_choosing(self, spot: Spot) -> Game fails Refusal {
 
   written = @diary else fail :not_a_season
   (index, seat) = @place.find_guest(spot) else fail :no_guest
+  proof seating.has_one_seat(@place.circles, index, seat)
   in_diary = written.last_hosted(@place.circles[index].host().household.name)
   var place = @place
   place.change_host(index, seat, in_diary) catch clash { fail :out_of_turn(clash) }
