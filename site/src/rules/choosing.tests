@@ -1,6 +1,9 @@
 import json
+import ./chapters { Chapter }
 import ./game { Game }
-import ./helpers { after_days, at, build, choose_host, free_at, lineup, settle, winning_bega }
+import ./helpers {
+  after_days, at, build, choose_host, free_at, lineup, settle, winning, winning_bega,
+}
 
 // The turns of the circle that a home is in.
 fn turns(game: Game, home: Str) -> Text {
@@ -146,5 +149,39 @@ test "a choice is a swap, and is refused just when someone would host twice out 
 
     expect circle.members.map(member => Int(member.spot)) == turns
     expect is_fair_round(turns, hosts, due)
+  }
+}
+
+// Who's in each circle and where they live, and its hour, whatever the turns.
+fn company(game: Game) -> List<(List<(Text, Int)>, Text)> {
+  game.place.circles.map(circle => {
+    homes = circle.members.map(member => (member.household.name, Int(member.spot)))
+    (homes.sorted(), Text(circle.hour().name))
+  })
+}
+
+test "whoever is chosen through a season, company and the diary's past stay, and saves read back" (
+  picks: List<(Place, Place)>,
+) {
+  season = each(Chapter.bega, Chapter.belg, Chapter.kiremt)
+  var game = Game(season), unchosen = Game(season)
+  for today in 1..=season.plan().calendar.size {
+    for (day, move) in winning(season) {
+      if day == today { (game, unchosen) = (game.after(move), unchosen.after(move)) }
+    }
+
+    for (index, place) in picks[min(picks.size, 3 * today - 3)..min(picks.size, 3 * today)] {
+      member = game.place.circles.get(index)?.members.get(place) else continue
+      chosen = game.after(:choose_host(member.spot)) catch _ { continue }
+      expect chosen.diary == game.diary
+      for i, circle in game.place.circles { expect i == index or chosen.place.circles[i] == circle }
+      game = chosen
+    }
+
+    expect company(game) == company(unchosen) and json.decode<Game>(json.encode(game)) == game
+    hosts = game.place.circles.map(circle => circle.host().household.name).sorted()
+    game.next_day()
+    unchosen.next_day()
+    expect game.diary?.entries.last()?.hosts.sorted() == hosts
   }
 }
