@@ -114,10 +114,10 @@ In a season, each circle's card has a button for each member.
     guest is allowed, and after that so is any of the others.
 - **A choice** is a step for Undo, is saved, stops Watch and drops a tapped square. The caption says
   who now hosts, and does so again on Redo. Pressing the host's own name does nothing.
-- **A refused choice** does none of that. Its reason shows under the cards as well as in the caption,
-  and stays inside the window.
+- **A refused choice** does none of that. Its reason shows in the caption, and also under the cards, or
+  at the window's bottom if they run past it. A name that would be refused has a dashed outline.
 - **An older save** doesn't say when today's host last hosted, so that's read from the diary. For that
-  one turn, hosting another circle may count as hosting this one, which can only put them further back.
+  one turn, hosting another circle may count as hosting this one. Rule 3 then asks more, and never less.
 
 ## What's proved
 
@@ -150,7 +150,7 @@ from a chapter's opening or a checked save, by moves, new days and their news. F
 
 **Moves**
 
-- A move is refused exactly when the season is over, the household isn't waiting, the ground is
+- A move on the map is refused exactly when the season is over, the household isn't waiting, the ground is
   wrong, the supply has run out, the thing isn't yours, the home has company, or a circle would
   split. The refusal that's given is a true one, and so is any name in it.
 - Any other move is made. It changes that one square, and not the day. Taking back a home removes
@@ -175,6 +175,18 @@ from a chapter's opening or a checked save, by moves, new days and their news. F
   none. That an entry names nobody twice, and so the number of cups above 0, is only tested.
 - Once a season is over, that's the reason for refusing every move. It's won exactly when every day
   is in the diary, none has anyone alone or waiting, and everyone who was ever in it is shown hosting.
+
+**Choosing a host**
+
+- A choice is refused exactly when the season is over, the chapter isn't a season, the home isn't a
+  guest's, or the new order would have someone host again ahead of a member who hasn't since. That
+  last leaves out whoever was due today. The refusal is a true one, and so are both names in it.
+- Any other choice is made. The two change places, nobody else moves, and nobody gains or loses an
+  earlier turn. The land, the day, the diary, the circle's hour and the other circles stay as they were.
+- Whoever is chosen has never hosted that circle, or was due today. Rule 3 never stops the choice of
+  whoever was due, or of the last in line of those who haven't hosted.
+- These go by the turns that a circle keeps. Finding the host's last turn in an older save's diary is
+  only tested.
 
 **Why someone is alone**
 
@@ -213,14 +225,16 @@ saves of the chapters that it touches.
 - That each chapter begins as it's drawn, and can be won. That Belg and Kiremt need both yards and
   trees, that their cheapest homes cost something later, and that Kiremt needs a plot that's been left.
 - Which reason is given for being alone when several are true.
-- That a game reads back from its JSON, that saves from the first release and from before the
-  seasons still load, and that one game that can't be read costs no other, and no tick.
+- That a game reads back from its JSON, that saves from the first release, from before the seasons and
+  from before hosts could be chosen still load, and that one game that can't be read costs no other,
+  and no tick.
 - That each loss from a damaged save is found, and that the notice names the right chapters.
 - The whole of the page: its drawing, the minutes on the map's squares, its words, which move a click
   makes, Undo, saving, two tabs at once, the keys, touch and the layout on a phone. That includes the
-  cups that a preview hides, and that the button does what the preview says. Turns are proved by the
-  day, so it's only tested that Watch shows each host's gathering just once, and never ends a day of
-  a season. So is it that only Undo and Start over take a day out of the diary.
+  cups that a preview hides, that no cup and name overlap, and that the button does what the preview
+  says. Turns are proved by the day, so it's only tested that Watch shows each host's gathering just
+  once, and never ends a day of a season. So is it that only Undo and Start over take a day out of the
+  diary.
 
 Touch has been tried only with Chromium's simulated fingers, and a pen not at all.
 
@@ -230,4 +244,6 @@ The page uses the starter's look, icons, tabs, dialog, toasts, tooltips, shortcu
 extra/zoomable. A toast tells only of a damaged save, because the caption under the map already
 previews each move, and its outcome reads best in the same place. It leaves out extra/data_table,
 because the households and circles are short lists of cards, and the calendar and the diary are
-sentences in the order of their days, with no columns to sort or filter.
+sentences in the order of their days, with no columns to sort or filter. A refused choice of host
+isn't a toast or a widgets/floating panel, since it should stay until the next move, and scroll away
+with the cards.
