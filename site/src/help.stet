@@ -112,9 +112,9 @@ view Choosing() {
       "hosting, and the turns go on from the new order."
     </li>
     <li>
-      "Everyone still hosts once before anyone hosts twice. So you can't bring forward a guest who "
-      "has already hosted the circle, or put a host who has ahead of someone who hasn't. A name "
-      "with a dashed outline would be refused, and picking it says why."
+      "Everyone still hosts once before anyone hosts twice. So a guest who has already hosted the "
+      "circle has to wait their turn, and no choice may give the host another turn ahead of a "
+      "newcomer. A name with a dashed outline would be refused, and picking it says why."
     </li>
   </ul>
 }

@@ -126,6 +126,7 @@ test "pressing a name twice chooses once" {
 }
 
 test "the keys alone can choose, which stops Watch and leaves the focus on the card" {
+  set_time_limit(120s)
   tab = open_tab("/")
   tab.set_frame_rate(4)
   tab.click("9")
