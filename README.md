@@ -144,9 +144,11 @@ from a chapter's opening or a checked save, by moves, new days and their news. F
   above, and each joins the smallest circle that suits them by then. Nobody else changes circles, so
   two who shared one are never parted, and two circles that had company never merge.
 - Nobody is ever alone while a circle would suit them.
-- Each day, the turn to host moves on by one in every circle. Nobody hosts again until each of the
-  others, newcomers included, has hosted since that member's last turn. Whoever joins goes behind
-  those who haven't hosted and ahead of those who have, and the rest keep their order.
+- Each day, the turn to host moves on by one in every circle. It comes back to someone only when each
+  of the others has hosted since. That's also so when someone steps in for a host who has left.
+- Whoever joins goes behind today's host and those who haven't hosted, and ahead of the rest, who keep
+  their order. So rule 3 counts a newcomer from the next day: on the day they join, the host may be
+  having a second turn.
 
 **Moves**
 
@@ -160,33 +162,36 @@ from a chapter's opening or a checked save, by moves, new days and their news. F
   the fence, grass or plot that you build on. The residents stay in their homes until the calendar
   moves them away. Everyone else is a newcomer who has arrived and hasn't left. Each has the hours
   that the calendar gives them by that day, and just one home.
-- Chapters 1 to 7 are won exactly when every newcomer has a home and nobody is alone. Keeping a game
-  gives a tick only for a win, takes none away, and leaves the other chapters as they were. It's
-  refused exactly when the saved game is no longer the one that it's meant to replace.
+- Chapters 1 to 7 are won exactly when every newcomer has a home and nobody is alone.
+- Saving a game gives a tick only for a win, takes none away, and leaves the other chapters as they
+  were. It's refused exactly when the chapter's saved game isn't the one that it's meant to replace,
+  as when another tab has changed it.
 
 **Seasons**
 
 - Each morning goes in the order that's given above, and each kind of news does what's said there
-  and nothing more. The rules on range, shared hours and being alone hold after it. Whoever steps in
-  for a host has no second turn until each of the others has had one.
+  and nothing more. The rules on range, shared hours and being alone hold after it.
 - News never parts two households that it doesn't name.
 - Ending a day adds one entry to the diary, which names exactly those who hosted guests, were alone
   or were waiting as the day stood. No move or later day changes an entry, and a closed season gains
-  none. That an entry names nobody twice, and so the number of cups above 0, is only tested.
+  none.
+- The count of lonely cups is 0 exactly when the diary has nobody alone or waiting. That a higher count
+  is right is only tested.
 - Once a season is over, that's the reason for refusing every move. It's won exactly when every day
   is in the diary, none has anyone alone or waiting, and everyone who was ever in it is shown hosting.
 
 **Choosing a host**
 
-- A choice is refused exactly when the season is over, the chapter isn't a season, the home isn't a
-  guest's, or the new order would have someone host again ahead of a member who hasn't since. That
-  last leaves out whoever was due today. The refusal is a true one, and so are both names in it.
+- A choice is refused exactly when the season is over, the chapter isn't a season, the one chosen
+  isn't a guest, or the new order would break rule 3. The refusal is a true one, and so are both names
+  in it.
 - Any other choice is made. The two change places, nobody else moves, and nobody gains or loses an
   earlier turn. The land, the day, the diary, the circle's hour and the other circles stay as they were.
-- Whoever is chosen has never hosted that circle, or was due today. Rule 3 never stops the choice of
-  whoever was due, or of the last in line of those who haven't hosted.
-- These go by the turns that a circle keeps. Finding the host's last turn in an older save's diary is
-  only tested.
+- Only a guest who has never hosted that circle, or who was due today, can be chosen. Rule 3 never
+  stops you choosing back whoever was due, even ahead of a newcomer. Nor does it stop you choosing the
+  last in line of those who haven't hosted.
+- All this goes by each circle's own record of its turns. That the record agrees with the diary is only
+  tested, and so is filling it in from the diary of an older save.
 
 **Why someone is alone**
 
@@ -200,9 +205,10 @@ The proofs stop at the values that the rules return. They take the chapters and 
 written, and say nothing of how a value is worded, drawn or stored. Two rules of the page itself are
 proved too:
 
-- No control runs Start over unless a question has been answered yes. Its wording is only tested.
-- Choosing a square by a tap never saves a game, and nor does taking that back at a double tap. That a
-  touch leads to just those two is only tested.
+- Start over runs only after a question has been answered yes. The question's wording is only tested.
+  Redo isn't covered, and repeats an undone Start over without asking.
+- Choosing a square by a tap never changes the game, and nor does a double tap's canceling of that
+  choice. That a touch on the map does nothing else is only tested.
 
 ## What's checked as it runs
 
