@@ -54,3 +54,76 @@ clears a chapter.
    Tesfaye's button, and a tap there does nothing until you scroll.
 4. **Should one break in a save cost every chapter?** With its last 30 characters cut off, a save lost
    both its games and its tick, though the first game's text was whole. The notice named both chapters.
+
+## 2027-01-09, a second review, of 7c8b64a
+
+Four more bugs, all in what the page shows. None was found in the rules or the saves. The code hasn't
+changed since the review above, so its bugs and questions still stand.
+
+**What I tried,** on the built site in Chromium, looking where that review didn't:
+
+- 59 random games, with 5,310 steps, mostly while Watch ran at 20 times its speed. They mixed the mouse,
+  the keys and a simulated finger with zooming, Undo, Redo, Start over, reloads and changes of chapter.
+  Nothing panicked, and the map's hosts, red cups, names and gatherings always matched the cards.
+- 103 random seasons, played partway on a build from before hosts could be chosen (27c1dd3), and then
+  loaded in this one. None brought a notice. For eight more steps, each had the same cards, diary and
+  barred names as the same game played wholly in this build.
+- All 28 homes with yards on all the grass that was left, and 300 more days. With the processor slowed
+  six times, the slowest of six moves took 0.7 seconds.
+- Days that pass between Start over, Undo and Redo. A move in another tab while Start over is asking.
+  Double clicks on its answers, Enter held on End day, and the keys after the focused name moves away.
+- Short windows, a phone on its side, dark mode, and high contrast as Chromium simulates it.
+
+### Bugs
+
+**1. Redo clears a chapter without a word if a day passed after the Start over.** This isn't bug 2
+above. It happens by the button, with nothing pointed at, and the words never come.
+
+- Input: in chapter 7, house Tigist at G4 and Dawit at H4. Start over, say yes, and press Next day.
+  Press Undo, which brings both homes back, and then Redo.
+- Right answer: "The chapter starts over. Until you reload, Undo will bring back what you had", as it
+  says with no Next day. README.md says "Redo repeats it without asking again, and says that it has".
+  The ticket at 1ce7c29 says "The page never throws away a neighborhood without asking or telling me".
+- What it did: both homes went, and the caption read "Choose where Tigist will live."
+- The day can pass by itself, since a win starts Watch and Start over leaves it running. Win chapter 1
+  with N3, L9 and D8, start over, wait 15 seconds, Undo and Redo. It goes from 8 of 8 to 3 of 8, and
+  says "Choose where Selam will live." Undo still works, but a reload makes the loss final.
+
+**2. In a short, wide window, the caption and End day stay out of sight as the page scrolls.**
+
+- Input: open Bega in a window of 1093 by 500, which is about what a laptop of 1366 by 768 leaves at
+  125%. Hang the gate at E8, and scroll down a little to reach what's under the map. Try to take it back.
+- Right answer: a little scrolling brings up the caption, the day, Watch and End day. The caption is the
+  only place for a preview, the morning's news, and the reason why a move on the map is refused.
+- What it did: the map stuck to the top, and that row stayed just below the window. The click seemed to
+  do nothing, as its refusal couldn't be seen. As Bega opens, End day first shows after 860 of the page's
+  909 pixels of scrolling, when the story and the lonely cups have long gone. Kiremt does the same at
+  1024 by 500. At 1280 by 551, the row can be read.
+
+**3. In high contrast, the calendar doesn't show anyone's hours, and the chosen name can't be read.**
+
+- Input: turn on forced colors, as Windows's contrast themes do, and open Bega.
+- Right answer: Yonas is shown free at noon and in the afternoon. README.md says that the calendar has
+  "the hours of those who are to come", and a season can't be planned without them.
+- What it did: all four marks look alike for every arrival, and no visible words give the hours. So do
+  the marks under Drinking alone. In a dark theme, "Selam" on her card and "Home" on the chosen tool are
+  black on dark brown. In a light one, the chosen tool's name is white on cream.
+
+**4. A refused choice of host isn't in the caption while a square is tapped.** It's a small one, since
+the reason does show under the cards.
+
+- Input: on a touch screen of 360 by 740, open Bega, End day, tap B4, and choose Tigist.
+- Right answer: "Tigist can't host again until Dawit has had a turn." README.md says "Its reason shows
+  in the caption, and also under the cards".
+- What it did: the caption still read "Selam would join Dawit and Tigist for coffee in the morning."
+
+### For the owner to decide
+
+1. **Should Undo's limit of 200 steps be told?** Start over promises that Undo works until a reload, and
+   README.md gives no limit. In chapter 7, house two people, start over, and then build and take back a
+   yard 100 times. Undo stops at the empty map, and the two homes are gone.
+2. **May the zoom buttons cover smoke?** At 360 by 740, chapter 3 opens with much of Almaz's smoke at L1
+   behind Zoom in. On day 2, Hagos's at N1 is behind the third button. The ticket at 1ce7c29 called it
+   misleading when the ribbon hid smoke in that row.
+3. **Should a phone on its side be playable without scrolling?** At 740 by 360, tap G2 in chapter 7.
+   "Build here" and the preview are a whole screen further down. README.md promises only 360 by 740.
