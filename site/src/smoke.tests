@@ -1,5 +1,6 @@
 // The smoke that marks today's hosts, as it's drawn.
-import test_tabs { BrowserTab, css, open_tab, wait }
+import random
+import test_tabs { BoundingBox, BrowserTab, css, open_tab, wait }
 import ./helpers { host_button, square, squares_with, use }
 
 with test_tabs
@@ -40,5 +41,53 @@ test "of three homes in a column, only the host's has smoke, with or without Wat
     }
 
     tab.click("Next day")
+  }
+}
+
+// Each host on the cards has smoke that starts in the upper half of their square, where the roof
+// is. No smoke lies over a name, or over any other home, even one that's only previewed.
+fn expect_true_smoke(tab: BrowserTab) {
+  hosts = tab.texts(css(".circle strong")).map(line => line.cut(' ').0)
+  smoke = tab.bounding_boxes(css(".map .smoke"))
+  homes = tab.bounding_boxes(css(".squares [aria-label$=' home']"))
+    + squares_with(tab, "to-be-built").map(name => tab.bounding_box(square(name)))
+  names = tab.bounding_boxes(css(".map .name-tag"))
+  expect smoke.size == hosts.size
+  for host in hosts {
+    home = tab.bounding_box(css(".squares [aria-label$=\", {host}'s home\"]"))
+    roof = BoundingBox { ..home, height: home.height / 2.0 }
+    own = smoke.first_where(box => box.overlaps(roof)) else panic("{host}'s roof has no smoke")
+    expect own.height >= home.height / 5.0 and not names.any(name => name.overlaps(own))
+    expect homes.all(other => other == home or not other.overlaps(own))
+  }
+}
+
+test "smoke marks today's hosts and nobody else, however the homes are packed" {
+  set_time_limit(120s)
+  tab = open_tab("/")
+  tab.set_frame_rate(4)
+  seed = each(1..=4)
+  tab.set_reduced_motion(seed == 4)
+  tab.click("7")
+  var plots = "G1 H1 I1 J1 G2 H2 I2 J2 G3 H3 J3 G4 H4 I4 J4 G5 H5 I5 J5".split(' ').list()
+  var draws = random.new(u64(seed))
+  draws.shuffle(edit plots)
+  use(tab, "Home", plots[..14])
+  for free in plots[14..] {
+    tab.click("Next day")
+    expect_true_smoke(tab)
+    tab.hover(square(free))
+    expect_true_smoke(tab)
+  }
+}
+
+test "so it does in each chapter as it opens, and on the next days" {
+  set_time_limit(120s)
+  tab = open_tab("/")
+  tab.set_frame_rate(4)
+  tab.click("{each(1, 2, 3, 4, 5, 8, 9, 10)}")
+  for _ in 0..3 {
+    expect_true_smoke(tab)
+    tab.press("n")
   }
 }
