@@ -46,6 +46,9 @@ Where the brief is silent, the page decides as follows.
 - **A newcomer hosts** before anyone in their circle has another turn, after those who haven't yet
   had their first. If they move the circle to a later hour once it has met, that begins tomorrow.
 - **Watch** replays the day from the morning after a Stop. A replay isn't a turn.
+- **Smoke** rises from the roof of each of today's hosts, and lies over no other home and no name. If
+  there's a home on the square above, even a previewed one, it stays low, on the host's own square.
+  The zoom buttons may cover smoke in the sky.
 - **A red cup** stays on its own home's square, above the name. No home or name covers it, and it
   covers no name or hours.
 - **A preview** hides the red cup of everyone to whom the move would give company. If more than one

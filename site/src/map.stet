@@ -102,7 +102,10 @@ view Ghost() {
 
 view Marks(place: Neighborhood) {
   for circle in place.circles if not circle.is_alone() key circle.host().spot {
-    <g class="hosting" transform={centered_on(circle.host().spot)}><Smoke/></g>
+    home = circle.host().spot
+    is_below_a_home = grid.offset(home, 0, -1) is some(above)
+      and (place.land.at(above) == :home or pointing.previewed_place.land.at(above) == :home)
+    <g class="hosting" transform={centered_on(home)}><Smoke is_low={is_below_a_home}/></g>
   }
   for member in place.members() key member.spot {
     <g transform={centered_on(member.spot)}><Lamplight/><NameTag household={member.household}/></g>

@@ -12,6 +12,8 @@
 
 .smoke path { stroke: #fff; stroke-width: 4 }
 .smoke .casing { stroke: #4c4640; stroke-width: 6.5; opacity: .3 }
+.smoke.low path { stroke-width: 3.2 }
+.smoke.low .casing { stroke: #2a160c; stroke-width: 5.8; opacity: .75 }
 .jebena { fill: #2b1a12; stroke: #2b1a12 }
 
 .lone-cup .bubble { fill: #b23a2e; stroke: #fffaf0; stroke-width: 2; stroke-linejoin: round }
@@ -20,6 +22,7 @@
 
 @media (prefers-reduced-motion: no-preference) {
   .smoke > g { animation: rise 4.2s ease-out infinite }
+  .smoke.low > g { animation-name: rise-low }
   .lone-cup > g { animation: bob 2.4s ease-in-out infinite }
 }
 
@@ -27,6 +30,12 @@
   from { scale: .45; opacity: 0 }
   20%, 70% { opacity: 1 }
   to { scale: 1.25; translate: 3px -14px; opacity: 0 }
+}
+
+@keyframes rise-low {
+  from { scale: 1 .5; opacity: 0 }
+  10%, 85% { opacity: 1 }
+  to { scale: 1 1.05; opacity: 0 }
 }
 
 @keyframes bob { 50% { translate: 0 -3px } }

@@ -20,10 +20,11 @@ pub view NameTag(household: Household) {
   </g>
 }
 
-// Curls of smoke from the roasting pan.
-pub view Smoke() {
-  <g class="smoke" transform="translate(-6 -33)">
-    for i, curl in curls key i {
+// Curls of smoke from the roasting pan. They rise from the roof into the square above, and no
+// further. Low ones stay on their own square.
+pub view Smoke(is_low: Bool) {
+  <g class="smoke" class.low={is_low} transform="translate(-6 {if is_low { -12 } else { -24 }})">
+    for i, curl in if is_low { low_curls } else { curls } key i {
       <g style.animation-delay="{F64(i) * -1.4}s">
         <path class="casing" d={curl}/>
         <path d={curl}/>
@@ -36,6 +37,12 @@ const curls = [
   "M0 0c-9-8 7-13 2-21s-15-7-13 0s10 3 7-1",
   "M5-2c8-8-5-14 1-23s16-7 14 1s-10 3-7-1",
   "M1-4c-6-10 8-15 3-25s-3-15 4-14s5 9 0 7",
+]
+
+const low_curls = [
+  "M-9 0c-8-4-1-7 2-9s4-5 0-7",
+  "M7 0c-8-4-1-7 2-9s4-5 0-7",
+  "M23 0c-8-4-1-7 2-9s4-5 0-7",
 ]
 
 // One cup, and nobody to share it with. Even as it bobs, it fits between its own home's name and
