@@ -190,3 +190,16 @@ test "once a season is over, every tool and End day say so, and a home still tel
   expect caption(tab).starts_with("Dawit: Now drives a school bus")
   expect tab.stored(:local, "coffee") == closed
 }
+
+test "no name is hidden by a gathering, or by a guest on the way to one" {
+  tab = open_tab("/")
+  tab.set_frame_rate(4)
+  tab.click("7")
+  use(tab, "Home", ["G4", "G5", "G3"])
+  tab.click("Watch")
+  wait(1s)
+
+  // Whatever comes later in the picture is drawn on top.
+  expect tab.count(css(".map > .gathering ~ g > .name-tag")) == 3
+  expect tab.count(css(".guest")) == 2 and tab.count(css(".map > :has(.name-tag) ~ .guest")) == 0
+}
