@@ -45,7 +45,8 @@ Where the brief is silent, the page decides as follows.
   company never merge.
 - **A newcomer hosts** before anyone in their circle has another turn, after those who haven't yet
   had their first. If they move the circle to a later hour once it has met, that begins tomorrow.
-- **Watch** replays the day from the morning after a Stop. A replay isn't a turn.
+- **Watch** replays the day from the morning after a Stop. A replay isn't a turn. Hosts and guests
+  pass behind the names, and never in front.
 - **Smoke** rises from the roof of each of today's hosts, and lies over no other home and no name. If
   there's a home on the square above, even a previewed one, it stays low, on the host's own square.
   The zoom buttons may cover smoke in the sky.

@@ -83,6 +83,7 @@ view Map(place: Neighborhood, on.key_at: Spot) {
     <Ghost/>
     <Marks place={place}/>
     <Gatherings/>
+    <NameTags place={place}/>
     if pointing.featured is some(home) {
       <NearHomes land={pointing.previewed_place.land} from={home}/>
     }
@@ -108,7 +109,14 @@ view Marks(place: Neighborhood) {
     <g class="hosting" transform={centered_on(home)}><Smoke is_low={is_below_a_home}/></g>
   }
   for member in place.members() key member.spot {
-    <g transform={centered_on(member.spot)}><Lamplight/><NameTag household={member.household}/></g>
+    <g transform={centered_on(member.spot)}><Lamplight/></g>
+  }
+}
+
+// These come after the gatherings, so that nobody sits or walks in front of a name.
+view NameTags(place: Neighborhood) {
+  for member in place.members() key member.spot {
+    <g transform={centered_on(member.spot)}><NameTag household={member.household}/></g>
   }
 }
 

@@ -10,8 +10,8 @@ import ./marks { Jebena }
 // The share of the hour that's spent on the way there, and again on the way back.
 const walking = 0.3
 
-// Where each guest sits, from the middle of the host's square.
-const stools = [(-24, 18), (24, 18), (-15, 31), (15, 31)]
+// Where each guest sits, from the middle of the host's square. Their heads show over its name.
+const stools = [(-24, 18), (24, 18), (-34, 23), (34, 23)]
 
 const borders: [Literal] = ["#b23a2e", "#2c7d58", "#e9a800", "#2d6ea8", "#8e4aa8"]
 const skins: [Literal] = ["#8a5433", "#6f4126", "#a0673f"]
@@ -22,8 +22,8 @@ pub view Gathering(land: Land, circle: Circle, elapsed: F64) {
   // Fresh grass is strewn on the ground for the ceremony.
   <g class="gathering" transform={centered_on(circle.host().spot)}>
     <ellipse class="strewn-grass" cy="19" rx="35" ry="16"/>
-    <g transform="translate(0 14)"><Figure name={circle.host().household.name}/></g>
-    <g transform="translate(0 22) scale(.8)"><Jebena/></g>
+    <g transform="translate(-7 14)"><Figure name={circle.host().household.name}/></g>
+    <g transform="translate(9 1) scale(.8)"><Jebena/></g>
   </g>
   for i, guest in circle.guests() key guest.spot {
     <Guest land={land} guest={guest} host={circle.host().spot} stool={i} progress={@progress}/>
