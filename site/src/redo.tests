@@ -1,4 +1,5 @@
 // What Redo says, and how long the words stay.
+import random
 import test_tabs { BrowserTab, css, open_tab, wait }
 import ./helpers { caption, host_button, open_bega, restart, square, tally, use }
 
@@ -68,4 +69,98 @@ test "Redo tells the morning's news, and who hosts, while the mouse rests on the
     expect caption(tab) == told
     tab.click("Undo")
   }
+}
+
+type Step = build | start_over | pass_day | choose | undo | hover | arrow | watch
+
+// Takes the step if it's on offer. `pick` says which square or name.
+fn take_step(tab: BrowserTab, step: Step, pick: Int) {
+  plot = square(["N3", "D4", "D8", "L9"][pick])
+  guest = host_button(["Tigist", "Dawit", "Bekele", "Hirut"][pick])
+  match step {
+    :build => tab.click(plot)
+    :start_over => if tab.is_enabled("Start over") { restart(tab) }
+    :pass_day => tab.press("n")
+    :choose => if tab.count(css(".host-choice")) > 0 and tab.is_visible(guest) { tab.click(guest) }
+    :undo => tab.press("ctrl+z")
+    :hover => tab.hover(plot)
+    :arrow => tab.press_in(plot, "up")
+    :watch => tab.press("w")
+  }
+}
+
+// `done` has the words of each step that can be undone, or none for a move on the map. After each
+// random step, this winds back, lets something else happen, and redoes.
+test "whatever came between, Redo repeats a step's words, and they stay while nothing is done" {
+  set_time_limit(120s)
+  (tab, elsewhere) = (open_tab("/"), open_tab("/"))
+  tab.set_frame_rate(4)
+  elsewhere.click("2")
+  is_season = each(false, true)
+  if is_season { tab.click("8") }
+  var draws = random.new(each(1, 2, 3)), done = List<Text?>(), retold = 0
+  for _ in 0..30 {
+    (step, before) = (Step.all[draws.below(8)], tab.stored(:local, "coffee"))
+    take_step(tab, step, draws.below(4))
+    if tab.stored(:local, "coffee") != before {
+      match step {
+        :build => done.push(none)
+        :start_over => done.push(Text(starts_over))
+        :pass_day | :choose if is_season => done.push(caption(tab))
+        :undo => _ = done.pop()
+        else => {}
+      }
+    }
+
+    [.., some(words)] = done else continue
+    tab.press("ctrl+z")
+    take_step(tab, [Step.hover, Step.arrow, Step.watch][draws.below(3)], draws.below(4))
+    redo_by_keys(tab)
+    expect caption(tab) == words
+    elsewhere.click("Next day")
+    wait(12s)
+    expect caption(tab) == words
+    retold += 1
+  }
+
+  expect retold >= 3
+}
+
+test "the words outlast a twitch of the mouse, and the map's moving under it" {
+  tab = open_tab("/")
+  tab.resize(800, 1000)
+  tab.click("7")
+  use(tab, "Home", ["G4", "H4"])
+  restart(tab)
+  tab.click("Undo")
+  tab.hover(square("J3"))
+  redo_by_keys(tab)
+  tab.point_at(square("J3"), 10.0, 10.0)
+  expect caption(tab) == starts_over
+  tab.resize(700, 1000)
+
+  // Chromium looks at what's under the mouse only when it draws, and a screenshot makes it draw.
+  for _ in 0..2 { tab.screenshot("moved") }
+  expect tab.attribute(css(".squares :hover"), "aria-label") != "J3, Rough grass"
+  expect caption(tab) == starts_over
+  tab.hover(square("J3"))
+  expect caption(tab).starts_with("Tigist would drink alone here.")
+}
+
+test "keys that are held down redo no further than the words" {
+  tab = open_tab("/")
+  use(tab, "Home", ["N3", "L9"])
+  restart(tab)
+  use(tab, "Home", ["N3"])
+  for _ in 0..4 { tab.click("Undo") }
+  for key in ["ctrl", "shift", "z"] { tab.key_down(key) }
+  for _ in 0..5 { tab.key_repeat("z") }
+  expect caption(tab) == starts_over and tab.is_enabled("Redo")
+}
+
+test "the words go once another tab changes the chapter, since Undo can't then keep their promise" {
+  tab = open_undone_start_over()
+  tab.click("Redo")
+  open_tab("/").click("Next day")
+  expect caption(tab) == "Choose where Tigist will live." and tab.is_disabled("Undo")
 }
