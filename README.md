@@ -64,9 +64,13 @@ Where the brief is silent, the page decides as follows.
   the button on one screen of 360 by 740, and a tap never scrolls the page.
 - **Take back** removes only what you built, and a home only while it has no company.
 - **Start over** asks first, and names the chapter. **Keep playing** has the focus, and Escape does the
-  same. A yes can be undone. Redo repeats it without asking again, and says that it has.
+  same. A yes can be undone. Redo repeats it without asking again. Both stop Watch.
+- **Redo** of a Start over, an End day or a choice of host always says so in the caption, wherever
+  you're pointing and however many days have passed. The words stay until you point at another square
+  or do something else, or another tab changes the chapter. Keys that are held down redo no further.
 - **Undo** winds everything back to just before your last move, including the calendar. Each chapter
-  has its own. It's forgotten on a reload, and works only while the chapter is as this tab left it.
+  has its own, which goes back 200 steps at most. It's forgotten on a reload, and ends if another tab
+  changes the chapter, even by Watch.
 - **The winner's ribbon** goes beside the map, or below it on a narrow screen, and covers none of it.
 - **A damaged save** brings a notice that stays until it's dismissed, whichever chapter is open. It
   names each chapter that has started afresh, where the save shows which it was. It also comes if

@@ -21,6 +21,9 @@ import ./toolbar { Toolbar }
 // No control starts a chapter over unless the player has been asked, and has said yes.
 claim before play.start_over() { dialog.confirm returned true }
 
+// Every control redoes by the one way that clears the caption for its words.
+claim never uses play.redo_move except [toolbar.redo]
+
 view Page() {
   <div class="page" on.keydown={keys.press(event)}>
     <header class="masthead">

@@ -32,7 +32,8 @@ pub fn press(event: KeyEvent) {
   match @listener.press(event, @commands) else return {
     :choose(tool) => play.choose_tool(tool)
     :undo => play.undo_move()
-    :redo => play.redo_move()
+    // Keys that are held down stop at a step that has something to say.
+    :redo => if not (event.repeat and play.news is not none) { toolbar.redo() }
     :watch => clock.toggle()
     // A key that's held down mustn't run through a whole season.
     :next_day => if not (event.repeat and play.game.chapter.is_season()) { days.turn() }

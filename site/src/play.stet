@@ -14,9 +14,12 @@ pub type Tool = home | build(Piece) | take_back
 // `is_for_cards` marks a refused choice of host, which is told beside the circles' cards too.
 pub data News { text: Text, is_refusal: Bool = false, is_for_cards: Bool = false }
 
+// How a Redo went. Only a quiet one has nothing for the caption to say.
+pub type Redone = quietly | with_news | started_over
+
 // A game, and what Redo says on coming back to it. An End day, a Start over or a choice of host
 // mustn't pass without a word, and the game alone doesn't show which of them led to it.
-data Stage { game: Game, retold: Text? = none }
+data Stage { game: Game, retold: Text? }
 
 // The moves that this tab has made in a chapter, and the game as it left it.
 data Trail { history: undo.History<Stage>, latest: Stage }
@@ -41,7 +44,10 @@ pub live won_chapters = @saved.value.won
 live trail = if @trails.get(@chapter) is some(own) and own.latest.game == @game {
   own
 } else {
-  Trail { history: undo.History<Stage>.new(max_steps: 200), latest: Stage { game: @game } }
+  Trail {
+    history: undo.History<Stage>.new(max_steps: 200),
+    latest: Stage { game: @game, retold: none },
+  }
 }
 
 pub live can_undo = @trail.history.can_undo()
@@ -124,9 +130,9 @@ pub fn start_over() {
 
 // A day isn't a step to undo, or watching for a while would bury the player's moves.
 pub fn next_day() {
-  var tomorrow = copy @game
-  tomorrow.next_day()
-  keep(Stage { game: tomorrow }, copy @trail.history, reports.describe_day(tomorrow.place))
+  var tomorrow = copy @trail.latest
+  tomorrow.game.next_day()
+  keep(tomorrow, copy @trail.history, reports.describe_day(tomorrow.game.place))
 }
 
 // In a season it is one, and only the player ends it.
@@ -144,10 +150,13 @@ pub fn undo_move() {
   if steps.undo(edit earlier) { keep(earlier, steps, none) }
 }
 
-pub fn redo_move() {
+pub fn redo_move() -> Redone {
   @chosen_spot = none
   var later = copy @trail.latest, steps = copy @trail.history
-  if steps.redo(edit later) { keep(later, steps, later.retold) }
+  if not steps.redo(edit later) { return :quietly }
+  keep(later, steps, later.retold)
+  told = @news else return :quietly
+  if told.text == started_over { :started_over } else { :with_news }
 }
 
 fn step_to(next: Game, report: Str, is_retold: Bool) {
@@ -182,8 +191,9 @@ fn change_save<R: Owned>(change: pure fn(edit Progress) -> R) -> R {
 
 task check_on_load { check_save() }
 
+// A step's words stay for as long as the chapter is as that step left it.
 fn catch_up() {
-  clear_news()
+  if @news?.text != @trail.latest.retold { clear_news() }
   check_save()
 }
 

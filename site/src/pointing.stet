@@ -13,7 +13,12 @@ pub data Preview { text: Text, after: Neighborhood? = none, is_refusal: Bool = f
 // The squares that the player has picked out in a game.
 pub type Picks { game: Game, chosen: Spot?, pinned: Spot? }
 
+// The map may move under a mouse that's resting, which points at nothing until it's moved. One
+// that's parked must also have come to another square.
+type Mouse = awake | resting | parked
+
 pub var pointed: Spot? = none
+var mouse = Mouse.awake
 
 // A home that's been clicked goes on showing its walks while the player builds for it.
 pub var pinned: Spot? = none
@@ -44,7 +49,23 @@ pub fn would_have_company(home: Spot) -> Bool {
 }
 
 pub fn point_at(spot: Spot?) { @pointed = spot }
-pub fn clear() { (@pointed, @pinned) = (none, none) }
+
+// Leaves the caption to the news, until the player points at another square.
+pub fn clear() { (@pointed, @pinned, @mouse) = (none, none, :parked) }
+
+pub fn rest_mouse() { @mouse = :resting }
+
+pub fn mouse_enters(spot: Spot) {
+  if @mouse == :awake { @pointed = spot } else { rest_mouse() }
+}
+
+pub fn mouse_moves(spot: Spot) {
+  if @mouse == :resting { (@pointed, @mouse) = (spot, :awake) }
+}
+
+pub fn mouse_leaves() {
+  if @mouse == :awake { @pointed = none }
+}
 
 pub fn toggle_pin(spot: Spot) {
   play.choose_spot(none)

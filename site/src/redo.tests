@@ -99,8 +99,10 @@ test "whatever came between, Redo repeats a step's words, and they stay while no
   is_season = each(false, true)
   if is_season { tab.click("8") }
   var draws = random.new(each(1, 2, 3)), done = List<Text?>(), retold = 0
-  for _ in 0..30 {
-    (step, before) = (Step.all[draws.below(8)], tab.stored(:local, "coffee"))
+  for i in 0..30 {
+    // Chance alone may never come to a Start over.
+    step = if i % 10 == 9 { Step.start_over } else { Step.all[draws.below(8)] }
+    before = tab.stored(:local, "coffee")
     take_step(tab, step, draws.below(4))
     if tab.stored(:local, "coffee") != before {
       match step {

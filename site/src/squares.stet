@@ -12,10 +12,6 @@ pub view Squares(on.key_at: Spot) {
   // Tab stops at only one square, and the arrow keys go on from there.
   var tab_stop: Spot = 0
 
-  // The keys or a finger may move the map under a mouse that's at rest, which isn't pointing at
-  // anything.
-  var is_mouse_resting = false
-
   fn press(event: KeyEvent, spot: Spot) {
     if event.ctrl or event.meta or event.alt { return }
     match event.key {
@@ -36,7 +32,7 @@ pub view Squares(on.key_at: Spot) {
 
   fn click(event: PointerEvent, spot: Spot) {
     if not taps.is_tap(event) { return pointing.press(spot) }
-    @is_mouse_resting = true
+    pointing.rest_mouse()
     pointing.tap(spot)
   }
 
@@ -47,17 +43,12 @@ pub view Squares(on.key_at: Spot) {
   }
 
   fn arrive_at(spot: Spot) {
-    @is_mouse_resting = true
+    pointing.rest_mouse()
     pointing.point_at(spot)
     on.key_at(spot)
   }
 
-  fn wake_mouse(spot: Spot) {
-    @is_mouse_resting = false
-    pointing.point_at(spot)
-  }
-
-  <g class="squares" on.pointerleave={if not @is_mouse_resting { pointing.point_at(none) }}>
+  <g class="squares" on.pointerleave={pointing.mouse_leaves()}>
     for spot in every_spot {
       <rect
         id="square-{spot}"
@@ -73,8 +64,8 @@ pub view Squares(on.key_at: Spot) {
         class.chosen={spot == play.chosen_spot}
         on.focus={@tab_stop = spot}
         on.blur={if pointing.pointed == spot { pointing.point_at(none) }}
-        on.pointerenter={if not event.touch and not @is_mouse_resting { pointing.point_at(spot) }}
-        on.pointermove={if not event.touch and @is_mouse_resting { wake_mouse(spot) }}
+        on.pointerenter={if not event.touch { pointing.mouse_enters(spot) }}
+        on.pointermove={if not event.touch { pointing.mouse_moves(spot) }}
         on.click={click(event, spot)}
         on.keydown={press(event, spot)}
         on.keyup={if event.key == "Tab" { arrive_at(spot) }}

@@ -5,7 +5,9 @@ import ./art/fences { Gate, Joins }
 import ./art/ground { YardLife }
 import ./art/houses { House }
 import ./art/trees { Tree }
+import ./clock
 import ./play { Tool }
+import ./pointing
 
 pub fn label(tool: Tool) -> Str {
   match tool {
@@ -25,7 +27,7 @@ pub view Toolbar() {
     <IconButton label="Undo" disabled={not play.can_undo} on.click={play.undo_move()}>
       <Icon name={icons.undo_2}/>
     </IconButton>
-    <IconButton label="Redo" disabled={not play.can_redo} on.click={play.redo_move()}>
+    <IconButton label="Redo" disabled={not play.can_redo} on.click={redo()}>
       <Icon name={icons.redo_2}/>
     </IconButton>
     <IconButton
@@ -50,7 +52,17 @@ action ask_to_start_over() {
     is_destructive: true,
   )
 
-  if is_sure { play.start_over() }
+  if not is_sure { return }
+  play.start_over()
+  pointing.clear()
+  clock.stop()
+}
+
+// A preview would hide what Redo says, and so would the next day that Watch came to.
+pub fn redo() {
+  redone = play.redo_move()
+  if redone != :quietly { pointing.clear() }
+  if redone == :started_over { clock.stop() }
 }
 
 pub view IconButton(label: Str, children: view(), ...button) {
