@@ -1,11 +1,11 @@
 // The board in a window that's wide, but not tall.
-import test_tabs { BrowserTab, css, open_tab, wait }
-import ./helpers { caption, use }
+import test_tabs { BrowserTab, css, open_blank_tab, open_tab, wait }
+import ./helpers { caption, end_days, square, use }
 
 with test_tabs
 
 fn scroll_down(tab: BrowserTab, pixels: F64) {
-  tab.scroll_by(css(".story h2"), 0.0, pixels)
+  tab.scroll_by(css(".tools"), 0.0, pixels)
   wait(1s)
 }
 
@@ -38,6 +38,43 @@ test "the board stays in view as a short window scrolls, and a refusal can be re
   tab.resize(1024, 500)
   scroll_down(tab, 200.0)
   expect_board_in_view(tab, 1024, 500)
+}
+
+// The least size, each side of the height at which the layout changes, and some common windows.
+const sizes = [
+  (1024, 500), (1024, 600), (1024, 672), (1024, 673), (1024, 768), (1150, 500), (1280, 551),
+  (1280, 673), (1280, 720), (1366, 650), (1280, 800), (1920, 500), (1920, 1080),
+]
+
+test "from 1024 by 500 up, the board is in view from the heading to the page's end" {
+  set_time_limit(120s)
+  tab = open_blank_tab()
+  is_touch = each(false, true)
+  if is_touch { tab.add_touch_screen() }
+  tab.visit("/")
+  tab.set_frame_rate(4)
+
+  // These have the shortest panels, the longest news, and the most tools.
+  chapter = each("1", "8", "10")
+  tab.click(chapter)
+  if chapter == "8" {
+    use(tab, "Gate", ["F3"])
+    end_days(tab, 3)
+    expect caption(tab).size > 150
+  } else if is_touch {
+    if chapter == "10" { tab.tap("Tree") }
+    tab.tap(square(if chapter == "1" { "N3" } else { "F8" }))
+    expect tab.is_visible("Build here")
+  }
+
+  for (width, height) in sizes {
+    tab.resize(width, height)
+    scroll_down(tab, -5000.0)
+    for pixels in [tab.bounding_box(css(".masthead")).height.ceil(), 300.0, 5000.0] {
+      scroll_down(tab, pixels)
+      expect_board_in_view(tab, width, height)
+    }
+  }
 }
 
 test "the map keeps its size at 1280 by 800" {
