@@ -61,7 +61,11 @@ Where the brief is silent, the page decides as follows.
   Start over, another chapter or a lone household's card drops the choice, and so does a second tap on
   a chosen home. A double tap, a pinch or a drag changes only the view, and keeps the choice.
 - **On a phone** the story's words go below the map. That keeps the chosen square, its preview and
-  the button on one screen of 360 by 740, and a tap never scrolls the page.
+  the button on one screen of 360 by 740, and a tap never scrolls the page. A phone on its side needs
+  scrolling.
+- **In a window of 1024 by 500 or more,** the tools, the whole map, the caption, Watch and End day are in
+  view together once the heading has scrolled away. If it's 688 high or less, the caption and those
+  buttons go beside the map.
 - **Take back** removes only what you built, and a home only while it has no company.
 - **Start over** asks first, and names the chapter. **Keep playing** has the focus, and Escape does the
   same. A yes can be undone. Redo repeats it without asking again. Both stop Watch.

@@ -8,6 +8,7 @@
 @import "./styles/seasons.css";
 @import "./styles/guide.css";
 @import "./styles/narrow.css";
+@import "./styles/short.css";
 
 @palette { color: #9c4423; gray: warm }
 

@@ -1,4 +1,4 @@
-// The line under the map, which says what a click would do, what has just happened, or what to do
+// The line by the map, which says what a click would do, what has just happened, or what to do
 // next. After a tap, it has the button that makes the move.
 import ./play { Tool }
 import ./pointing

@@ -27,7 +27,7 @@ pub view Help() {
       <Seasons/>
       <Choosing/>
       <h3>"On a touch screen"</h3>
-      <p>"Tap a square to see what would happen, and then press the button under the map."</p>
+      <p>"Tap a square to see what would happen, and then press the button that appears."</p>
       <h3>"Keys"</h3>
       <p>"On the map, the arrow keys move and Enter builds."</p>
       <shortcuts.Sheet commands={keys.commands}/>

@@ -42,8 +42,8 @@ test "the board stays in view as a short window scrolls, and a refusal can be re
 
 // The least size, each side of the height at which the layout changes, and some common windows.
 const sizes = [
-  (1024, 500), (1024, 600), (1024, 672), (1024, 673), (1024, 768), (1150, 500), (1280, 551),
-  (1280, 673), (1280, 720), (1366, 650), (1280, 800), (1920, 500), (1920, 1080),
+  (1024, 500), (1024, 600), (1024, 688), (1024, 689), (1024, 768), (1150, 500), (1280, 551),
+  (1280, 689), (1280, 720), (1366, 650), (1280, 800), (1920, 500), (1920, 1080),
 ]
 
 test "from 1024 by 500 up, the board is in view from the heading to the page's end" {

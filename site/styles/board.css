@@ -10,6 +10,7 @@
 }
 
 .frame {
+  container-type: inline-size;
   overflow: hidden;
   border-radius: 14px;
   box-shadow: 0 0 0 1px #3d241733, 0 6px 18px #3d24172e;

@@ -1,6 +1,6 @@
 /* The picture of the neighborhood. */
 
-/* The frame shrinks to fit what it holds, so this takes its width from the board. */
+/* The zoomable part shrinks to fit what it holds, so this takes its width from the frame. */
 .map-holder { width: 100cqw }
 .map { display: block; width: 100%; user-select: none; -webkit-user-select: none }
 

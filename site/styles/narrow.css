@@ -53,6 +53,17 @@
   .tools:has(.tool:nth-child(4)) .tool-name { display: none }
 }
 
+/* That's sooner on a touch screen, where the buttons are wider. */
+@media (pointer: coarse) {
+  @container board (max-width: 52rem) {
+    .tools:has(.tool:nth-child(5)) .tool-name { display: none }
+  }
+
+  @container board (max-width: 43rem) {
+    .tools:has(.tool:nth-child(4)) .tool-name { display: none }
+  }
+}
+
 @container board (width < 36rem) {
   .tools { gap: .25rem }
   .tools:has(.tool:nth-child(3)) .tool { position: relative; width: 2.7rem; padding: 0 }
