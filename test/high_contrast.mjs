@@ -3,6 +3,11 @@
 import { isDeepStrictEqual } from "node:util";
 import { withTab } from "./support/chromium.mjs";
 
+const labeled = label => `button[aria-label='${label}']`;
+const square = name => `.squares [aria-label^='${name},']`;
+const chapter = number => `[role=tab]:nth-child(${number})`;
+const endDay = ".days button:last-child";
+
 // Runs in the page. For each match, it says whether most of it stands out from the page's
 // background, and which of its words have less contrast than WCAG's 4.5.
 async function inspect(screenshot, selector) {
@@ -39,7 +44,8 @@ async function inspect(screenshot, selector) {
     const texts = document.createTreeWalker(element, NodeFilter.SHOW_TEXT), faint = [];
     while (texts.nextNode()) {
       const text = texts.currentNode;
-      if (text.data.trim() && isFaint(text)) faint.push(text.data);
+      const isFolded = text.parentElement.matches("details:not([open])");
+      if (text.data.trim() && !isFolded && isFaint(text)) faint.push(text.data);
     }
 
     // An outline is no fill, so this leaves out the edges.
@@ -59,13 +65,51 @@ async function look(tab) {
 }
 
 async function checkBega(tab, expect) {
-  await tab.click("[role=tab]:nth-child(8)");
+  await tab.click(chapter(8));
   const { filled, faint } = await look(tab);
   expect("Yonas's hours", await filled(".calendar li:nth-child(2) .hours > *"), [false, true, true, false]);
   expect("Almaz's hours", await filled(".lonely li:first-child .hours > *"), [false, false, true, false]);
   expect("the cups", await filled(".cups > *"), [...Array(6).fill(true), false, false, false]);
   expect("the chosen tool and newcomer", await filled(".tool, .newcomers button"), [true, false, false, true]);
   expect("their faint words", await faint(".tool, .newcomers button"), []);
+}
+
+// What the page shows must agree with what it tells a screen reader, or says in words.
+async function checkScreen(tab, expect, name) {
+  const { filled, faint } = await look(tab);
+  const told = await tab.run(() => {
+    const all = selector => [...document.querySelectorAll(selector)];
+    const [poured, everyone] = document.querySelector(".tally").textContent.match(/\d+/g).map(Number);
+    return {
+      hours: all(".hours").flatMap(hours =>
+        ["morning", " noon", "afternoon", "evening"].map(hour => hours.ariaLabel.includes(hour))),
+      cups: Array.from({ length: everyone }, (_, i) => i < poured),
+      chosen: all("[aria-pressed], [aria-selected]")
+        .map(it => (it.ariaPressed ?? it.ariaSelected) === "true"),
+    };
+  });
+
+  expect(`${name}, faint words`, await faint(".page"), []);
+  expect(`${name}, hours`, await filled(".hours > *"), told.hours);
+  expect(`${name}, cups`, await filled(".cups > *"), told.cups);
+  expect(`${name}, what's chosen`, await filled("[aria-pressed], [aria-selected]"), told.chosen);
+}
+
+// Each screen is reached by its clicks from the one before.
+const screens = {
+  "a won chapter": [chapter(1), ...["N3", "L9", "D8"].map(square)],
+  "a pinned home and a hint": [chapter(6), labeled("Yard"), ".lonely button", ".hint summary"],
+  "a spent tool": [chapter(10), labeled("Gate"), square("K3")],
+  "a refused choice": [chapter(8), endDay, labeled("Have Tigist host today")],
+  "a lost season": [...Array(6).fill(endDay), labeled("Take back")],
+};
+
+async function checkDialogs(tab, expect) {
+  for (const [opener, closer] of [["How to play", "footer button"], ["Start over", "button"]]) {
+    await tab.click(labeled(opener));
+    expect(`${opener}, faint words`, await (await look(tab)).faint("dialog"), []);
+    await tab.click(`dialog ${closer}`);
+  }
 }
 
 function expectIn(theme) {
@@ -90,6 +134,13 @@ await withTab(async tab => {
       ],
     });
     await tab.visitAfresh();
-    await checkBega(tab, expectIn(theme));
+    const expect = expectIn(theme);
+    await checkBega(tab, expect);
+    for (const [name, clicks] of Object.entries(screens)) {
+      for (const selector of clicks) await tab.click(selector);
+      await checkScreen(tab, expect, name);
+    }
+
+    await checkDialogs(tab, expect);
   }
 });
