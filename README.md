@@ -66,6 +66,8 @@ Where the brief is silent, the page decides as follows.
 - **In a window of 1024 by 500 or more,** the tools, the whole map, the caption, Watch and End day are in
   view together once the heading has scrolled away. If it's 688 high or less, the caption and those
   buttons go beside the map.
+- **In high contrast,** dark or light, a free hour and a full cup are filled in, and a busy hour and an
+  empty cup aren't. Whatever is chosen has the theme's highlight. The map keeps its own colors.
 - **Take back** removes only what you built, and a home only while it has no company.
 - **Start over** asks first, and names the chapter. **Keep playing** has the focus, and Escape does the
   same. A yes can be undone. Redo repeats it without asking again. Both stop Watch.

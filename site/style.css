@@ -9,6 +9,7 @@
 @import "./styles/guide.css";
 @import "./styles/narrow.css";
 @import "./styles/short.css";
+@import "./styles/contrast.css";
 
 @palette { color: #9c4423; gray: warm }
 
