@@ -128,8 +128,9 @@ In a season, each circle's card has a button for each member.
     guest is allowed, and after that so is any of the others.
 - **A choice** is a step for Undo, is saved, stops Watch and drops a tapped square. The caption says
   who now hosts, and does so again on Redo. Pressing the host's own name does nothing.
-- **A refused choice** does none of that. Its reason shows in the caption, and also under the cards, or
-  at the window's bottom if they run past it. A name that would be refused has a dashed outline.
+- **A refused choice** does none of that. Its reason shows under the cards, or at the window's bottom
+  if they run past it. Where that would cover its own card, it goes just above the card instead. It's
+  in the caption too, unless a square is being previewed there. A name that would be refused has a dashed outline.
 - **An older save** doesn't say when today's host last hosted, so that's read from the diary. For that
   one turn, hosting another circle may count as hosting this one. Rule 3 then asks more, and never less.
 

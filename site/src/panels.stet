@@ -1,4 +1,5 @@
 // The panels beside the map: the story so far, who's moving in, who's alone, and the circles.
+import page
 import ./clock
 import ./people { HourIcon, Resident }
 import ./play
@@ -7,6 +8,9 @@ import ./rules/circle { Circle }
 import ./rules/game { Game }
 import ./rules/grid { Spot }
 import ./words
+
+// The pixels that a refusal's reason needs, beyond its own height.
+const reason_margin = 16.0
 
 pub view Story() {
   live plan = play.game.chapter.plan()
@@ -103,14 +107,49 @@ pub view Circles() {
     <ul>
       for i, circle in @circles key i { <CircleCard circle={circle}/> }
     </ul>
-    if play.news is some(news) and news.is_for_cards {
-      <p class="refused-choice" role="alert">{news.text}</p>
+    if play.news is some(news) and news.refused_guest is not none {
+      <RefusedChoice reason={news.text}/>
     }
   </section>
 }
 
+view RefusedChoice(reason: Str) {
+  var lift: F64? = none
+
+  task keep_off_card {
+    restart on play.news
+
+    loop {
+      await next_draw()
+      @lift = lift_needed()
+      await Window.wait_for(["scroll", "resize", "focusin"])
+    }
+  }
+
+  <p
+    class="refused-choice"
+    role="alert"
+    class.lifted={@lift is not none}
+    style.--lift="{@lift else 0.0}px"
+  >
+    {reason}
+  </p>
+}
+
+// How far up from the end of the cards the reason has to go, if the window has no room for it below
+// the refused one. It then clears any earlier card that has the focus too.
+fn lift_needed() -> F64? {
+  (card, reason) = (try page.rect(".circle.refused"), try page.rect(".refused-choice"))
+  if card.y + card.height + reason.height + reason_margin <= F64(Window.size().1) { return none }
+  (cards, highest) =
+    (try page.rect(".circles ul"), try page.rect(".circle:is(.refused, :focus-within)"))
+  cards.y + cards.height - highest.y
+}
+
 view CircleCard(circle: Circle) {
-  <li class="circle" data-hour={circle.hour().name}>
+  live is_refused = play.news?.refused_guest is some(guest) and circle.has(guest)
+
+  <li class="circle" class.refused={@is_refused} data-hour={circle.hour().name}>
     <span class="when"><HourIcon hour={circle.hour()}/>{circle.hour().label}</span>
     <strong>"{circle.host().household.name} hosts today"</strong>
     <small>"Then {words.names(circle.guests())}"</small>

@@ -11,8 +11,8 @@ import ./rules/progress { Progress }
 
 pub type Tool = home | build(Piece) | take_back
 
-// `is_for_cards` marks a refused choice of host, which is told beside the circles' cards too.
-pub data News { text: Text, is_refusal: Bool = false, is_for_cards: Bool = false }
+// A refused choice of host has that guest's home, and is told beside the circles' cards too.
+pub data News { text: Text, is_refusal: Bool = false, refused_guest: Spot? = none }
 
 // How a Redo went. Only a quiet one has nothing for the caption to say.
 pub type Redone = quietly | with_news | started_over
@@ -109,7 +109,7 @@ pub fn use_tool(spot: Spot) {
 pub fn choose_host(spot: Spot) -> Bool {
   make(:choose_host(spot))
   if edit @news is some(told) and told.is_refusal {
-    told.is_for_cards = true
+    told.refused_guest = spot
     return false
   }
 

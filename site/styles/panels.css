@@ -114,6 +114,9 @@
   background: #a5352a;
 }
 
+/* Where that would cover its own card, it goes just above it. */
+.panels .refused-choice.lifted { bottom: auto; translate: 0 calc(-100% - .8rem - var(--lift)) }
+
 /* Tab brings a name out from under it. */
 .circles:has(.refused-choice) button { scroll-margin-bottom: 5rem }
 
