@@ -9,7 +9,7 @@ It's a web page of HTML and SVG, written in Stet. Stet's pages are experimental,
 been tried only in Chromium.
 
     stet run --watch    # serves it at http://127.0.0.1:8080, with Node 22.15 or later
-    stet test
+    stet test           # --scripts also checks high contrast
     stet prove
 
 ## How to play
@@ -44,12 +44,13 @@ Where the brief is silent, the page decides as follows.
   the latest housed goes first. Each chooses as a newcomer would. Circles that already have
   company never merge.
 - **A newcomer hosts** before anyone in their circle has another turn, after those who haven't yet
-  had their first. If they move the circle to a later hour once it has met, that begins tomorrow.
+  had their first. Their place in the turns counts from the day after they join, so that day's host may
+  be having another turn. If they move the circle to a later hour once it has met, that begins tomorrow.
 - **Watch** replays the day from the morning after a Stop. A replay isn't a turn. Hosts and guests
   pass behind the names, and never in front.
 - **Smoke** rises from the roof of each of today's hosts, and lies over no other home and no name. If
   there's a home on the square above, even a previewed one, it stays low, on the host's own square.
-  The zoom buttons may cover smoke in the sky.
+  The zoom buttons may cover smoke in the sky, and a walk's minutes may cover part of low smoke.
 - **A red cup** stays on its own home's square, above the name. No home or name covers it, and it
   covers no name or hours.
 - **A preview** hides the red cup of everyone to whom the move would give company. If more than one
@@ -81,6 +82,7 @@ Where the brief is silent, the page decides as follows.
 - **A damaged save** brings a notice that stays until it's dismissed, whichever chapter is open. It
   names each chapter that has started afresh, where the save shows which it was. It also comes if
   the damage is met while the page is open, and again at each load until the game has been saved.
+  A save that's cut short loses every chapter and tick, with that notice.
 - **A tab that has missed another's save** makes no move on its old game. It shows the newer one, and
   asks you to try again.
 
@@ -121,7 +123,7 @@ In a season, each circle's card has a button for each member.
   nobody else moves. No home, circle, hour or diary entry changes, and nor does any other circle.
 - **Only the last choice counts** as hosting. Whoever gives way has had no turn, and whoever was due
   can always be chosen back. A day spent alone is no turn either.
-- **Rule 3 outranks a choice.** Nobody may host again until each of the others has since their last
+- **Rule 3, on turns, outranks a choice.** Nobody may host again until each of the others has since their last
   turn. So a choice is refused in two cases:
   - The guest has already hosted this circle, and wasn't the one who was due today.
   - The host has already hosted it, and would land ahead of a guest who hasn't. Choosing the last such
@@ -256,15 +258,19 @@ saves of the chapters that it touches.
   says. Turns are proved by the day, so it's only tested that Watch shows each host's gathering just
   once, and never ends a day of a season. So is it that only Undo and Start over take a day out of the
   diary.
+- That smoke is on the hosts' roofs and no other home, that Redo says what it did, that the board fits a
+  short window, and that a refusal keeps clear of its card. The compiler checks only that every control
+  redoes through the same function.
+- High contrast, by test/high_contrast.mjs, which reads the pixels of eight screens in each theme.
 
-Touch has been tried only with Chromium's simulated fingers, and a pen not at all.
+Touch and high contrast have been tried only in Chromium's simulation, and a pen not at all.
 
 ## Stet's parts
 
 The page uses the starter's look, icons, tabs, dialog, toasts, tooltips, shortcuts, extra/undo and
-extra/zoomable. A toast tells only of a damaged save, because the caption under the map already
+extra/zoomable. A toast tells only of a damaged save, because the caption by the map already
 previews each move, and its outcome reads best in the same place. It leaves out extra/data_table,
 because the households and circles are short lists of cards, and the calendar and the diary are
 sentences in the order of their days, with no columns to sort or filter. A refused choice of host
 isn't a toast or a widgets/floating panel, since it should stay until the next move, and scroll away
-with the cards.
+with the cards. A floating panel stays in the window, and would keep covering the next card.

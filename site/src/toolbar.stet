@@ -58,7 +58,7 @@ action ask_to_start_over() {
   clock.stop()
 }
 
-// A preview would hide what Redo says, and so would the next day that Watch came to.
+// A preview would hide what Redo says, and Watch's next day would replace it.
 pub fn redo() {
   redone = play.redo_move()
   if redone != :quietly { pointing.clear() }
