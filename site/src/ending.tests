@@ -1,5 +1,5 @@
-import test_tabs { BrowserTab, css, open_tab, wait }
-import ./helpers { on_square, restart, settle, tally, use }
+import test_tabs { css, open_tab, wait }
+import ./helpers { on_square, restart, settle, tally, use, win_open_land }
 
 with test_tabs
 
@@ -38,20 +38,13 @@ test "housing everyone in the wrong order isn't a win" {
   expect tab.is_visible("Nobody drinks alone")
 }
 
-fn win_the_open_land() -> BrowserTab {
-  tab = open_tab("/")
-  tab.set_frame_rate(4)
-  tab.click("7")
-  plots = "C3 D3 E3 G2 G3 G4 H1 I1 J1 I4 J4 K4 A7 A8 C7 C8 E7 E8 G8 G9 I7 I8 M7 M8 M2 N2 N3 N4"
-  use(tab, "Home", plots.split(' ').list())
-  tab.click("Stop")
-  wait(1s)
-  tab
-}
-
 test "the ribbon covers no smoke in the top row, no home and no button" {
   set_time_limit(120s)
-  tab = win_the_open_land()
+  tab = open_tab("/")
+  tab.set_frame_rate(4)
+  win_open_land(tab)
+  tab.click("Stop")
+  wait(1s)
   expect tab.count(css(".circle strong", text: "Almaz hosts today")) == 1
   for width in [360, 961, 1280] {
     tab.resize(width, 740)

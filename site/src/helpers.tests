@@ -1,4 +1,5 @@
 import test_tabs { BrowserTab, css, open_blank_tab, open_tab }
+import ./rules/helpers { open_plots }
 
 // The transform of something that's drawn on the square with this name, such as "C4".
 pub fn on_square(name: Str) -> Text {
@@ -59,6 +60,11 @@ pub fn host_button(name: Str) -> Text { "Have {name} host today" }
 
 pub fn end_days(tab: BrowserTab, count: Int) {
   for _ in 0..count { tab.click("End day") }
+}
+
+pub fn win_open_land(tab: BrowserTab) {
+  tab.click("7")
+  use(tab, "Home", open_plots)
 }
 
 pub fn open_bega() -> BrowserTab {

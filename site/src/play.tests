@@ -1,5 +1,7 @@
 import test_tabs { BrowserTab, css, open_tab }
-import ./helpers { caption, restart, settle, settle_unheard, square, squares_with, tally, use }
+import ./helpers {
+  caption, restart, settle, settle_unheard, square, squares_with, tally, use, win_open_land,
+}
 
 with test_tabs
 
@@ -343,9 +345,7 @@ test "a chapter whose save can't be read costs no other chapter, and no tick" {
 test "the open land holds everyone, and goes on through a day" {
   set_time_limit(120s)
   tab = open_tab("/")
-  tab.click("7")
-  plots = "C3 D3 E3 G2 G3 G4 H1 I1 J1 I4 J4 K4 A7 A8 C7 C8 E7 E8 G8 G9 I7 I8 M7 M8 M2 N2 N3 N4"
-  use(tab, "Home", plots.split(' ').list())
+  win_open_land(tab)
   expect tally(tab) == "28 of 28 households have company"
   expect tab.is_visible("Nobody drinks alone") and tab.is_visible("Next chapter")
   tab.click("Next day")

@@ -1,5 +1,5 @@
 import ./cast { Person }
-import ./helpers { at, build, settle }
+import ./helpers { at, build, open_plots, settle }
 import ./obstacles { obstacle }
 
 fn played(chapter: Chapter, moves: [Move]) -> Game {
@@ -35,10 +35,6 @@ fn solution(chapter: Chapter) -> List<Move> {
     else => panic("the seasons are played in chapters.tests")
   }
 }
-
-const open_plots =
-  "C3 D3 E3 G2 G3 G4 H1 I1 J1 I4 J4 K4 A7 A8 C7 C8 E7 E8 G8 G9 I7 I8 M7 M8 M2 N2 N3 N4".split(' ')
-    .list()
 
 test "every chapter before the seasons can be won, and isn't won before the last move" {
   chapter = each(Chapter.all.filter(it => not it.is_season()))

@@ -22,6 +22,11 @@ pub fn build(piece: Piece, spot: Str) -> Move { :build(piece, at(spot)) }
 pub fn take_back(spot: Str) -> Move { :take_back(at(spot)) }
 pub fn choose_host(spot: Str) -> Move { :choose_host(at(spot)) }
 
+// Homes on these squares win chapter 7, if the cast is housed in its order.
+pub const open_plots =
+  "C3 D3 E3 G2 G3 G4 H1 I1 J1 I4 J4 K4 A7 A8 C7 C8 E7 E8 G8 G9 I7 I8 M7 M8 M2 N2 N3 N4".split(' ')
+    .list()
+
 // Makes each move on its day, and stops when so many days have ended.
 pub fn after_days(chapter: Chapter, moves: [(Int, Move)], days: Int) -> Game {
   var game = Game(chapter)
