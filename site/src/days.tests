@@ -1,5 +1,7 @@
 import test_tabs { BrowserTab, css, open_tab, wait }
-import ./helpers { caption, end_days, on_square, open_bega, settle, square, squares_with, use }
+import ./helpers {
+  caption, end_days, on_square, open_bega, settle, square, squares_with, use, win_open_land,
+}
 
 with test_tabs
 
@@ -120,6 +122,14 @@ test "a day passes even if there are no circles" {
   expect caption(tab) == "It's day 2, and nobody has a guest."
 }
 
+test "a day with many hosts counts them, and doesn't name them" {
+  set_time_limit(120s)
+  tab = open_tab("/")
+  win_open_land(tab)
+  for control in ["Stop", "Next day"] { tab.click(control) }
+  expect caption(tab) == "It's day 2, and smoke rises from 9 homes."
+}
+
 test "in a season, Watch plays to the evening's end and stops, and saves nothing" {
   tab = open_bega()
   before = tab.stored(:local, "coffee")
@@ -144,7 +154,16 @@ test "End day stops Watch, tells the news over any preview, and is a step for Un
   expect today(tab) == "Day 2 of 7" and caption(tab) == "It's day 2. Yonas arrives."
 }
 
-test "a key that's held down ends only one day" {
+test "outside a season, a key that's held down passes a day each time, and none is a step for Undo" {
+  tab = open_tab("/")
+  tab.key_down("n")
+  for _ in 0..2 { tab.key_repeat("n") }
+  tab.key_up("n")
+  expect caption(tab) == "It's day 4, and the turn to host has come to Almaz."
+  expect tab.is_disabled("Undo")
+}
+
+test "in a season, a key that's held down ends only one day" {
   tab = open_bega()
   tab.key_down("n")
   tab.key_repeat("n")
@@ -168,6 +187,13 @@ test "each morning, the page says what happened" {
     tab.click("End day")
     expect caption(tab) == told
   }
+}
+
+test "a morning that has no news names the hosts" {
+  tab = open_tab("/")
+  tab.click("10")
+  end_days(tab, 7)
+  expect caption(tab) == "It's day 8, and the turn to host has come to Genet and Kebede."
 }
 
 test "once a season is over, every tool and End day say so, and a home still tells of its people" {

@@ -57,6 +57,7 @@ pub fn circles(tab: BrowserTab) -> List<Text> {
 }
 
 pub fn host_button(name: Str) -> Text { "Have {name} host today" }
+pub fn choose(tab: BrowserTab, name: Str) { tab.click(host_button(name)) }
 
 pub fn end_days(tab: BrowserTab, count: Int) {
   for _ in 0..count { tab.click("End day") }

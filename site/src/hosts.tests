@@ -1,13 +1,12 @@
 // Choosing today's host, from the circles' cards.
 import test_tabs { BrowserTab, css, open_tab, wait }
 import ./helpers {
-  caption, circles, end_days, host_button, open_bega, open_phone, pages, restart, settle,
+  caption, choose, circles, end_days, host_button, open_bega, open_phone, pages, restart, settle,
   settle_unheard, square, squares_with, use, yet_to_host,
 }
 
 with test_tabs
 
-fn choose(tab: BrowserTab, name: Str) { tab.click(host_button(name)) }
 fn hosts(tab: BrowserTab) -> List<Text> { tab.texts(css(".circle [aria-pressed=true]")) }
 fn refusals(tab: BrowserTab) -> List<Text> { tab.texts(css(".refused-choice")) }
 fn saved(tab: BrowserTab) -> Text? { tab.stored(:local, "coffee") }

@@ -146,6 +146,26 @@ test "Undo winds the calendar back with the move, and Redo winds it on again" {
   expect tab.is_visible("Day 3") and squares_with(tab, "hosting") == ["C5"]
 }
 
+test "Undo goes back 200 steps, and no further" {
+  set_time_limit(120s)
+  tab = open_tab("/")
+  tab.click("7")
+  settle(tab, "Tigist", "G4")
+  settle(tab, "Dawit", "H4")
+  for _ in 0..100 {
+    for tool_key in ["y", "b"] {
+      tab.press(tool_key)
+      tab.click(square("B8"))
+    }
+  }
+
+  for _ in 0..199 { tab.press("ctrl+z") }
+  expect tab.attribute(square("B8"), "aria-label") == "B8, Shared yard" and tab.is_enabled("Undo")
+  tab.click("Undo")
+  expect tab.attribute(square("B8"), "aria-label") == "B8, Rough grass" and tab.is_disabled("Undo")
+  expect tally(tab) == "2 of 28 households have company"
+}
+
 test "a reload keeps the move, and forgets how to undo it" {
   tab = open_tab("/")
   use(tab, "Home", ["N3"])
