@@ -1,13 +1,11 @@
 // The game that's being played, and the tool that's in the player's hand.
-import storage
 import extra/undo
-import widgets/toasts
 import ./reports
 import ./rules/chapters { Chapter }
 import ./rules/game { Game, Move, Piece, Refusal }
 import ./rules/grid { Spot }
 import ./rules/household { Household }
-import ./rules/progress { Progress }
+import ./saves
 
 pub type Tool = home | build(Piece) | take_back
 
@@ -24,21 +22,14 @@ data Stage { game: Game, retold: Text? }
 // The moves that this tab has made in a chapter, and the game as it left it.
 data Trail { history: undo.History<Stage>, latest: Stage }
 
-const save_key = "coffee"
 const started_over = "The chapter starts over. Until you reload, Undo will bring back what you had."
 
-live saved =
-  storage.slot(save_key, Progress(), from_text: progress.from_text, on.outside_change: catch_up())
-
-// The save as this tab last checked or wrote it, so that a loss is told only once.
-var checked_text: Text? = none
-
 // Each tab can have its own chapter open.
-var chapter = @saved.value.last_opened
+var chapter = saves.saved.last_opened
 var trails = Map<Chapter, Trail>()
 
-pub live game = @saved.value.game(@chapter)
-pub live won_chapters = @saved.value.won
+pub live game = saves.saved.game(@chapter)
+pub live won_chapters = saves.saved.won
 
 // If another tab has changed the chapter since, Undo would erase its work.
 live trail = if @trails.get(@chapter) is some(own) and own.latest.game == @game {
@@ -77,7 +68,7 @@ pub live tool = if @tools.has(@chosen_tool) { @chosen_tool } else { Tool.home }
 pub fn open(chapter: Chapter) {
   if chapter == @chapter { return }
   @chapter = chapter
-  change_save(it => it.last_opened = chapter)
+  saves.change(it => it.last_opened = chapter)
   (@chosen_tool, @chosen_newcomer, @chosen_spot, @news) = (:home, none, none, none)
 }
 
@@ -168,7 +159,7 @@ fn step_to(next: Game, report: Str, is_retold: Bool) {
 // A tab that was frozen may have missed a save. It then takes up the newer game instead.
 fn keep(next: Stage, take steps: undo.History<Stage>, report: Str?) {
   seen = copy @game
-  if change_save(it => it.keep(seen, next.game)) {
+  if saves.change(it => it.keep(seen, next.game)) {
     @trails[@chapter] = Trail { history: steps, latest: next }
     @news = report.map(text => News { text })
   } else {
@@ -181,31 +172,9 @@ fn keep(next: Stage, take steps: undo.History<Stage>, report: Str?) {
   }
 }
 
-// A save drops whatever couldn't be read, and this tab may not have heard of the damage.
-fn change_save<R: Owned>(change: pure fn(edit Progress) -> R) -> R {
-  check_save()
-  outcome = @saved.change(change)
-  @checked_text = Storage.get(:local, save_key)
-  outcome
-}
-
-task check_on_load { check_save() }
-
 // A step's words stay for as long as the chapter is as that step left it.
-fn catch_up() {
+pub fn catch_up() {
   if @news?.text != @trail.latest.retold { clear_news() }
-  check_save()
-}
-
-// Tells the player of any loss, and copies the text. The slot does that only if none of it can be
-// read.
-fn check_save() {
-  text = Storage.get(:local, save_key) else return
-  if text == @checked_text { return }
-  @checked_text = text
-  loss = progress.loss(text, @saved.value) else return
-  _ = Storage.set(:local, "{save_key}.unread", text)
-  toasts.show(reports.describe_loss(loss), kind: :warning, duration: 0s)
 }
 
 pub fn tell_about(spot: Spot) {

@@ -6,6 +6,7 @@ import ./rules/game { Game }
 import ./rules/grid { Spot }
 import ./rules/household { Household }
 import ./rules/neighborhood { Neighborhood }
+import ./saves
 
 // `after` is the neighborhood as it would be, if the move is allowed.
 pub data Preview { text: Text, after: Neighborhood? = none, is_refusal: Bool = false }
@@ -75,7 +76,7 @@ pub fn toggle_pin(spot: Spot) {
 
 // A tap only chooses a square. It pins a home as a click does, and another tap lets that go.
 pub fn tap(spot: Spot) {
-  claim never uses play.change_save
+  claim never uses saves.change
 
   @pointed = none
   if is_pinnable(play.game, play.tool, spot) {

@@ -1,6 +1,6 @@
 // Tells a tap on the map from a mouse's click, and a double tap from two single ones.
-import ./play
 import ./pointing { Picks }
+import ./saves
 
 // How things stood as a press on the map began.
 data Press { is_touch: Bool, scale: F64, picks: Picks }
@@ -20,7 +20,7 @@ pub fn is_tap(click: PointerEvent) -> Bool { is_touch(click) or @latest?.is_touc
 
 // A tap that has zoomed the map was the second of two, so neither was meant to choose anything.
 pub fn end_press(scale: F64) {
-  claim never uses play.change_save
+  claim never uses saves.change
 
   (some(first), some(second)) = (@previous, @latest) else return
   if second.is_touch and second.scale != scale { pointing.restore(first.picks) }
