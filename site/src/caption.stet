@@ -1,18 +1,19 @@
 // The line by the map, which says what a click would do, what has just happened, or what to do
 // next. After a tap, it has the button that makes the move.
+import ./messages
 import ./play { Tool }
 import ./pointing
 import ./reports
 import ./rules/game { Game }
 
 pub view Caption() {
-  live is_refusal = pointing.preview?.is_refusal else play.news?.is_refusal else false
+  live is_refusal = pointing.preview?.is_refusal else messages.latest?.is_refusal() else false
 
   <div class="caption-row">
     <p class="caption" role="status" class.refusal={@is_refusal}>
       {
         pointing.preview?.text
-          else play.news?.text
+          else messages.latest?.text()
           else instruction(play.game, play.tool, play.newcomer?.name)
       }
     </p>

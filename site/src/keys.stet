@@ -2,6 +2,7 @@
 import widgets/shortcuts { Command }
 import ./clock
 import ./days
+import ./messages
 import ./play { Tool }
 import ./toolbar
 
@@ -33,7 +34,7 @@ pub fn press(event: KeyEvent) {
     :choose(tool) => play.choose_tool(tool)
     :undo => play.undo_move()
     // Keys that are held down stop at a step that has something to say.
-    :redo => if not (event.repeat and play.news is not none) { toolbar.redo() }
+    :redo => if not (event.repeat and messages.latest is not none) { toolbar.redo() }
     :watch => clock.toggle()
     // A key that's held down mustn't run through a whole season.
     :next_day => if not (event.repeat and play.game.chapter.is_season()) { days.turn() }

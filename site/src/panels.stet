@@ -1,6 +1,7 @@
 // The panels beside the map: the story so far, who's moving in, who's alone, and the circles.
 import page
 import ./clock
+import ./messages
 import ./people { HourIcon, Resident }
 import ./play
 import ./pointing
@@ -107,8 +108,8 @@ pub view Circles() {
     <ul>
       for i, circle in @circles key i { <CircleCard circle={circle}/> }
     </ul>
-    if play.news is some(news) and news.refused_guest is not none {
-      <RefusedChoice reason={news.text}/>
+    if messages.latest is some(:refused_choice(reason, _)) {
+      <RefusedChoice reason={reason}/>
     }
   </section>
 }
@@ -117,7 +118,7 @@ view RefusedChoice(reason: Str) {
   var lift: F64? = none
 
   task keep_off_card {
-    restart on play.news
+    restart on messages.latest
 
     loop {
       await next_draw()
@@ -147,7 +148,7 @@ fn lift_needed() -> F64? {
 }
 
 view CircleCard(circle: Circle) {
-  live is_refused = play.news?.refused_guest is some(guest) and circle.has(guest)
+  live is_refused = messages.latest is some(:refused_choice(_, guest)) and circle.has(guest)
 
   <li class="circle" class.refused={@is_refused} data-hour={circle.hour().name}>
     <span class="when"><HourIcon hour={circle.hour()}/>{circle.hour().label}</span>

@@ -1,5 +1,6 @@
 // The game that's being played, and the tool that's in the player's hand.
 import extra/undo
+import ./messages { Message }
 import ./reports
 import ./rules/chapters { Chapter }
 import ./rules/game { Game, Move, Piece, Refusal }
@@ -9,20 +10,15 @@ import ./saves
 
 pub type Tool = home | build(Piece) | take_back
 
-// A refused choice of host has that guest's home, and is told beside the circles' cards too.
-pub data News { text: Text, is_refusal: Bool = false, refused_guest: Spot? = none }
+// A step that mustn't pass without a word, even on Redo. The game alone doesn't show which of these
+// led to it, or what was said.
+pub type Milestone = start_over | end_day(told: Text) | choice_of_host(told: Text)
 
-// How a Redo went. Only a quiet one has nothing for the caption to say.
-pub type Redone = quietly | with_news | started_over
-
-// A game, and what Redo says on coming back to it. An End day, a Start over or a choice of host
-// mustn't pass without a word, and the game alone doesn't show which of them led to it.
-data Stage { game: Game, retold: Text? }
+// A game, and the milestone that led to it. That's none after a move on the map.
+data Stage { game: Game, milestone: Milestone? }
 
 // The moves that this tab has made in a chapter, and the game as it left it.
 data Trail { history: undo.History<Stage>, latest: Stage }
-
-const started_over = "The chapter starts over. Until you reload, Undo will bring back what you had."
 
 // Each tab can have its own chapter open.
 var chapter = saves.saved.last_opened
@@ -37,15 +33,14 @@ live trail = if @trails.get(@chapter) is some(own) and own.latest.game == @game 
 } else {
   Trail {
     history: undo.History<Stage>.new(max_steps: 200),
-    latest: Stage { game: @game, retold: none },
+    latest: Stage { game: @game, milestone: none },
   }
 }
 
+pub live milestone = @trail.latest.milestone
 pub live can_undo = @trail.history.can_undo()
 pub live can_redo = @trail.history.can_redo()
 pub live can_start_over = @game != Game(@chapter)
-
-pub var news: News? = none
 
 var chosen_tool = Tool.home
 var chosen_newcomer: Household? = none
@@ -69,10 +64,14 @@ pub fn open(chapter: Chapter) {
   if chapter == @chapter { return }
   @chapter = chapter
   saves.change(it => it.last_opened = chapter)
-  (@chosen_tool, @chosen_newcomer, @chosen_spot, @news) = (:home, none, none, none)
+  (@chosen_tool, @chosen_newcomer, @chosen_spot) = (:home, none, none)
+  messages.clear()
 }
 
-pub fn choose_tool(tool: Tool) { (@chosen_tool, @news) = (tool, none) }
+pub fn choose_tool(tool: Tool) {
+  @chosen_tool = tool
+  messages.clear()
+}
 
 pub fn choose_newcomer(household: Household) {
   choose_tool(:home)
@@ -93,29 +92,33 @@ pub fn move_for(tool: Tool, newcomer: Household?, spot: Spot) -> Move? {
 pub fn use_tool(spot: Spot) {
   @chosen_spot = none
   if @game.is_over() { return refuse(:season_over) }
-  make(move_for(@tool, @newcomer, spot) else return refuse(:not_waiting))
+  move = move_for(@tool, @newcomer, spot) else return refuse(:not_waiting)
+  after = @game.after(move) catch refusal { return refuse(refusal) }
+  report = reports.describe_move(@game.place, after.place, move, :will)
+  tell(step_to(after, none), :report(report))
 }
 
 // Returns whether the choice was made.
-pub fn choose_host(spot: Spot) -> Bool {
-  make(:choose_host(spot))
-  if edit @news is some(told) and told.is_refusal {
-    told.refused_guest = spot
+pub fn choose_host(guest: Spot) -> Bool {
+  move = Move.choose_host(guest)
+  after = @game.after(move) catch refusal {
+    messages.show(:refused_choice(reports.describe_refusal(@game, refusal), guest))
     return false
   }
 
   @chosen_spot = none
+  choice = Milestone.choice_of_host(reports.describe_move(@game.place, after.place, move, :will))
+  if not step_to(after, choice) {
+    messages.show(:refused_choice(reports.changed_elsewhere, guest))
+    return false
+  }
+
+  messages.show(:milestone(choice))
   true
 }
 
-fn make(move: Move) {
-  after = @game.after(move) catch refusal { return refuse(refusal) }
-  report = reports.describe_move(@game.place, after.place, move, :will)
-  step_to(after, report, is_retold: move is :choose_host(_))
-}
-
 pub fn start_over() {
-  step_to(Game(@chapter), started_over, is_retold: true)
+  tell(step_to(Game(@chapter), :start_over), :milestone(:start_over))
   (@chosen_tool, @chosen_newcomer, @chosen_spot) = (:home, none, none)
 }
 
@@ -123,7 +126,7 @@ pub fn start_over() {
 pub fn next_day() {
   var tomorrow = copy @trail.latest
   tomorrow.game.next_day()
-  keep(tomorrow, copy @trail.history, reports.describe_day(tomorrow.game.place))
+  tell(keep(tomorrow, copy @trail.history), :report(reports.describe_day(tomorrow.game.place)))
 }
 
 // In a season it is one, and only the player ends it.
@@ -132,57 +135,47 @@ pub fn end_day() {
   if @game.is_over() { return refuse(:season_over) }
   var tomorrow = copy @game
   tomorrow.next_day()
-  step_to(tomorrow, reports.describe_morning(@game, tomorrow), is_retold: true)
+  morning = Milestone.end_day(reports.describe_morning(@game, tomorrow))
+  tell(step_to(tomorrow, morning), :milestone(morning))
 }
 
 pub fn undo_move() {
   @chosen_spot = none
   var earlier = copy @trail.latest, steps = copy @trail.history
-  if steps.undo(edit earlier) { keep(earlier, steps, none) }
+  if steps.undo(edit earlier) { tell(keep(earlier, steps), none) }
 }
 
-pub fn redo_move() -> Redone {
+// Returns what it has had to say, if anything.
+pub fn redo_move() -> Message? {
   @chosen_spot = none
   var later = copy @trail.latest, steps = copy @trail.history
-  if not steps.redo(edit later) { return :quietly }
-  keep(later, steps, later.retold)
-  told = @news else return :quietly
-  if told.text == started_over { :started_over } else { :with_news }
+  if not steps.redo(edit later) { return none }
+  tell(keep(later, steps), later.milestone.map(it => Message.milestone(it)))
+  messages.latest
 }
 
-fn step_to(next: Game, report: Str, is_retold: Bool) {
+fn step_to(next: Game, milestone: Milestone?) -> Bool {
   var steps = copy @trail.history
   steps.record(@trail.latest)
-  keep(Stage { game: next, retold: if is_retold { report } else { none } }, steps, report)
+  keep(Stage { game: next, milestone }, steps)
 }
 
-// A tab that was frozen may have missed a save. It then takes up the newer game instead.
-fn keep(next: Stage, take steps: undo.History<Stage>, report: Str?) {
+// A tab that was frozen may have missed a save. It then takes up the newer game, and returns false.
+fn keep(next: Stage, take steps: undo.History<Stage>) -> Bool {
   seen = copy @game
-  if saves.change(it => it.keep(seen, next.game)) {
-    @trails[@chapter] = Trail { history: steps, latest: next }
-    @news = report.map(text => News { text })
-  } else {
-    // A chosen square's preview would hide this.
-    @chosen_spot = none
-    @news = News {
-      text: "This chapter has changed in another tab. Have a look, and try again.",
-      is_refusal: true,
-    }
-  }
+  if not saves.change(it => it.keep(seen, next.game)) { return false }
+  @trails[@chapter] = Trail { history: steps, latest: next }
+  true
 }
 
-// A step's words stay for as long as the chapter is as that step left it.
-pub fn catch_up() {
-  if @news?.text != @trail.latest.retold { clear_news() }
-}
+fn tell(is_kept: Bool, message: Message?) {
+  if is_kept { return messages.show(message) }
 
-pub fn tell_about(spot: Spot) {
-  @news = News { text: reports.describe_square(@game.place, spot) }
+  // A chosen square's preview would hide this.
+  @chosen_spot = none
+  messages.show(:refusal(reports.changed_elsewhere))
 }
-
-pub fn clear_news() { @news = none }
 
 fn refuse(refusal: Refusal) {
-  @news = News { text: reports.describe_refusal(@game, refusal), is_refusal: true }
+  messages.show(:refusal(reports.describe_refusal(@game, refusal)))
 }

@@ -1,5 +1,6 @@
 // The square that the player is pointing at, and what the tool would do there.
 import ./ending
+import ./messages { Message }
 import ./play { Tool }
 import ./reports
 import ./rules/game { Game }
@@ -51,7 +52,7 @@ pub fn would_have_company(home: Spot) -> Bool {
 
 pub fn point_at(spot: Spot?) { @pointed = spot }
 
-// Leaves the caption to the news, until the player points at another square.
+// Leaves the caption to the latest message, until the player points at another square.
 pub fn clear() { (@pointed, @pinned, @mouse) = (none, none, :parked) }
 
 pub fn rest_mouse() { @mouse = :resting }
@@ -71,7 +72,7 @@ pub fn mouse_leaves() {
 pub fn toggle_pin(spot: Spot) {
   play.choose_spot(none)
   @pinned = if @pinned == spot { none } else { spot }
-  if @pinned is none { play.clear_news() } else { play.tell_about(spot) }
+  messages.show(@pinned.map(home => Message.report(reports.describe_square(play.game.place, home))))
 }
 
 // A tap only chooses a square. It pins a home as a click does, and another tap lets that go.

@@ -10,7 +10,9 @@ import ./rules/progress { Loss }
 import ./rules/seating
 import ./words { names, why_alone }
 
-// A preview says what would happen, and the news says what will.
+pub const changed_elsewhere = "This chapter has changed in another tab. Have a look, and try again."
+
+// A preview says what would happen, and a report says what will.
 pub type Tense = would | will
 
 pub fn describe_square(place: Neighborhood, spot: Spot) -> Text {

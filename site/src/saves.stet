@@ -1,7 +1,7 @@
 // The progress that's kept in the browser, and the check for damage to it.
 import storage
 import widgets/toasts
-import ./play
+import ./messages
 import ./reports
 import ./rules/progress { Progress }
 
@@ -26,7 +26,7 @@ pub fn change<R: Owned>(make_change: pure fn(edit Progress) -> R) -> R {
 task check_on_load { check_for_damage() }
 
 fn catch_up() {
-  play.catch_up()
+  messages.catch_up()
   check_for_damage()
 }
 

@@ -60,9 +60,9 @@ action ask_to_start_over() {
 
 // A preview would hide what Redo says, and Watch's next day would replace it.
 pub fn redo() {
-  redone = play.redo_move()
-  if redone != :quietly { pointing.clear() }
-  if redone == :started_over { clock.stop() }
+  told = play.redo_move() else return
+  pointing.clear()
+  if told is :milestone(:start_over) { clock.stop() }
 }
 
 pub view IconButton(label: Str, children: view(), ...button) {
