@@ -5,7 +5,7 @@ import widgets/tabs
 import widgets/toasts
 import widgets/tooltips
 import ./caption { Caption }
-import ./clock
+import ./controls
 import ./days { DayControls }
 import ./ending { Ending }
 import ./help { Help }
@@ -13,16 +13,22 @@ import ./keys
 import ./map { ZoomableMap }
 import ./panels { Circles, DrinkingAlone, Newcomers, Story }
 import ./play
-import ./pointing
 import ./rules/chapters { Chapter }
+import ./saves
 import ./seasons { Calendar, DiaryPages, Standings }
 import ./toolbar { Toolbar }
 
 // No control starts a chapter over unless the player has been asked, and has said yes.
 claim before play.start_over() { dialog.confirm returned true }
 
+// Nothing else writes the save, so nothing can go round that question or controls.stet.
+claim never uses saves.change except [
+  play.start_over, controls.open_chapter, controls.press_square, controls.choose_host,
+  controls.next_day, controls.end_day, controls.undo, controls.redo,
+]
+
 // Every control redoes by the one way that clears the caption for its words.
-claim never uses play.redo_move except [toolbar.redo]
+claim never uses play.redo_move except [controls.redo]
 
 view Page() {
   <div class="page" on.keydown={keys.press(event)}>
@@ -56,15 +62,9 @@ view Page() {
   </div>
 }
 
-fn open_chapter(chapter: Chapter) {
-  play.open(chapter)
-  pointing.clear()
-  clock.stop()
-}
-
 // The button that was pressed is about to go, so the focus moves to the new chapter's title.
 fn continue_to(chapter: Chapter) {
-  open_chapter(chapter)
+  controls.open_chapter(chapter)
   Window.focus("chapter-title")
 }
 
@@ -74,7 +74,7 @@ view ChapterTabs() {
     aria-label="Chapters"
     items={Chapter.all}
     selected={play.game.chapter}
-    on.select={open_chapter(value)}
+    on.select={controls.open_chapter(value)}
   >
     view label(chapter) {
       <span class="chapter-number" data-tip={chapter.plan().title}>"{chapter.number()}"</span>

@@ -1,5 +1,6 @@
 // The line by the map, which says what a click would do, what has just happened, or what to do
 // next. After a tap, it has the button that makes the move.
+import ./controls
 import ./messages
 import ./play { Tool }
 import ./pointing
@@ -18,7 +19,7 @@ pub view Caption() {
       }
     </p>
     if pointing.offered is some(spot) {
-      <button class="primary" on.click={pointing.press(spot)}>
+      <button class="primary" on.click={controls.press_square(spot)}>
         if play.tool == :take_back { "Take it back" } else { "Build here" }
       </button>
     }

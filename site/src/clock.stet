@@ -1,4 +1,5 @@
 // The passing of the day, while the player watches. Only the turn of the day changes the game.
+import ./controls
 import ./play
 import ./rules/circle { Member }
 import ./rules/household { Hour }
@@ -36,12 +37,7 @@ pub fn toggle() {
   if @is_running { stop() } else { start() }
 }
 
-pub fn next_day() {
-  play.next_day()
-  dawn()
-}
-
-fn dawn() { (@hour, @elapsed, @hosted_at) = (:morning, 0.0, Map()) }
+pub fn dawn() { (@hour, @elapsed, @hosted_at) = (:morning, 0.0, Map()) }
 
 task tick {
   run while @is_running
@@ -63,7 +59,7 @@ task tick {
 // Watching never ends a day of a season.
 fn next_hour() {
   next = Hour.all.get(Int(@hour) + 1) else {
-    return if play.game.chapter.is_season() { stop() } else { next_day() }
+    return if play.game.chapter.is_season() { stop() } else { controls.next_day() }
   }
 
   (@hour, @elapsed) = (next, 0.0)

@@ -3,22 +3,10 @@ import icons { Icon }
 import ./art/gathering { Gathering }
 import ./art/layout
 import ./clock
-import ./ending
+import ./controls
 import ./play
-import ./pointing
 
 pub live turn_label = if play.game.chapter.is_season() { "End day" } else { "Next day" }
-
-pub fn turn() {
-  if not play.game.chapter.is_season() { return clock.next_day() }
-
-  // A preview would hide the morning's news.
-  pointing.clear()
-  clock.stop()
-  was_won = play.game.is_won()
-  play.end_day()
-  if play.game.is_won() and not was_won { ending.celebrate() }
-}
 
 pub view DayControls() {
   live last_day = play.game.chapter.plan().calendar.size
@@ -35,7 +23,7 @@ pub view DayControls() {
       <Icon name={if clock.is_running { icons.square } else { icons.play }}/>
       if clock.is_running { "Stop" } else { "Watch" }
     </button>
-    <button on.click={turn()}><Icon name={icons.skip_forward}/>{@turn_label}</button>
+    <button on.click={controls.turn_day()}><Icon name={icons.skip_forward}/>{@turn_label}</button>
   </div>
 }
 

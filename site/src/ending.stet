@@ -1,16 +1,8 @@
 // The end of a chapter.
 import icons { Icon }
-import ./clock
 import ./play
 import ./rules/chapters { Chapter }
 import ./words
-
-// The day begins to play by itself at the winning move, unless motion is unwelcome.
-pub fn celebrate() {
-  if not clock.is_running and not Window.matches_media("(prefers-reduced-motion: reduce)") {
-    clock.start()
-  }
-}
 
 pub view Ending(on.continue_to: Chapter) {
   <div class="ending" role="status">

@@ -1,6 +1,7 @@
 // The keyboard's shortcuts.
 import widgets/shortcuts { Command }
 import ./clock
+import ./controls
 import ./days
 import ./messages
 import ./play { Tool }
@@ -31,12 +32,12 @@ table key_for(tool: Tool) -> shortcuts.Keys {
 
 pub fn press(event: KeyEvent) {
   match @listener.press(event, @commands) else return {
-    :choose(tool) => play.choose_tool(tool)
-    :undo => play.undo_move()
+    :choose(tool) => controls.choose_tool(tool)
+    :undo => controls.undo()
     // Keys that are held down stop at a step that has something to say.
-    :redo => if not (event.repeat and messages.latest is not none) { toolbar.redo() }
+    :redo => if not (event.repeat and messages.latest is not none) { controls.redo() }
     :watch => clock.toggle()
     // A key that's held down mustn't run through a whole season.
-    :next_day => if not (event.repeat and play.game.chapter.is_season()) { days.turn() }
+    :next_day => if not (event.repeat and play.game.chapter.is_season()) { controls.turn_day() }
   }
 }

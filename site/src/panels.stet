@@ -1,6 +1,6 @@
 // The panels beside the map: the story so far, who's moving in, who's alone, and the circles.
 import page
-import ./clock
+import ./controls
 import ./messages
 import ./people { HourIcon, Resident }
 import ./play
@@ -49,7 +49,7 @@ pub view Newcomers() {
               aria-label="Find a home for {household.name}"
               aria-description="Free {words.free_hours(household)}"
               aria-pressed={play.tool == :home and play.newcomer == household}
-              on.click={play.choose_newcomer(household)}
+              on.click={controls.choose_newcomer(household)}
             >
               <Resident household={household} note={household.about}/>
             </button>
@@ -168,7 +168,7 @@ view HostChoice(circle: Circle) {
         class.barred={not is_host and not can_host(play.game, member.spot)}
         aria-label="Have {member.household.name} host today"
         aria-pressed={is_host}
-        on.click={if not is_host { choose_host(member.spot) }}
+        on.click={if not is_host { controls.choose_host(member.spot) }}
       >
         {member.household.name}
       </button>
@@ -179,12 +179,4 @@ view HostChoice(circle: Circle) {
 fn can_host(game: Game, spot: Spot) -> Bool {
   _ = game.after(:choose_host(spot)) catch _ { return false }
   true
-}
-
-fn choose_host(spot: Spot) {
-  if not play.choose_host(spot) { return }
-
-  // A preview would hide who now hosts.
-  pointing.clear()
-  clock.stop()
 }

@@ -1,9 +1,7 @@
 // The game that's being played, and the tool that's in the player's hand.
 import extra/undo
-import ./messages { Message }
-import ./reports
 import ./rules/chapters { Chapter }
-import ./rules/game { Game, Move, Piece, Refusal }
+import ./rules/game { Game, Move, Piece }
 import ./rules/grid { Spot }
 import ./rules/household { Household }
 import ./saves
@@ -45,9 +43,6 @@ pub live can_start_over = @game != Game(@chapter)
 var chosen_tool = Tool.home
 var chosen_newcomer: Household? = none
 
-// The square that's been tapped. Its move is previewed, and waits for the caption's button.
-pub var chosen_spot: Spot? = none
-
 pub live waiting = @game.waiting()
 
 // Once the chosen household has moved in, the first in the line is up next.
@@ -60,26 +55,6 @@ pub live tools: List<Tool> = [Tool.home]
 
 pub live tool = if @tools.has(@chosen_tool) { @chosen_tool } else { Tool.home }
 
-pub fn open(chapter: Chapter) {
-  if chapter == @chapter { return }
-  @chapter = chapter
-  saves.change(it => it.last_opened = chapter)
-  (@chosen_tool, @chosen_newcomer, @chosen_spot) = (:home, none, none)
-  messages.clear()
-}
-
-pub fn choose_tool(tool: Tool) {
-  @chosen_tool = tool
-  messages.clear()
-}
-
-pub fn choose_newcomer(household: Household) {
-  choose_tool(:home)
-  @chosen_newcomer = household
-}
-
-pub fn choose_spot(spot: Spot?) { @chosen_spot = spot }
-
 // The move that a tool makes on a square. It's none if there's nobody left to house.
 pub fn move_for(tool: Tool, newcomer: Household?, spot: Spot) -> Move? {
   match tool {
@@ -89,75 +64,47 @@ pub fn move_for(tool: Tool, newcomer: Household?, spot: Spot) -> Move? {
   }
 }
 
-pub fn use_tool(spot: Spot) {
-  @chosen_spot = none
-  if @game.is_over() { return refuse(:season_over) }
-  move = move_for(@tool, @newcomer, spot) else return refuse(:not_waiting)
-  after = @game.after(move) catch refusal { return refuse(refusal) }
-  report = reports.describe_move(@game.place, after.place, move, :will)
-  tell(step_to(after, none), :report(report))
+pub fn choose_tool(tool: Tool) { @chosen_tool = tool }
+
+pub fn choose_newcomer(household: Household) {
+  (@chosen_tool, @chosen_newcomer) = (:home, household)
 }
 
-// Returns whether the choice was made.
-pub fn choose_host(guest: Spot) -> Bool {
-  move = Move.choose_host(guest)
-  after = @game.after(move) catch refusal {
-    messages.show(:refused_choice(reports.describe_refusal(@game, refusal), guest))
-    return false
-  }
+pub fn reset_tool() { (@chosen_tool, @chosen_newcomer) = (:home, none) }
 
-  @chosen_spot = none
-  choice = Milestone.choice_of_host(reports.describe_move(@game.place, after.place, move, :will))
-  if not step_to(after, choice) {
-    messages.show(:refused_choice(reports.changed_elsewhere, guest))
-    return false
-  }
-
-  messages.show(:milestone(choice))
-  true
+pub fn open(chapter: Chapter) {
+  @chapter = chapter
+  saves.change(it => it.last_opened = chapter)
 }
 
-pub fn start_over() {
-  tell(step_to(Game(@chapter), :start_over), :milestone(:start_over))
-  (@chosen_tool, @chosen_newcomer, @chosen_spot) = (:home, none, none)
-}
+// Each change from here on returns whether it was kept, as `keep` does.
 
-// A day isn't a step to undo, or watching for a while would bury the player's moves.
-pub fn next_day() {
-  var tomorrow = copy @trail.latest
-  tomorrow.game.next_day()
-  tell(keep(tomorrow, copy @trail.history), :report(reports.describe_day(tomorrow.game.place)))
-}
-
-// In a season it is one, and only the player ends it.
-pub fn end_day() {
-  @chosen_spot = none
-  if @game.is_over() { return refuse(:season_over) }
-  var tomorrow = copy @game
-  tomorrow.next_day()
-  morning = Milestone.end_day(reports.describe_morning(@game, tomorrow))
-  tell(step_to(tomorrow, morning), :milestone(morning))
-}
-
-pub fn undo_move() {
-  @chosen_spot = none
-  var earlier = copy @trail.latest, steps = copy @trail.history
-  if steps.undo(edit earlier) { tell(keep(earlier, steps), none) }
-}
-
-// Returns what it has had to say, if anything.
-pub fn redo_move() -> Message? {
-  @chosen_spot = none
-  var later = copy @trail.latest, steps = copy @trail.history
-  if not steps.redo(edit later) { return none }
-  tell(keep(later, steps), later.milestone.map(it => Message.milestone(it)))
-  messages.latest
-}
-
-fn step_to(next: Game, milestone: Milestone?) -> Bool {
+pub fn step_to(next: Game, milestone: Milestone?) -> Bool {
   var steps = copy @trail.history
   steps.record(@trail.latest)
   keep(Stage { game: next, milestone }, steps)
+}
+
+pub fn start_over() -> Bool { step_to(Game(@chapter), :start_over) }
+
+// Outside a season a day isn't a step to undo, or watching for a while would bury the player's
+// moves.
+pub fn next_day() -> Bool {
+  var tomorrow = copy @trail.latest
+  tomorrow.game.next_day()
+  keep(tomorrow, copy @trail.history)
+}
+
+pub fn undo_move() -> Bool {
+  var earlier = copy @trail.latest, steps = copy @trail.history
+  if not steps.undo(edit earlier) { panic("there's no step to undo") }
+  keep(earlier, steps)
+}
+
+pub fn redo_move() -> Bool {
+  var later = copy @trail.latest, steps = copy @trail.history
+  if not steps.redo(edit later) { panic("there's no step to redo") }
+  keep(later, steps)
 }
 
 // A tab that was frozen may have missed a save. It then takes up the newer game, and returns false.
@@ -166,16 +113,4 @@ fn keep(next: Stage, take steps: undo.History<Stage>) -> Bool {
   if not saves.change(it => it.keep(seen, next.game)) { return false }
   @trails[@chapter] = Trail { history: steps, latest: next }
   true
-}
-
-fn tell(is_kept: Bool, message: Message?) {
-  if is_kept { return messages.show(message) }
-
-  // A chosen square's preview would hide this.
-  @chosen_spot = none
-  messages.show(:refusal(reports.changed_elsewhere))
-}
-
-fn refuse(refusal: Refusal) {
-  messages.show(:refusal(reports.describe_refusal(@game, refusal)))
 }

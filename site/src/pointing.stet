@@ -1,5 +1,5 @@
-// The square that the player is pointing at, and what the tool would do there.
-import ./ending
+// The squares that the player has pointed at, tapped or pinned, and what the tool would do there.
+// Nothing here changes the game.
 import ./messages { Message }
 import ./play { Tool }
 import ./reports
@@ -13,7 +13,7 @@ import ./saves
 pub data Preview { text: Text, after: Neighborhood? = none, is_refusal: Bool = false }
 
 // The squares that the player has picked out in a game.
-pub type Picks { game: Game, chosen: Spot?, pinned: Spot? }
+pub type Picks { game: Game, tapped: Spot?, pinned: Spot? }
 
 // The map may move under a mouse that's resting, which points at nothing until it's moved. One
 // that's parked must also have come to another square.
@@ -22,18 +22,21 @@ type Mouse = awake | resting | parked
 pub var pointed: Spot? = none
 var mouse = Mouse.awake
 
+// Its move is previewed, and waits for the caption's button.
+pub var tapped: Spot? = none
+
 // A home that's been clicked goes on showing its walks while the player builds for it.
 pub var pinned: Spot? = none
 
-pub live picks = Picks { game: play.game, chosen: play.chosen_spot, pinned: @pinned }
+pub live picks = Picks { game: play.game, tapped: @tapped, pinned: @pinned }
 
 // The square that's previewed. A tapped one gives way while a mouse or the keys point at another.
-pub live aimed: Spot? = if @pointed is none { play.chosen_spot } else { @pointed }
+pub live aimed: Spot? = if @pointed is none { @tapped } else { @pointed }
 
 pub live preview = @aimed.map(spot => preview_of(play.game, play.tool, play.newcomer, spot))
 
 // The tapped square, for as long as the preview is of a move that can be made there.
-pub live offered: Spot? = if @aimed == play.chosen_spot and @preview?.after is not none {
+pub live offered: Spot? = if @aimed == @tapped and @preview?.after is not none {
   @aimed
 } else {
   none
@@ -51,8 +54,10 @@ pub fn would_have_company(home: Spot) -> Bool {
 }
 
 pub fn point_at(spot: Spot?) { @pointed = spot }
+pub fn drop_tap() { @tapped = none }
+pub fn unpin() { @pinned = none }
 
-// Leaves the caption to the latest message, until the player points at another square.
+// Lets go of the pointed square and the pinned home, until the player points at another square.
 pub fn clear() { (@pointed, @pinned, @mouse) = (none, none, :parked) }
 
 pub fn rest_mouse() { @mouse = :resting }
@@ -70,7 +75,7 @@ pub fn mouse_leaves() {
 }
 
 pub fn toggle_pin(spot: Spot) {
-  play.choose_spot(none)
+  drop_tap()
   @pinned = if @pinned == spot { none } else { spot }
   messages.show(@pinned.map(home => Message.report(reports.describe_square(play.game.place, home))))
 }
@@ -81,35 +86,20 @@ pub fn tap(spot: Spot) {
 
   @pointed = none
   if is_pinnable(play.game, play.tool, spot) {
-    if @pinned == spot and play.chosen_spot == spot { return toggle_pin(spot) }
+    if @pinned == spot and @tapped == spot { return toggle_pin(spot) }
     @pinned = spot
   }
 
-  play.choose_spot(spot)
+  @tapped = spot
 }
 
 // A choice that a move has dropped stays dropped.
 pub fn restore(earlier: Picks) {
   if earlier.game != play.game { return }
-  play.choose_spot(earlier.chosen)
-  @pinned = earlier.pinned
+  (@tapped, @pinned) = (earlier.tapped, earlier.pinned)
 }
 
-// The preview is put away, so that the caption can say what came of the press.
-pub fn press(spot: Spot) {
-  @pointed = none
-  if is_pinnable(play.game, play.tool, spot) { return toggle_pin(spot) }
-
-  was_won = play.game.is_won()
-  play.use_tool(spot)
-  if @pinned == spot { @pinned = none }
-  if play.game.is_won() and not was_won {
-    @pinned = none
-    ending.celebrate()
-  }
-}
-
-fn is_pinnable(game: Game, tool: Tool, spot: Spot) -> Bool {
+pub fn is_pinnable(game: Game, tool: Tool, spot: Spot) -> Bool {
   game.place.land.at(spot) == :home and tool != :take_back
 }
 

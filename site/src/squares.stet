@@ -1,5 +1,6 @@
 // The invisible buttons that lie over the map, one to each square.
 import ./art/layout { every_spot, side }
+import ./controls
 import ./play { Tool }
 import ./pointing
 import ./rules/game { Game }
@@ -21,7 +22,7 @@ pub view Squares(on.key_at: Spot) {
       "ArrowDown" => step(spot, 0, 1)
       "Enter" | " " => if not event.repeat {
         arrive_at(spot)
-        pointing.press(spot)
+        controls.press_square(spot)
       }
       else => return
     }
@@ -31,7 +32,7 @@ pub view Squares(on.key_at: Spot) {
   }
 
   fn click(event: PointerEvent, spot: Spot) {
-    if not taps.is_tap(event) { return pointing.press(spot) }
+    if not taps.is_tap(event) { return controls.press_square(spot) }
     pointing.rest_mouse()
     pointing.tap(spot)
   }
@@ -61,7 +62,7 @@ pub view Squares(on.key_at: Spot) {
         rx="8"
         tabindex={if spot == @tab_stop { 0 } else { -1 }}
         class.open={is_open(play.game, play.tool, play.newcomer is not none, spot)}
-        class.chosen={spot == play.chosen_spot}
+        class.chosen={spot == pointing.tapped}
         on.focus={@tab_stop = spot}
         on.blur={if pointing.pointed == spot { pointing.point_at(none) }}
         on.pointerenter={if not event.touch { pointing.mouse_enters(spot) }}

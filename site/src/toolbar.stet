@@ -1,13 +1,11 @@
 // The row of tools above the map.
 import icons { Icon }
-import widgets/dialog
 import ./art/fences { Gate, Joins }
 import ./art/ground { YardLife }
 import ./art/houses { House }
 import ./art/trees { Tree }
-import ./clock
+import ./controls
 import ./play { Tool }
-import ./pointing
 
 pub fn label(tool: Tool) -> Str {
   match tool {
@@ -24,45 +22,20 @@ pub view Toolbar() {
     <div class="tools" role="group" aria-label="Tools">
       for tool in play.tools key label(tool) { <ToolButton tool={tool}/> }
     </div>
-    <IconButton label="Undo" disabled={not play.can_undo} on.click={play.undo_move()}>
+    <IconButton label="Undo" disabled={not play.can_undo} on.click={controls.undo()}>
       <Icon name={icons.undo_2}/>
     </IconButton>
-    <IconButton label="Redo" disabled={not play.can_redo} on.click={redo()}>
+    <IconButton label="Redo" disabled={not play.can_redo} on.click={controls.redo()}>
       <Icon name={icons.redo_2}/>
     </IconButton>
     <IconButton
       label="Start over"
       disabled={not play.can_start_over}
-      on.click={ask_to_start_over()}
+      on.click={controls.ask_to_start_over()}
     >
       <Icon name={icons.rotate_ccw}/>
     </IconButton>
   </div>
-}
-
-action ask_to_start_over() {
-  skip if running
-
-  chapter = play.game.chapter
-  is_sure = await dialog.confirm(
-    "Start over in chapter {chapter.number()}, “{chapter.plan().title}”?",
-    detail: "All that you've built in it will go. Undo can bring it back, but only until you reload.",
-    accept: "Start over",
-    decline: "Keep playing",
-    is_destructive: true,
-  )
-
-  if not is_sure { return }
-  play.start_over()
-  pointing.clear()
-  clock.stop()
-}
-
-// A preview would hide what Redo says, and Watch's next day would replace it.
-pub fn redo() {
-  told = play.redo_move() else return
-  pointing.clear()
-  if told is :milestone(:start_over) { clock.stop() }
 }
 
 pub view IconButton(label: Str, children: view(), ...button) {
@@ -83,7 +56,7 @@ view ToolButton(tool: Tool) {
     aria-description={@left.map(count => "{count} left")}
     aria-pressed={play.tool == tool}
     data-tip={label(tool)}
-    on.click={play.choose_tool(tool)}
+    on.click={controls.choose_tool(tool)}
   >
     if tool == :take_back {
       <Icon name={icons.shovel}/>
