@@ -2,10 +2,11 @@
 // next. After a tap, it has the button that makes the move.
 import ./controls
 import ./messages
-import ./play { Tool }
+import ./play
 import ./pointing
 import ./reports
 import ./rules/game { Game }
+import ./toolbox { Tool }
 
 pub view Caption() {
   live is_refusal = pointing.preview?.is_refusal else messages.latest?.is_refusal() else false
@@ -15,12 +16,12 @@ pub view Caption() {
       {
         pointing.preview?.text
           else messages.latest?.text()
-          else instruction(play.game, play.tool, play.newcomer?.name)
+          else instruction(play.game, toolbox.tool, toolbox.newcomer?.name)
       }
     </p>
     if pointing.offered is some(spot) {
       <button class="primary" on.click={controls.press_square(spot)}>
-        if play.tool == :take_back { "Take it back" } else { "Build here" }
+        if toolbox.tool == :take_back { "Take it back" } else { "Build here" }
       </button>
     }
   </div>

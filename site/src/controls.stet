@@ -6,18 +6,19 @@
 import widgets/dialog
 import ./clock
 import ./messages { Message }
-import ./play { Milestone, Tool }
+import ./play { Milestone }
 import ./pointing
 import ./reports
 import ./rules/chapters { Chapter }
 import ./rules/game { Move, Refusal }
 import ./rules/grid { Spot }
 import ./rules/household { Household }
+import ./toolbox { Tool }
 
 pub fn open_chapter(chapter: Chapter) {
   if chapter != play.game.chapter {
     play.open(chapter)
-    play.reset_tool()
+    toolbox.reset()
     pointing.drop_tap()
     messages.clear()
   }
@@ -27,12 +28,12 @@ pub fn open_chapter(chapter: Chapter) {
 }
 
 pub fn choose_tool(tool: Tool) {
-  play.choose_tool(tool)
+  toolbox.choose(tool)
   messages.clear()
 }
 
 pub fn choose_newcomer(household: Household) {
-  play.choose_newcomer(household)
+  toolbox.choose_newcomer(household)
   messages.clear()
 }
 
@@ -40,12 +41,12 @@ pub fn choose_newcomer(household: Household) {
 // so, since the player may be building for it.
 pub fn press_square(spot: Spot) {
   pointing.point_at(none)
-  if pointing.is_pinnable(play.game, play.tool, spot) { return pointing.toggle_pin(spot) }
+  if pointing.is_pinnable(play.game, toolbox.tool, spot) { return pointing.toggle_pin(spot) }
 
   pointing.drop_tap()
   if pointing.pinned == spot { pointing.unpin() }
   if play.game.is_over() { return refuse(:season_over) }
-  move = play.move_for(play.tool, play.newcomer, spot) else return refuse(:not_waiting)
+  move = toolbox.move_for(toolbox.tool, toolbox.newcomer, spot) else return refuse(:not_waiting)
   after = play.game.after(move) catch refusal { return refuse(refusal) }
   report = reports.describe_move(play.game.place, after.place, move, :will)
   was_won = play.game.is_won()
@@ -111,7 +112,7 @@ pub action ask_to_start_over() {
 
   if not is_sure { return }
   tell(play.start_over(), :milestone(:start_over))
-  play.reset_tool()
+  toolbox.reset()
   pointing.drop_tap()
   pointing.clear()
   clock.stop()

@@ -4,12 +4,13 @@ import ./clock
 import ./controls
 import ./days
 import ./messages
-import ./play { Tool }
+import ./play
 import ./toolbar
+import ./toolbox { Tool }
 
 pub type Action = choose(Tool) | undo | redo | watch | next_day
 
-pub live commands: List<Command<Action>> = play.tools.map(tool => tool_command(tool)) + [
+pub live commands: List<Command<Action>> = toolbox.tools.map(tool => tool_command(tool)) + [
   Command { id: Action.undo, label: "Undo", keys: "mod+z" },
   Command { id: Action.redo, label: "Redo", keys: "mod+shift+z" },
   Command { id: Action.watch, label: "Watch the day, or stop", keys: "w" },

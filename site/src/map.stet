@@ -17,6 +17,7 @@ import ./rules/neighborhood { Neighborhood }
 import ./squares { Squares }
 import ./taps
 import ./toolbar { Sample }
+import ./toolbox
 
 pub view ZoomableMap() {
   var zoom = zoomable.Zoom.new()
@@ -97,8 +98,8 @@ view Ghost() {
   spot = pointing.aimed else return
 
   if pointing.preview?.after is none { return }
-  if play.tool == :build(:tree) { <g class="shade"><Shade spot={spot}/></g> }
-  <g class="to-be-built" transform={centered_on(spot)}><Sample tool={play.tool}/></g>
+  if toolbox.tool == :build(:tree) { <g class="shade"><Shade spot={spot}/></g> }
+  <g class="to-be-built" transform={centered_on(spot)}><Sample tool={toolbox.tool}/></g>
 }
 
 view Marks(place: Neighborhood) {

@@ -8,6 +8,7 @@ import ./pointing
 import ./rules/circle { Circle }
 import ./rules/game { Game }
 import ./rules/grid { Spot }
+import ./toolbox
 import ./words
 
 // The pixels that a refusal's reason needs, beyond its own height.
@@ -48,7 +49,7 @@ pub view Newcomers() {
               class="plain resident"
               aria-label="Find a home for {household.name}"
               aria-description="Free {words.free_hours(household)}"
-              aria-pressed={play.tool == :home and play.newcomer == household}
+              aria-pressed={toolbox.tool == :home and toolbox.newcomer == household}
               on.click={controls.choose_newcomer(household)}
             >
               <Resident household={household} note={household.about}/>

@@ -1,12 +1,8 @@
-// The game that's being played, and the tool that's in the player's hand.
+// The game that's being played, and its steps for Undo.
 import extra/undo
 import ./rules/chapters { Chapter }
-import ./rules/game { Game, Move, Piece }
-import ./rules/grid { Spot }
-import ./rules/household { Household }
+import ./rules/game { Game }
 import ./saves
-
-pub type Tool = home | build(Piece) | take_back
 
 // A step that mustn't pass without a word, even on Redo. The game alone doesn't show which of these
 // led to it, or what was said.
@@ -23,6 +19,7 @@ var chapter = saves.saved.last_opened
 var trails = Map<Chapter, Trail>()
 
 pub live game = saves.saved.game(@chapter)
+pub live waiting = @game.waiting()
 pub live won_chapters = saves.saved.won
 
 // If another tab has changed the chapter since, Undo would erase its work.
@@ -40,45 +37,12 @@ pub live can_undo = @trail.history.can_undo()
 pub live can_redo = @trail.history.can_redo()
 pub live can_start_over = @game != Game(@chapter)
 
-var chosen_tool = Tool.home
-var chosen_newcomer: Household? = none
-
-pub live waiting = @game.waiting()
-
-// Once the chosen household has moved in, the first in the line is up next.
-pub live newcomer = @waiting.first_where(it => it == @chosen_newcomer) else @waiting.first()
-
-// The pieces that a chapter has no supply of aren't offered.
-pub live tools: List<Tool> = [Tool.home]
-  + Piece.all.filter(piece => piece.supply(@game.chapter) != 0).map(piece => Tool.build(piece))
-  + [Tool.take_back]
-
-pub live tool = if @tools.has(@chosen_tool) { @chosen_tool } else { Tool.home }
-
-// The move that a tool makes on a square. It's none if there's nobody left to house.
-pub fn move_for(tool: Tool, newcomer: Household?, spot: Spot) -> Move? {
-  match tool {
-    :home => :settle(try newcomer, spot)
-    :build(piece) => :build(piece, spot)
-    :take_back => :take_back(spot)
-  }
-}
-
-pub fn choose_tool(tool: Tool) { @chosen_tool = tool }
-
-pub fn choose_newcomer(household: Household) {
-  (@chosen_tool, @chosen_newcomer) = (:home, household)
-}
-
-pub fn reset_tool() { (@chosen_tool, @chosen_newcomer) = (:home, none) }
-
 pub fn open(chapter: Chapter) {
   @chapter = chapter
   saves.change(it => it.last_opened = chapter)
 }
 
-// Each change from here on returns whether it was kept, as `keep` does.
-
+// This and the changes below return whether they were kept, as `keep` does.
 pub fn step_to(next: Game, milestone: Milestone?) -> Bool {
   var steps = copy @trail.history
   steps.record(@trail.latest)

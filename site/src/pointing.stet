@@ -1,13 +1,14 @@
 // The squares that the player has pointed at, tapped or pinned, and what the tool would do there.
 // Nothing here changes the game.
 import ./messages { Message }
-import ./play { Tool }
+import ./play
 import ./reports
 import ./rules/game { Game }
 import ./rules/grid { Spot }
 import ./rules/household { Household }
 import ./rules/neighborhood { Neighborhood }
 import ./saves
+import ./toolbox { Tool }
 
 // `after` is the neighborhood as it would be, if the move is allowed.
 pub data Preview { text: Text, after: Neighborhood? = none, is_refusal: Bool = false }
@@ -33,7 +34,7 @@ pub live picks = Picks { game: play.game, tapped: @tapped, pinned: @pinned }
 // The square that's previewed. A tapped one gives way while a mouse or the keys point at another.
 pub live aimed: Spot? = if @pointed is none { @tapped } else { @pointed }
 
-pub live preview = @aimed.map(spot => preview_of(play.game, play.tool, play.newcomer, spot))
+pub live preview = @aimed.map(spot => preview_of(play.game, toolbox.tool, toolbox.newcomer, spot))
 
 // The tapped square, for as long as the preview is of a move that can be made there.
 pub live offered: Spot? = if @aimed == @tapped and @preview?.after is not none {
@@ -85,7 +86,7 @@ pub fn tap(spot: Spot) {
   claim never uses saves.change
 
   @pointed = none
-  if is_pinnable(play.game, play.tool, spot) {
+  if is_pinnable(play.game, toolbox.tool, spot) {
     if @pinned == spot and @tapped == spot { return toggle_pin(spot) }
     @pinned = spot
   }
@@ -111,7 +112,7 @@ fn preview_of(game: Game, tool: Tool, newcomer: Household?, spot: Spot) -> Previ
     return Preview { text: reports.describe_refusal(game, :season_over), is_refusal: true }
   }
 
-  attempt = play.move_for(tool, newcomer, spot) else return plain
+  attempt = toolbox.move_for(tool, newcomer, spot) else return plain
   after = game.after(attempt) catch refusal {
     // Merely passing over the wrong kind of square is no mistake.
     if refusal is :no_plot | :wrong_ground(_) | :not_yours | :season_over { return plain }

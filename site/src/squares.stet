@@ -1,12 +1,13 @@
 // The invisible buttons that lie over the map, one to each square.
 import ./art/layout { every_spot, side }
 import ./controls
-import ./play { Tool }
+import ./play
 import ./pointing
 import ./rules/game { Game }
 import ./rules/grid { Spot }
 import ./rules/neighborhood { Neighborhood }
 import ./taps
+import ./toolbox { Tool }
 
 // `on.key_at` hears of each square that the keyboard comes to, or builds on.
 pub view Squares(on.key_at: Spot) {
@@ -61,7 +62,7 @@ pub view Squares(on.key_at: Spot) {
         height={side}
         rx="8"
         tabindex={if spot == @tab_stop { 0 } else { -1 }}
-        class.open={is_open(play.game, play.tool, play.newcomer is not none, spot)}
+        class.open={is_open(play.game, toolbox.tool, toolbox.newcomer is not none, spot)}
         class.chosen={spot == pointing.tapped}
         on.focus={@tab_stop = spot}
         on.blur={if pointing.pointed == spot { pointing.point_at(none) }}

@@ -5,7 +5,8 @@ import ./art/ground { YardLife }
 import ./art/houses { House }
 import ./art/trees { Tree }
 import ./controls
-import ./play { Tool }
+import ./play
+import ./toolbox { Tool }
 
 pub fn label(tool: Tool) -> Str {
   match tool {
@@ -20,7 +21,7 @@ pub fn label(tool: Tool) -> Str {
 pub view Toolbar() {
   <div class="toolbar">
     <div class="tools" role="group" aria-label="Tools">
-      for tool in play.tools key label(tool) { <ToolButton tool={tool}/> }
+      for tool in toolbox.tools key label(tool) { <ToolButton tool={tool}/> }
     </div>
     <IconButton label="Undo" disabled={not play.can_undo} on.click={controls.undo()}>
       <Icon name={icons.undo_2}/>
@@ -54,7 +55,7 @@ view ToolButton(tool: Tool) {
     class.spent={@left == 0}
     aria-label={label(tool)}
     aria-description={@left.map(count => "{count} left")}
-    aria-pressed={play.tool == tool}
+    aria-pressed={toolbox.tool == tool}
     data-tip={label(tool)}
     on.click={controls.choose_tool(tool)}
   >
@@ -71,7 +72,7 @@ view ToolButton(tool: Tool) {
 // What a tool builds, drawn around the origin.
 pub view Sample(tool: Tool) {
   match tool {
-    :home => <House name={play.newcomer?.name else ""}/>
+    :home => <House name={toolbox.newcomer?.name else ""}/>
     :build(:gate) => <Gate joins={Joins { up: false, left: true, right: true, down: false }}/>
     :build(:yard) => {
       <rect class="earth" x="-30" y="-32" width="60" height="60" rx="14"/>
