@@ -1,13 +1,10 @@
-import test_tabs { BrowserTab, css, open_blank_tab, open_tab, wait }
-import ./helpers { caption, square, tally, use }
+import test_tabs { BrowserTab, css, open_tab, wait }
+import ./helpers { caption, open_phone, square, tally, use }
 
 with test_tabs
 
 test "the page fits a phone, where a tap and the button build" {
-  tab = open_blank_tab()
-  tab.add_touch_screen()
-  tab.resize(360, 740)
-  tab.visit("/")
+  tab = open_phone()
   tab.tap(square("N3"))
   expect not tab.overflows_horizontally(css("html"))
   tab.tap("Build here")

@@ -1,6 +1,6 @@
 import test_tabs { BrowserTab, css, open_tab, wait }
 import ./helpers {
-  caption, end_days, on_square, open_bega, settle, square, squares_with, use, win_open_land,
+  caption, end_days, on_square, open_bega, saved, settle, square, squares_with, use, win_open_land,
 }
 
 with test_tabs
@@ -132,13 +132,13 @@ test "a day with many hosts counts them, and doesn't name them" {
 
 test "in a season, Watch plays to the evening's end and stops, and saves nothing" {
   tab = open_bega()
-  before = tab.stored(:local, "coffee")
+  before = saved(tab)
   tab.click("Watch")
   wait(18s)
   expect today(tab) == "Day 1 of 7, Evening" and squares_with(tab, "gathering") == ["G2"]
   wait(4s)
   expect today(tab) == "Day 1 of 7" and tab.is_visible("Watch")
-  expect tab.stored(:local, "coffee") == before
+  expect saved(tab) == before
 }
 
 test "End day stops Watch, tells the news over any preview, and is a step for Undo" {
@@ -199,7 +199,7 @@ test "a morning that has no news names the hosts" {
 test "once a season is over, every tool and End day say so, and a home still tells of its people" {
   tab = open_bega()
   end_days(tab, 7)
-  closed = tab.stored(:local, "coffee")
+  closed = saved(tab)
   refusal: List<Text> = ["The season is over. Undo or start over to play on."]
   tab.click("End day")
   expect tab.texts(css(".caption.refusal")) == refusal
@@ -214,7 +214,7 @@ test "once a season is over, every tool and End day say so, and a home still tel
   tab.click("Home")
   tab.hover(square("D2"))
   expect caption(tab).starts_with("Dawit: Now drives a school bus")
-  expect tab.stored(:local, "coffee") == closed
+  expect saved(tab) == closed
 }
 
 test "no name is hidden by a gathering, or by a guest on the way to one" {

@@ -1,15 +1,15 @@
 // Choosing today's host, from the circles' cards.
 import test_tabs { BrowserTab, css, open_tab, wait }
 import ./helpers {
-  caption, choose, circles, end_days, host_button, open_bega, open_phone, pages, restart, settle,
-  settle_unheard, square, squares_with, use, yet_to_host,
+  caption, choose, circles, end_days, host_button, is_in_window, open_bega, open_phone, pages,
+  play_bega_to_day_six, replace_save, restart, saved, settle, settle_unheard, square, squares_with,
+  use, yet_to_host,
 }
 
 with test_tabs
 
 fn hosts(tab: BrowserTab) -> List<Text> { tab.texts(css(".circle [aria-pressed=true]")) }
 fn refusals(tab: BrowserTab) -> List<Text> { tab.texts(css(".refused-choice")) }
-fn saved(tab: BrowserTab) -> Text? { tab.stored(:local, "coffee") }
 
 test "a chosen guest hosts at once, through Undo and a reload, and only the last choice counts" {
   tab = open_bega()
@@ -69,7 +69,7 @@ const before_choices: Str = embed "rules/golden/before_choices.json"
 
 test "a season that was saved before hosts could be chosen goes on, and is won" {
   tab = open_tab("/")
-  tab.store(:local, "coffee", before_choices, is_heard: false)
+  replace_save(tab, before_choices, is_heard: false)
   tab.reload()
   expect tab.count(css(".toast")) == 0 and tab.count(css("[role=tab]:first-child .won")) == 1
   expect circles(tab)[0] == "Morning Tigist hosts today Then Hana and Selam"
@@ -155,17 +155,7 @@ test "two tabs build on each other's choices, and one that missed a move makes n
 test "two newcomers can share a circle and both host, and once it's over the season says so" {
   set_time_limit(120s)
   tab = open_bega()
-  use(tab, "Gate", ["E8"])
-  settle(tab, "Selam", "D4")
-  end_days(tab, 1)
-  settle(tab, "Yonas", "D7")
-  end_days(tab, 1)
-  use(tab, "Take back", ["E8"])
-  use(tab, "Gate", ["F3"])
-  end_days(tab, 2)
-  settle(tab, "Lensa", "M3")
-  end_days(tab, 1)
-  use(tab, "Home", ["B4", "G4"])
+  play_bega_to_day_six(tab, "G4")
   choose(tab, "Hana")
   expect refusals(tab)
     == ["That would have Tigist host again before Tesfaye has had a turn. Choose Tesfaye first."]
@@ -203,7 +193,8 @@ test "a refusal can be read wherever the card is in the window, and keeps the ta
   tab.tap("End day")
   tab.tap(square("D4"))
   wait(1s)
-  tab.resize(each(360, 1280), 740)
+  width = each(360, 1280)
+  tab.resize(width, 740)
   name = each("Tigist", "Kebede")
   tab.focus(host_button(name))
   tab.scroll_by(host_button(name), 0.0, tab.bounding_box(host_button(name)).y - each(5.0, 690.0))
@@ -212,6 +203,6 @@ test "a refusal can be read wherever the card is in the window, and keeps the ta
   tab.tap(host_button(name))
   reason = tab.bounding_box(css(".refused-choice"))
   expect refusals(tab)[0].starts_with("{name} can't host again")
-  expect 0.0 <= reason.y and reason.y + reason.height <= 740.0
+  expect is_in_window(reason, (width, 740))
   expect tab.bounding_boxes(css(".circle")) == before and tab.is_visible("Build here")
 }

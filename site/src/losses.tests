@@ -1,5 +1,5 @@
 import test_tabs { BrowserTab, css, open_blank_tab, open_tab, wait }
-import ./helpers { tally, use }
+import ./helpers { damage_save, replace_save, set_aside, tally, use }
 
 with test_tabs
 
@@ -15,10 +15,6 @@ fn notices(tab: BrowserTab) -> List<Text> {
   tab.texts(css(".toast")).map(text => text.replace("×", "").trim())
 }
 
-fn saved_text(tab: BrowserTab) -> Text {
-  tab.stored(:local, "coffee") else panic("nothing was saved")
-}
-
 fn open_chapter(tab: BrowserTab, number: Str) { tab.click(css(".chapter-number", text: number)) }
 
 test "a chapter that's lost is named, whichever is open, until the notice is dismissed" {
@@ -28,7 +24,7 @@ test "a chapter that's lost is named, whichever is open, until the notice is dis
   open_chapter(tab, "2")
   use(tab, "Gate", ["F3"])
   open_chapter(tab, "1")
-  tab.store(:local, "coffee", saved_text(tab).replace("Hirut", "Hiruth"), is_heard: false)
+  _ = damage_save(tab, "Hirut", "Hiruth", is_heard: false)
   tab.reload()
   expect notices(tab) == ["{some_lost} {second_afresh}"]
   expect tab.is_visible("Nobody drinks alone") and tab.count(css("[aria-selected=true] .won")) == 1
@@ -48,7 +44,7 @@ const sound: Str = embed "rules/golden/first_release.json"
 
 fn open_with(text: Str?) -> BrowserTab {
   tab = open_blank_tab()
-  tab.store(:local, "coffee", text)
+  replace_save(tab, text)
   tab.visit("/")
   tab
 }
@@ -83,7 +79,7 @@ test "whatever the damage, and however it arrives, the player is told once and t
   text = sound.replace(damage.from, damage.to)
   arrival = each(Arrival.all)
   tab = open_with(if arrival == :on_load { text } else { Text(sound) })
-  tab.store(:local, "coffee", text, is_heard: arrival == :from_another_tab)
+  replace_save(tab, text, is_heard: arrival == :from_another_tab)
 
   // A tab that's open takes nothing from a text that can't be read at all. It keeps its games, and
   // meets the damage only as it saves them again.
@@ -94,7 +90,7 @@ test "whatever the damage, and however it arrives, the player is told once and t
   tab.click("Dismiss")
   open_chapter(tab, "3")
   tab.click("Next day")
-  expect notices(tab) == [] and tab.stored(:local, "coffee.unread") == text
+  expect notices(tab) == [] and set_aside(tab) == text
   if is_spared {
     tab.reload()
     open_chapter(tab, "1")
@@ -107,6 +103,6 @@ test "the same damage is told again if it comes back" {
   tab = open_with(damaged)
   tab.click("Dismiss")
   use(tab, "Yard", ["B7"])
-  tab.store(:local, "coffee", damaged)
+  replace_save(tab, damaged)
   expect notices(tab) == ["{some_lost} {sixth_afresh}"]
 }

@@ -1,6 +1,7 @@
-import test_tabs { BrowserTab, css, open_tab }
+import test_tabs { css, open_tab }
 import ./helpers {
-  caption, restart, settle, settle_unheard, square, squares_with, tally, use, win_open_land,
+  caption, damage_save, replace_save, restart, saved, set_aside, settle, settle_unheard, square,
+  squares_with, tally, use, win_open_land,
 }
 
 with test_tabs
@@ -309,10 +310,10 @@ test "whatever is pressed in a tab that missed a save, it catches up and says so
   use(tab, "Home", ["N3", "D8"])
   tab.click("Undo")
   settle_unheard(tab, ["L9"])
-  newest = tab.stored(:local, "coffee")
+  newest = saved(tab)
   control = each(square("D8"), "Undo", "Redo", "Start over", "Next day")
   if control == "Start over" { restart(tab) } else { tab.click(control) }
-  expect tab.stored(:local, "coffee") == newest
+  expect saved(tab) == newest
   expect tally(tab) == "7 of 8 households have company" and tab.is_disabled("Undo")
   expect caption(tab) == "This chapter has changed in another tab. Have a look, and try again."
   tab.click(square("D8"))
@@ -321,7 +322,7 @@ test "whatever is pressed in a tab that missed a save, it catches up and says so
 
 test "the game goes on if it can't be read, or can't be saved" {
   tab = open_tab("/")
-  tab.store(:local, "coffee", "not a game")
+  replace_save(tab, "not a game")
   tab.reload()
   tab.set_storage_full(true)
   use(tab, "Home", ["N3", "L9"])
@@ -332,15 +333,13 @@ test "a save whose fences have all become gates isn't loaded, and its text is ke
   tab = open_tab("/")
   tab.click("2")
   use(tab, "Gate", ["F3"])
-  forged =
-    (tab.stored(:local, "coffee") else panic("nothing was saved")).replace(`"fence"`, `"gate"`)
-  tab.store(:local, "coffee", forged)
+  forged = damage_save(tab, `"fence"`, `"gate"`)
   tab.reload()
   tab.click("1")
   tab.click("2")
   expect tab.texts(css(".tool .count")) == ["2", "2"]
   expect tally(tab) == "2 of 10 households have company"
-  expect tab.stored(:local, "coffee.unread") == forged
+  expect set_aside(tab) == forged
 }
 
 test "a chapter whose save can't be read costs no other chapter, and no tick" {
@@ -350,13 +349,11 @@ test "a chapter whose save can't be read costs no other chapter, and no tick" {
   use(tab, "Gate", ["F3"])
 
   // Hirut isn't in the first chapter. This is what respelling her name in the cast would do.
-  text = tab.stored(:local, "coffee") else panic("nothing was saved")
-  respelled = text.replace("Hirut", "Hiruth")
-  tab.store(:local, "coffee", respelled)
+  respelled = damage_save(tab, "Hirut", "Hiruth")
   tab.reload()
   expect tab.count(css(".won")) == 1 and tally(tab) == "2 of 10 households have company"
   use(tab, "Gate", ["D6"])
-  expect tab.stored(:local, "coffee.unread") == respelled
+  expect set_aside(tab) == respelled
   tab.reload()
   tab.click(css("[role=tab]:first-child"))
   expect tally(tab) == "8 of 8 households have company"

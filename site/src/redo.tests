@@ -1,7 +1,7 @@
 // What Redo says, and how long the words stay.
 import random
 import test_tabs { BrowserTab, css, open_tab, wait }
-import ./helpers { caption, host_button, open_bega, restart, square, tally, use }
+import ./helpers { caption, host_button, open_bega, restart, saved, square, tally, use }
 
 with test_tabs
 
@@ -102,9 +102,9 @@ test "whatever came between, Redo repeats a step's words, and they stay while no
   for i in 0..30 {
     // Chance alone may never come to a Start over.
     step = if i % 10 == 9 { Step.start_over } else { Step.all[draws.below(8)] }
-    before = tab.stored(:local, "coffee")
+    before = saved(tab)
     take_step(tab, step, draws.below(4))
-    if tab.stored(:local, "coffee") != before {
+    if saved(tab) != before {
       match step {
         :build => done.push(none)
         :start_over => done.push(Text(starts_over))

@@ -1,7 +1,7 @@
 import test_tabs { BrowserTab, css, open_tab, wait }
 import ./helpers {
-  caption, circles, end_days, open_bega, pages, restart, settle, settle_unheard, square, tally, use,
-  yet_to_host,
+  caption, circles, end_days, make_bega_moves, open_bega, pages, play_bega_to_day_six, restart,
+  settle, settle_unheard, square, tally, use, yet_to_host,
 }
 
 with test_tabs
@@ -48,37 +48,34 @@ test "an ended day goes into the diary, comes out with Undo, and is kept through
   expect tab.texts(css(".calendar [aria-current=true] strong")) == ["Day 2"]
 }
 
-// Plays the first five days without a lonely cup.
-fn play_to_day_six() -> BrowserTab {
+test "Bega's first five days can pass without a lonely cup, as people come, change and go" {
+  set_time_limit(120s)
   tab = open_bega()
-  use(tab, "Gate", ["E8"])
-  settle(tab, "Selam", "D4")
+  make_bega_moves(tab, 1)
   expect tally(tab) == "9 of 9 households have company" and tab.count(css(".ribbon, .won")) == 0
   use(tab, "Take back", ["E8"])
   expect caption(tab) == "That would leave Almaz and Tolosa too far apart, and split their circle."
   tab.click("End day")
-  settle(tab, "Yonas", "D7")
+  make_bega_moves(tab, 2)
   tab.click("End day")
   expect tab.attribute(square("G8"), "aria-label") == "G8, Empty plot"
   expect circles(tab)[2] == "Afternoon Yonas hosts today Then Almaz"
-  use(tab, "Take back", ["E8"])
-  use(tab, "Gate", ["F3"])
+  make_bega_moves(tab, 3)
   tab.click("End day")
   expect circles(tab)[0] == "Morning Tigist hosts today Then Selam"
   expect circles(tab)[3] == "Evening Chaltu hosts today Then Dawit and Kebede"
   tab.click("End day")
   expect alone(tab) == ["Hirut"]
-  settle(tab, "Lensa", "M3")
+  make_bega_moves(tab, 5)
   expect circles(tab)[1] == "Noon Hirut hosts today Then Lensa"
   tab.click("End day")
   expect cups(tab) == ["0", "2"]
-  tab
 }
 
 test "a season with no lonely cup, in which everyone hosted, is won and has no eighth day" {
   set_time_limit(120s)
-  tab = play_to_day_six()
-  use(tab, "Home", ["B4", "H4"])
+  tab = open_bega()
+  play_bega_to_day_six(tab, "H4")
   tab.click("End day")
   expect circles(tab)[3] == "Evening Hirut hosts today Then Lensa"
   expect tab.count(css(".ribbon, .won")) == 0
@@ -101,8 +98,8 @@ test "a season with no lonely cup, in which everyone hosted, is won and has no e
 
 test "a season is lost if someone never hosted, and one Undo reopens its last day" {
   set_time_limit(120s)
-  tab = play_to_day_six()
-  use(tab, "Home", ["B4", "G4"])
+  tab = open_bega()
+  play_bega_to_day_six(tab, "G4")
   expect circles(tab)[0] == "Morning Tigist hosts today Then Hana, Tesfaye and Selam"
   end_days(tab, 2)
   expect tab.count(css(".ribbon, .won")) == 0

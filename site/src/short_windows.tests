@@ -1,6 +1,6 @@
 // The board in a window that's wide, but not tall.
 import test_tabs { BrowserTab, css, open_blank_tab, open_tab, wait }
-import ./helpers { caption, end_days, square, use }
+import ./helpers { caption, end_days, is_in_window, square, use }
 
 with test_tabs
 
@@ -13,8 +13,7 @@ fn scroll_down(tab: BrowserTab, pixels: F64) {
 fn expect_board_in_view(tab: BrowserTab, width: Int, height: Int) {
   parts = tab.bounding_boxes(css(".toolbar button, .map, .caption, .caption-row button, .days > *"))
   for part in parts {
-    expect 0.0 <= part.y and part.y + part.height <= F64(height)
-    expect 0.0 <= part.x and part.x + part.width <= F64(width)
+    expect is_in_window(part, (width, height))
     expect parts.count(other => other.overlaps(part)) == 1
   }
 

@@ -1,6 +1,7 @@
 import test_tabs { BrowserTab, css, open_tab, wait }
 import ./helpers {
-  caption, open_phone, restart, settle, settle_unheard, square, squares_with, tally, use,
+  caption, is_in_window, open_phone, phone_size, replace_save, restart, saved, settle,
+  settle_unheard, square, squares_with, tally, use,
 }
 
 with test_tabs
@@ -159,10 +160,7 @@ fn expect_all_in_view(tab: BrowserTab, name: Str) {
   boxes = tab.bounding_boxes(css(".squares .chosen, .caption, .caption-row button"))
   expect frame == before and boxes.size == 3
   expect not frame.overlaps(boxes[1]) and not frame.overlaps(boxes[2])
-  for box in boxes {
-    expect 0.0 <= box.y and box.y + box.height <= 740.0
-    expect 0.0 <= box.x and box.x + box.width <= 360.0
-  }
+  for box in boxes { expect is_in_window(box, phone_size) }
 }
 
 test "in every chapter, the chosen square, its preview and its button fit the phone's first screen" {
@@ -201,7 +199,7 @@ const before_seasons: Str = embed "rules/golden/before_seasons.json"
 test "a save from before the seasons opens on a phone, where they fit the first screen too" {
   set_time_limit(120s)
   tab = open_phone()
-  tab.store(:local, "coffee", before_seasons, is_heard: false)
+  replace_save(tab, before_seasons, is_heard: false)
   tab.reload()
   expect tab.count(css(".toast")) == 0 and tally(tab) == "2 of 28 households have company"
   expect tab.attribute(square("H4"), "aria-label") == "H4, Dawit's home"
@@ -281,7 +279,7 @@ test "no touch on the map changes the game, with any tool and at any zoom" {
   tab = open_phone()
   tab.click("7")
   use(tab, "Yard", ["G4"])
-  before = tab.stored(:local, "coffee")
+  before = saved(tab)
   gesture = each(Gesture.all)
   for (tool, name) in [
     ("Home", "H4"), ("Gate", "F4"), ("Yard", "H4"), ("Tree", "H4"), ("Take back", "G4"),
@@ -292,14 +290,14 @@ test "no touch on the map changes the game, with any tool and at any zoom" {
       if starts_zoomed { tab.tap("Zoom in") }
       wait(1s)
       make(tab, gesture, name)
-      expect tab.stored(:local, "coffee") == before
+      expect saved(tab) == before
     }
 
     // A mouse shows that there was a move to make there.
     tab.press_in("Map", "0")
     wait(1s)
     tab.click(square(name))
-    expect tab.stored(:local, "coffee") != before
+    expect saved(tab) != before
     tab.click("Undo")
   }
 }

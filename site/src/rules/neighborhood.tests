@@ -1,10 +1,5 @@
-import ./helpers { at, free_at }
+import ./helpers { at, free_at, lineup }
 import ./household { Hour }
-
-// Each circle's names, in the order of their turns.
-fn lineup(place: Neighborhood) -> List<Text> {
-  place.circles.map(circle => circle.members.map(member => member.household.name).join(""))
-}
 
 fn settled(drawing: Str, arrivals: [(Str, Str, Hour)]) -> Neighborhood {
   var place = Neighborhood(Land.drawn(drawing))
@@ -19,37 +14,37 @@ test "neighbors with no hour in common each drink alone" {
 
 test "a newcomer has to be near every member, and not just one" {
   place = settled("", [("A", "A1", :noon), ("B", "D1", :noon), ("C", "G1", :noon)])
-  expect lineup(place) == ["AB", "C"]
+  expect lineup(place) == ["A B", "C"]
 }
 
 test "a newcomer joins the smallest circle that suits them, even if another is nearer" {
   var place = settled("", [("A", "A1", :noon), ("B", "B1", :noon), ("C", "E2", :evening)])
   place.welcome(free_at("N", [:noon, :evening]), at("A2"))
-  expect lineup(place) == ["AB", "CN"]
+  expect lineup(place) == ["A B", "C N"]
 }
 
 test "between circles of the same size, the older one wins" {
   var place = settled("", [("A", "A1", :evening), ("B", "C1", :noon)])
   place.welcome(free_at("N", [:noon, :evening]), at("C2"))
-  expect lineup(place) == ["AN", "B"]
+  expect lineup(place) == ["A N", "B"]
 }
 
 test "a sixth neighbor starts a circle of their own" {
   var place = Neighborhood(Land.drawn("\n::::::"))
   for spot in 0..6 { place.welcome(free_at("{spot}", [:noon]), spot) }
-  expect lineup(place) == ["01234", "5"]
+  expect lineup(place) == ["0 1 2 3 4", "5"]
 }
 
 test "a home that would stand in the way of a circle is refused" {
   var place = settled("...\n###", [("A", "A1", :noon), ("B", "C1", :noon)])
   expect place.welcome(free_at("N", [:noon]), at("B1")) fails WouldSplit { .. }
-  expect lineup(place) == ["AB"] and place.land.at(at("B1")) == :grass
+  expect lineup(place) == ["A B"] and place.land.at(at("B1")) == :grass
 }
 
 test "each day the pot moves on in every circle" {
   var place = settled("", [("A", "A1", :noon), ("B", "B1", :noon), ("C", "N9", :noon)])
   place.next_day()
-  expect place.day == 2 and lineup(place) == ["BA", "C"]
+  expect place.day == 2 and lineup(place) == ["B A", "C"]
 }
 
 const fenced = ".#.\n.#.\n.#."
@@ -58,7 +53,7 @@ test "a new gate brings together two who drank alone" {
   var place = settled(fenced, [("A", "A1", :noon), ("B", "C1", :noon)])
   expect lineup(place) == ["A", "B"]
   place.rebuild(at("B1"), :gate)
-  expect lineup(place) == ["AB"]
+  expect lineup(place) == ["A B"]
 }
 
 test "a gate can't be closed on a circle, until there's another way through" {
@@ -66,7 +61,7 @@ test "a gate can't be closed on a circle, until there's another way through" {
   expect place.rebuild(at("B1"), :fence) fails WouldSplit { .. }
   place.rebuild(at("B2"), :gate)
   place.rebuild(at("B1"), :fence)
-  expect lineup(place) == ["AB"]
+  expect lineup(place) == ["A B"]
 }
 
 test "two who are alone choose each other over a larger circle" {
@@ -74,9 +69,9 @@ test "two who are alone choose each other over a larger circle" {
     ("A", "A1", :noon), ("B", "B1", :noon), ("D", "A4", :evening),
   ])
   place.welcome(free_at("C", [:noon, :evening]), at("D1"))
-  expect lineup(place) == ["AB", "D", "C"]
+  expect lineup(place) == ["A B", "D", "C"]
   place.rebuild(at("C2"), :gate)
-  expect lineup(place) == ["AB", "DC"]
+  expect lineup(place) == ["A B", "D C"]
 }
 
 test "when one gate suits two who are alone, the later to arrive looks first" {
@@ -85,7 +80,7 @@ test "when one gate suits two who are alone, the later to arrive looks first" {
   place.welcome(free_at("B", [:noon]), at("D1"))
   place.welcome(free_at("C", [:evening]), at("D2"))
   place.rebuild(at("B1"), :gate)
-  expect lineup(place) == ["AC", "B"]
+  expect lineup(place) == ["A C", "B"]
 }
 
 test "two circles stay apart, even when a gate would let them be one" {
@@ -97,20 +92,20 @@ test "two circles stay apart, even when a gate would let them be one" {
   expect [at("A1"), at("A2")].all(
     a => [at("E1"), at("E2")].all(b => walks.are_near(place.land, a, b))
   )
-  expect lineup(place) == ["AB", "CD"]
+  expect lineup(place) == ["A B", "C D"]
 }
 
 test "nobody who has company is moved out" {
   var place = settled("", [("A", "A1", :noon), ("B", "B1", :noon)])
   place.move_out(at(each("A1", "B1", "C1")), :plot)
-  expect lineup(place) == ["AB"] and place.land.count(:plot) == 0
+  expect lineup(place) == ["A B"] and place.land.count(:plot) == 0
 }
 
 test "moving out clears the way for those who stay" {
   var place = settled("...\n###", [("A", "A1", :noon), ("N", "B1", :evening), ("B", "C1", :noon)])
   expect lineup(place) == ["A", "N", "B"]
   place.move_out(at("B1"), :plot)
-  expect lineup(place) == ["AB"] and place.land.at(at("B1")) == :plot
+  expect lineup(place) == ["A B"] and place.land.at(at("B1")) == :plot
 }
 
 // The steps are kept to one corner of the map, so that people often get in each other's way.
