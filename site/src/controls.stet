@@ -1,8 +1,8 @@
 // What each control does to the game, the tool, the pointer, the caption and Watch. A control that
 // does only one thing, such as Stop, goes straight to the file that holds it.
 //
-// They really do differ, and controls.tests shows how. One that leads to a milestone clears the
-// pointer, since a preview would hide its words.
+// They really do differ, as controls.tests and redo.tests show. One that leads to a milestone
+// clears the pointer, since a preview would hide its words.
 import widgets/dialog
 import ./clock
 import ./messages { Message }

@@ -150,8 +150,6 @@ test "End day stops Watch, tells the news over any preview, and is a step for Un
   expect today(tab) == "Day 2 of 7" and caption(tab) == "It's day 2. Yonas arrives."
   tab.press("ctrl+z")
   expect today(tab) == "Day 1 of 7" and tab.is_disabled("Undo")
-  tab.press("ctrl+shift+z")
-  expect today(tab) == "Day 2 of 7" and caption(tab) == "It's day 2. Yonas arrives."
 }
 
 test "outside a season, a key that's held down passes a day each time, and none is a step for Undo" {

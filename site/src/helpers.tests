@@ -86,6 +86,7 @@ pub fn circles(tab: BrowserTab) -> List<Text> {
   tab.texts(css(".circle > :not(.host-choice)")).chunks(3).map(parts => parts.join(" "))
 }
 
+pub fn hosts(tab: BrowserTab) -> List<Text> { tab.texts(css(".circle [aria-pressed=true]")) }
 pub fn host_button(name: Str) -> Text { "Have {name} host today" }
 pub fn choose(tab: BrowserTab, name: Str) { tab.click(host_button(name)) }
 

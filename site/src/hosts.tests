@@ -1,14 +1,13 @@
 // Choosing today's host, from the circles' cards.
 import test_tabs { BrowserTab, css, open_tab, wait }
 import ./helpers {
-  caption, choose, circles, end_days, host_button, is_in_window, open_bega, open_phone, pages,
-  play_bega_to_day_six, replace_save, restart, saved, settle, settle_unheard, square, squares_with,
-  use, yet_to_host,
+  caption, choose, circles, end_days, host_button, hosts, is_in_window, open_bega, open_phone,
+  pages, play_bega_to_day_six, saved, settle, settle_unheard, square, squares_with, use,
+  yet_to_host,
 }
 
 with test_tabs
 
-fn hosts(tab: BrowserTab) -> List<Text> { tab.texts(css(".circle [aria-pressed=true]")) }
 fn refusals(tab: BrowserTab) -> List<Text> { tab.texts(css(".refused-choice")) }
 
 test "a chosen guest hosts at once, through Undo and a reload, and only the last choice counts" {
@@ -65,24 +64,6 @@ test "in Kiremt, Yonas can go first, and nobody else moves" {
   }
 }
 
-const before_choices: Str = embed "rules/golden/before_choices.json"
-
-test "a season that was saved before hosts could be chosen goes on, and is won" {
-  tab = open_tab("/")
-  replace_save(tab, before_choices, is_heard: false)
-  tab.reload()
-  expect tab.count(css(".toast")) == 0 and tab.count(css("[role=tab]:first-child .won")) == 1
-  expect circles(tab)[0] == "Morning Tigist hosts today Then Hana and Selam"
-  diary = pages(tab)
-  choose(tab, "Hana")
-  expect circles(tab)[0] == "Morning Hana hosts today Then Tigist and Selam"
-  expect diary.size == 5 and pages(tab) == diary
-  tab.click("End day")
-  expect hosts(tab) == ["Tigist", "Yonas", "Tesfaye", "Hirut"]
-  tab.click("End day")
-  expect tab.is_visible("Nobody drinks alone") and pages(tab)[..5] == diary
-}
-
 test "only those who have company in a season are offered" {
   tab = open_bega()
   expect tab.texts(css(".host-choice button"))
@@ -103,17 +84,6 @@ test "a choice that's out of turn is refused, and is no step for Undo" {
   expect saved(tab) == before and tab.is_visible("Stop")
   tab.click("Undo")
   expect tab.is_visible("Day 1 of 7")
-}
-
-test "Redo says who hosts, and tells choosing back from starting over" {
-  tab = open_bega()
-  for name in ["Dawit", "Tigist", "Dawit"] { choose(tab, name) }
-  restart(tab)
-  for _ in 0..3 { tab.click("Undo") }
-  for told in ["Tigist will host today", "Dawit will host today", "The chapter starts over."] {
-    tab.click("Redo")
-    expect caption(tab).starts_with(told)
-  }
 }
 
 test "pressing a name twice chooses once" {

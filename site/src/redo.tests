@@ -1,7 +1,7 @@
-// What Redo says, and how long the words stay.
+// What Redo says, how long the words stay, and what else it does or leaves alone.
 import random
 import test_tabs { BrowserTab, css, open_tab, wait }
-import ./helpers { caption, host_button, open_bega, restart, saved, square, tally, use }
+import ./helpers { caption, choose, host_button, open_bega, restart, saved, square, tally, use }
 
 with test_tabs
 
@@ -20,6 +20,27 @@ fn open_undone_start_over() -> BrowserTab {
   tab.click("Undo")
   expect tally(tab) == "2 of 28 households have company"
   tab
+}
+
+test "Redo says so when it starts a chapter over again" {
+  tab = open_tab("/")
+  use(tab, "Home", ["N3"])
+  restart(tab)
+  for control in ["Undo", "Undo", "Redo"] { tab.click(control) }
+  expect caption(tab) == "Choose where Chaltu will live."
+  tab.click("Redo")
+  expect caption(tab).starts_with("The chapter starts over.")
+}
+
+test "Redo says who hosts, and tells choosing back from starting over" {
+  tab = open_bega()
+  for name in ["Dawit", "Tigist", "Dawit"] { choose(tab, name) }
+  restart(tab)
+  for _ in 0..3 { tab.click("Undo") }
+  for told in ["Tigist will host today", "Dawit will host today", "The chapter starts over."] {
+    tab.click("Redo")
+    expect caption(tab).starts_with(told)
+  }
 }
 
 test "Redo says that it starts over after a day has passed, and over the mouse or the keys" {
@@ -56,6 +77,40 @@ test "Start over and its Redo stop Watch" {
   expect caption(tab) == starts_over
 }
 
+test "a choice of host stops Watch, but Undo doesn't, and nor does Redo of a day or a choice" {
+  tab = open_bega()
+  for control in ["End day", "Undo", "Watch", "Redo"] { tab.click(control) }
+  expect caption(tab) == "It's day 2. Yonas arrives." and tab.is_visible("Stop")
+  tab.click("Undo")
+  expect tab.is_visible("Stop")
+  choose(tab, "Dawit")
+  expect tab.is_visible("Watch")
+  for control in ["Undo", "Watch", "Redo"] { tab.click(control) }
+  expect caption(tab) == "Dawit will host today, in place of Tigist." and tab.is_visible("Stop")
+}
+
+test "Start over goes back to the Home tool, but its Redo doesn't" {
+  tab = open_tab("/")
+  chosen_tool = css(".tool[aria-pressed=true] .tool-name")
+  tab.click("2")
+  use(tab, "Gate", ["F3"])
+  restart(tab)
+  expect tab.texts(chosen_tool) == ["Home"]
+  for control in ["Undo", "Gate", "Redo"] { tab.click(control) }
+  expect caption(tab).starts_with("The chapter starts over.") and tab.texts(chosen_tool) == ["Gate"]
+}
+
+test "Undo of a win keeps the tick, and Redo brings back the ribbon without starting Watch" {
+  tab = open_tab("/")
+  use(tab, "Home", ["N3", "L9", "D8"])
+  for control in ["Stop", "Undo"] { tab.click(control) }
+  expect tally(tab) == "7 of 8 households have company"
+  expect tab.count(css(".ribbon")) == 0 and tab.count(css("[aria-selected=true] .won")) == 1
+  tab.click("Redo")
+  expect tab.count(css(".ribbon")) == 1 and caption(tab) == "Everyone has a home."
+  expect tab.is_visible("Watch")
+}
+
 test "Redo tells the morning's news, and who hosts, while the mouse rests on the map" {
   tab = open_bega()
   for (control, told) in [
@@ -69,6 +124,16 @@ test "Redo tells the morning's news, and who hosts, while the mouse rests on the
     expect caption(tab) == told
     tab.click("Undo")
   }
+}
+
+test "Redo brings back an ended day and its news while the keys are on the map" {
+  tab = open_bega()
+  tab.click("Watch")
+  tab.press_in(square("D3"), "down")
+  for keys in ["n", "ctrl+z"] { tab.press(keys) }
+  redo_by_keys(tab)
+  expect tab.texts(css(".today > *")) == ["Day 2 of 7"]
+  expect caption(tab) == "It's day 2. Yonas arrives."
 }
 
 type Step = build | start_over | pass_day | choose | undo | hover | arrow | watch

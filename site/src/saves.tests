@@ -1,5 +1,9 @@
+// Saves that are damaged, that are older than the page, or that a tab has missed.
 import test_tabs { BrowserTab, css, open_blank_tab, open_tab, wait }
-import ./helpers { damage_save, replace_save, set_aside, tally, use }
+import ./helpers {
+  caption, choose, circles, damage_save, hosts, pages, replace_save, restart, saved, set_aside,
+  settle_unheard, square, tally, use,
+}
 
 with test_tabs
 
@@ -105,4 +109,84 @@ test "the same damage is told again if it comes back" {
   use(tab, "Yard", ["B7"])
   replace_save(tab, damaged)
   expect notices(tab) == ["{some_lost} {sixth_afresh}"]
+}
+
+test "the game goes on if it can't be read, or can't be saved" {
+  tab = open_tab("/")
+  replace_save(tab, "not a game")
+  tab.reload()
+  tab.set_storage_full(true)
+  use(tab, "Home", ["N3", "L9"])
+  expect tally(tab) == "7 of 8 households have company"
+}
+
+test "a save whose fences have all become gates isn't loaded, and its text is kept" {
+  tab = open_tab("/")
+  tab.click("2")
+  use(tab, "Gate", ["F3"])
+  forged = damage_save(tab, `"fence"`, `"gate"`)
+  tab.reload()
+  tab.click("1")
+  tab.click("2")
+  expect tab.texts(css(".tool .count")) == ["2", "2"]
+  expect tally(tab) == "2 of 10 households have company"
+  expect set_aside(tab) == forged
+}
+
+test "a chapter whose save can't be read costs no other chapter, and no tick" {
+  tab = open_tab("/")
+  use(tab, "Home", ["N3", "L9", "D8"])
+  tab.click("2")
+  use(tab, "Gate", ["F3"])
+
+  // Hirut isn't in the first chapter. This is what respelling her name in the cast would do.
+  respelled = damage_save(tab, "Hirut", "Hiruth")
+  tab.reload()
+  expect tab.count(css(".won")) == 1 and tally(tab) == "2 of 10 households have company"
+  use(tab, "Gate", ["D6"])
+  expect set_aside(tab) == respelled
+  tab.reload()
+  tab.click(css("[role=tab]:first-child"))
+  expect tally(tab) == "8 of 8 households have company"
+}
+
+const before_choices: Str = embed "rules/golden/before_choices.json"
+
+test "a season that was saved before hosts could be chosen goes on, and is won" {
+  tab = open_tab("/")
+  replace_save(tab, before_choices, is_heard: false)
+  tab.reload()
+  expect tab.count(css(".toast")) == 0 and tab.count(css("[role=tab]:first-child .won")) == 1
+  expect circles(tab)[0] == "Morning Tigist hosts today Then Hana and Selam"
+  diary = pages(tab)
+  choose(tab, "Hana")
+  expect circles(tab)[0] == "Morning Hana hosts today Then Tigist and Selam"
+  expect diary.size == 5 and pages(tab) == diary
+  tab.click("End day")
+  expect hosts(tab) == ["Tigist", "Yonas", "Tesfaye", "Hirut"]
+  tab.click("End day")
+  expect tab.is_visible("Nobody drinks alone") and pages(tab)[..5] == diary
+}
+
+test "a tab that missed a save doesn't erase it by passing a day" {
+  tab = open_tab("/")
+  settle_unheard(tab, ["N3", "L9"])
+  tab.click("Next day")
+  tab.reload()
+  expect tally(tab) == "7 of 8 households have company"
+}
+
+test "whatever is pressed in a tab that missed a save, it catches up and says so" {
+  tab = open_tab("/")
+  use(tab, "Home", ["N3", "D8"])
+  tab.click("Undo")
+  settle_unheard(tab, ["L9"])
+  newest = saved(tab)
+  control = each(square("D8"), "Undo", "Redo", "Start over", "Next day")
+  if control == "Start over" { restart(tab) } else { tab.click(control) }
+  expect saved(tab) == newest
+  expect tally(tab) == "7 of 8 households have company" and tab.is_disabled("Undo")
+  expect caption(tab) == "This chapter has changed in another tab. Have a look, and try again."
+  tab.click(square("D8"))
+  expect tally(tab) == "8 of 8 households have company"
 }
