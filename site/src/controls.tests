@@ -1,7 +1,8 @@
 // How the controls differ in what they do to Watch, the pointer, the tool and the caption.
 import test_tabs { css, open_tab, wait }
 import ./helpers {
-  caption, choose, host_button, open_bega, open_phone, restart, square, squares_with, tally, use,
+  caption, choose, host_button, open_bega, open_phone, refusals, restart, square, squares_with,
+  tally, use,
 }
 
 with test_tabs
@@ -39,8 +40,7 @@ test "a refused choice shows by the cards, and leaves a tapped square's preview 
   for target in ["8", "End day", square("B4")] { tab.tap(target) }
   wait(1s)
   tab.tap(host_button("Tigist"))
-  expect tab.texts(css(".refused-choice"))
-    == ["Tigist can't host again until Dawit has had a turn."]
+  expect refusals(tab) == ["Tigist can't host again until Dawit has had a turn."]
   expect caption(tab) == "Selam would join Dawit and Tigist for coffee in the morning."
   expect tab.is_visible("Build here")
 }

@@ -1,33 +1,16 @@
 import test_tabs { BrowserTab, css, open_tab, wait }
 import ./helpers {
-  caption, end_days, on_square, open_bega, saved, settle, square, squares_with, use, win_open_land,
+  caption, end_days, on_square, open_bega, saved, settle, square, squares_with, today, use,
+  win_open_land,
 }
 
 with test_tabs
-
-fn today(tab: BrowserTab) -> Text { tab.texts(css(".today > *")).join(", ") }
 
 fn watched_tab() -> BrowserTab {
   tab = open_tab("/")
   tab.set_frame_rate(10)
   tab.click("Watch")
   tab
-}
-
-test "the smoke goes round the circle, and a newcomer's turn comes before any second one" {
-  tab = open_tab("/")
-  tab.click("Next day")
-  expect caption(tab) == "It's day 2, and the turn to host has come to Mulu."
-  expect squares_with(tab, "hosting") == ["F3"]
-  settle(tab, "Genet", "D8")
-  expect tab.texts(css(".circle small")) == ["Then Yonas, Genet and Almaz"]
-  for home in ["C5", "D8", "C3", "F3"] {
-    tab.click("Next day")
-    expect squares_with(tab, "hosting") == [home]
-  }
-
-  tab.reload()
-  expect today(tab) == "Day 6" and tab.texts(css(".circle strong")) == ["Mulu hosts today"]
 }
 
 test "guests walk over at their hour and no other, and then the day turns" {

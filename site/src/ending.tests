@@ -1,5 +1,5 @@
-import test_tabs { css, open_tab, wait }
-import ./helpers { on_square, restart, settle, tally, use, win_open_land }
+import test_tabs { css, open_tab }
+import ./helpers { restart, settle, tally, use }
 
 with test_tabs
 
@@ -36,22 +36,4 @@ test "housing everyone in the wrong order isn't a win" {
   }
 
   expect tab.is_visible("Nobody drinks alone")
-}
-
-test "the ribbon covers no smoke in the top row, no home and no button" {
-  set_time_limit(120s)
-  tab = open_tab("/")
-  tab.set_frame_rate(4)
-  win_open_land(tab)
-  tab.click("Stop")
-  wait(1s)
-  expect tab.count(css(".circle strong", text: "Almaz hosts today")) == 1
-  for width in [360, 961, 1280] {
-    tab.resize(width, 740)
-    ribbon = tab.bounding_box(css(".ribbon"))
-    expect not ribbon.overlaps(tab.bounding_box(css(".hosting[transform='{on_square("H1")}']")))
-    for box in tab.bounding_boxes(css(".map :is(.smoke, .house), button:not(.ribbon *)")) {
-      expect not ribbon.overlaps(box)
-    }
-  }
 }

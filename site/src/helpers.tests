@@ -78,6 +78,7 @@ pub fn settle_unheard(tab: BrowserTab, plots: [Str]) {
 
 pub fn caption(tab: BrowserTab) -> Text { tab.texts(css(".caption"))[0] }
 pub fn tally(tab: BrowserTab) -> Text { tab.texts(css(".tally"))[0] }
+pub fn today(tab: BrowserTab) -> Text { tab.texts(css(".today > *")).join(", ") }
 pub fn pages(tab: BrowserTab) -> List<Text> { tab.texts(css(".diary li p")) }
 pub fn yet_to_host(tab: BrowserTab) -> Text { tab.texts(css(".yet-to-host"))[0] }
 
@@ -87,6 +88,7 @@ pub fn circles(tab: BrowserTab) -> List<Text> {
 }
 
 pub fn hosts(tab: BrowserTab) -> List<Text> { tab.texts(css(".circle [aria-pressed=true]")) }
+pub fn refusals(tab: BrowserTab) -> List<Text> { tab.texts(css(".refused-choice")) }
 pub fn host_button(name: Str) -> Text { "Have {name} host today" }
 pub fn choose(tab: BrowserTab, name: Str) { tab.click(host_button(name)) }
 

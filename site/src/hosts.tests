@@ -1,14 +1,12 @@
 // Choosing today's host, from the circles' cards.
-import test_tabs { BrowserTab, css, open_tab, wait }
+import test_tabs { css, open_tab, wait }
 import ./helpers {
-  caption, choose, circles, end_days, host_button, hosts, is_in_window, open_bega, open_phone,
-  pages, play_bega_to_day_six, saved, settle, settle_unheard, square, squares_with, use,
+  caption, choose, circles, end_days, host_button, hosts, open_bega, open_phone, pages,
+  play_bega_to_day_six, refusals, saved, settle, settle_unheard, square, squares_with, use,
   yet_to_host,
 }
 
 with test_tabs
-
-fn refusals(tab: BrowserTab) -> List<Text> { tab.texts(css(".refused-choice")) }
 
 test "a chosen guest hosts at once, through Undo and a reload, and only the last choice counts" {
   tab = open_bega()
@@ -154,25 +152,4 @@ test "a finger can choose, which drops the tapped square" {
   expect tab.bounding_boxes(css(".host-choice button"))
     .all(box => min(box.width, box.height) >= 40.0)
   expect not tab.overflows_horizontally(css("html, .circle"))
-}
-
-test "a refusal can be read wherever the card is in the window, and keeps the tapped square" {
-  set_time_limit(120s)
-  tab = open_phone()
-  tab.tap("8")
-  tab.tap("End day")
-  tab.tap(square("D4"))
-  wait(1s)
-  width = each(360, 1280)
-  tab.resize(width, 740)
-  name = each("Tigist", "Kebede")
-  tab.focus(host_button(name))
-  tab.scroll_by(host_button(name), 0.0, tab.bounding_box(host_button(name)).y - each(5.0, 690.0))
-  wait(1s)
-  before = tab.bounding_boxes(css(".circle"))
-  tab.tap(host_button(name))
-  reason = tab.bounding_box(css(".refused-choice"))
-  expect refusals(tab)[0].starts_with("{name} can't host again")
-  expect is_in_window(reason, (width, 740))
-  expect tab.bounding_boxes(css(".circle")) == before and tab.is_visible("Build here")
 }

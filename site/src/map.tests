@@ -11,9 +11,8 @@ test "each chapter has its own land" {
   expect things.map(thing => tab.count(css(".map {thing}"))) == [2, 8, 8, 1, 35]
 }
 
-test "smoke marks the host, and a single cup marks whoever drinks alone" {
+test "a single cup marks whoever drinks alone" {
   tab = open_tab("/")
-  expect squares_with(tab, "hosting") == ["C3"] and tab.count(css(".map .smoke")) == 1
   expect squares_with(tab, "alone") == ["L2", "J8"] and tab.count(css(".map .lone-cup")) == 2
 }
 

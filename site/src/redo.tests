@@ -1,7 +1,9 @@
 // What Redo says, how long the words stay, and what else it does or leaves alone.
 import random
 import test_tabs { BrowserTab, css, open_tab, wait }
-import ./helpers { caption, choose, host_button, open_bega, restart, saved, square, tally, use }
+import ./helpers {
+  caption, choose, host_button, open_bega, restart, saved, square, tally, today, use,
+}
 
 with test_tabs
 
@@ -132,8 +134,7 @@ test "Redo brings back an ended day and its news while the keys are on the map" 
   tab.press_in(square("D3"), "down")
   for keys in ["n", "ctrl+z"] { tab.press(keys) }
   redo_by_keys(tab)
-  expect tab.texts(css(".today > *")) == ["Day 2 of 7"]
-  expect caption(tab) == "It's day 2. Yonas arrives."
+  expect today(tab) == "Day 2 of 7" and caption(tab) == "It's day 2. Yonas arrives."
 }
 
 type Step = build | start_over | pass_day | choose | undo | hover | arrow | watch

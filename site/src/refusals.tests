@@ -2,7 +2,7 @@
 import test_tabs { BrowserTab, css, open_tab, wait }
 import ./helpers {
   circles, host_button, is_in_window, open_bega, open_phone, phone_size, play_bega_to_day_six,
-  usual_size,
+  refusals, square, usual_size,
 }
 
 with test_tabs
@@ -31,7 +31,7 @@ test "on a phone, the name that a refusal gives can be tapped with no scrolling"
   before = tab.bounding_box(host_button("Tesfaye"))
   tab.tap(host_button("Hana"))
   wait(1s)
-  expect tab.texts(css(".refused-choice"))[0].ends_with("Choose Tesfaye first.")
+  expect refusals(tab)[0].ends_with("Choose Tesfaye first.")
   expect_clear_reason(tab, "Hana", phone_size)
   expect before.y > 680.0 and tab.bounding_box(host_button("Tesfaye")) == before
   tab.tap(host_button("Tesfaye"))
@@ -82,4 +82,25 @@ test "a refusal leaves the window with the cards, and hides no name that the key
   for name in ["Bekele", "Tigist"] { expect_clear_reason(tab, name, usual_size) }
   scroll_to(tab, "Tigist", 2000.0)
   expect tab.bounding_box(css(".refused-choice")).y > 800.0
+}
+
+test "a refusal can be read wherever the card is in the window, and keeps the tapped square" {
+  set_time_limit(120s)
+  tab = open_phone()
+  tab.tap("8")
+  tab.tap("End day")
+  tab.tap(square("D4"))
+  wait(1s)
+  width = each(360, 1280)
+  tab.resize(width, 740)
+  name = each("Tigist", "Kebede")
+  tab.focus(host_button(name))
+  tab.scroll_by(host_button(name), 0.0, tab.bounding_box(host_button(name)).y - each(5.0, 690.0))
+  wait(1s)
+  before = tab.bounding_boxes(css(".circle"))
+  tab.tap(host_button(name))
+  reason = tab.bounding_box(css(".refused-choice"))
+  expect refusals(tab)[0].starts_with("{name} can't host again")
+  expect is_in_window(reason, (width, 740))
+  expect tab.bounding_boxes(css(".circle")) == before and tab.is_visible("Build here")
 }

@@ -1,7 +1,7 @@
 // The smoke that marks today's hosts, as it's drawn.
 import random
 import test_tabs { BoundingBox, BrowserTab, css, open_tab, wait }
-import ./helpers { host_button, square, squares_with, use }
+import ./helpers { caption, host_button, settle, square, squares_with, today, use }
 
 with test_tabs
 
@@ -11,6 +11,27 @@ fn smoky(tab: BrowserTab, names: [Str]) -> List<Text> {
   names
     .filter(name => smoke.any(box => box.overlaps(tab.bounding_box(square(name)))))
     .map(name => Text(name))
+}
+
+test "smoke marks the host, and nobody who's alone" {
+  tab = open_tab("/")
+  expect squares_with(tab, "hosting") == ["C3"] and tab.count(css(".map .smoke")) == 1
+}
+
+test "the smoke goes round the circle, and a newcomer's turn comes before any second one" {
+  tab = open_tab("/")
+  tab.click("Next day")
+  expect caption(tab) == "It's day 2, and the turn to host has come to Mulu."
+  expect squares_with(tab, "hosting") == ["F3"]
+  settle(tab, "Genet", "D8")
+  expect tab.texts(css(".circle small")) == ["Then Yonas, Genet and Almaz"]
+  for home in ["C5", "D8", "C3", "F3"] {
+    tab.click("Next day")
+    expect squares_with(tab, "hosting") == [home]
+  }
+
+  tab.reload()
+  expect today(tab) == "Day 6" and tab.texts(css(".circle strong")) == ["Mulu hosts today"]
 }
 
 test "in Kiremt, a host's smoke is on their own home, and not on the one above" {

@@ -1,8 +1,70 @@
-// The board in a window that's wide, but not tall.
+// How the page fits windows of each size: narrow, wide, and wide but not tall.
 import test_tabs { BrowserTab, css, open_blank_tab, open_tab, wait }
-import ./helpers { caption, end_days, is_in_window, square, use }
+import ./helpers {
+  caption, end_days, is_in_window, on_square, open_phone, square, use, win_open_land,
+}
 
 with test_tabs
+
+test "the page fits a phone, where a tap and the button build" {
+  tab = open_phone()
+  tab.tap(square("N3"))
+  expect not tab.overflows_horizontally(css("html"))
+  tab.tap("Build here")
+  expect caption(tab) == "Selam will join Tigist for coffee in the morning."
+  for chapter in ["1", "6", "7"] {
+    tab.click(chapter)
+    expect not tab.overflows_horizontally(css("html"))
+  }
+}
+
+test "the page fits the window, and the winner's ribbon keeps off the map and the buttons, at any width" {
+  set_time_limit(120s)
+  tab = open_tab("/")
+  tab.set_frame_rate(4)
+  use(tab, "Home", ["N3", "L9", "D8"])
+
+  // These are the narrowest phone, and the tightest fits around each change of layout.
+  tab.resize(each(320, 352, 353, 513, 591, 592, 640, 641, 713, 761, 809, 960, 961, 1024, 1920), 600)
+  wait(1s)
+
+  // A home can stand on any square, and its smoke rises into the sky, so no part of the map will
+  // do.
+  ribbon = tab.bounding_box(css(".ribbon"))
+  for box in tab.bounding_boxes(css(".frame, .caption, button:not(.ribbon *)")) {
+    expect not ribbon.overlaps(box)
+  }
+
+  expect not tab.overflows_horizontally(css(".ribbon"))
+  for chapter in [1, 2, 6, 7, 9, 10] {
+    tab.click(css("[role=tab]:nth-child({chapter})"))
+    expect not tab.overflows_horizontally(css("html, .toolbar"))
+  }
+}
+
+test "the ribbon covers no smoke in the top row, no home and no button" {
+  set_time_limit(120s)
+  tab = open_tab("/")
+  tab.set_frame_rate(4)
+  win_open_land(tab)
+  tab.click("Stop")
+  wait(1s)
+  expect tab.count(css(".circle strong", text: "Almaz hosts today")) == 1
+  for width in [360, 961, 1280] {
+    tab.resize(width, 740)
+    ribbon = tab.bounding_box(css(".ribbon"))
+    expect not ribbon.overlaps(tab.bounding_box(css(".hosting[transform='{on_square("H1")}']")))
+    for box in tab.bounding_boxes(css(".map :is(.smoke, .house), button:not(.ribbon *)")) {
+      expect not ribbon.overlaps(box)
+    }
+  }
+}
+
+test "the map fills its frame" {
+  tab = open_tab("/")
+  tab.resize(each(360, 1280), 740)
+  expect (tab.bounding_box(css(".map")).width - tab.bounding_box(css(".frame")).width).abs() < 1.0
+}
 
 fn scroll_down(tab: BrowserTab, pixels: F64) {
   tab.scroll_by(css(".tools"), 0.0, pixels)
