@@ -2,18 +2,19 @@
 // apart. In all of it, `due` is the day on which whoever was due to host today last did.
 import ./circle { Circle, Member }
 
-// The day on which the member at `place` last hosted, not counting today, or 0 if they haven't.
-pub spec fn last_turn(circle: Circle, due: Int, place: Size) -> Int {
-  require place < circle.members.size
+// The day on which the member at `position` last hosted, not counting today, or 0 if they haven't.
+pub spec fn last_turn(circle: Circle, due: Int, position: Size) -> Int {
+  require position < circle.members.size
 
-  if place > 0 { return circle.members[place].hosted_on }
+  if position > 0 { return circle.members[position].hosted_on }
   has_stepped_in = any i in 1..circle.members.size { circle.members[i].hosted_on == due }
   if has_stepped_in { 0 } else { due }
 }
 
-// Where the member at `place` stands once the host and the guest at `chosen` have changed places.
-pub spec fn swapped(place: Size, chosen: Size) -> Size {
-  if place == 0 { chosen } else if place == chosen { 0 } else { place }
+// Where the member at `position` stands once the host and the guest at `chosen` have changed
+// places.
+pub spec fn swapped(position: Size, chosen: Size) -> Size {
+  if position == 0 { chosen } else if position == chosen { 0 } else { position }
 }
 
 // Whether the choice would have one member host again while another, who hasn't since, still waits.

@@ -92,8 +92,8 @@ test "in an older save, the diary's day is of another circle if a guest has wait
   expect older.due_since is none and older.due_day(each(1, 2)) == 0
 }
 
-type Place = Int where 0 <= it < 5
-type Step = choose(Place) | join | leave(Place) | sleep
+type Position = Int where 0 <= it < 5
+type Step = choose(Position) | join | leave(Position) | sleep
 
 // Whether the pot can go round once from here with nobody hosting again before each of the others
 // has. `hosts` has each ended day's host. Whoever was due may have today, even if someone's joined.
@@ -120,10 +120,10 @@ test "a choice is a swap, and is refused just when someone would host twice out 
   var turns: List<Int> = [0], hosts = List<Int>(), due = 0, day = 1, newest = 0
   for step in [Step.join, Step.join] + steps {
     match step {
-      :choose(place) if 0 < place < turns.size => {
+      :choose(position) if 0 < position < turns.size => {
         var wanted = copy turns, is_made = true
-        wanted.swap(0, place)
-        circle.give_way(place, 0) catch _ { is_made = false }
+        wanted.swap(0, position)
+        circle.give_way(position, 0) catch _ { is_made = false }
         expect is_made == is_fair_round(wanted, hosts, due)
         if is_made { turns = wanted }
       }
@@ -137,9 +137,9 @@ test "a choice is a swap, and is refused just when someone would host twice out 
         day += 1
         circle.pass_the_pot(day)
         turns.push(turns.remove(0))
-        if step is :leave(place) and place < turns.size and turns.size > 1 {
-          circle.see_off(place)
-          turns.remove(place)
+        if step is :leave(position) and position < turns.size and turns.size > 1 {
+          circle.see_off(position)
+          turns.remove(position)
         }
 
         due = turns[0]
@@ -161,7 +161,7 @@ fn company(game: Game) -> List<(List<(Text, Int)>, Text)> {
 }
 
 test "whoever is chosen through a season, company and the diary's past stay, and saves read back" (
-  picks: List<(Place, Place)>,
+  picks: List<(Position, Position)>,
 ) {
   season = each(Chapter.bega, Chapter.belg, Chapter.kiremt)
   var game = Game(season), unchosen = Game(season)
@@ -170,8 +170,8 @@ test "whoever is chosen through a season, company and the diary's past stay, and
       if day == today { (game, unchosen) = (game.after(move), unchosen.after(move)) }
     }
 
-    for (index, place) in picks[min(picks.size, 3 * today - 3)..min(picks.size, 3 * today)] {
-      member = game.place.circles.get(index)?.members.get(place) else continue
+    for (index, position) in picks[min(picks.size, 3 * today - 3)..min(picks.size, 3 * today)] {
+      member = game.place.circles.get(index)?.members.get(position) else continue
       chosen = game.after(:choose_host(member.spot)) catch _ { continue }
       expect chosen.diary == game.diary
       for i, circle in game.place.circles { expect i == index or chosen.place.circles[i] == circle }

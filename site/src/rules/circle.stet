@@ -12,8 +12,8 @@ pub type Day = Int where it >= 1
 // `hosted_on` is the last day on which they hosted this circle, and is 0 until they have.
 pub data Member { household: Household, spot: Spot, hosted_on: Int = 0 } where hosted_on >= 0
 
-// The members are in the order of their turns, beginning with today's host. A household that drinks
-// alone is a circle of one.
+// The members are in the order of their turns, and a member's `position` counts from 0 for today's
+// host. A household that drinks alone is a circle of one.
 //
 // Today isn't a turn until it has ended. So `due_since` keeps the day on which whoever was due to
 // host today last did, and is 0 if they never have. A save from before hosts could be chosen hasn't
@@ -96,9 +96,9 @@ pub fn Circle.has_time_for(self, household: Household) -> Bool {
 // The newcomer stands behind those who haven't yet hosted, and ahead of those who have. The others
 // keep their order.
 pub spec fn Circle.has_added(self, before: Circle, newcomer: Member) -> Bool {
-  @due_since == before.due_since and any place in 1..=before.members.size {
-    @members == before.members[..place] + [newcomer] + before.members[place..]
-      and every i in 1..before.members.size { (before.members[i].hosted_on == 0) == (i < place) }
+  @due_since == before.due_since and any position in 1..=before.members.size {
+    @members == before.members[..position] + [newcomer] + before.members[position..]
+      and every i in 1..before.members.size { (before.members[i].hosted_on == 0) == (i < position) }
   }
 }
 
@@ -114,45 +114,46 @@ pub fn Circle.welcome(edit self, household: Household, spot: Spot) {
     @seats(other) == old @seats(other) + if other == spot { 1 } else { 0 }
   }
 
-  var place = 1
-  while place < @members.size and @members[place].hosted_on == 0 { place += 1 }
-  @members.insert(place, Member { household, spot })
+  var position = 1
+  while position < @members.size and @members[position].hosted_on == 0 { position += 1 }
+  @members.insert(position, Member { household, spot })
 }
 
-// The member at `place` has dropped out, and the rest keep their order. Whoever is now first hosts
-// today.
-pub spec fn Circle.has_lost(self, before: Circle, place: Size) -> Bool {
-  require place < before.members.size
+// The member at `position` has dropped out, and the rest keep their order. Whoever is now first
+// hosts today.
+pub spec fn Circle.has_lost(self, before: Circle, position: Size) -> Bool {
+  require position < before.members.size
 
-  rest = before.members.without(place)
+  rest = before.members.without(position)
   rest.size > 0
     and @members == [Member { ..rest[0], hosted_on: before.host().hosted_on }] + rest[1..]
-    and @due_since == if place == 0 { some(rest[0].hosted_on) } else { before.due_since }
+    and @due_since == if position == 0 { some(rest[0].hosted_on) } else { before.due_since }
 }
 
-pub fn Circle.see_off(edit self, place: Size) {
-  proved require place < @members.size and not @is_alone()
-  spec leaver = old @members[place]
-  claim @has_lost(old self, place)
+pub fn Circle.see_off(edit self, position: Size) {
+  proved require position < @members.size and not @is_alone()
+  spec leaver = old @members[position]
+  claim @has_lost(old self, position)
   claim every spot: Spot {
     @seats(spot) == old @seats(spot) - if spot == leaver.spot { 1 } else { 0 }
   }
 
   // Whoever steps in for the host has no second turn before each of the others has had one.
-  claim if place == 0 and old @members[1].hosted_on > 0 {
+  claim if position == 0 and old @members[1].hosted_on > 0 {
     every guest in @guests() { guest.hosted_on > old @members[1].hosted_on }
   }
 
   today = copy @host().hosted_on
-  @members.remove(place)
-  if place == 0 { @due_since = @members[0].hosted_on }
+  @members.remove(position)
+  if position == 0 { @due_since = @members[0].hosted_on }
   @members[0].hosted_on = today
 }
 
-// Gives the member at `place` new hours, unless the circle would then have none in common.
-pub fn Circle.reschedule(edit self, place: Size, household: Household) -> Bool {
-  proved require place < @members.size
-  spec changed = (old @members).with_item_at(place, Member { ..old @members[place], household })
+// Gives the member at `position` new hours, unless the circle would then have none in common.
+pub fn Circle.reschedule(edit self, position: Size, household: Household) -> Bool {
+  proved require position < @members.size
+  spec changed =
+    (old @members).with_item_at(position, Member { ..old @members[position], household })
   claim result == any hour: Hour {
     every member in changed { member.household.free.has(hour) }
   }
@@ -162,7 +163,7 @@ pub fn Circle.reschedule(edit self, place: Size, household: Household) -> Bool {
   claim every spot: Spot { @seats(spot) == old @seats(spot) }
 
   var members = @members
-  members[place].household = household
+  members[position].household = household
   if not Hour.all.any(hour => members.all(member => member.household.free.has(hour))) {
     return false
   }
@@ -209,47 +210,48 @@ pub fn Circle.due_day(self, in_diary: Size) -> Int {
 // A choice of host is refused if one member would host again before the other has had a turn.
 pub data OutOfTurn { again: Member, waiting: Member }
 
-// The host changes places with the guest at `place`, and today no longer counts as their turn.
-pub fn Circle.give_way(edit self, place: Size, in_diary: Size) {
-  proved require 0 < place < @members.size
+// The host changes places with the guest at `position`, and today no longer counts as their turn.
+pub fn Circle.give_way(edit self, position: Size, in_diary: Size) {
+  proved require 0 < position < @members.size
   spec before = old self
   spec due_day = before.due_day(in_diary)
   claim if fails OutOfTurn { again, waiting } {
-    passes_over(before, due_day, place, again, waiting)
+    passes_over(before, due_day, position, again, waiting)
   }
 
   claim if succeeds {
     every again: Member {
-      every waiting: Member { not passes_over(before, due_day, place, again, waiting) }
+      every waiting: Member { not passes_over(before, due_day, position, again, waiting) }
     }
   }
 
-  claim if fails { identical(self, before) } else { has_given_way(before, self, due_day, place) }
+  claim if fails { identical(self, before) } else { has_given_way(before, self, due_day, position) }
   claim every spot: Spot { @seats(spot) == old @seats(spot) }
   claim @hour() == before.hour()
 
   // Nobody gets a second turn by being chosen: they've had none here, or today was theirs already.
   claim if succeeds {
-    before.members[place].hosted_on == 0 or before.members[place].hosted_on == due_day
+    before.members[position].hosted_on == 0 or before.members[position].hosted_on == due_day
   }
 
   // Whoever was due can be chosen back, and so can the last in line of those who've had no turn.
-  claim if before.members[place].hosted_on == due_day { succeeds }
-  claim if before.members[place].hosted_on == 0
-      and every later in before.members[place + 1..] { later.hosted_on > 0 } {
+  claim if before.members[position].hosted_on == due_day { succeeds }
+  claim if before.members[position].hosted_on == 0
+      and every later in before.members[position + 1..] { later.hosted_on > 0 } {
     succeeds
   }
 
-  (host, guest, due) = (copy @host(), copy @members[place], @due_day(in_diary))
+  (host, guest, due) = (copy @host(), copy @members[position], @due_day(in_diary))
   if guest.hosted_on > due { fail OutOfTurn { again: guest, waiting: host } }
 
   // If whoever was due is a guest by now, the host is someone who stepped in for a first turn.
   last_turn = if @guests().any(other => other.hosted_on == due) { 0 } else { due }
-  if last_turn > 0 and @members[place + 1..].last_where(it => it.hosted_on == 0) is some(waiting) {
+  if last_turn > 0
+      and @members[position + 1..].last_where(it => it.hosted_on == 0) is some(waiting) {
     fail OutOfTurn { again: host, waiting }
   }
 
   @members[0] = Member { ..guest, hosted_on: host.hosted_on }
-  @members[place] = Member { ..host, hosted_on: last_turn }
+  @members[position] = Member { ..host, hosted_on: last_turn }
   @due_since = noted(due, host.hosted_on)
 }

@@ -333,11 +333,11 @@ fn Game.after_choosing(self, spot: Spot) -> Game fails Refusal {
   claim if succeeds { is_made(move, self, result) }
 
   written = @diary else fail :not_a_season
-  (index, seat) = @place.find_guest(spot) else fail :no_guest
-  proof seating.has_one_seat(@place.circles, index, seat)
+  (index, position) = @place.find_guest(spot) else fail :no_guest
+  proof seating.nobody_shares_home(@place.circles, index, position)
   in_diary = written.last_hosted(@place.circles[index].host().household.name)
   var place = @place
-  place.change_host(index, seat, in_diary) catch clash { fail :out_of_turn(clash) }
+  place.change_host(index, position, in_diary) catch clash { fail :out_of_turn(clash) }
   Game { ..self, place }
 }
 

@@ -36,12 +36,15 @@ pub spec fn has_heard(before: Morning, after: Morning, item: News) -> Bool {
 
   if not is_housed { return after == before }
   any index, circle in before.circles {
-    any place, member in circle.members {
+    any position, member in circle.members {
       member.household.name == item.person.called and match item.change {
         :arrives => after == before
-        :new_hours(free, about) =>
-          has_new_hours(before, after, index, place, Household { ..member.household, about, free })
-        :moves_away => has_moved_away(before, after, index, place)
+        :new_hours(free, about) => has_new_hours(before, after, index, position, Household {
+          ..member.household,
+          about,
+          free,
+        })
+        :moves_away => has_moved_away(before, after, index, position)
       }
     }
   }
@@ -52,14 +55,14 @@ pub spec fn has_new_hours(
   before: Morning,
   after: Morning,
   index: Size,
-  place: Size,
+  position: Size,
   household: Household,
 ) -> Bool {
-  require index < before.circles.size and place < before.circles[index].members.size
+  require index < before.circles.size and position < before.circles[index].members.size
 
   circle = before.circles[index]
-  member = Member { ..circle.members[place], household }
-  members = circle.members.with_item_at(place, member)
+  member = Member { ..circle.members[position], household }
+  members = circle.members.with_item_at(position, member)
   stays = any hour: Hour {
     every other in members { other.household.free.has(hour) }
   }
@@ -72,7 +75,7 @@ pub spec fn has_new_hours(
         and after.circles[index].due_since == circle.due_since
         and after.circles == before.circles.with_item_at(index, after.circles[index])
     } else {
-      after.circles[index].has_lost(circle, place)
+      after.circles[index].has_lost(circle, position)
         and after.circles
           == before.circles.with_item_at(index, after.circles[index])
             + [Circle.of_one(household, member.spot, before.day)]
@@ -80,18 +83,18 @@ pub spec fn has_new_hours(
 }
 
 // The member's home is an empty plot, and if they were alone, their circle has gone too.
-pub spec fn has_moved_away(before: Morning, after: Morning, index: Size, place: Size) -> Bool {
-  require index < before.circles.size and place < before.circles[index].members.size
+pub spec fn has_moved_away(before: Morning, after: Morning, index: Size, position: Size) -> Bool {
+  require index < before.circles.size and position < before.circles[index].members.size
 
   circle = before.circles[index]
-  spot = circle.members[place].spot
+  spot = circle.members[position].spot
   after.land == before.land.with_square(spot, :plot)
     and after.homes == before.homes.filter(home => home != spot)
     and if circle.members.size == 1 {
       after.circles == before.circles.without(index)
     } else {
       index < after.circles.size
-        and after.circles[index].has_lost(circle, place)
+        and after.circles[index].has_lost(circle, position)
         and after.circles == before.circles.with_item_at(index, after.circles[index])
     }
 }

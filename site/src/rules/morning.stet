@@ -40,23 +40,23 @@ pub fn Morning.hear(edit self, item: News) {
   claim hearing.only_clears_homes(old @land, @land)
 
   if item.change == :arrives { return }
-  (index, place) = find_member(@circles, item.person.called) else return
+  (index, position) = find_member(@circles, item.person.called) else return
   spec before = @circles
-  proof seating.has_one_seat(before, index, place)
-  match item.outcome(@circles[index].members[place].household) {
-    some(household) => @reschedule(index, place, household)
-    none => @see_off(index, place)
+  proof seating.nobody_shares_home(before, index, position)
+  match item.outcome(@circles[index].members[position].household) {
+    some(household) => @reschedule(index, position, household)
+    none => @see_off(index, position)
   }
 
-  proof is_the_outcome(before, @circles, before[index].members[place], item)
+  proof is_the_outcome(before, @circles, before[index].members[position], item)
 }
 
-// Which circle a household is in, and its place in the turns.
+// Which circle a household is in, and its position in the turns.
 fn find_member(circles: [Circle], name: Str) -> (Size, Size)? {
-  claim if result is some((index, place)) {
+  claim if result is some((index, position)) {
     index < circles.size
-      and place < circles[index].members.size
-      and circles[index].members[place].household.name == name
+      and position < circles[index].members.size
+      and circles[index].members[position].household.name == name
   } else {
     every circle in circles {
       every member in circle.members { member.household.name != name }
@@ -64,41 +64,46 @@ fn find_member(circles: [Circle], name: Str) -> (Size, Size)? {
   }
 
   for index, circle in circles {
-    place = circle.members.find_where(member => member.household.name == name) else continue
-    return (index, place)
+    position = circle.members.find_where(member => member.household.name == name) else continue
+    return (index, position)
   }
 
   none
 }
 
-fn Morning.reschedule(edit self, index: Size, place: Size, household: Household) {
-  proved require index < @circles.size and place < @circles[index].members.size
-  claim hearing.has_new_hours(old self, self, index, place, household) and @day == old @day
-  claim changes_only(old @circles, @circles, old @circles[index].members[place], household)
+fn Morning.reschedule(edit self, index: Size, position: Size, household: Household) {
+  proved require index < @circles.size and position < @circles[index].members.size
+  claim hearing.has_new_hours(old self, self, index, position, household) and @day == old @day
+  claim changes_only(old @circles, @circles, old @circles[index].members[position], household)
 
-  proof seating.has_one_seat(@circles, index, place)
+  proof seating.nobody_shares_home(@circles, index, position)
   spec before = @circles
-  if @circles[index].reschedule(place, household) { return }
+  if @circles[index].reschedule(position, household) { return }
 
-  spot = copy @circles[index].members[place].spot
-  @circles[index].see_off(place)
+  spot = copy @circles[index].members[position].spot
+  @circles[index].see_off(position)
   spec rest = @circles
-  proof leaving_changes_only(before, rest, index, place)
+  proof leaving_changes_only(before, rest, index, position)
   @circles.push(Circle.of_one(household, spot, @day))
-  proof parting_changes_only(before, rest, @circles[rest.size], before[index].members[place])
+  proof parting_changes_only(before, rest, @circles[rest.size], before[index].members[position])
 }
 
-fn Morning.see_off(edit self, index: Size, place: Size) {
-  proved require index < @circles.size and place < @circles[index].members.size
-  claim hearing.has_moved_away(old self, self, index, place) and @day == old @day
-  claim changes_only(old @circles, @circles, old @circles[index].members[place], none)
+fn Morning.see_off(edit self, index: Size, position: Size) {
+  proved require index < @circles.size and position < @circles[index].members.size
+  claim hearing.has_moved_away(old self, self, index, position) and @day == old @day
+  claim changes_only(old @circles, @circles, old @circles[index].members[position], none)
 
-  spot = copy @circles[index].members[place].spot
+  spot = copy @circles[index].members[position].spot
 
   // Nobody could walk through the home, so no walk gets longer and no circle can split.
-  proof seating.has_one_seat(@circles, index, place)
+  proof seating.nobody_shares_home(@circles, index, position)
   proof walks.home_is_no_shortcut(@land, @land.with_square(spot, :plot), spot)
-  if @circles[index].is_alone() { @circles.remove(index) } else { @circles[index].see_off(place) }
+  if @circles[index].is_alone() {
+    @circles.remove(index)
+  } else {
+    @circles[index].see_off(position)
+  }
+
   @land = @land.with_square(spot, :plot)
   @homes.retain(home => home != spot)
 }

@@ -1,24 +1,24 @@
 // Why a piece of news touches only the household that it names.
 part of morning
 
-spec fn has_one_seat(circles: [Circle], index: Size, place: Size) -> Bool {
-  index < circles.size and place < circles[index].members.size and every i, circle in circles {
+spec fn has_one_seat(circles: [Circle], index: Size, position: Size) -> Bool {
+  index < circles.size and position < circles[index].members.size and every i, circle in circles {
     every j, member in circle.members {
-      member.spot != circles[index].members[place].spot or (i == index and j == place)
+      member.spot != circles[index].members[position].spot or (i == index and j == position)
     }
   }
 }
 
-proof fn leaving_changes_only(before: [Circle], after: [Circle], index: Size, place: Size) {
-  require has_one_seat(before, index, place) and index < after.size
+proof fn leaving_changes_only(before: [Circle], after: [Circle], index: Size, position: Size) {
+  require has_one_seat(before, index, position) and index < after.size
   require after == before.with_item_at(index, after[index])
-    and after[index].has_lost(before[index], place)
+    and after[index].has_lost(before[index], position)
 
-  spec member = before[index].members[place]
+  spec member = before[index].members[position]
   claim changes_only(before, after, member, none)
 
   prove every j, other in before[index].members {
-    j == place or is_same(after[index].members[if j < place { j } else { j - 1 }], other)
+    j == position or is_same(after[index].members[if j < position { j } else { j - 1 }], other)
   }
 }
 

@@ -34,12 +34,12 @@ pub spec fn is_reason(refusal: Refusal, game: Game, move: Move) -> Bool {
       }
     (:not_a_season, :choose_host(_)) => not game.chapter.is_season()
     (:no_guest, :choose_host(_)) => every circle in game.place.circles {
-      every place in 1..circle.members.size { circle.members[place].spot != spot }
+      every position in 1..circle.members.size { circle.members[position].spot != spot }
     }
     (:out_of_turn(clash), :choose_host(_)) => any circle in game.place.circles {
-      any place in 1..circle.members.size {
-        circle.members[place].spot == spot
-          and passes_over(circle, due_day(game, circle), place, clash.again, clash.waiting)
+      any position in 1..circle.members.size {
+        circle.members[position].spot == spot
+          and passes_over(circle, due_day(game, circle), position, clash.again, clash.waiting)
       }
     }
     (_, :choose_host(_)) => false
@@ -73,9 +73,9 @@ pub spec fn is_made(move: Move, before: Game, after: Game) -> Bool {
 pub spec fn has_chosen(game: Game, after: [Circle], spot: Spot) -> Bool {
   after.size == game.place.circles.size and any index, circle in game.place.circles {
     after == game.place.circles.with_item_at(index, after[index])
-      and any place in 1..circle.members.size {
-        circle.members[place].spot == spot
-          and has_given_way(circle, after[index], due_day(game, circle), place)
+      and any position in 1..circle.members.size {
+        circle.members[position].spot == spot
+          and has_given_way(circle, after[index], due_day(game, circle), position)
       }
   }
 }

@@ -18,7 +18,8 @@ import ./walks
 // A change is refused if it would leave two members of a circle too far apart.
 pub data WouldSplit { a: Member, b: Member }
 
-// The circles are listed oldest first, and the homes in the order in which they were built.
+// The circles are listed oldest first, and the homes in the order in which they were built. A value
+// that's called `place`, in the code or in a save, is always one of these.
 pub type Neighborhood {
   pub readonly land: Land,
   pub readonly circles: List<Circle>,
@@ -158,8 +159,8 @@ pub proof fn Neighborhood.is_only_member_at(self, member: Member) {
   }
 
   if @circles.find_where(circle => circle.members.has(member)) is some(index) {
-    if @circles[index].members.find(member) is some(place) {
-      seating.has_one_seat(@circles, index, place)
+    if @circles[index].members.find(member) is some(position) {
+      seating.nobody_shares_home(@circles, index, position)
     }
   }
 }
@@ -315,7 +316,7 @@ pub fn Neighborhood.move_out(edit self, spot: Spot, square: Square) {
 
   // Nobody could walk through the home, so no walk gets longer and no circle can split.
   proof walks.home_is_no_shortcut(@land, land, spot)
-  proof seating.has_one_seat(@circles, index, 0)
+  proof seating.nobody_shares_home(@circles, index, 0)
   @land = @land.with_square(spot, square)
   @homes.retain(home => home != spot)
   @circles.remove(index)
@@ -341,47 +342,49 @@ pub spec fn has_moved_out(
   }
 }
 
-// Which circle has a guest who lives at `spot`, and their place in its turns.
+// Which circle has a guest who lives at `spot`, and their position in its turns.
 pub fn Neighborhood.find_guest(self, spot: Spot) -> (Size, Size)? {
-  claim if result is some((index, place)) {
+  claim if result is some((index, position)) {
     index < @circles.size
-      and 0 < place < @circles[index].members.size
-      and @circles[index].members[place].spot == spot
+      and 0 < position < @circles[index].members.size
+      and @circles[index].members[position].spot == spot
   } else {
     every circle in @circles {
-      every place in 1..circle.members.size { circle.members[place].spot != spot }
+      every position in 1..circle.members.size { circle.members[position].spot != spot }
     }
   }
 
   for index, circle in @circles {
-    place = circle.guests().find_where(guest => guest.spot == spot) else continue
-    return (index, place + 1)
+    position = circle.guests().find_where(guest => guest.spot == spot) else continue
+    return (index, position + 1)
   }
 
   none
 }
 
-// Has the guest at `place` host the circle at `index` today.
-pub fn Neighborhood.change_host(edit self, index: Size, place: Size, in_diary: Size) {
-  proved require index < @circles.size and 0 < place < @circles[index].members.size
+// Has the guest at `position` host the circle at `index` today.
+pub fn Neighborhood.change_host(edit self, index: Size, position: Size, in_diary: Size) {
+  proved require index < @circles.size and 0 < position < @circles[index].members.size
   spec before = old @circles
   spec due = before[index].due_day(in_diary)
   claim if fails OutOfTurn { again, waiting } {
-    passes_over(before[index], due, place, again, waiting)
+    passes_over(before[index], due, position, again, waiting)
   }
 
   claim if succeeds {
     every again: Member {
-      every waiting: Member { not passes_over(before[index], due, place, again, waiting) }
+      every waiting: Member {
+        not passes_over(before[index], due, position, again, waiting)
+      }
     }
   }
 
-  claim if succeeds { has_given_way(before[index], @circles[index], due, place) }
+  claim if succeeds { has_given_way(before[index], @circles[index], due, position) }
   claim @circles.size == before.size and @circles == before.with_item_at(index, @circles[index])
   claim @land == old @land and @homes == old @homes and @day == old @day
   claim has_same_households(before, @circles)
 
-  @circles[index].give_way(place, in_diary)
+  @circles[index].give_way(position, in_diary)
 }
 
 // It's a day later, the turn has moved on in every circle, and nothing else has changed.

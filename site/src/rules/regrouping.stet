@@ -35,7 +35,7 @@ pub fn regroup(edit circles: List<Circle>, land: Land, homes: [Spot]) {
   }
 
   prove every i, circle in circles { homes.has(circle.host().spot) } by {
-    seating.has_one_seat(circles, i, 0)
+    seating.nobody_shares_home(circles, i, 0)
   }
 }
 
@@ -54,7 +54,7 @@ fn look_again(edit circles: List<Circle>, land: Land, spot: Spot) {
   }
 
   index = circles.find_where(circle => circle.is_alone() and circle.host().spot == spot) else return
-  proof seating.has_one_seat(circles, index, 0)
+  proof seating.nobody_shares_home(circles, index, 0)
   household = copy circles[index].host().household
   chosen = choose(circles, land, household, spot) else return
   circles[chosen].welcome(household, spot)

@@ -121,26 +121,26 @@ pub fn parted_pair(circles: [Circle], land: Land) -> (Member, Member)? {
   none
 }
 
-// How many places in these circles belong to the home at `spot`.
+// How many seats in these circles belong to the home at `spot`.
 pub fn seats(circles: [Circle], spot: Spot) -> Int { circles.sum(circle => circle.seats(spot)) }
 
-// If a home has only one place in all the circles, no other member lives there.
-pub proof fn has_one_seat(circles: [Circle], index: Int, place: Int) {
-  require 0 <= index < circles.size and 0 <= place < circles[index].members.size
+// If a home has only one seat in all the circles, no other member lives there.
+pub proof fn nobody_shares_home(circles: [Circle], index: Int, position: Int) {
+  require 0 <= index < circles.size and 0 <= position < circles[index].members.size
 
-  spec spot = circles[index].members[place].spot
+  spec spot = circles[index].members[position].spot
 
   require seats(circles, spot) <= 1
 
   claim seats(circles, spot) == 1
   claim every i, circle in circles {
-    every j, member in circle.members { member.spot != spot or (i == index and j == place) }
+    every j, member in circle.members { member.spot != spot or (i == index and j == position) }
   }
 
   prove circles[index].seats(spot) == 1
 }
 
-// A home that has a place in some circle has a member living in it.
+// A home that has a seat in some circle has a member living in it.
 pub proof fn is_seated(circles: [Circle], spot: Spot) {
   require seats(circles, spot) > 0
   claim any circle in circles {
