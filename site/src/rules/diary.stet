@@ -3,7 +3,7 @@ import ./calendar
 import ./cast { Person }
 import ./chapters { Chapter }
 import ./circle { Circle, Day }
-import ./fairness
+import ./fitting
 import ./game { Game }
 import ./grid { Spot }
 import ./household { Household }

@@ -26,7 +26,7 @@ pub proof fn true_entry_names_no_stranger(entry: Entry, game: Game) {
 }
 
 proof fn hosts_are_no_strangers(chapter: Chapter, day: Day, circles: [Circle]) {
-  require fairness.are_all_expected(chapter, day, circles)
+  require fitting.are_all_expected(chapter, day, circles)
   claim every circle in circles {
     any person in calendar.everyone(chapter) { person.called == circle.members[0].household.name }
   } by {
@@ -35,7 +35,7 @@ proof fn hosts_are_no_strangers(chapter: Chapter, day: Day, circles: [Circle]) {
 }
 
 proof fn is_no_stranger(chapter: Chapter, day: Day, household: Household, spot: Spot) {
-  require fairness.may_live_at(chapter, day, household, spot)
+  require fitting.may_live_at(chapter, day, household, spot)
 
   spec people = calendar.everyone(chapter)
   claim any person in people { person.called == household.name }

@@ -5,7 +5,7 @@ import ./cast { Person }
 import ./chapters { Chapter }
 import ./circle { Member, OutOfTurn }
 import ./diary { Diary, Entry, fits, names_no_stranger, true_entry_names_no_stranger }
-import ./fairness
+import ./fitting
 import ./grid { Spot }
 import ./hearing
 import ./household { Household }
@@ -59,7 +59,7 @@ pub type Game {
 }
   // The land, the supplies and the people all fit the chapter. A save is tested for this as it
   // loads.
-  claim fairness.is_fair(@chapter, @place)
+  claim fitting.fits_chapter(@chapter, @place)
   // So does the diary, which has each ended day of a season once.
   claim fits(@diary, @chapter, @place.day)
 
@@ -75,7 +75,7 @@ pub fn Game.new(chapter: Chapter) -> Game {
     }
   }
 
-  if not fairness.is_fair(chapter, place) { panic("the chapter's plan contradicts itself") }
+  if not fitting.fits_chapter(chapter, place) { panic("the chapter's plan contradicts itself") }
   Game { chapter, place, diary: if chapter.is_season() { Diary { entries: [] } } else { none } }
 }
 
@@ -118,8 +118,8 @@ pub fn Game.left(self, piece: Piece) -> Int? {
     :tree => is_left(result, plan.trees, self, :tree)
   }
 
-  proof fairness.homes_cover_no_piece(@chapter, @place)
-  proof fairness.counts_what_is_built(
+  proof fitting.homes_cover_no_piece(@chapter, @place)
+  proof fitting.counts_what_is_built(
     opening.of(@chapter).ground,
     @place.land,
     piece.square,
@@ -267,9 +267,9 @@ fn Game.after_settling(self, household: Household, spot: Spot) -> Game fails Ref
   place.welcome(household, spot) catch WouldSplit { a, b } { fail :would_split(a, b) }
   prove @is_waiting(household) and place.land == moves.land_after(self, move)
   prove every refusal: Refusal { not is_reason(refusal, self, move) }
-  prove fairness.has_fair_land(@chapter, place.land)
-  prove fairness.have_one_home_each(place.circles)
-  prove fairness.has_residents(@chapter, @place.day, place.circles)
+  prove fitting.land_fits(@chapter, place.land)
+  prove fitting.have_one_home_each(place.circles)
+  prove fitting.has_residents(@chapter, @place.day, place.circles)
   Game { ..self, place }
 }
 
@@ -287,8 +287,8 @@ fn Game.after_building(self, piece: Piece, spot: Spot) -> Game fails Refusal {
   if @left(piece) is some(left) and left <= 0 { fail :none_left(piece) }
   var place = @place
   place.rebuild(spot, piece.square) catch WouldSplit { a, b } { fail :would_split(a, b) }
-  prove fairness.is_within_supplies(@chapter, place.land)
-  prove fairness.has_fair_people(@chapter, @place.day, place.circles)
+  prove fitting.is_within_supplies(@chapter, place.land)
+  prove fitting.people_fit(@chapter, @place.day, place.circles)
   Game { ..self, place }
 }
 
@@ -307,18 +307,20 @@ fn Game.after_taking_back(self, spot: Spot) -> Game fails Refusal {
   ground = opening.of(@chapter).ground.at(spot)
   var place = @place
   if @place.member_at(spot) is some(member) {
-    prove fairness.may_live_at(@chapter, @place.day, member.household, spot)
+    prove fitting.may_live_at(@chapter, @place.day, member.household, spot)
     proof @place.is_only_member_at(member)
     if not @place.drinking_alone().has(member) { fail :has_company(member) }
     place.move_out(spot, ground)
-    proof fairness.leaving_is_fair(@chapter, @place.day, @place.circles, place.circles, spot)
+    proof fitting.people_fit_after_leaving(
+      @chapter, @place.day, @place.circles, place.circles, spot,
+    )
   } else {
     place.rebuild(spot, ground) catch WouldSplit { a, b } { fail :would_split(a, b) }
-    prove fairness.has_fair_people(@chapter, @place.day, place.circles)
+    prove fitting.people_fit(@chapter, @place.day, place.circles)
     prove every circle in @place.circles { not circle.has(spot) }
   }
 
-  proof fairness.restoring_is_fair(@chapter, @place.land, spot)
+  proof fitting.land_fits_after_restoring(@chapter, @place.land, spot)
   Game { ..self, place }
 }
 
@@ -390,7 +392,7 @@ fn Game.diary_with_today(self) -> Diary? {
 }
 
 fn Game.next_morning(self) -> Neighborhood {
-  claim result.day == @place.day + 1 and fairness.is_fair(@chapter, result)
+  claim result.day == @place.day + 1 and fitting.fits_chapter(@chapter, result)
   claim hearing.parts_no_others(
     @place.circles,
     result.circles,
@@ -409,11 +411,13 @@ fn Game.next_morning(self) -> Neighborhood {
   place.next_day()
   spec turned = place
   proof hearing.turns_part_nobody(@place, place)
-  prove fairness.has_fair_people(@chapter, @place.day, place.circles)
+  prove fitting.people_fit(@chapter, @place.day, place.circles)
   if @chapter.is_season() { place.hear(calendar.news_on(@chapter, place.day)) }
-  proof fairness.news_is_fair(@chapter, @place.day, place.day, turned.circles, place.circles)
+  proof fitting.people_fit_after_news(
+    @chapter, @place.day, place.day, turned.circles, place.circles,
+  )
   proof if @chapter.is_season() {
-    fairness.leaves_fair_land(@chapter, @place.day, turned, place)
+    fitting.land_fits_after_news(@chapter, @place.day, turned, place)
   }
 
   place

@@ -1,7 +1,7 @@
 // What README.md says of a morning's news. Morning.hear is proved against this, so keep the two
 // apart.
 import ./circle { Circle, Member }
-import ./fairness { have_one_home_each }
+import ./fitting { have_one_home_each }
 import ./grid { Spot }
 import ./household { Hour, Household }
 import ./land { Land, Square }

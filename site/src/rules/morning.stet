@@ -1,6 +1,6 @@
 // What a day's news does to the homes and the circles.
 import ./circle { Circle, Day, Member }
-import ./fairness { have_one_home_each }
+import ./fitting { have_one_home_each }
 import ./grid { Spot }
 import ./hearing { are_together, is_in, parts_no_others }
 import ./household { Household }

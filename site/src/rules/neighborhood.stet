@@ -1,7 +1,7 @@
 // The land and the circles on it. Every change to either one goes through this file.
 import ./choosing { has_given_way, passes_over }
 import ./circle { Circle, Day, Member, OutOfTurn }
-import ./fairness { have_one_home_each }
+import ./fitting { have_one_home_each }
 import ./grid { Spot }
 import ./hearing { are_outcomes, only_clears_homes, parts_no_others }
 import ./household { Household }

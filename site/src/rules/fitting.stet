@@ -15,10 +15,10 @@ import ./opening { Resident }
 import ./regrouping { lives_at }
 import ./seating
 
-part fairness_proof
+part fitting_proof
 
 // Each square is as the chapter drew it, or has a home, or has a piece that goes on such ground.
-pub spec fn has_fair_land(chapter: Chapter, land: Land) -> Bool {
+pub spec fn land_fits(chapter: Chapter, land: Land) -> Bool {
   every spot: Spot {
     match (opening.of(chapter).ground.at(spot), land.at(spot)) {
       (_, :home) | (:fence, :gate) | (:grass, :yard) | (:grass, :tree) => true
@@ -42,7 +42,7 @@ pub spec fn is_within(chapter: Chapter, land: Land, square: Square, supply: Size
 
 // Everyone is a resident in their own home or a newcomer on a plot, nobody has two homes, and no
 // resident has gone. All of that is as the calendar has it on this day.
-pub spec fn has_fair_people(chapter: Chapter, day: Day, circles: [Circle]) -> Bool {
+pub spec fn people_fit(chapter: Chapter, day: Day, circles: [Circle]) -> Bool {
   are_all_expected(chapter, day, circles)
     and have_one_home_each(circles)
     and has_residents(chapter, day, circles)
@@ -92,9 +92,9 @@ pub spec fn may_live_at(chapter: Chapter, day: Day, household: Household, spot: 
 }
 
 // The same three rules, in a form that can be run on a saved game.
-pub fn is_fair(chapter: Chapter, place: Neighborhood) -> Bool {
-  spec land_is_fair = has_fair_land(chapter, place.land) and is_within_supplies(chapter, place.land)
-  claim result == (land_is_fair and has_fair_people(chapter, place.day, place.circles))
+pub fn fits_chapter(chapter: Chapter, place: Neighborhood) -> Bool {
+  spec is_land_allowed = land_fits(chapter, place.land) and is_within_supplies(chapter, place.land)
+  claim result == (is_land_allowed and people_fit(chapter, place.day, place.circles))
   claim never panics
 
   fits_the_drawing(chapter, place.land)
@@ -103,7 +103,7 @@ pub fn is_fair(chapter: Chapter, place: Neighborhood) -> Bool {
 }
 
 fn fits_the_drawing(chapter: Chapter, land: Land) -> Bool {
-  claim result == has_fair_land(chapter, land)
+  claim result == land_fits(chapter, land)
   claim never panics
 
   for spot in 0..grid.spot_count {
@@ -116,7 +116,7 @@ fn fits_the_drawing(chapter: Chapter, land: Land) -> Bool {
 }
 
 fn fits_the_cast(chapter: Chapter, day: Day, circles: [Circle]) -> Bool {
-  claim result == has_fair_people(chapter, day, circles)
+  claim result == people_fit(chapter, day, circles)
   claim never panics
 
   circles.all(circle => circle.members.all(member => is_expected(chapter, day, member)))

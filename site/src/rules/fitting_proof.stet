@@ -1,34 +1,34 @@
-// Why taking something back keeps a game fair, and why the supplies add up.
-part of fairness
+// Why taking something back leaves a game fitting its chapter, and why the supplies add up.
+part of fitting
 
 // Putting back the chapter's own ground spends nothing.
-pub proof fn restoring_is_fair(chapter: Chapter, land: Land, spot: Spot) {
-  require has_fair_land(chapter, land) and is_within_supplies(chapter, land)
+pub proof fn land_fits_after_restoring(chapter: Chapter, land: Land, spot: Spot) {
+  require land_fits(chapter, land) and is_within_supplies(chapter, land)
 
   spec ground = opening.of(chapter).ground.at(spot)
 
   require ground is :fence | :grass | :plot
 
-  claim has_fair_land(chapter, land.with_square(spot, ground))
+  claim land_fits(chapter, land.with_square(spot, ground))
   claim is_within_supplies(chapter, land.with_square(spot, ground))
 }
 
 // Anyone but a resident may go back to waiting.
-pub proof fn leaving_is_fair(
+pub proof fn people_fit_after_leaving(
   chapter: Chapter,
   day: Day,
   before: [Circle],
   after: [Circle],
   spot: Spot,
 ) {
-  require has_fair_people(chapter, day, before) and not opening.has_resident_at(chapter, day, spot)
+  require people_fit(chapter, day, before) and not opening.has_resident_at(chapter, day, spot)
   require every household: Household {
     every home: Spot {
       lives_at(after, household, home) == (home != spot and lives_at(before, household, home))
     }
   }
 
-  claim has_fair_people(chapter, day, after)
+  claim people_fit(chapter, day, after)
 }
 
 // If none has been taken away, those that were built are the difference between the two counts.
@@ -47,7 +47,7 @@ pub proof fn counts_what_is_built(ground: Land, land: Land, square: Square, upto
 
 // No home stands where the chapter drew a gate, a yard or a tree.
 pub proof fn homes_cover_no_piece(chapter: Chapter, place: Neighborhood) {
-  require has_fair_people(chapter, place.day, place.circles)
+  require people_fit(chapter, place.day, place.circles)
 
   spec ground = opening.of(chapter).ground
   claim every spot: Spot {
@@ -68,16 +68,16 @@ pub proof fn homes_cover_no_piece(chapter: Chapter, place: Neighborhood) {
 }
 
 // News changes the people on the map just as it changes those in the calendar.
-pub proof fn news_is_fair(
+pub proof fn people_fit_after_news(
   chapter: Chapter,
   day: Day,
   next: Day,
   before: [Circle],
   after: [Circle],
 ) {
-  require next == day + 1 and has_fair_people(chapter, day, before)
+  require next == day + 1 and people_fit(chapter, day, before)
   require hearing.are_outcomes(before, after, calendar.news_on(chapter, next))
-  claim has_fair_people(chapter, next, after)
+  claim people_fit(chapter, next, after)
 
   spec items = calendar.news_on(chapter, next)
   hearing.keeps_one_home_each(before, after, items)
@@ -153,7 +153,7 @@ proof fn stays_at_home(
 }
 
 // Whoever moves away lived on a plot, so leaving one behind puts back the chapter's own ground.
-pub proof fn leaves_fair_land(
+pub proof fn land_fits_after_news(
   chapter: Chapter,
   day: Day,
   before: Neighborhood,
@@ -161,12 +161,12 @@ pub proof fn leaves_fair_land(
 ) {
   spec items = calendar.news_on(chapter, after.day)
 
-  require chapter.is_season() and has_fair_people(chapter, day, before.circles)
-  require has_fair_land(chapter, before.land) and is_within_supplies(chapter, before.land)
+  require chapter.is_season() and people_fit(chapter, day, before.circles)
+  require land_fits(chapter, before.land) and is_within_supplies(chapter, before.land)
   require hearing.are_outcomes(before.circles, after.circles, items)
   require hearing.only_clears_homes(before.land, after.land)
 
-  claim has_fair_land(chapter, after.land) and is_within_supplies(chapter, after.land)
+  claim land_fits(chapter, after.land) and is_within_supplies(chapter, after.land)
 
   prove every spot: Spot {
     if after.land.at(spot) != before.land.at(spot) { opening.of(chapter).ground.at(spot) == :plot }
