@@ -89,7 +89,7 @@ test "in an older save, the diary's day is of another circle if a guest has wait
   for spot in 1..=2 { circle.welcome(free_at("B", [:noon]), spot) }
   for day in 2..=3 { circle.pass_the_pot(day) }
   older = json.decode<Circle>(json.encode(circle).replace(`,"due_since":0`, ""))
-  expect older.due_since is none and older.due_day(each(1, 2)) == 0
+  expect older.noted_due_hosted_on is none and older.due_hosted_on(each(1, 2)) == 0
 }
 
 type Position = Int where 0 <= it < 5

@@ -15,11 +15,15 @@ pub data Member { household: Household, spot: Spot, hosted_on: Int = 0 } where h
 // The members are in the order of their turns, and a member's `position` counts from 0 for today's
 // host. A household that drinks alone is a circle of one.
 //
-// Today isn't a turn until it has ended. So `due_since` keeps the day on which whoever was due to
-// host today last did, and is 0 if they never have. A save from before hosts could be chosen hasn't
-// got it.
-pub type Circle { pub readonly members: List<Member>, pub readonly due_since: Int? = none }
-  where 1 <= members.size <= max_size
+// Today isn't a turn until it has ended, and yet the host's `hosted_on` is already today. So the
+// rules also need `due_hosted_on`, the day on which whoever was due to host today last did, or 0 if
+// they never have. The circle keeps a note of it, which is none in two cases:
+// - On day 1, when nobody has hosted before. It stays none while a circle of one goes on alone.
+// - In a save from before hosts could be chosen.
+pub type Circle {
+  pub readonly members: List<Member>,
+  pub readonly noted_due_hosted_on: Int? = none,
+} where 1 <= members.size <= max_size
   // All the members share a free hour.
   claim any hour in Hour.all {
     every member in @members { member.household.free.has(hour) }
@@ -35,23 +39,26 @@ pub type Circle { pub readonly members: List<Member>, pub readonly due_since: In
     }
   }
   // Nobody has waited longer for another turn than whoever was due.
-  claim if @due_since is some(day) {
+  claim if @noted_due_hosted_on is some(day) {
     0 <= day < @members[0].hosted_on
       and every member in @members { member.hosted_on == 0 or day <= member.hosted_on }
   }
 
-pub Circle is Json
+pub Circle is Json { noted_due_hosted_on as "due_since" }
 
 pub fn Circle.of_one(household: Household, spot: Spot, today: Day) -> Circle {
   claim result.members == [Member { household, spot, hosted_on: today }]
-  claim result.due_since == 0 or (result.due_since is none and today == 1)
+  claim result.noted_due_hosted_on == 0 or (result.noted_due_hosted_on is none and today == 1)
 
-  Circle { members: [Member { household, spot, hosted_on: today }], due_since: noted(0, today) }
+  Circle {
+    members: [Member { household, spot, hosted_on: today }],
+    noted_due_hosted_on: noted(0, today),
+  }
 }
 
 // Day 1 needs no note, and without one a chapter's opening is the same as in an older save.
-fn noted(due_since: Int, today: Day) -> Int? {
-  if today == 1 { none } else { due_since }
+fn noted(due_hosted_on: Int, today: Day) -> Int? {
+  if today == 1 { none } else { due_hosted_on }
 }
 
 pub fn Circle.host(self) -> read Member { @members[0] }
@@ -96,7 +103,7 @@ pub fn Circle.has_time_for(self, household: Household) -> Bool {
 // The newcomer stands behind those who haven't yet hosted, and ahead of those who have. The others
 // keep their order.
 pub spec fn Circle.has_added(self, before: Circle, newcomer: Member) -> Bool {
-  @due_since == before.due_since and any position in 1..=before.members.size {
+  @noted_due_hosted_on == before.noted_due_hosted_on and any position in 1..=before.members.size {
     @members == before.members[..position] + [newcomer] + before.members[position..]
       and every i in 1..before.members.size { (before.members[i].hosted_on == 0) == (i < position) }
   }
@@ -127,7 +134,8 @@ pub spec fn Circle.has_lost(self, before: Circle, position: Size) -> Bool {
   rest = before.members.without(position)
   rest.size > 0
     and @members == [Member { ..rest[0], hosted_on: before.host().hosted_on }] + rest[1..]
-    and @due_since == if position == 0 { some(rest[0].hosted_on) } else { before.due_since }
+    and @noted_due_hosted_on
+      == if position == 0 { some(rest[0].hosted_on) } else { before.noted_due_hosted_on }
 }
 
 pub fn Circle.see_off(edit self, position: Size) {
@@ -145,7 +153,7 @@ pub fn Circle.see_off(edit self, position: Size) {
 
   today = copy @host().hosted_on
   @members.remove(position)
-  if position == 0 { @due_since = @members[0].hosted_on }
+  if position == 0 { @noted_due_hosted_on = @members[0].hosted_on }
   @members[0].hosted_on = today
 }
 
@@ -159,7 +167,7 @@ pub fn Circle.reschedule(edit self, position: Size, household: Household) -> Boo
   }
 
   claim if result { @members == changed } else { identical(self, old self) }
-  claim @due_since == old @due_since
+  claim @noted_due_hosted_on == old @noted_due_hosted_on
   claim every spot: Spot { @seats(spot) == old @seats(spot) }
 
   var members = @members
@@ -176,7 +184,8 @@ pub fn Circle.reschedule(edit self, position: Size, household: Household) -> Boo
 pub spec fn Circle.follows(self, yesterday: Circle, today: Day) -> Bool {
   line = yesterday.members[1..] + [yesterday.members[0]]
   @members == [Member { ..line[0], hosted_on: today }] + line[1..]
-    and @due_since == if line.size > 1 { some(line[0].hosted_on) } else { yesterday.due_since }
+    and @noted_due_hosted_on
+      == if line.size > 1 { some(line[0].hosted_on) } else { yesterday.noted_due_hosted_on }
 }
 
 pub fn Circle.pass_the_pot(edit self, today: Day) {
@@ -192,17 +201,22 @@ pub fn Circle.pass_the_pot(edit self, today: Day) {
   @members.push(@members.remove(0))
 
   // A day spent alone was no turn.
-  if @members.size > 1 { @due_since = @members[0].hosted_on }
+  if @members.size > 1 { @noted_due_hosted_on = @members[0].hosted_on }
   @members[0].hosted_on = today
 }
 
-// The day on which whoever was due to host today last did. An older save leaves that to `in_diary`,
+// The day on which whoever was due to host today last did. With no note, that's left to `in_diary`,
 // the host's last day in the diary. If a guest has waited longer, that was in another circle.
-pub fn Circle.due_day(self, in_diary: Size) -> Int {
-  claim if @due_since is some(day) { result == day } else { result == in_diary or result == 0 }
+pub fn Circle.due_hosted_on(self, in_diary: Size) -> Int {
+  claim if @noted_due_hosted_on is some(day) {
+    result == day
+  } else {
+    result == in_diary or result == 0
+  }
+
   claim every member in @members { member.hosted_on == 0 or 0 <= result <= member.hosted_on }
 
-  if @due_since is some(day) { return day }
+  if @noted_due_hosted_on is some(day) { return day }
   is_earliest = @members.all(member => member.hosted_on == 0 or in_diary < member.hosted_on)
   if is_earliest { in_diary } else { 0 }
 }
@@ -214,38 +228,47 @@ pub data OutOfTurn { again: Member, waiting: Member }
 pub fn Circle.give_way(edit self, position: Size, in_diary: Size) {
   proved require 0 < position < @members.size
   spec before = old self
-  spec due_day = before.due_day(in_diary)
   claim if fails OutOfTurn { again, waiting } {
-    passes_over(before, due_day, position, again, waiting)
+    passes_over(before, before.due_hosted_on(in_diary), position, again, waiting)
   }
 
   claim if succeeds {
     every again: Member {
-      every waiting: Member { not passes_over(before, due_day, position, again, waiting) }
+      every waiting: Member {
+        not passes_over(before, before.due_hosted_on(in_diary), position, again, waiting)
+      }
     }
   }
 
-  claim if fails { identical(self, before) } else { has_given_way(before, self, due_day, position) }
+  claim if fails {
+    identical(self, before)
+  } else {
+    has_given_way(before, self, before.due_hosted_on(in_diary), position)
+  }
+
   claim every spot: Spot { @seats(spot) == old @seats(spot) }
   claim @hour() == before.hour()
 
   // Nobody gets a second turn by being chosen: they've had none here, or today was theirs already.
   claim if succeeds {
-    before.members[position].hosted_on == 0 or before.members[position].hosted_on == due_day
+    before.members[position].hosted_on == 0
+      or before.members[position].hosted_on == before.due_hosted_on(in_diary)
   }
 
   // Whoever was due can be chosen back, and so can the last in line of those who've had no turn.
-  claim if before.members[position].hosted_on == due_day { succeeds }
+  claim if before.members[position].hosted_on == before.due_hosted_on(in_diary) { succeeds }
   claim if before.members[position].hosted_on == 0
       and every later in before.members[position + 1..] { later.hosted_on > 0 } {
     succeeds
   }
 
-  (host, guest, due) = (copy @host(), copy @members[position], @due_day(in_diary))
-  if guest.hosted_on > due { fail OutOfTurn { again: guest, waiting: host } }
+  (host, guest) = (copy @host(), copy @members[position])
+  due_hosted_on = @due_hosted_on(in_diary)
+  if guest.hosted_on > due_hosted_on { fail OutOfTurn { again: guest, waiting: host } }
 
   // If whoever was due is a guest by now, the host is someone who stepped in for a first turn.
-  last_turn = if @guests().any(other => other.hosted_on == due) { 0 } else { due }
+  has_stepped_in = @guests().any(other => other.hosted_on == due_hosted_on)
+  last_turn = if has_stepped_in { 0 } else { due_hosted_on }
   if last_turn > 0
       and @members[position + 1..].last_where(it => it.hosted_on == 0) is some(waiting) {
     fail OutOfTurn { again: host, waiting }
@@ -253,5 +276,5 @@ pub fn Circle.give_way(edit self, position: Size, in_diary: Size) {
 
   @members[0] = Member { ..guest, hosted_on: host.hosted_on }
   @members[position] = Member { ..host, hosted_on: last_turn }
-  @due_since = noted(due, host.hosted_on)
+  @noted_due_hosted_on = noted(due_hosted_on, host.hosted_on)
 }

@@ -48,14 +48,14 @@ test "a circle knows when whoever is due last had guests" {
   var circle = noon_circle(["A"])
   circle.pass_the_pot(2)
   circle.welcome(free_at("B", [:noon]), 1)
-  expect (circle.due_since else 0) == 0
+  expect (circle.noted_due_hosted_on else 0) == 0
   circle.pass_the_pot(3)
-  expect names(circle) == "B A" and circle.due_since == 0
+  expect names(circle) == "B A" and circle.noted_due_hosted_on == 0
   circle.pass_the_pot(4)
-  expect names(circle) == "A B" and circle.due_since == 2
+  expect names(circle) == "A B" and circle.noted_due_hosted_on == 2
   circle.see_off(0)
   circle.pass_the_pot(5)
-  expect names(circle) == "B" and circle.due_since == 3
+  expect names(circle) == "B" and circle.noted_due_hosted_on == 3
 }
 
 // This keeps a diary of the hosts, and doesn't look at the dates that the circle keeps.

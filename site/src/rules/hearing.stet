@@ -72,7 +72,7 @@ pub spec fn has_new_hours(
     and index < after.circles.size
     and if stays {
       after.circles[index].members == members
-        and after.circles[index].due_since == circle.due_since
+        and after.circles[index].noted_due_hosted_on == circle.noted_due_hosted_on
         and after.circles == before.circles.with_item_at(index, after.circles[index])
     } else {
       after.circles[index].has_lost(circle, position)

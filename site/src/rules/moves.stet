@@ -39,7 +39,7 @@ pub spec fn is_reason(refusal: Refusal, game: Game, move: Move) -> Bool {
     (:out_of_turn(clash), :choose_host(_)) => any circle in game.place.circles {
       any position in 1..circle.members.size {
         circle.members[position].spot == spot
-          and passes_over(circle, due_day(game, circle), position, clash.again, clash.waiting)
+          and passes_over(circle, due_hosted_on(game, circle), position, clash.again, clash.waiting)
       }
     }
     (_, :choose_host(_)) => false
@@ -75,13 +75,13 @@ pub spec fn has_chosen(game: Game, after: [Circle], spot: Spot) -> Bool {
     after == game.place.circles.with_item_at(index, after[index])
       and any position in 1..circle.members.size {
         circle.members[position].spot == spot
-          and has_given_way(circle, after[index], due_day(game, circle), position)
+          and has_given_way(circle, after[index], due_hosted_on(game, circle), position)
       }
   }
 }
 
-pub spec fn due_day(game: Game, circle: Circle) -> Int {
-  circle.due_day(game.diary?.last_hosted(circle.host().household.name) else 0)
+pub spec fn due_hosted_on(game: Game, circle: Circle) -> Int {
+  circle.due_hosted_on(game.diary?.last_hosted(circle.host().household.name) else 0)
 }
 
 pub spec fn land_after(game: Game, move: Move) -> Land {

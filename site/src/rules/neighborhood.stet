@@ -366,20 +366,23 @@ pub fn Neighborhood.find_guest(self, spot: Spot) -> (Size, Size)? {
 pub fn Neighborhood.change_host(edit self, index: Size, position: Size, in_diary: Size) {
   proved require index < @circles.size and 0 < position < @circles[index].members.size
   spec before = old @circles
-  spec due = before[index].due_day(in_diary)
+  spec due_hosted_on = before[index].due_hosted_on(in_diary)
   claim if fails OutOfTurn { again, waiting } {
-    passes_over(before[index], due, position, again, waiting)
+    passes_over(before[index], due_hosted_on, position, again, waiting)
   }
 
   claim if succeeds {
     every again: Member {
       every waiting: Member {
-        not passes_over(before[index], due, position, again, waiting)
+        not passes_over(before[index], due_hosted_on, position, again, waiting)
       }
     }
   }
 
-  claim if succeeds { has_given_way(before[index], @circles[index], due, position) }
+  claim if succeeds {
+    has_given_way(before[index], @circles[index], due_hosted_on, position)
+  }
+
   claim @circles.size == before.size and @circles == before.with_item_at(index, @circles[index])
   claim @land == old @land and @homes == old @homes and @day == old @day
   claim has_same_households(before, @circles)

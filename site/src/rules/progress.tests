@@ -1,5 +1,5 @@
 import ./cast { Person }
-import ./helpers { at }
+import ./helpers { after_days, at, choose_host, settle, winning_bega }
 
 fn saved() -> Text {
   var progress = Progress {}
@@ -38,6 +38,15 @@ test "and so does one from partway through a season, before hosts could be chose
   progress = json.decode<Progress>(before_choices)
   expect json.encode(progress) == before_choices.trim() and progress.won == [:first_pot]
   expect progress.game(:bega).place.day == 6 and loss(before_choices, Progress()) is none
+}
+
+// This was saved on day 6 of Bega, with Hana chosen to host, before Circle's fields were renamed.
+const with_choices: Str = embed "golden/with_choices.json"
+
+test "a season in which a host was chosen is saved to the byte as it was, and reads back" {
+  game = after_days(:bega, winning_bega(), 5).after(settle(:hana, "B4")).after(choose_host("B4"))
+  progress = Progress { last_opened: :bega, games: [game] }
+  expect json.encode(progress) == with_choices.trim() and from_text(with_choices) == progress
 }
 
 test "a chapter's opening is saved as it always was" {
