@@ -5,6 +5,7 @@
 @import "./styles/marks.css";
 @import "./styles/days.css";
 @import "./styles/panels.css";
+@import "./styles/circle_cards.css";
 @import "./styles/seasons.css";
 @import "./styles/guide.css";
 @import "./styles/narrow.css";

@@ -5,13 +5,14 @@ import widgets/tabs
 import widgets/toasts
 import widgets/tooltips
 import ./caption { Caption }
+import ./circle_cards { Circles }
 import ./controls
 import ./days { DayControls }
 import ./ending { Ending }
 import ./help { Help }
 import ./keys
 import ./map { ZoomableMap }
-import ./panels { Circles, DrinkingAlone, Newcomers, Story }
+import ./panels { DrinkingAlone, Newcomers, Story }
 import ./play
 import ./rules/chapters { Chapter }
 import ./saves

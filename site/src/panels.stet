@@ -1,18 +1,10 @@
-// The panels beside the map: the story so far, who's moving in, who's alone, and the circles.
-import page
+// The plain panels beside the map: the story so far, who's moving in, and who's alone.
 import ./controls
-import ./messages
-import ./people { HourIcon, Resident }
+import ./people { Resident }
 import ./play
 import ./pointing
-import ./rules/circle { Circle }
-import ./rules/game { Game }
-import ./rules/grid { Spot }
 import ./toolbox
 import ./words
-
-// The pixels that a refusal's reason needs, beyond its own height.
-const reason_margin = 16.0
 
 pub view Story() {
   live plan = play.game.chapter.plan()
@@ -90,94 +82,4 @@ pub view DrinkingAlone() {
       </ul>
     </section>
   }
-}
-
-pub view Circles() {
-  live circles = play.game.place.circles
-    .filter(circle => not circle.is_alone())
-    .sorted_by(circle => Int(circle.hour()))
-
-  <section class="circles">
-    <h3>"Coffee circles"</h3>
-    if @circles.is_empty() {
-      <p class="muted">"There are none yet. It only takes two."</p>
-    } else if play.game.chapter.is_season() {
-      <p class="how-to-choose">
-        <small>"Pick a guest's name to have them host today instead."</small>
-      </p>
-    }
-    <ul>
-      for i, circle in @circles key i { <CircleCard circle={circle}/> }
-    </ul>
-    if messages.latest is some(:refused_choice(reason, _)) {
-      <RefusedChoice reason={reason}/>
-    }
-  </section>
-}
-
-view RefusedChoice(reason: Str) {
-  var lift: F64? = none
-
-  task keep_off_card {
-    restart on messages.latest
-
-    loop {
-      await next_draw()
-      @lift = lift_needed()
-      await Window.wait_for(["scroll", "resize", "focusin"])
-    }
-  }
-
-  <p
-    class="refused-choice"
-    role="alert"
-    class.lifted={@lift is not none}
-    style.--lift="{@lift else 0.0}px"
-  >
-    {reason}
-  </p>
-}
-
-// How far up from the end of the cards the reason has to go, if the window has no room for it below
-// the refused one. It then clears any earlier card that has the focus too.
-fn lift_needed() -> F64? {
-  (card, reason) = (try page.rect(".circle.refused"), try page.rect(".refused-choice"))
-  if card.y + card.height + reason.height + reason_margin <= F64(Window.size().1) { return none }
-  (cards, highest) =
-    (try page.rect(".circles ul"), try page.rect(".circle:is(.refused, :focus-within)"))
-  cards.y + cards.height - highest.y
-}
-
-view CircleCard(circle: Circle) {
-  live is_refused = messages.latest is some(:refused_choice(_, guest)) and circle.has(guest)
-
-  <li class="circle" class.refused={@is_refused} data-hour={circle.hour().name}>
-    <span class="when"><HourIcon hour={circle.hour()}/>{circle.hour().label}</span>
-    <strong>"{circle.host().household.name} hosts today"</strong>
-    <small>"Then {words.names(circle.guests())}"</small>
-    if play.game.chapter.is_season() { <HostChoice circle={circle}/> }
-  </li>
-}
-
-// The names keep their places as the turns change, so the focus stays put, and a second press of
-// the same one does nothing.
-view HostChoice(circle: Circle) {
-  <div class="host-choice" role="group" aria-label="Today's host {circle.hour().phrase}">
-    for member in circle.members.sorted_by(it => it.household.name[..]) key member.spot {
-      is_host = member.spot == circle.host().spot
-      <button
-        class.barred={not is_host and not can_host(play.game, member.spot)}
-        aria-label="Have {member.household.name} host today"
-        aria-pressed={is_host}
-        on.click={if not is_host { controls.choose_host(member.spot) }}
-      >
-        {member.household.name}
-      </button>
-    }
-  </div>
-}
-
-fn can_host(game: Game, spot: Spot) -> Bool {
-  _ = game.after(:choose_host(spot)) catch _ { return false }
-  true
 }
