@@ -82,7 +82,8 @@ view Map(place: Neighborhood, on.key_at: Spot) {
     <Standing place={place}/>
     <Daylight/>
     <Ghost/>
-    <Marks place={place}/>
+    <HostsSmoke place={place}/>
+    <Lamps place={place}/>
     <Gatherings/>
     <NameTags place={place}/>
     if pointing.featured is some(home) {
@@ -102,13 +103,16 @@ view Ghost() {
   <g class="to-be-built" transform={centered_on(spot)}><Sample tool={toolbox.tool}/></g>
 }
 
-view Marks(place: Neighborhood) {
+view HostsSmoke(place: Neighborhood) {
   for circle in place.circles if not circle.is_alone() key circle.host().spot {
     home = circle.host().spot
     is_below_a_home = grid.offset(home, 0, -1) is some(above)
       and (place.land.at(above) == :home or pointing.previewed_place.land.at(above) == :home)
     <g class="hosting" transform={centered_on(home)}><Smoke is_low={is_below_a_home}/></g>
   }
+}
+
+view Lamps(place: Neighborhood) {
   for member in place.members() key member.spot {
     <g transform={centered_on(member.spot)}><Lamplight/></g>
   }
