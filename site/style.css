@@ -1,6 +1,8 @@
 @import "stet/look";
 @import "./styles/page.css";
 @import "./styles/board.css";
+@import "./styles/toolbar.css";
+@import "./styles/caption.css";
 @import "./styles/map.css";
 @import "./styles/marks.css";
 @import "./styles/days.css";
@@ -24,6 +26,12 @@
   --rule: #e5d6bb;
   --faint: #c2ab85;
   --brew: #5a3119;
+
+  /* The red of a refusal, which lonely cups and a lost season share. */
+  --refusal: #a5352a;
+
+  /* The map's width over its height, with the sky, as src/art/layout.stet has them. */
+  --map-shape: 896 / 660;
 }
 
 @media (prefers-color-scheme: dark) {

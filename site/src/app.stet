@@ -43,7 +43,7 @@ view Page() {
         <div class="board">
           <Toolbar/>
           <ZoomableMap key={play.game.chapter}/>
-          <div class="under-map"><Caption/><DayControls/></div>
+          <div class="caption-and-days"><Caption/><DayControls/></div>
         </div>
         <aside class="panels">
           <Ending on.continue_to={continue_to(value)}/>

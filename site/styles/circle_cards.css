@@ -46,7 +46,7 @@
   font-size: .9rem;
   line-height: 1.35;
   color: #fff;
-  background: #a5352a;
+  background: var(--refusal);
 }
 
 /* Tab brings a name out from under it. */

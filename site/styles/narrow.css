@@ -8,6 +8,7 @@
   .panels ul { grid-template-columns: repeat(auto-fill, minmax(17rem, 1fr)) }
 }
 
+/* A phone. */
 @media (max-width: 40rem) {
   .masthead { gap: .4rem 0; padding-inline: .75rem }
   .masthead h1 { font-size: 1.25rem }
@@ -31,48 +32,6 @@
   .toolbar { gap: 0 }
   .toolbar > .icon { flex: none; width: 2.1rem; min-width: 0 }
 
-  .under-map { flex-direction: column; align-items: stretch; gap: .5rem }
   .caption { padding-inline: .65rem; font-size: .9rem }
   .today { margin-right: auto; padding-left: .25rem; text-align: start }
-}
-
-/* On a tablet, a preview and its button get the whole row where they'd be squeezed. */
-@media (pointer: coarse) {
-  @container board (max-width: 44rem) {
-    .under-map { flex-direction: column; align-items: stretch; gap: .5rem }
-    .days { justify-content: end }
-  }
-}
-
-/* A full set of tools loses its names where they wouldn't fit. */
-@container board (max-width: 48rem) {
-  .tools:has(.tool:nth-child(5)) .tool-name { display: none }
-}
-
-@container board (max-width: 42rem) {
-  .tools:has(.tool:nth-child(4)) .tool-name { display: none }
-}
-
-/* That's sooner on a touch screen, where the buttons are wider. */
-@media (pointer: coarse) {
-  @container board (max-width: 52rem) {
-    .tools:has(.tool:nth-child(5)) .tool-name { display: none }
-  }
-
-  @container board (max-width: 43rem) {
-    .tools:has(.tool:nth-child(4)) .tool-name { display: none }
-  }
-}
-
-@container board (width < 36rem) {
-  .tools { gap: .25rem }
-  .tools:has(.tool:nth-child(3)) .tool { position: relative; width: 2.7rem; padding: 0 }
-  .tools:has(.tool:nth-child(3)) .tool-name { display: none }
-  .tools:has(.tool:nth-child(3)) .count { position: absolute; inset: -.45rem -.2rem auto auto }
-  .tools .tool { padding: 0 .4rem }
-}
-
-@container board (max-width: 21rem) {
-  .tools .tool-name { display: none }
-  .tools:has(.tool:nth-child(5)) .tool { width: 2.2rem; min-width: 0 }
 }

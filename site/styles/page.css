@@ -60,7 +60,7 @@ html, body { background: var(--paper) }
 
 .chapter {
   /* The map is as large as it can be without pushing its controls out of the window. */
-  --map-width: max(36rem, (100dvh - 14rem) * 896 / 660);
+  --map-width: max(36rem, (100dvh - 14rem) * var(--map-shape));
   display: grid;
   grid-template-columns: minmax(0, var(--map-width)) minmax(19rem, 24rem);
   justify-content: center;

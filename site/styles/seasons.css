@@ -16,7 +16,7 @@
   background: var(--well);
 }
 
-.standings dl .any { color: #fff; background: #a5352a }
+.standings dl .any { color: #fff; background: var(--refusal) }
 .yet-to-host { font-size: .85rem; line-height: 1.35 }
 
 .dated {
@@ -40,7 +40,7 @@
 
 .shortfall {
   padding: .5rem .7rem;
-  border: 2px solid #a5352a;
+  border: 2px solid var(--refusal);
   border-radius: 14px;
   line-height: 1.3;
   background: var(--sheet);

@@ -3,7 +3,7 @@
 
 @media (width > 60rem) and (max-height: 43rem) {
   .chapter {
-    --map-width: clamp(24rem, (100dvh - 5.25rem) * 896 / 660, 39.5rem);
+    --map-width: clamp(24rem, (100dvh - 5.25rem) * var(--map-shape), 39.5rem);
     grid-template-columns: minmax(0, calc(var(--map-width) + 14rem)) 19rem;
     gap: 1rem;
     padding-inline: .75rem;
@@ -13,7 +13,6 @@
   .toolbar { grid-column: span 2 }
   .frame { align-self: start }
 
-  .under-map { flex-direction: column; align-items: stretch; gap: .5rem }
   .caption-row { flex-direction: column }
   .caption { flex: none; padding: .5rem .65rem; font-size: .9rem }
 
