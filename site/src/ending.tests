@@ -1,7 +1,23 @@
 import test_tabs { css, open_tab }
-import ./helpers { restart, settle, tally, use }
+import ./helpers { caption, restart, settle, square, tally, use }
 
 with test_tabs
+
+test "README.md's example wins the first chapter" {
+  tab = open_tab("/")
+  expect tally(tab) == "3 of 8 households have company"
+  for (plot, told, in_company) in [
+    ("N3", "Selam will join Tigist for coffee in the morning.", 5),
+    ("L9", "Chaltu will join Kebede for coffee in the evening.", 7),
+    ("D8", "Genet will join Almaz, Mulu and Yonas for coffee in the afternoon.", 8),
+  ] {
+    tab.click(square(plot))
+    expect caption(tab) == told and tally(tab) == "{in_company} of 8 households have company"
+  }
+
+  expect tab.is_visible("Nobody drinks alone") and tab.is_visible("Next chapter")
+  expect tab.count(css("[aria-selected=true] .won")) == 1
+}
 
 test "the winning move starts the day, and leads on to the next chapter" {
   tab = open_tab("/")
